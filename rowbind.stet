@@ -3,6 +3,8 @@
 pub module
 
 import ./src/batch
+import ./src/binding
+import ./src/layout
 
 // The results, as a driver hands them over.
 pub type Batch = batch.Batch
@@ -10,3 +12,13 @@ pub type Kind = batch.Kind
 pub type Scale = batch.Scale
 pub type Value = batch.Value
 pub type BadRow = batch.BadRow
+
+// The application's records.
+pub type Binding = binding.Binding
+pub type Storage = binding.Storage
+pub type Indicator = binding.Indicator
+pub type IndicatorStorage = binding.IndicatorStorage
+pub type Capacity = layout.Capacity
+pub type BadBinding = binding.BadBinding
+pub type Overlap = binding.Overlap
+pub type Target = binding.Target

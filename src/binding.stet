@@ -1,0 +1,65 @@
+// How a programmer describes their records.
+
+// How a field is stored. Numbers are little-endian, and need no alignment.
+pub type Storage = int8 | int16 | int32 | int64 | uint8 | uint16 | uint32 | uint64
+
+// The number of bytes that a field takes up.
+pub fn Storage.width(self) -> Size {
+  match self {
+    :int8 | :uint8 => 1
+    :int16 | :uint16 => 2
+    :int32 | :uint32 => 4
+    :int64 | :uint64 => 8
+  }
+}
+
+pub table IndicatorStorage | width: Size | max_length: Int {
+  int16                    | 2           | 0x7fff
+  int32                    | 4           | 0x7fff_ffff
+  int64                    | 8           | 0x7fff_ffff_ffff_ffff
+}
+
+// A signed integer that gets the full length of a field's value in bytes, or a negative marker.
+// Its stride and its buffer are its field's, unless they're given.
+pub data Indicator {
+  offset: Size,
+  storage: IndicatorStorage = :int32,
+  stride: Size? = none,
+  buffer: Size? = none,
+}
+
+// Record n gets its value of the column at byte `offset + n * stride` of the buffer.
+pub data Binding {
+  column: Size,
+  storage: Storage,
+  offset: Size,
+  stride: Size,
+  indicator: Indicator? = none,
+  buffer: Size = 0,
+}
+
+// One of the two things that a binding writes, with that binding's position in the list.
+pub type Target = field(Size) | indicator(Size)
+
+Target is Shown {
+  fn text(self) -> Text {
+    match self {
+      :field(binding) => "the field of binding {binding}"
+      :indicator(binding) => "the indicator of binding {binding}"
+    }
+  }
+}
+
+pub data Overlap { first: Target, first_record: Size, second: Target, second_record: Size }
+
+pub type BadBinding = overlap(Overlap) | too_far(Target)
+
+BadBinding is Shown {
+  fn text(self) -> Text {
+    match self {
+      :overlap(Overlap { first, first_record, second, second_record }) =>
+        "{first} in record {first_record} overlaps {second} in record {second_record}"
+      :too_far(target) => "{target} ends beyond the largest possible buffer"
+    }
+  }
+}

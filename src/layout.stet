@@ -1,0 +1,78 @@
+// Turns bindings into the regions of memory that they write, and refuses any that overlap.
+
+import ./binding { BadBinding, Binding, Overlap, Target }
+import ./span { Span, are_apart, find_collision }
+
+// The number of records in an application's array.
+pub type Capacity = Size where it >= 1
+
+// All the bytes that one field or one indicator takes up, over every record.
+pub data Region { target: Target, buffer: Size, span: Span }
+
+pub spec fn are_disjoint(regions: [Region]) -> Bool {
+  every j in 0..regions.size {
+    every i in 0..j {
+      regions[i].buffer != regions[j].buffer or are_apart(regions[i].span, regions[j].span)
+    }
+  }
+}
+
+// Returns each binding's field, directly followed by its indicator if it has one.
+pub fn lay_out(bindings: [Binding], capacity: Capacity) -> List<Region> fails BadBinding {
+  claim if succeeds { are_disjoint(result) }
+
+  var regions = List<Region>()
+  for index, Binding { storage, offset, stride, indicator, buffer, .. } in bindings {
+    regions.push(region(:field(index), buffer, offset, stride, storage.width(), capacity))
+    if indicator is some(own) {
+      regions.push(
+        region(
+          :indicator(index),
+          own.buffer else buffer,
+          own.offset,
+          own.stride else stride,
+          own.storage.width,
+          capacity,
+        )
+      )
+    }
+  }
+
+  if find_overlap(regions) is some(overlap) { fail :overlap(overlap) }
+  regions
+}
+
+fn region(
+  target: Target,
+  buffer: Size,
+  offset: Size,
+  stride: Size,
+  width: Size,
+  count: Capacity,
+) -> Region fails BadBinding {
+  require width >= 1
+
+  if count > 1 and stride < width {
+    fail :overlap(Overlap { first: target, first_record: 0, second: target, second_record: 1 })
+  }
+
+  if Size.of(i128(count - 1) * stride + offset + width) is none { fail :too_far(target) }
+
+  // A lone record never uses its stride, so it may have any, even 0.
+  span = Span { offset, stride: if count == 1 { width } else { stride }, width, count }
+  Region { target, buffer, span }
+}
+
+fn find_overlap(regions: [Region]) -> Overlap? {
+  claim (result is none) == are_disjoint(regions)
+
+  for j, second in regions {
+    for first in regions[..j] {
+      if first.buffer != second.buffer { continue }
+      (first_record, second_record) = find_collision(first.span, second.span) else continue
+      return Overlap { first: first.target, first_record, second: second.target, second_record }
+    }
+  }
+
+  none
+}
