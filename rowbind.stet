@@ -5,6 +5,7 @@ pub module
 import ./src/batch
 import ./src/binding
 import ./src/layout
+import ./src/report
 
 // The results, as a driver hands them over.
 pub type Batch = batch.Batch
@@ -22,3 +23,9 @@ pub type Capacity = layout.Capacity
 pub type BadBinding = binding.BadBinding
 pub type Overlap = binding.Overlap
 pub type Target = binding.Target
+
+// What happened to each row.
+pub type Report = report.Report
+pub type Status = report.Status
+pub type Problem = report.Problem
+pub type Trouble = report.Trouble

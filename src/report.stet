@@ -1,0 +1,68 @@
+// What a fetch says about the rows that it delivered.
+
+// A row is `shortened` if that's its only kind of trouble, and `failed` if it has any other.
+pub type Status = ok | shortened | failed
+
+pub type Trouble = shortened(kept: Size, full_length: Size) | out_of_range | null_without_indicator
+
+Trouble is Shown {
+  fn text(self) -> Text {
+    match self {
+      :shortened(kept, full_length) => "only {kept} of {full_length} bytes fit"
+      :out_of_range => "the number is out of the field's range"
+      :null_without_indicator => "the value is null, and there's no indicator to say so"
+    }
+  }
+}
+
+// Trouble with one field. `row` and `column` say where its value is in the batch, and `record` and
+// `binding` say where it was going.
+pub data Problem { row: Size, column: Size, record: Size, binding: Size, trouble: Trouble }
+
+Problem is Shown {
+  fn text(self) -> Text { "row {@row}, column {@column}: {@trouble}" }
+}
+
+pub type Report {
+  // Record n holds row `first_row + n` of the batch.
+  pub readonly first_row: Size,
+  // There's one for each record that was filled.
+  pub readonly statuses: List<Status>,
+  // These are in order of record, and then of binding.
+  pub readonly problems: List<Problem>,
+}
+
+// Makes the report for `count` records. Each record's problems must be in order of binding.
+pub fn summarize(first_row: Size, count: Size, take problems: List<Problem>) -> Report {
+  statuses = statuses_of(count, problems)
+  problems.sort_by_int(problem => problem.record)
+  Report { first_row, statuses, problems }
+}
+
+fn statuses_of(count: Size, problems: [Problem]) -> List<Status> {
+  claim result.size == count
+  claim every record in 0..count { is_status(result[record], record, problems) }
+
+  var statuses = List.filled(count, Status.ok)
+  for index, problem in problems {
+    invariant statuses.size == count
+    invariant every record in 0..count { is_status(statuses[record], record, problems[..index]) }
+
+    if problem.trouble is not :shortened(_, _) {
+      statuses[problem.record] = :failed
+    } else if statuses[problem.record] is :ok {
+      statuses[problem.record] = :shortened
+    }
+  }
+
+  statuses
+}
+
+spec fn is_status(status: Status, record: Int, problems: [Problem]) -> Bool {
+  has_trouble = any problem in problems { problem.record == record }
+  has_error = any problem in problems {
+    problem.record == record and problem.trouble is not :shortened(_, _)
+  }
+
+  (status is :ok) == (not has_trouble) and (status is :failed) == has_error
+}
