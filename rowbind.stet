@@ -5,6 +5,7 @@ pub module
 import ./src/batch
 import ./src/binding
 import ./src/layout
+import ./src/plan
 import ./src/report
 
 // The results, as a driver hands them over.
@@ -15,6 +16,7 @@ pub type Value = batch.Value
 pub type BadRow = batch.BadRow
 
 // The application's records.
+pub type Plan = plan.Plan
 pub type Binding = binding.Binding
 pub type Storage = binding.Storage
 pub type Indicator = binding.Indicator

@@ -41,6 +41,12 @@ pub data Binding {
 // One of the two things that a binding writes, with that binding's position in the list.
 pub type Target = field(Size) | indicator(Size)
 
+pub fn Target.binding(self) -> Size {
+  match self {
+    :field(binding) | :indicator(binding) => binding
+  }
+}
+
 Target is Shown {
   fn text(self) -> Text {
     match self {
@@ -52,7 +58,11 @@ Target is Shown {
 
 pub data Overlap { first: Target, first_record: Size, second: Target, second_record: Size }
 
-pub type BadBinding = overlap(Overlap) | too_far(Target)
+pub type BadBinding =
+  | overlap(Overlap)
+  | too_far(Target)
+  | no_such_column(binding: Size)
+  | no_conversion(binding: Size)
 
 BadBinding is Shown {
   fn text(self) -> Text {
@@ -60,6 +70,8 @@ BadBinding is Shown {
       :overlap(Overlap { first, first_record, second, second_record }) =>
         "{first} in record {first_record} overlaps {second} in record {second_record}"
       :too_far(target) => "{target} ends beyond the largest possible buffer"
+      :no_such_column(binding) => "binding {binding} names a column that the results don't have"
+      :no_conversion(binding) => "the storage of binding {binding} can't hold its kind of column"
     }
   }
 }
