@@ -4,6 +4,7 @@ pub module
 
 import ./src/batch
 import ./src/binding
+import ./src/cursor
 import ./src/layout
 import ./src/plan
 import ./src/report
@@ -25,6 +26,15 @@ pub type Capacity = layout.Capacity
 pub type BadBinding = binding.BadBinding
 pub type Overlap = binding.Overlap
 pub type Target = binding.Target
+
+// What an indicator holds for a missing value, and for one that couldn't be stored.
+pub const null_marker = binding.null_marker
+pub const error_marker = binding.error_marker
+
+// Fetching.
+pub type Cursor = cursor.Cursor
+pub type WrongColumns = cursor.WrongColumns
+pub type ShortBuffer = cursor.ShortBuffer
 
 // What happened to each row.
 pub type Report = report.Report

@@ -19,7 +19,10 @@ pub table IndicatorStorage | width: Size | max_length: Int {
   int64                    | 8           | 0x7fff_ffff_ffff_ffff
 }
 
-// A signed integer that gets the full length of a field's value in bytes, or a negative marker.
+pub const null_marker = -1
+pub const error_marker = -2
+
+// A signed integer that gets the full length of a field's value in bytes, or one of those markers.
 // Its stride and its buffer are its field's, unless they're given.
 pub data Indicator {
   offset: Size,

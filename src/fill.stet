@@ -1,0 +1,151 @@
+// The inner loops. Each one runs a single step over a block of rows, so it has no choices left to
+// make about types. A conversion is lent only its own field's bytes, and can't reach any others.
+
+import hint
+import ./batch { Column }
+import ./binding { error_marker, null_marker }
+import ./plan { Step }
+import ./report { Problem, Trouble }
+import ./span { Span }
+
+// Every step runs over one block before any starts on the next, so that the block's records stay
+// in the processor's cache.
+pub const block_size = 128
+
+pub data Block { first_row: Size, first_record: Size, size: Size } where size <= block_size
+
+// What the steps of one fetch have found.
+pub type Findings {
+  // The latest conversion leaves these for the indicator step that follows it.
+  lengths: [Int; block_size],
+  pub problems: List<Problem>,
+}
+
+pub fn Findings.new() -> Findings { Findings { lengths: [0; block_size], problems: [] } }
+
+pub data Job { step: read Step, column: read Column, block: Block }
+
+// A field holds the first `size` bytes of a value that has `full_length`.
+data Stored { size: Size, full_length: Size }
+
+fn whole(size: Size) -> Stored { Stored { size, full_length: size } }
+
+pub fn Job.run(self, edit buffer: [u8], edit findings: Findings) {
+  ints = @column.ints
+  match @step.action {
+    :indicate => @indicate(edit buffer, findings)
+    :convert(:integer(limits)) =>
+      @to_numbers(edit buffer, edit findings, row => u64.wrap(limits.fit(ints[row])))
+  }
+}
+
+fn Job.indicate(self, edit buffer: [u8], findings: Findings) {
+  is_null = @column.is_null[@block.first_row..][..@block.size]
+  with_constant_width(@step.region.span.width, width => {
+    each_field(@step.region.span, width, @block, edit buffer, (index, edit field) => {
+      store_low_bytes(
+        edit field,
+        u64.wrap(if is_null[index] { null_marker } else { findings.lengths[index] }),
+      )
+    })
+  })
+}
+
+// Fills a field of 1, 2, 4 or 8 bytes in each record with the low end of `bits_at(row)`.
+inline fn Job.to_numbers(
+  self,
+  edit buffer: [u8],
+  edit findings: Findings,
+  bits_at: fn(Size) -> u64 fails Trouble,
+) {
+  with_constant_width(@step.region.span.width, width => {
+    @convert(width, edit buffer, edit findings, (row, edit field) => {
+      store_low_bytes(edit field, bits_at(row))
+      whole(width)
+    })
+  })
+}
+
+// Calls `write` for each row. It's also called for a null, for which it must write zeros or fail.
+inline fn Job.convert(
+  self,
+  width: Size,
+  edit buffer: [u8],
+  edit findings: Findings,
+  write: fn(Size, edit [u8]) -> Stored fails Trouble,
+) {
+  first_row = @block.first_row
+  each_field(@step.region.span, width, @block, edit buffer, (index, edit field) => {
+    stored = write(first_row + index, edit field) catch trouble {
+      @reject(index, trouble, edit field, edit findings)
+      return
+    }
+
+    findings.lengths[index] = stored.full_length
+  })
+
+  if @column.has_nulls and @step.indicator is none { @reject_nulls(edit findings) }
+}
+
+// The field is cleared, or it would still show the row that the last fetch put there.
+fn Job.reject(self, index: Size, trouble: Trouble, edit field: [u8], edit findings: Findings) {
+  hint.no_inline()
+  field.fill(0)
+  findings.lengths[index] = error_marker
+  if not @column.is_null[@block.first_row + index] { @note(index, trouble, edit findings) }
+}
+
+fn Job.reject_nulls(self, edit findings: Findings) {
+  for index, is_null in @column.is_null[@block.first_row..][..@block.size] {
+    if is_null { @note(index, :null_without_indicator, edit findings) }
+  }
+}
+
+fn Job.note(self, index: Size, trouble: Trouble, edit findings: Findings) {
+  findings.problems.push(Problem {
+    row: @block.first_row + index,
+    column: @step.column,
+    record: @block.first_record + index,
+    binding: @step.binding,
+    trouble,
+  })
+}
+
+// Lends each of the block's fields to `visit`, with its index in the block. All writing to an
+// application's buffer goes through here.
+inline fn each_field(
+  span: Span,
+  width: Size,
+  block: Block,
+  edit buffer: [u8],
+  visit: fn(Size, edit [u8]),
+) {
+  require width == span.width, block.first_record + block.size <= span.count
+
+  stride = span.stride
+  var start = span.start(block.first_record)
+  for index in 0..block.size {
+    visit(index, edit buffer[start..start + width])
+    start += stride
+  }
+}
+
+// Makes a copy of `run` for each width that a number can have, so that its loop needn't test that.
+inline fn with_constant_width(width: Size, run: fn(Size)) {
+  match width {
+    1 => run(1)
+    2 => run(2)
+    4 => run(4)
+    8 => run(8)
+    else => panic("a number has 1, 2, 4 or 8 bytes")
+  }
+}
+
+inline fn store_low_bytes(edit field: [u8], bits: u64) {
+  match field.size {
+    1 => field[0] = u8.wrap(bits)
+    2 => field.store_le16(0, u16.wrap(bits))
+    4 => field.store_le32(0, u32.wrap(bits))
+    else => field.store_le64(0, bits)
+  }
+}
