@@ -20,6 +20,7 @@ pub type BadRow = batch.BadRow
 pub type Plan = plan.Plan
 pub type Binding = binding.Binding
 pub type Storage = binding.Storage
+pub type Width = binding.Width
 pub type Indicator = binding.Indicator
 pub type IndicatorStorage = binding.IndicatorStorage
 pub type Capacity = layout.Capacity

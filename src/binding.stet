@@ -1,15 +1,30 @@
 // How a programmer describes their records.
 
+// A field's size in bytes.
+pub type Width = Size where it >= 1
+
 // How a field is stored. Numbers are little-endian, and need no alignment.
-pub type Storage = int8 | int16 | int32 | int64 | uint8 | uint16 | uint32 | uint64
+pub type Storage =
+  | int8
+  | int16
+  | int32
+  | int64
+  | uint8
+  | uint16
+  | uint32
+  | uint64
+  | text(Width)    // UTF-8, padded with zeros.
+  | c_text(Width)  // The same, but its last byte is always zero.
+  | bytes(Width)   // Padded with zeros.
 
 // The number of bytes that a field takes up.
-pub fn Storage.width(self) -> Size {
+pub fn Storage.width(self) -> Width {
   match self {
     :int8 | :uint8 => 1
     :int16 | :uint16 => 2
     :int32 | :uint32 => 4
     :int64 | :uint64 => 8
+    :text(width) | :c_text(width) | :bytes(width) => width
   }
 }
 

@@ -4,14 +4,20 @@ import ./batch { Kind }
 import ./binding { Storage }
 import ./numbers { Limits }
 
-pub type Conversion = integer(Limits)
+pub type Conversion = integer(Limits) | string(room: Size, is_text: Bool)
 
 // Returns none if the column can't be bound to that storage.
 pub fn choose(kind: Kind, storage: Storage) -> Conversion? {
-  if kind is :int { :integer(limits_of(storage)) } else { none }
+  match (kind, storage) {
+    (:text, :text(width)) => :string(width, true)
+    (:text, :c_text(width)) => :string(width - 1, true)
+    (:text | :bytes, :bytes(width)) => :string(width, false)
+    (:int, _) => :integer(try limits_of(storage))
+    else => none
+  }
 }
 
-table limits_of(storage: Storage) -> Limits {
+table limits_of(storage: Storage) -> Limits? {
   :int8   => Limits { low: -0x80, high: 0x7f }
   :int16  => Limits { low: -0x8000, high: 0x7fff }
   :int32  => Limits { low: -0x8000_0000, high: 0x7fff_ffff }
@@ -20,4 +26,5 @@ table limits_of(storage: Storage) -> Limits {
   :uint16 => Limits { low: 0, high: 0xffff }
   :uint32 => Limits { low: 0, high: 0xffff_ffff }
   :uint64 => Limits { low: 0, high: 0xffff_ffff_ffff_ffff }
+  else    => none
 }

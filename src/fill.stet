@@ -7,6 +7,7 @@ import ./binding { error_marker, null_marker }
 import ./plan { Step }
 import ./report { Problem, Trouble }
 import ./span { Span }
+import ./strings { fitting_size, store_padded }
 
 // Every step runs over one block before any starts on the next, so that the block's records stay
 // in the processor's cache.
@@ -36,6 +37,7 @@ pub fn Job.run(self, edit buffer: [u8], edit findings: Findings) {
     :indicate => @indicate(edit buffer, findings)
     :convert(:integer(limits)) =>
       @to_numbers(edit buffer, edit findings, row => u64.wrap(limits.fit(ints[row])))
+    :convert(:string(room, is_text)) => @copy_strings(room, is_text, edit buffer, edit findings)
   }
 }
 
@@ -48,6 +50,15 @@ fn Job.indicate(self, edit buffer: [u8], findings: Findings) {
         u64.wrap(if is_null[index] { null_marker } else { findings.lengths[index] }),
       )
     })
+  })
+}
+
+fn Job.copy_strings(self, room: Size, is_text: Bool, edit buffer: [u8], edit findings: Findings) {
+  @convert(@step.region.span.width, edit buffer, edit findings, (row, edit field) => {
+    value = @column.bytes_at(row)
+    size = fitting_size(value, room, is_text)
+    store_padded(edit field, value[..size])
+    Stored { size, full_length: value.size }
   })
 }
 
@@ -75,6 +86,7 @@ inline fn Job.convert(
   write: fn(Size, edit [u8]) -> Stored fails Trouble,
 ) {
   first_row = @block.first_row
+  max_length = @step.indicator?.max_length else Int.max_value()
   each_field(@step.region.span, width, @block, edit buffer, (index, edit field) => {
     stored = write(first_row + index, edit field) catch trouble {
       @reject(index, trouble, edit field, edit findings)
@@ -82,6 +94,11 @@ inline fn Job.convert(
     }
 
     findings.lengths[index] = stored.full_length
+    if stored.full_length > max_length {
+      @reject(index, :length_too_large(stored.full_length), edit field, edit findings)
+    } else if stored.size < stored.full_length {
+      @note(index, :shortened(stored.size, stored.full_length), edit findings)
+    }
   })
 
   if @column.has_nulls and @step.indicator is none { @reject_nulls(edit findings) }

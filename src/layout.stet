@@ -1,6 +1,6 @@
 // Turns bindings into the regions of memory that they write, and refuses any that overlap.
 
-import ./binding { BadBinding, Binding, Overlap, Target }
+import ./binding { BadBinding, Binding, Overlap, Target, Width }
 import ./span { Span, are_apart, find_collision }
 
 // The number of records in an application's array.
@@ -47,11 +47,9 @@ fn region(
   buffer: Size,
   offset: Size,
   stride: Size,
-  width: Size,
+  width: Width,
   count: Capacity,
 ) -> Region fails BadBinding {
-  require width >= 1
-
   if count > 1 and stride < width {
     fail :overlap(Overlap { first: target, first_record: 0, second: target, second_record: 1 })
   }

@@ -3,7 +3,11 @@
 // A row is `shortened` if that's its only kind of trouble, and `failed` if it has any other.
 pub type Status = ok | shortened | failed
 
-pub type Trouble = shortened(kept: Size, full_length: Size) | out_of_range | null_without_indicator
+pub type Trouble =
+  | shortened(kept: Size, full_length: Size)
+  | out_of_range
+  | null_without_indicator
+  | length_too_large(full_length: Size)
 
 Trouble is Shown {
   fn text(self) -> Text {
@@ -11,6 +15,7 @@ Trouble is Shown {
       :shortened(kept, full_length) => "only {kept} of {full_length} bytes fit"
       :out_of_range => "the number is out of the field's range"
       :null_without_indicator => "the value is null, and there's no indicator to say so"
+      :length_too_large(full_length) => "the indicator can't hold a length of {full_length}"
     }
   }
 }

@@ -1,0 +1,64 @@
+import rowbind { Binding, Cursor, Indicator, Plan, Storage }
+import ./helpers { Delivered, batch_of, deliver, untouched }
+
+fn text(value: Str, storage: Storage) -> Delivered { deliver(:text, :text(value), storage) }
+
+fn whole(field: Str, length: Size) -> Delivered {
+  Delivered { field: field.bytes, indicator: length, trouble: none }
+}
+
+fn cut(field: Str, kept: Size, length: Size) -> Delivered {
+  Delivered { field: field.bytes, indicator: length, trouble: :shortened(kept, length) }
+}
+
+test "text is padded with zeros, or shortened with its full length" {
+  expect text("Al", :text(4)) == whole("Al\0\0", 2)
+  expect text("Alma", :text(4)) == whole("Alma", 4)
+  expect text("Almas", :text(4)) == cut("Alma", 4, 5)
+}
+
+test "C text always ends in a zero" {
+  expect text("Ann", :c_text(4)) == whole("Ann\0", 3)
+  expect text("Anna", :c_text(4)) == cut("Ann\0", 3, 4)
+  expect text("A", :c_text(1)) == cut("\0", 0, 1)
+}
+
+test "empty text isn't null" {
+  expect text("", :text(2)) == whole("\0\0", 0)
+  expect deliver(:text, :null, :text(2))
+    == Delivered { field: [0, 0], indicator: -1, trouble: none }
+}
+
+test "text is cut between characters, and bytes are cut anywhere" {
+  expect text("Zoë", :text(3)) == cut("Zo\0", 2, 4)
+  expect text("😀", :text(3)) == cut("\0\0\0", 0, 4)
+  expect text("Zoë", :bytes(3)).field == ['Z', 'o', 0xc3]
+  expect deliver(:bytes, :bytes([0xc3, 0xab]), :bytes(1)).trouble == :shortened(1, 2)
+}
+
+test "bytes can't be bound as text, since they may not be UTF-8" {
+  storage = each(Storage.text(4), Storage.c_text(4))
+  expect deliver(:bytes, :bytes([]), storage) fails rowbind.BadBinding.no_conversion(0)
+}
+
+test "the full length is reported even with no indicator" {
+  plan = Plan.new([:text], [Binding { column: 0, storage: :text(2), offset: 0, stride: 2 }], 2)
+  batch = batch_of(:text, [:text("Bo"), :text("Beatrix")])
+  var cursor = Cursor.new(plan, batch), buffer = [untouched; 4]
+  report = try cursor.fetch(edit buffer)
+  expect report.statuses == [:ok, :shortened]
+  expect report.problems.map(problem => problem.trouble) == [:shortened(2, 7)]
+}
+
+test "a length that its indicator can't hold is an error, and never wraps into a marker" {
+  indicator = Indicator { offset: 1, storage: :int16 }
+  binding = Binding { column: 0, storage: :text(1), offset: 0, stride: 3, indicator }
+  plan = Plan.new([:text], [binding], 3)
+  long = "a".repeat(65_535)
+  batch = batch_of(:text, [:text(long[..32_767]), :text(long[..32_768]), :text(long)])
+  var cursor = Cursor.new(plan, batch), buffer = [untouched; 9]
+  report = try cursor.fetch(edit buffer)
+  expect buffer == ['a', 0xff, 0x7f, 0, 0xfe, 0xff, 0, 0xfe, 0xff]
+  expect report.problems.map(problem => problem.trouble)
+    == [:shortened(1, 32_767), :length_too_large(32_768), :length_too_large(65_535)]
+}
