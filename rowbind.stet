@@ -6,6 +6,7 @@ import ./src/batch
 import ./src/binding
 import ./src/cursor
 import ./src/layout
+import ./src/pieces
 import ./src/plan
 import ./src/report
 
@@ -42,3 +43,8 @@ pub type Report = report.Report
 pub type Status = report.Status
 pub type Problem = report.Problem
 pub type Trouble = report.Trouble
+
+// Oversized values.
+pub type Pieces = pieces.Pieces
+pub type Piece = pieces.Piece
+pub type PieceError = pieces.PieceError

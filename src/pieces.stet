@@ -1,0 +1,63 @@
+// Reads one oversized value in pieces, through a buffer of any size.
+
+import ./batch { Batch, columns_of }
+import ./strings { fitting_size }
+
+pub type PieceError = no_such_value | not_text_or_bytes | bad_start | no_room
+
+PieceError is Shown {
+  fn text(self) -> Text {
+    match self {
+      :no_such_value => "the batch has no such row or column"
+      :not_text_or_bytes => "only text and bytes can be read in pieces"
+      :bad_start => "the start is past the value's end, or inside a character"
+      :no_room => "the buffer is too small for the next character or byte"
+    }
+  }
+}
+
+// The buffer's first `size` bytes were filled, and the value has `remaining` more.
+pub data Piece { size: Size, remaining: Size }
+
+pub type Pieces { rest: [u8], is_text: Bool }
+
+// Begins at byte `start` of a value, or returns none if it's null. To go on from a shortened field,
+// start at the size that was kept.
+pub fn Pieces.open(batch: Batch, row: Size, column: Size, start: Size = 0) -> Pieces?
+    fails PieceError {
+  source = columns_of(batch).get(column) else fail :no_such_value
+  if row >= batch.size { fail :no_such_value }
+  if source.kind is not :text | :bytes { fail :not_text_or_bytes }
+  if source.is_null[row] { return none }
+
+  value = source.bytes_at(row)
+  is_text = source.kind is :text
+  if start > value.size or fitting_size(value, start, is_text) != start { fail :bad_start }
+  Pieces { rest: value[start..], is_text }
+}
+
+// Copies the next piece to the start of the buffer, or returns none if there are no more. Each
+// piece of a text is UTF-8 by itself, so a buffer for text should have at least 4 bytes.
+pub fn Pieces.fetch(edit self, edit buffer: [u8]) -> Piece? fails PieceError {
+  // A piece is never empty, is exactly the next bytes, and is all that's written.
+  claim if succeeds and result is some(piece) {
+    piece.size >= 1
+      and piece.remaining == @rest.size
+      and buffer[..piece.size] + @rest == old @rest
+      and buffer[piece.size..] == (old buffer)[piece.size..]
+  } else {
+    buffer == old buffer and @rest == old @rest
+  }
+
+  claim if succeeds { (result is none) == (old @rest).is_empty() }
+  claim if buffer.size >= 4 { succeeds }
+
+  if @rest.is_empty() { return none }
+  size = fitting_size(@rest, buffer.size, @is_text)
+
+  // An empty piece would keep the caller's loop going forever.
+  if size == 0 { fail :no_room }
+  buffer[..size].copy_from(@rest[..size])
+  @rest = @rest[size..]
+  Piece { size, remaining: @rest.size }
+}
