@@ -1,5 +1,7 @@
 // How a programmer describes their records.
 
+import ./batch { Scale }
+
 // A field's size in bytes.
 pub type Width = Size where it >= 1
 
@@ -13,9 +15,10 @@ pub type Storage =
   | uint16
   | uint32
   | uint64
-  | text(Width)    // UTF-8, padded with zeros.
-  | c_text(Width)  // The same, but its last byte is always zero.
-  | bytes(Width)   // Padded with zeros.
+  | decimal(Scale)  // An int64 that counts units of 10^-scale.
+  | text(Width)     // UTF-8, padded with zeros.
+  | c_text(Width)   // The same, but its last byte is always zero.
+  | bytes(Width)    // Padded with zeros.
 
 // The number of bytes that a field takes up.
 pub fn Storage.width(self) -> Width {
@@ -23,7 +26,7 @@ pub fn Storage.width(self) -> Width {
     :int8 | :uint8 => 1
     :int16 | :uint16 => 2
     :int32 | :uint32 => 4
-    :int64 | :uint64 => 8
+    :int64 | :uint64 | :decimal(_) => 8
     :text(width) | :c_text(width) | :bytes(width) => width
   }
 }

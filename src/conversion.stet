@@ -1,10 +1,14 @@
 // Chooses how a column's values become a field's bytes.
 
-import ./batch { Kind }
+import ./batch { Kind, Scale }
 import ./binding { Storage }
 import ./numbers { Limits }
 
-pub type Conversion = integer(Limits) | string(room: Size, is_text: Bool)
+pub type Conversion =
+  | integer(Limits)
+  | scale_up(factor: Int)
+  | scale_down(divisor: Int, limits: Limits)
+  | string(room: Size, is_text: Bool)
 
 // Returns none if the column can't be bound to that storage.
 pub fn choose(kind: Kind, storage: Storage) -> Conversion? {
@@ -12,19 +16,32 @@ pub fn choose(kind: Kind, storage: Storage) -> Conversion? {
     (:text, :text(width)) => :string(width, true)
     (:text, :c_text(width)) => :string(width - 1, true)
     (:text | :bytes, :bytes(width)) => :string(width, false)
-    (:int, _) => :integer(try limits_of(storage))
+    (:int, _) => from_decimal(0, storage)
+    (:decimal(scale), _) => from_decimal(scale, storage)
     else => none
   }
 }
 
+fn from_decimal(scale: Scale, storage: Storage) -> Conversion? {
+  limits = try limits_of(storage)
+  extra_places = scale_of(storage) - scale
+  if extra_places > 0 { return :scale_up(10.pow(extra_places)) }
+  if extra_places < 0 { return :scale_down(10.pow(-extra_places), limits) }
+  :integer(limits)
+}
+
+fn scale_of(storage: Storage) -> Scale {
+  if storage is :decimal(scale) { scale } else { 0 }
+}
+
 table limits_of(storage: Storage) -> Limits? {
-  :int8   => Limits { low: -0x80, high: 0x7f }
-  :int16  => Limits { low: -0x8000, high: 0x7fff }
-  :int32  => Limits { low: -0x8000_0000, high: 0x7fff_ffff }
-  :int64  => Limits { low: Int.min_value(), high: 0x7fff_ffff_ffff_ffff }
-  :uint8  => Limits { low: 0, high: 0xff }
-  :uint16 => Limits { low: 0, high: 0xffff }
-  :uint32 => Limits { low: 0, high: 0xffff_ffff }
-  :uint64 => Limits { low: 0, high: 0xffff_ffff_ffff_ffff }
-  else    => none
+  :int8                 => Limits { low: -0x80, high: 0x7f }
+  :int16                => Limits { low: -0x8000, high: 0x7fff }
+  :int32                => Limits { low: -0x8000_0000, high: 0x7fff_ffff }
+  :int64 or :decimal(_) => Limits { low: Int.min_value(), high: 0x7fff_ffff_ffff_ffff }
+  :uint8                => Limits { low: 0, high: 0xff }
+  :uint16               => Limits { low: 0, high: 0xffff }
+  :uint32               => Limits { low: 0, high: 0xffff_ffff }
+  :uint64               => Limits { low: 0, high: 0xffff_ffff_ffff_ffff }
+  else                  => none
 }

@@ -4,6 +4,8 @@
 import hint
 import ./batch { Column }
 import ./binding { error_marker, null_marker }
+import ./conversion { Conversion }
+import ./numbers { divide, multiply }
 import ./plan { Step }
 import ./report { Problem, Trouble }
 import ./span { Span }
@@ -32,12 +34,25 @@ data Stored { size: Size, full_length: Size }
 fn whole(size: Size) -> Stored { Stored { size, full_length: size } }
 
 pub fn Job.run(self, edit buffer: [u8], edit findings: Findings) {
-  ints = @column.ints
   match @step.action {
+    :convert(conversion) => @run_conversion(conversion, edit buffer, edit findings)
     :indicate => @indicate(edit buffer, findings)
-    :convert(:integer(limits)) =>
+  }
+}
+
+fn Job.run_conversion(self, conversion: Conversion, edit buffer: [u8], edit findings: Findings) {
+  ints = @column.ints
+  match conversion {
+    :integer(limits) =>
       @to_numbers(edit buffer, edit findings, row => u64.wrap(limits.fit(ints[row])))
-    :convert(:string(room, is_text)) => @copy_strings(room, is_text, edit buffer, edit findings)
+    :scale_up(factor) =>
+      @to_numbers(edit buffer, edit findings, row => u64.wrap(multiply(ints[row], factor)))
+    :scale_down(divisor, limits) => @to_numbers(
+      edit buffer,
+      edit findings,
+      row => u64.wrap(limits.fit(divide(ints[row], divisor))),
+    )
+    :string(room, is_text) => @copy_strings(room, is_text, edit buffer, edit findings)
   }
 }
 

@@ -6,6 +6,7 @@ pub type Status = ok | shortened | failed
 pub type Trouble =
   | shortened(kept: Size, full_length: Size)
   | out_of_range
+  | inexact
   | null_without_indicator
   | length_too_large(full_length: Size)
 
@@ -14,6 +15,7 @@ Trouble is Shown {
     match self {
       :shortened(kept, full_length) => "only {kept} of {full_length} bytes fit"
       :out_of_range => "the number is out of the field's range"
+      :inexact => "the field can't hold all of the number's digits"
       :null_without_indicator => "the value is null, and there's no indicator to say so"
       :length_too_large(full_length) => "the indicator can't hold a length of {full_length}"
     }

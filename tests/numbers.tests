@@ -25,3 +25,14 @@ test "an integer fits up to each end of its storage's range, and no further" {
     }
   }
 }
+
+test "a decimal changes its scale only if no digit is lost" {
+  expect deliver(:decimal(2), :decimal(-1999), :decimal(2)) == stored_int(-1999, :int64)
+  expect deliver(:decimal(2), :decimal(1999), :decimal(4)) == stored_int(199_900, :int64)
+  expect deliver(:decimal(2), :decimal(-1900), :int8) == stored_int(-19, :int8)
+  expect deliver(:decimal(2), :decimal(1999), :decimal(1)) == rejected(:inexact, :int64)
+  expect deliver(:decimal(2), :decimal(-1), :uint8) == rejected(:inexact, :uint8)
+  expect deliver(:decimal(2), :decimal(12_800), :int8) == rejected(:out_of_range, :int8)
+  expect deliver(:int, :int(9), :decimal(18)) == stored_int(9_000_000_000_000_000_000, :int64)
+  expect deliver(:int, :int(10), :decimal(18)) == rejected(:out_of_range, :int64)
+}
