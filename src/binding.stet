@@ -15,6 +15,8 @@ pub type Storage =
   | uint16
   | uint32
   | uint64
+  | float32
+  | float64
   | decimal(Scale)  // An int64 that counts units of 10^-scale.
   | text(Width)     // UTF-8, padded with zeros.
   | c_text(Width)   // The same, but its last byte is always zero.
@@ -25,8 +27,8 @@ pub fn Storage.width(self) -> Width {
   match self {
     :int8 | :uint8 => 1
     :int16 | :uint16 => 2
-    :int32 | :uint32 => 4
-    :int64 | :uint64 | :decimal(_) => 8
+    :int32 | :uint32 | :float32 => 4
+    :int64 | :uint64 | :float64 | :decimal(_) => 8
     :text(width) | :c_text(width) | :bytes(width) => width
   }
 }

@@ -2,12 +2,17 @@
 
 import ./batch { Kind, Scale }
 import ./binding { Storage }
+import ./floats { Precision }
 import ./numbers { Limits }
 
 pub type Conversion =
   | integer(Limits)
   | scale_up(factor: Int)
   | scale_down(divisor: Int, limits: Limits)
+  | int_to_float(Precision)
+  | decimal_to_float(Scale, Precision)
+  | float(Precision)
+  | float_to_units(Scale, Limits)
   | string(room: Size, is_text: Bool)
 
 // Returns none if the column can't be bound to that storage.
@@ -18,16 +23,32 @@ pub fn choose(kind: Kind, storage: Storage) -> Conversion? {
     (:text | :bytes, :bytes(width)) => :string(width, false)
     (:int, _) => from_decimal(0, storage)
     (:decimal(scale), _) => from_decimal(scale, storage)
+    (:float, _) => from_float(storage)
     else => none
   }
 }
 
 fn from_decimal(scale: Scale, storage: Storage) -> Conversion? {
+  if precision_of(storage) is some(precision) {
+    return if scale == 0 { :int_to_float(precision) } else { :decimal_to_float(scale, precision) }
+  }
+
   limits = try limits_of(storage)
   extra_places = scale_of(storage) - scale
   if extra_places > 0 { return :scale_up(10.pow(extra_places)) }
   if extra_places < 0 { return :scale_down(10.pow(-extra_places), limits) }
   :integer(limits)
+}
+
+fn from_float(storage: Storage) -> Conversion? {
+  if precision_of(storage) is some(precision) { return :float(precision) }
+  :float_to_units(scale_of(storage), try limits_of(storage))
+}
+
+table precision_of(storage: Storage) -> Precision? {
+  :float32 => :single
+  :float64 => :double
+  else     => none
 }
 
 fn scale_of(storage: Storage) -> Scale {

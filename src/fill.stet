@@ -5,6 +5,7 @@ import hint
 import ./batch { Column }
 import ./binding { error_marker, null_marker }
 import ./conversion { Conversion }
+import ./floats
 import ./numbers { divide, multiply }
 import ./plan { Step }
 import ./report { Problem, Trouble }
@@ -42,6 +43,7 @@ pub fn Job.run(self, edit buffer: [u8], edit findings: Findings) {
 
 fn Job.run_conversion(self, conversion: Conversion, edit buffer: [u8], edit findings: Findings) {
   ints = @column.ints
+  reals = @column.floats
   match conversion {
     :integer(limits) =>
       @to_numbers(edit buffer, edit findings, row => u64.wrap(limits.fit(ints[row])))
@@ -52,6 +54,17 @@ fn Job.run_conversion(self, conversion: Conversion, edit buffer: [u8], edit find
       edit findings,
       row => u64.wrap(limits.fit(divide(ints[row], divisor))),
     )
+    :int_to_float(precision) =>
+      @to_numbers(edit buffer, edit findings, row => floats.from_int(ints[row], precision))
+    :decimal_to_float(scale, precision) => @to_numbers(
+      edit buffer,
+      edit findings,
+      row => floats.from_decimal(ints[row], scale, precision),
+    )
+    :float(precision) =>
+      @to_numbers(edit buffer, edit findings, row => floats.from_float(reals[row], precision))
+    :float_to_units(scale, limits) =>
+      @to_numbers(edit buffer, edit findings, row => floats.to_units(reals[row], scale, limits))
     :string(room, is_text) => @copy_strings(room, is_text, edit buffer, edit findings)
   }
 }

@@ -2,6 +2,8 @@
 
 import ./report { Trouble }
 
+const powers_of_ten: List<u64> = List.filled_by(20, exponent => u64(10).pow(exponent))
+
 // The values that an integer field can hold.
 pub data Limits { low: Int, high: u64 }
 
@@ -10,6 +12,20 @@ pub inline fn Limits.fit(self, number: Int) -> Int fails Trouble {
 
   if number < @low or number > Int(min(@high, u64(Int.max_value()))) { fail :out_of_range }
   number
+}
+
+// Returns the two's complement of ±digits × 10^zeros. Unlike fit, this reaches all of a u64's
+// range.
+pub inline fn Limits.fit_scaled(self, is_negative: Bool, digits: u64, zeros: Int) -> u64
+    fails Trouble {
+  require zeros >= 0
+
+  if digits == 0 { return 0 }
+  factor = powers_of_ten.get(zeros) else fail :out_of_range
+  magnitude = i128(digits.checked_mul(factor) else fail :out_of_range)
+  number = if is_negative { -magnitude } else { magnitude }
+  if number < @low or number > @high { fail :out_of_range }
+  u64.wrap(number)
 }
 
 pub inline fn multiply(units: Int, factor: Int) -> Int fails Trouble {
