@@ -13,22 +13,25 @@ pub type Conversion =
   | decimal_to_float(Scale, Precision)
   | float(Precision)
   | float_to_units(Scale, Limits)
+  | parse_units(Scale, Limits)
+  | parse_float(Precision)
+  | format_decimal(scale: Scale, room: Size)
+  | format_float(room: Size)
   | string(room: Size, is_text: Bool)
 
 // Returns none if the column can't be bound to that storage.
 pub fn choose(kind: Kind, storage: Storage) -> Conversion? {
-  match (kind, storage) {
-    (:text, :text(width)) => :string(width, true)
-    (:text, :c_text(width)) => :string(width - 1, true)
-    (:text | :bytes, :bytes(width)) => :string(width, false)
-    (:int, _) => from_decimal(0, storage)
-    (:decimal(scale), _) => from_decimal(scale, storage)
-    (:float, _) => from_float(storage)
-    else => none
+  match kind {
+    :int => from_decimal(0, storage)
+    :decimal(scale) => from_decimal(scale, storage)
+    :float => from_float(storage)
+    :text => from_text(storage) else from_bytes(storage)
+    :bytes => from_bytes(storage)
   }
 }
 
 fn from_decimal(scale: Scale, storage: Storage) -> Conversion? {
+  if room_for_text(storage) is some(room) { return :format_decimal(scale, room) }
   if precision_of(storage) is some(precision) {
     return if scale == 0 { :int_to_float(precision) } else { :decimal_to_float(scale, precision) }
   }
@@ -41,8 +44,27 @@ fn from_decimal(scale: Scale, storage: Storage) -> Conversion? {
 }
 
 fn from_float(storage: Storage) -> Conversion? {
+  if room_for_text(storage) is some(room) { return :format_float(room) }
   if precision_of(storage) is some(precision) { return :float(precision) }
   :float_to_units(scale_of(storage), try limits_of(storage))
+}
+
+fn from_text(storage: Storage) -> Conversion? {
+  if room_for_text(storage) is some(room) { return :string(room, is_text: true) }
+  if precision_of(storage) is some(precision) { return :parse_float(precision) }
+  :parse_units(scale_of(storage), try limits_of(storage))
+}
+
+fn from_bytes(storage: Storage) -> Conversion? {
+  if storage is :bytes(width) { :string(width, is_text: false) } else { none }
+}
+
+fn room_for_text(storage: Storage) -> Size? {
+  match storage {
+    :text(width) => width
+    :c_text(width) => width - 1
+    else => none
+  }
 }
 
 table precision_of(storage: Storage) -> Precision? {

@@ -2,11 +2,12 @@
 // make about types. A conversion is lent only its own field's bytes, and can't reach any others.
 
 import hint
-import ./batch { Column }
+import ./batch { Column, Scale }
 import ./binding { error_marker, null_marker }
 import ./conversion { Conversion }
 import ./floats
 import ./numbers { divide, multiply }
+import ./numerals { longest_decimal, parse_float, parse_units, write_decimal, write_float }
 import ./plan { Step }
 import ./report { Problem, Trouble }
 import ./span { Span }
@@ -65,6 +66,15 @@ fn Job.run_conversion(self, conversion: Conversion, edit buffer: [u8], edit find
       @to_numbers(edit buffer, edit findings, row => floats.from_float(reals[row], precision))
     :float_to_units(scale, limits) =>
       @to_numbers(edit buffer, edit findings, row => floats.to_units(reals[row], scale, limits))
+    :parse_units(scale, limits) => @to_numbers(
+      edit buffer,
+      edit findings,
+      row => parse_units(@column.bytes_at(row), scale, limits),
+    )
+    :parse_float(precision) =>
+      @to_numbers(edit buffer, edit findings, row => parse_float(@column.bytes_at(row), precision))
+    :format_decimal(scale, room) => @format_decimals(scale, room, edit buffer, edit findings)
+    :format_float(room) => @format_floats(room, edit buffer, edit findings)
     :string(room, is_text) => @copy_strings(room, is_text, edit buffer, edit findings)
   }
 }
@@ -88,6 +98,31 @@ fn Job.copy_strings(self, room: Size, is_text: Bool, edit buffer: [u8], edit fin
     store_padded(edit field, value[..size])
     Stored { size, full_length: value.size }
   })
+}
+
+fn Job.format_decimals(self, scale: Scale, room: Size, edit buffer: [u8], edit findings: Findings) {
+  var space = [u8(0); longest_decimal]
+  @convert(@step.region.span.width, edit buffer, edit findings, (row, edit field) => {
+    start = write_decimal(@column.ints[row], scale, edit space)
+    @store_numeral(row, space[start..], room, edit field)
+  })
+}
+
+fn Job.format_floats(self, room: Size, edit buffer: [u8], edit findings: Findings) {
+  var numeral = ""
+  @convert(@step.region.span.width, edit buffer, edit findings, (row, edit field) => {
+    write_float(@column.floats[row], edit numeral)
+    @store_numeral(row, numeral, room, edit field)
+  })
+}
+
+// A number is never shortened, since the digits that were left would be another number.
+inline fn Job.store_numeral(self, row: Size, numeral: [u8], room: Size, edit field: [u8]) -> Stored
+    fails Trouble {
+  size = if @column.is_null[row] { 0 } else { numeral.size }
+  if size > room { fail :out_of_range }
+  store_padded(edit field, numeral[..size])
+  whole(size)
 }
 
 // Fills a field of 1, 2, 4 or 8 bytes in each record with the low end of `bits_at(row)`.

@@ -7,6 +7,7 @@ pub type Trouble =
   | shortened(kept: Size, full_length: Size)
   | out_of_range
   | inexact
+  | not_a_number
   | null_without_indicator
   | length_too_large(full_length: Size)
 
@@ -16,6 +17,7 @@ Trouble is Shown {
       :shortened(kept, full_length) => "only {kept} of {full_length} bytes fit"
       :out_of_range => "the number is out of the field's range"
       :inexact => "the field can't hold all of the number's digits"
+      :not_a_number => "the text isn't a number"
       :null_without_indicator => "the value is null, and there's no indicator to say so"
       :length_too_large(full_length) => "the indicator can't hold a length of {full_length}"
     }
