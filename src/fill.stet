@@ -11,7 +11,7 @@ import ./numerals { longest_decimal, parse_float, parse_units, write_decimal, wr
 import ./plan { Step }
 import ./report { Problem, Trouble }
 import ./span { Span }
-import ./strings { fitting_size, store_padded }
+import ./strings { fitting_size, store_padded, store_prefix }
 
 // Every step runs over one block before any starts on the next, so that the block's records stay
 // in the processor's cache.
@@ -91,11 +91,19 @@ fn Job.indicate(self, edit buffer: [u8], findings: Findings) {
   })
 }
 
-fn Job.copy_strings(self, room: Size, is_text: Bool, edit buffer: [u8], edit findings: Findings) {
+simd fn Job.copy_strings(
+  self,
+  room: Size,
+  is_text: Bool,
+  edit buffer: [u8],
+  edit findings: Findings,
+) {
+  heap = @column.heap[..]
+  bounds = @column.bounds[..]
   @convert(@step.region.span.width, edit buffer, edit findings, (row, edit field) => {
-    value = @column.bytes_at(row)
+    value = heap[bounds[row]..bounds[row + 1]]
     size = fitting_size(value, room, is_text)
-    store_padded(edit field, value[..size])
+    store_prefix(edit field, heap[bounds[row]..], size)
     Stored { size, full_length: value.size }
   })
 }

@@ -12,7 +12,34 @@ data Numeral { is_negative: Bool, whole: [u8], fraction: [u8], exponent: Int }
 
 // Returns the bits of an integer that counts units of 10^-scale. Spaces around the number are
 // ignored, since a database pads a CHAR column with them.
-pub fn parse_units(text: [u8], scale: Scale, limits: Limits) -> u64 fails Trouble {
+pub inline fn parse_units(text: [u8], scale: Scale, limits: Limits) -> u64 fails Trouble {
+  (is_negative, body) = split_sign(text)
+  if read_short(body) is some((digits, places)) and places <= scale {
+    return limits.fit_scaled(is_negative, digits, scale - places)
+  }
+
+  parse_any_units(text, scale, limits)
+}
+
+// Reads the usual kind of number in one pass: up to 19 digits, perhaps with a point among them.
+// Returns the digits, and how many of them follow the point.
+inline fn read_short(text: [u8]) -> (u64, Size)? {
+  if text.is_empty() or text.size > 19 { return none }
+  var digits = u64(0), places: Size = 0
+  for index, byte in text {
+    if byte.is_digit() {
+      digits = digits * 10 + u64(byte - '0')
+    } else if byte == '.' and places == 0 and index + 1 < text.size {
+      places = text.size - index - 1
+    } else {
+      return none
+    }
+  }
+
+  (digits, places)
+}
+
+fn parse_any_units(text: [u8], scale: Scale, limits: Limits) -> u64 fails Trouble {
   numeral = split(text.trim()) else fail :not_a_number
   if numeral.is_zero() { return 0 }
 

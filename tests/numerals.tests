@@ -85,3 +85,10 @@ test "a float reads back from its text" (number: F64) {
   text = try written.field[..written.indicator].utf8()
   expect parsed(text, :float64) == stored(number.bits().le_bytes())
 }
+
+// Padding takes a number off the fast path.
+test "padding makes no difference to any short text" {
+  symbols = ["", "0", "7", ".", "-", "e"]
+  text = "{each(symbols)}{each(symbols)}{each(symbols)}{each(symbols)}"
+  expect parsed(text, :decimal(1)) == parsed(" {text}", :decimal(1))
+}
