@@ -32,17 +32,39 @@ pub fn Cursor.new(plan: Plan, batch: Batch) -> Cursor fails WrongColumns {
 // than records, the records after them are left alone. A call that fails writes nothing.
 pub fn Cursor.fetch(edit self, edit buffer: [u8]) -> Report? fails ShortBuffer {
   claim if fails { buffer == old buffer and @next_row == old @next_row }
+  claim (old self).may_change(0, old buffer, buffer)
 
   check_sizes(@plan, [buffer.size])
-  @advance((job, edit findings) => job.run(edit buffer, edit findings))
+  @advance((job, edit findings) => {
+    invariant (old self).may_change(0, old buffer, buffer)
+
+    job.run(edit buffer, edit findings)
+  })
 }
 
 // Like fetch, for bindings that name several buffers.
 pub fn Cursor.fetch_many(edit self, edit buffers: [List<u8>]) -> Report? fails ShortBuffer {
   claim if fails { buffers == old buffers and @next_row == old @next_row }
+  claim (old self).may_change_all(old buffers, buffers)
 
   check_sizes(@plan, buffers.map(buffer => buffer.size))
-  @advance((job, edit findings) => job.run(edit buffers[job.step.region.buffer], edit findings))
+  @advance((job, edit findings) => {
+    invariant (old self).may_change_all(old buffers, buffers)
+
+    job.run(edit buffers[job.step.region.buffer], edit findings)
+  })
+}
+
+// The next fetch may only change bound bytes, and only in the records that it has rows for.
+spec fn Cursor.may_change(self, buffer: Int, before: [u8], after: [u8]) -> Bool {
+  records = min(@plan.capacity, @batch.size - @next_row)
+  after.size == before.size
+    and every at in 0..before.size { after[at] == before[at] or @plan.binds(buffer, at, records) }
+}
+
+spec fn Cursor.may_change_all(self, before: [List<u8>], after: [List<u8>]) -> Bool {
+  after.size == before.size
+    and every buffer in 0..before.size { @may_change(buffer, before[buffer], after[buffer]) }
 }
 
 // The buffers must have room for all of the plan's records, even if fewer rows are left. Otherwise
@@ -58,6 +80,15 @@ fn check_sizes(plan: Plan, sizes: [Size]) fails ShortBuffer {
 }
 
 fn Cursor.advance(edit self, run: fn(Job, edit Findings)) -> Report? {
+  // Each report takes up where the last left off, and they only stop at the end of the batch.
+  claim if result is some(report) {
+    report.first_row == old @next_row
+      and @next_row == report.first_row + report.statuses.size
+      and not report.statuses.is_empty()
+  } else {
+    @next_row == old @next_row and @next_row == @batch.size
+  }
+
   first_row = @next_row
   count = min(@plan.capacity, @batch.size - first_row)
   if count == 0 { return none }

@@ -36,6 +36,8 @@ data Stored { size: Size, full_length: Size }
 fn whole(size: Size) -> Stored { Stored { size, full_length: size } }
 
 pub fn Job.run(self, edit buffer: [u8], edit findings: Findings) {
+  claim only_fields_differ(old buffer, buffer, @step.region.span, @block)
+
   match @step.action {
     :convert(conversion) => @run_conversion(conversion, edit buffer, edit findings)
     :indicate => @indicate(edit buffer, findings)
@@ -209,12 +211,22 @@ inline fn each_field(
   visit: fn(Size, edit [u8]),
 ) {
   require width == span.width, block.first_record + block.size <= span.count
+  claim only_fields_differ(old buffer, buffer, span, block)
 
   stride = span.stride
   var start = span.start(block.first_record)
   for index in 0..block.size {
+    invariant start == span.offset + (block.first_record + index) * stride
+    invariant only_fields_differ(old buffer, buffer, span, block)
+
     visit(index, edit buffer[start..start + width])
     start += stride
+  }
+}
+
+spec fn only_fields_differ(before: [u8], after: [u8], span: Span, block: Block) -> Bool {
+  after.size == before.size and every at in 0..before.size {
+    after[at] == before[at] or span.has(at, block.first_record + block.size)
   }
 }
 

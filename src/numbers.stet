@@ -4,8 +4,8 @@ import ./report { Trouble }
 
 const powers_of_ten: List<u64> = List.filled_by(20, exponent => u64(10).pow(exponent))
 
-// The values that an integer field can hold.
-pub data Limits { low: Int, high: u64 }
+// The values that an integer field can hold, which always include 0.
+pub data Limits { low: Int, high: u64 } where low <= 0
 
 pub inline fn Limits.fit(self, number: Int) -> Int fails Trouble {
   claim if @low <= number <= @high { succeeds and result == number } else { fails }
@@ -19,6 +19,13 @@ pub inline fn Limits.fit(self, number: Int) -> Int fails Trouble {
 pub inline fn Limits.fit_scaled(self, is_negative: Bool, digits: u64, zeros: Int) -> u64
     fails Trouble {
   require zeros >= 0
+  claim if zeros < 20 {
+    exact = (if is_negative { -1 } else { 1 }) * digits * u64(10).pow(zeros)
+    bits = if exact < 0 { exact + (1 << 64) } else { exact }
+    if @low <= exact <= @high { succeeds and result == bits } else { fails }
+  } else {
+    if digits == 0 { succeeds and result == 0 } else { fails }
+  }
 
   if digits == 0 { return 0 }
   factor = powers_of_ten.get(zeros) else fail :out_of_range

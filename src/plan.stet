@@ -44,6 +44,13 @@ pub fn Plan.buffer_size(self, buffer: Size = 0) -> Size {
   size
 }
 
+// Whether a byte belongs to a field or an indicator in one of the first few records.
+pub spec fn Plan.binds(self, buffer: Int, at: Int, records: Int) -> Bool {
+  any step in @steps {
+    step.region.buffer == buffer and step.region.span.has(at, records)
+  }
+}
+
 // This isn't a method, so that the package's users don't get it along with Plan.
 pub fn steps_of(plan: Plan) -> [Step] { plan.steps }
 

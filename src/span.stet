@@ -16,6 +16,11 @@ spec fn Span.touches(self, record: Int, start: Int, end: Int) -> Bool {
   0 <= record < @count and first < end and start < first + @width
 }
 
+// Whether a byte is in one of the span's first few records.
+pub spec fn Span.has(self, at: Int, records: Int) -> Bool {
+  0 <= at - @offset < records * @stride and (at - @offset) % @stride < @width
+}
+
 // Whether record i of one span shares a byte with record j of the other.
 pub spec fn collide(a: Span, i: Int, b: Span, j: Int) -> Bool {
   a_start = a.offset + i * a.stride
