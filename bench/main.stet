@@ -86,6 +86,24 @@ fn time_fetch(fields: [Field], rows: Size, capacity: Size) -> Text {
   "{(best.float_seconds() * 1e9 / F64(rows)).to_fixed(1)} ns a row, {problems} problems"
 }
 
+const checked_records = 10_000
+
+fn separate_arrays(count: Size) -> List<Binding> {
+  var bindings = List<Binding>(), offset = 0
+  for width in 1..=count {
+    bindings.push(Binding { column: width - 1, storage: :text(width), offset, stride: width })
+    offset += width * checked_records
+  }
+
+  bindings
+}
+
+fn time_check(bindings: [Binding]) -> Text {
+  start = Clock.monotonic()
+  plan = Plan.new(List.filled(bindings.size, Kind.int), bindings, checked_records)
+  "{plan.buffer_size()} bytes checked in {Clock.monotonic() - start}"
+}
+
 fn main() {
   for (rows, capacity) in [(50_000, 1), (50_000, 1000), (50_000, 50_000), (2_000_000, 2_000_000)] {
     Console.print("{rows} employees, {capacity} at a time: {time_fetch(employee, rows, capacity)}")
@@ -96,10 +114,6 @@ fn main() {
     Console.print("{name}: {time_fetch([field], 100_000, 1000)}")
   }
 
-  wide = pack(List.filled(1600, employee[1]))
-  start = Clock.monotonic()
-  plan = Plan.new(List.filled(wide.size, Kind.int), wide, 1_000_000)
-  Console.print(
-    "checking {wide.size} bindings for {plan.capacity} records: {Clock.monotonic() - start}"
-  )
+  Console.print("1600 bindings in one record: {time_check(pack(List.filled(1600, employee[1])))}")
+  Console.print("1600 arrays of different strides: {time_check(separate_arrays(1600))}")
 }

@@ -40,6 +40,8 @@ pub spec fn are_apart(a: Span, b: Span) -> Bool {
 pub fn find_collision(a: Span, b: Span) -> (Size, Size)? {
   claim if result is some((i, j)) { collide(a, i, b, j) } else { are_apart(a, b) }
 
+  if a.end() <= b.offset or b.end() <= a.offset { return none }
+
   // The two spans line up again after these many records, so if they ever collide, they do so in
   // the first period of one or the other. With equal strides, that's a single record.
   common = a.stride.gcd(b.stride)

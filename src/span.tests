@@ -36,4 +36,6 @@ test "strides that drift together collide only if there are enough records" {
 test "a trillion records are checked without visiting them" {
   a = Span { offset: 0, stride: 16, width: 4, count: 1 << 40 }
   expect find_collision(a, Span { ..a, offset: 4, stride: 24 }) is none
+  expect find_collision(a, Span { offset: a.end(), stride: (1 << 40) + 1, width: 4, count: 2 })
+    is none
 }
