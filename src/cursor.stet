@@ -35,11 +35,7 @@ pub fn Cursor.fetch(edit self, edit buffer: [u8]) -> Report? fails ShortBuffer {
   claim (old self).may_change(0, old buffer, buffer)
 
   check_sizes(@plan, [buffer.size])
-  @advance((job, edit findings) => {
-    invariant (old self).may_change(0, old buffer, buffer)
-
-    job.run(edit buffer, edit findings)
-  })
+  @advance((job, edit findings) => job.run(edit buffer, edit findings))
 }
 
 // Like fetch, for bindings that name several buffers.

@@ -217,7 +217,6 @@ inline fn each_field(
   var start = span.start(block.first_record)
   for index in 0..block.size {
     invariant start == span.offset + (block.first_record + index) * stride
-    invariant only_fields_differ(old buffer, buffer, span, block)
 
     visit(index, edit buffer[start..start + width])
     start += stride

@@ -53,10 +53,7 @@ fn statuses_of(count: Size, problems: [Problem]) -> List<Status> {
   claim every record in 0..count { is_status(result[record], record, problems) }
 
   var statuses = List.filled(count, Status.ok)
-  for index, problem in problems {
-    invariant statuses.size == count
-    invariant every record in 0..count { is_status(statuses[record], record, problems[..index]) }
-
+  for problem in problems {
     if problem.trouble is not :shortened(_, _) {
       statuses[problem.record] = :failed
     } else if statuses[problem.record] is :ok {

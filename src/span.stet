@@ -50,7 +50,6 @@ pub fn find_collision(a: Span, b: Span) -> (Size, Size)? {
   if find_early_collision(a, b, a_period) is some(records) { return records }
   if find_early_collision(b, a, b_period) is some((j, i)) { return (i, j) }
 
-  prove a_period * a.stride == b_period * b.stride
   prove every i in 0..a.count {
     every j in 0..b.count { not collide(a, i, b, j) }
   } by {
@@ -65,8 +64,6 @@ fn find_early_collision(a: Span, b: Span, limit: Size) -> (Size, Size)? {
   claim if result is some((i, j)) { collide(a, i, b, j) } else { start_apart(a, b, limit) }
 
   for i in 0..min(limit, a.count) {
-    invariant start_apart(a, b, i)
-
     if b.record_touching(a.start(i), a.start(i) + a.width) is some(j) { return (i, j) }
   }
 
