@@ -1,7 +1,6 @@
 // The inner loops. Each one runs a single step over a block of rows, so it has no choices left to
 // make about types. A conversion is lent only its own field's bytes, and can't reach any others.
 
-import hint
 import ./batch { Column, Scale }
 import ./binding { error_marker, null_marker }
 import ./conversion { Conversion }
@@ -179,7 +178,6 @@ inline fn Job.convert(
 
 // The field is cleared, or it would still show the row that the last fetch put there.
 fn Job.reject(self, index: Size, trouble: Trouble, edit field: [u8], edit findings: Findings) {
-  hint.no_inline()
   field.fill(0)
   findings.lengths[index] = error_marker
   if not @column.is_null[@block.first_row + index] { @note(index, trouble, edit findings) }
