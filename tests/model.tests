@@ -4,6 +4,7 @@ import random { Rng }
 import rowbind {
   Batch, Binding, Cursor, Indicator, IndicatorStorage, Kind, Plan, Problem, Storage, Value,
 }
+import ./helpers { expect_same_as_plain }
 import ./plain { Address, Row, addresses, status_of, width_of }
 
 const kinds: List<Kind> = [:int, :decimal(2), :text, :bytes]
@@ -74,31 +75,10 @@ fn allot(edit rng: Rng, edit ends: [Int], width: Int, capacity: Size) -> (Size, 
 }
 
 fn compare(seed: u32, capacity: Size, row_count: Size) {
-  var rng = random.new(seed), batch = Batch.new(kinds)
+  var rng = random.new(seed)
   rows = List.filled_by(row_count, _ => random_row(edit rng))
-  for values in rows { batch.add_row(values) }
   bindings = random_layout(edit rng, capacity)
-  plan = Plan.new(kinds, bindings, capacity)
-  var buffers =
-    List.filled_by(2, buffer => List.filled(plan.buffer_size(buffer) + 40 * rng.below(2), u8(0xaa)))
-  var expected = copy buffers, cursor = Cursor.new(plan, batch)
-  for first_row in 0..row_count by capacity {
-    report = cursor.fetch_many(edit buffers) else panic("there are rows left")
-    expect report.first_row == first_row
-    expect report.statuses.size == min(capacity, row_count - first_row)
-    var problems = List<Problem>()
-    for record, status in report.statuses {
-      row = Row { index: first_row + record, kinds, values: rows[first_row + record] }
-      found = row.deliver(bindings, record, edit expected)
-      expect status == status_of(found)
-      problems.append(found)
-    }
-
-    expect buffers == expected
-    expect report.problems == problems
-  }
-
-  expect cursor.fetch_many(edit buffers) is none
+  expect_same_as_plain(kinds, rows, bindings, capacity, [40 * rng.below(2), 40 * rng.below(2)])
 }
 
 test "every byte, status and problem matches the plain version" {

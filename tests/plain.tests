@@ -1,5 +1,5 @@
 // A slow and obvious version of a fetch, which goes a value at a time and shares no code with the
-// package. It leaves out floats, and numbers that are read from text.
+// package.
 
 import rowbind { Binding, IndicatorStorage, Kind, Problem, Status, Storage, Trouble, Value }
 
@@ -69,20 +69,79 @@ data Cell { bytes: List<u8>, indicator: Int, trouble: Trouble? = none }
 fn convert(kind: Kind, value: Value, binding: Binding) -> Cell fails Trouble {
   storage = binding.storage
   room = width_of(storage) - Int(storage is :c_text(_))
-  match value {
+  is_text = storage is :text(_) | :c_text(_)
+  places = if kind is :decimal(scale) { scale } else { 0 }
+  bytes = match value {
     :null if binding.indicator is none => fail :null_without_indicator
-    :null => Cell { bytes: [], indicator: -1 }
-    :bytes(bytes) => prefix(bytes, room, false)
-    :text(text) => prefix(text, room, storage is not :bytes(_))
-    :int(units) | :decimal(units) => {
-      places = if kind is :decimal(scale) { scale } else { 0 }
-      is_text = storage is :text(_) | :c_text(_)
-      bytes = if is_text { numeral(units, places) } else { integer(units, places, storage) }
-      if bytes.size > room { fail :out_of_range }
-      Cell { bytes, indicator: bytes.size }
-    }
-    :float(_) => panic("the plain version has no floats")
+    :null => return Cell { bytes: [], indicator: -1 }
+    :bytes(raw) => return prefix(raw, room, false)
+    :text(text) if is_text or storage is :bytes(_) => return prefix(text, room, is_text)
+    :text(text) => from_text(text, storage)
+    :int(units) | :decimal(units) => from_units(units, places, storage)
+    :float(number) => from_float(number, storage)
   }
+
+  if bytes.size > room { fail :out_of_range }
+  Cell { bytes, indicator: bytes.size }
+}
+
+fn from_units(units: Int, places: Int, storage: Storage) -> List<u8> fails Trouble {
+  if storage is :text(_) | :c_text(_) { return numeral(units, places) }
+  if storage is not :float32 | :float64 { return integer(units, places, storage) }
+  var odd_part = i128(units).abs()
+  while odd_part > 0 and odd_part % 2 == 0 { odd_part /= 2 }
+  if places == 0 and odd_part >= 1 << (if storage is :float32 { 24 } else { 53 }) { fail :inexact }
+  from_text(numeral(units, places).utf8_lossy(), storage)
+}
+
+fn from_float(number: F64, storage: Storage) -> List<u8> fails Trouble {
+  narrow = F32(number)
+  is_lost = narrow.is_finite() != number.is_finite() or (narrow == 0.0) != (number == 0.0)
+  match storage {
+    :text(_) | :c_text(_) =>
+      concat([if number.bits() == u64(1) << 63 { "-" } else { "" }, "{number}"])
+    :float64 => little_endian(number.bits(), 8)
+    :float32 if is_lost => fail :out_of_range
+    :float32 => little_endian(narrow.bits(), 4)
+    _ if not number.is_finite() => fail :out_of_range
+    _ if number == number.floor() => from_text(number.to_fixed(0), storage)
+    else => from_text("{number}", storage)
+  }
+}
+
+fn from_text(padded: Str, storage: Storage) -> List<u8> fails Trouble {
+  text = padded.trim()
+  is_float = storage is :float32 | :float64
+  if is_float and text.to_inf_or_nan() is some(special) { return from_float(special, storage) }
+  (digits, exponent) = significant_digits(text) else fail :not_a_number
+  if is_float {
+    nearest = if storage is :float32 {
+      text.to_f32().map(narrow => F64(narrow))
+    } else {
+      text.to_float()
+    }
+
+    number = nearest else fail :out_of_range
+    if number == 0.0 and not digits.is_empty() { fail :out_of_range }
+    return from_float(number, storage)
+  }
+
+  if digits.is_empty() { return in_range(0, storage) }
+  zeros = exponent + scale_of(storage)
+  if zeros < 0 { fail :inexact }
+  magnitude = i128((digits + "0".repeat(min(zeros, 20))).to_u64() else fail :out_of_range)
+  in_range(if text.starts_with("-") { -magnitude } else { magnitude }, storage)
+}
+
+// Returns a number's digits without the zeros at their end, and the power of ten that they count.
+fn significant_digits(text: Str) -> (Text, Int)? {
+  unsigned = (text.strip_prefix("-") else text.trim_prefix("+")).lower_ascii()
+  (mantissa, power) = unsigned.cut('e')
+  (whole, fraction) = mantissa.cut('.')
+  digits = whole + (fraction else "")
+  if digits.is_empty() or not digits.bytes.all(byte => byte.is_digit()) { return none }
+  kept = digits.trim_end_chars("0")
+  (kept, (try (power else "0").to_int()) + whole.size - kept.size)
 }
 
 fn prefix(value: [u8], room: Int, is_text: Bool) -> Cell {
@@ -104,9 +163,16 @@ fn numeral(units: Int, places: Int) -> List<u8> {
 }
 
 fn integer(units: Int, places: Int, storage: Storage) -> List<u8> fails Trouble {
-  scaled = i128(units) * 10.pow(if storage is :decimal(scale) { scale } else { 0 })
+  scaled = i128(units) * 10.pow(scale_of(storage))
   if scaled % 10.pow(places) != 0 { fail :inexact }
-  number = scaled / 10.pow(places)
+  in_range(scaled / 10.pow(places), storage)
+}
+
+fn scale_of(storage: Storage) -> Int {
+  if storage is :decimal(scale) { scale } else { 0 }
+}
+
+fn in_range(number: i128, storage: Storage) -> List<u8> fails Trouble {
   count = i128(1) << (8 * width_of(storage))
   low = if storage is :uint8 | :uint16 | :uint32 | :uint64 { 0 } else { -count / 2 }
   if not (low <= number < low + count) { fail :out_of_range }
