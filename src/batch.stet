@@ -1,5 +1,8 @@
-// The rows that a query returned. They're kept by column, so that a fetch can run one conversion
-// over many rows without looking at each value's type.
+// The rows that a query returned. They're kept in pages of 64, and by column within a page, so that
+// a fetch can run one conversion over many rows without looking at each value's type.
+
+import ./arena { Arena }
+import ./copying { Copier }
 
 // How many of a decimal's digits come after the point. 10^18 is the largest power of ten in an Int.
 pub type Scale = Int where 0 <= it <= 18
@@ -21,90 +24,125 @@ BadRow is Shown {
   }
 }
 
-// Only the lists for the column's kind are used. A null is held as 0 or as no bytes, so a row has
-// the same index in each list.
-pub type Column {
-  pub readonly kind: Kind,
-  pub readonly is_null: List<Bool> = [],
-  pub readonly has_nulls: Bool = false,
-  pub readonly ints: List<Int> = [],
-  pub readonly floats: List<F64> = [],
-  // Row i's text or bytes are heap[bounds[i]..bounds[i + 1]].
-  pub readonly heap: List<u8> = [],
-  pub readonly bounds: List<Size> = [0],
+pub const page_size = 64
+
+// A row's position in its page.
+pub type Lane = Int where 0 <= it < page_size
+
+// One column of one page. A cell has the bits of a number, or a handle for the batch's arena. A
+// null has a cell of 0, and its lane's bit is set in `nulls`.
+pub data Chunk {
+  cells: [u64; page_size] = [0; page_size],
+  nulls: u64 = 0,
+  kind: Kind,
+  copier: Copier = Copier.new(),
 }
 
-pub type Batch { columns: List<Column>, pub readonly size: Size }
+pub inline fn Chunk.is_null(self, lane: Lane) -> Bool { (@nulls >> lane) & 1 == 1 }
+
+pub type Batch {
+  kinds: List<Kind>,
+  // Each page has a chunk for each column.
+  chunks: List<Chunk>,
+  arena: Arena,
+  pub readonly size: Size,
+}
 
 pub fn Batch.new(kinds: [Kind]) -> Batch {
-  Batch { columns: kinds.map(kind => Column { kind }), size: 0 }
+  Batch { kinds, chunks: [], arena: Arena.new(), size: 0 }
 }
 
 // Adds a row, which has a value for each column. A row that's refused changes nothing.
-pub fn Batch.add_row(edit self, values: [Value]) fails BadRow {
-  claim if fails { identical(self, old self) } else { @size == old @size + 1 }
+pub simd fn Batch.add_row(edit self, values: [Value]) fails BadRow {
+  claim @size == old @size + if fails { 0 } else { 1 }
 
-  if values.size != @columns.size { fail :wrong_count(@columns.size, values.size) }
-  for index, value in values {
-    if not can_hold(@columns[index].kind, value) { fail :wrong_kind(index) }
+  if values.size != @kinds.size { fail :wrong_count(@kinds.size, values.size) }
+  lane = @size % page_size
+  if lane == 0 { @add_page() }
+  @arena.prefetch()
+  used = @arena.used
+  var next: Size = 0
+  while put_values(values, next, lane, edit @chunks[@chunks.size - values.size..], edit @arena)
+      is some(column) {
+    edit chunk = @chunks[@chunks.size - values.size + column]
+    match values[column] {
+      :text(text) if chunk.kind is :text => chunk.cells[lane] = @arena.add(text)
+      :bytes(bytes) if chunk.kind is :bytes => chunk.cells[lane] = @arena.add(bytes)
+      else => {
+        @take_back(lane, used)
+        fail :wrong_kind(column)
+      }
+    }
+
+    next = column + 1
   }
 
-  for index, value in values { @columns[index].push(value) }
   @size += 1
 }
 
 // Removes the rows, and keeps their memory for the next ones.
 pub fn Batch.clear(edit self) {
-  for edit column in @columns { column.clear() }
+  @chunks.clear()
+  @arena.rewind(0)
   @size = 0
 }
 
-// This isn't a method, so that the package's users don't get it along with Batch.
-pub fn columns_of(batch: Batch) -> [Column] { batch.columns }
+// These aren't methods, so that the package's users don't get them along with Batch.
+pub fn kinds_of(batch: Batch) -> [Kind] { batch.kinds }
+pub fn arena_of(batch: Batch) -> read Arena { batch.arena }
 
-// Returns a row's value in a column of text or bytes.
-pub fn Column.bytes_at(self, row: Size) -> [u8] { @heap[@bounds[row]..@bounds[row + 1]] }
-
-table can_hold(kind: Kind, value: Value) -> Bool {
-  _           | :null       => true
-  :int        | :int(_)     => true
-  :decimal(_) | :decimal(_) => true
-  :float      | :float(_)   => true
-  :text       | :text(_)    => true
-  :bytes      | :bytes(_)   => true
-  _           | _           => false
+// Returns the chunk that has a row's value for each column.
+pub fn page_of(batch: Batch, row: Size) -> [Chunk] {
+  batch.chunks.chunk(row / page_size, batch.kinds.size)
 }
 
-fn Column.push(edit self, value: Value) {
-  @is_null.push(value is :null)
-  match value {
-    :null => @push_null()
-    :int(number) | :decimal(number) => @ints.push(number)
-    :float(number) => @floats.push(number)
-    :text(text) => @push_bytes(text)
-    :bytes(bytes) => @push_bytes(bytes)
+fn Batch.add_page(edit self) {
+  for kind in @kinds { @chunks.push(Chunk { kind }) }
+}
+
+// Stores a row's values from column `first` on. If one is of the wrong kind or needs more room, it
+// stops and returns that column. It makes no calls, so that its variables can stay in registers,
+// and it isn't a match, whose jump is slower than these tests.
+inline fn put_values(
+  values: [Value],
+  first: Size,
+  lane: Lane,
+  edit page: [Chunk],
+  edit arena: Arena,
+) -> Size? {
+  require page.size == values.size
+
+  for column in first..values.size {
+    value = values[column]
+    edit chunk = page[column]
+    if chunk.kind is :text and value is :text(text) {
+      chunk.cells[lane] = arena.try_add(text, edit chunk.copier) else return column
+    } else if chunk.kind is :int and value is :int(number) {
+      chunk.cells[lane] = u64.wrap(number)
+    } else if chunk.kind is :decimal(_) and value is :decimal(units) {
+      chunk.cells[lane] = u64.wrap(units)
+    } else if chunk.kind is :float and value is :float(real) {
+      chunk.cells[lane] = real.bits()
+    } else if value is :null {
+      chunk.nulls |= u64(1) << lane
+    } else if chunk.kind is :bytes and value is :bytes(bytes) {
+      chunk.cells[lane] = arena.try_add(bytes, edit chunk.copier) else return column
+    } else {
+      return column
+    }
   }
+
+  none
 }
 
-fn Column.push_null(edit self) {
-  @has_nulls = true
-  match @kind {
-    :int | :decimal(_) => @ints.push(0)
-    :float => @floats.push(0.0)
-    :text | :bytes => @push_bytes([])
+// Undoes the part of a refused row that was stored. That's quicker than checking each row first.
+fn Batch.take_back(edit self, lane: Lane, used: Size) {
+  last_page = @chunks.size - @kinds.size
+  for edit chunk in @chunks[last_page..] {
+    chunk.cells[lane] = 0
+    chunk.nulls &= ~(u64(1) << lane)
   }
-}
 
-fn Column.push_bytes(edit self, bytes: [u8]) {
-  @heap.extend(bytes)
-  @bounds.push(@heap.size)
-}
-
-fn Column.clear(edit self) {
-  @is_null.clear()
-  @has_nulls = false
-  @ints.clear()
-  @floats.clear()
-  @heap.clear()
-  @bounds.truncate(1)
+  if lane == 0 { @chunks.truncate(last_page) }
+  @arena.rewind(used)
 }

@@ -1,7 +1,7 @@
 // Delivers a batch's rows, one array of records at a time.
 
-import ./batch { Batch, columns_of }
-import ./fill { Block, Findings, Job, block_size }
+import ./batch { Batch, arena_of, kinds_of, page_of, page_size }
+import ./fill { Block, Findings, Job }
 import ./plan { Plan, steps_of }
 import ./report { Report, summarize }
 
@@ -24,7 +24,7 @@ pub type Cursor { plan: read Plan, batch: read Batch, pub readonly next_row: Siz
   where next_row <= batch.size
 
 pub fn Cursor.new(plan: Plan, batch: Batch) -> Cursor fails WrongColumns {
-  if columns_of(batch).map(column => column.kind) != plan.kinds { fail WrongColumns {} }
+  if kinds_of(batch) != plan.kinds { fail WrongColumns {} }
   Cursor { plan, batch, next_row: 0 }
 }
 
@@ -89,17 +89,21 @@ fn Cursor.advance(edit self, run: fn(Job, edit Findings)) -> Report? {
   count = min(@plan.capacity, @batch.size - first_row)
   if count == 0 { return none }
 
-  var findings = Findings.new()
-  for first_record in 0..count by block_size {
+  var findings = Findings.new(), done: Size = 0
+  while done < count {
+    row = first_row + done
     block = Block {
-      first_row: first_row + first_record,
-      first_record,
-      size: min(block_size, count - first_record),
+      first_row: row,
+      first_record: done,
+      size: min(page_size - row % page_size, count - done),
     }
 
+    page = page_of(@batch, row)
     for step in steps_of(@plan) {
-      run(Job { step, column: columns_of(@batch)[step.column], block }, edit findings)
+      run(Job { step, chunk: page[step.column], arena: arena_of(@batch), block }, edit findings)
     }
+
+    done += block.size
   }
 
   @next_row += count

@@ -1,7 +1,8 @@
 // The inner loops. Each one runs a single step over a block of rows, so it has no choices left to
 // make about types. A conversion is lent only its own field's bytes, and can't reach any others.
 
-import ./batch { Column, Scale }
+import ./arena { Arena, start_of }
+import ./batch { Chunk, Lane, Scale, page_size }
 import ./binding { error_marker, null_marker }
 import ./conversion { Conversion }
 import ./floats
@@ -13,21 +14,22 @@ import ./span { Span }
 import ./strings { fitting_size, store_padded, store_prefix }
 
 // Every step runs over one block before any starts on the next, so that the block's records stay
-// in the processor's cache.
-pub const block_size = 128
+// in the processor's cache. A block's rows are all in one page.
+pub data Block { first_row: Size, first_record: Size, size: Size }
+  where first_row % page_size + size <= page_size
 
-pub data Block { first_row: Size, first_record: Size, size: Size } where size <= block_size
+inline fn Block.lane(self, index: Size) -> Lane { @first_row % page_size + index }
 
 // What the steps of one fetch have found.
 pub type Findings {
   // The latest conversion leaves these for the indicator step that follows it.
-  lengths: [Int; block_size],
+  lengths: [Int; page_size],
   pub problems: List<Problem>,
 }
 
-pub fn Findings.new() -> Findings { Findings { lengths: [0; block_size], problems: [] } }
+pub fn Findings.new() -> Findings { Findings { lengths: [0; page_size], problems: [] } }
 
-pub data Job { step: read Step, column: read Column, block: Block }
+pub data Job { step: read Step, chunk: read Chunk, arena: read Arena, block: Block }
 
 // A field holds the first `size` bytes of a value that has `full_length`.
 data Stored { size: Size, full_length: Size }
@@ -44,36 +46,37 @@ pub fn Job.run(self, edit buffer: [u8], edit findings: Findings) {
 }
 
 fn Job.run_conversion(self, conversion: Conversion, edit buffer: [u8], edit findings: Findings) {
-  ints = @column.ints
-  reals = @column.floats
   match conversion {
     :integer(limits) =>
-      @to_numbers(edit buffer, edit findings, row => u64.wrap(limits.fit(ints[row])))
+      @to_numbers(edit buffer, edit findings, cell => u64.wrap(limits.fit(Int.wrap(cell))))
     :scale_up(factor) =>
-      @to_numbers(edit buffer, edit findings, row => u64.wrap(multiply(ints[row], factor)))
+      @to_numbers(edit buffer, edit findings, cell => u64.wrap(multiply(Int.wrap(cell), factor)))
     :scale_down(divisor, limits) => @to_numbers(
       edit buffer,
       edit findings,
-      row => u64.wrap(limits.fit(divide(ints[row], divisor))),
+      cell => u64.wrap(limits.fit(divide(Int.wrap(cell), divisor))),
     )
     :int_to_float(precision) =>
-      @to_numbers(edit buffer, edit findings, row => floats.from_int(ints[row], precision))
+      @to_numbers(edit buffer, edit findings, cell => floats.from_int(Int.wrap(cell), precision))
     :decimal_to_float(scale, precision) => @to_numbers(
       edit buffer,
       edit findings,
-      row => floats.from_decimal(ints[row], scale, precision),
+      cell => floats.from_decimal(Int.wrap(cell), scale, precision),
     )
-    :float(precision) =>
-      @to_numbers(edit buffer, edit findings, row => floats.from_float(reals[row], precision))
-    :float_to_units(scale, limits) =>
-      @to_numbers(edit buffer, edit findings, row => floats.to_units(reals[row], scale, limits))
-    :parse_units(scale, limits) => @to_numbers(
+    :float(precision) => @to_numbers(
       edit buffer,
       edit findings,
-      row => parse_units(@column.bytes_at(row), scale, limits),
+      cell => floats.from_float(F64.from_bits(cell), precision),
     )
+    :float_to_units(scale, limits) => @to_numbers(
+      edit buffer,
+      edit findings,
+      cell => floats.to_units(F64.from_bits(cell), scale, limits),
+    )
+    :parse_units(scale, limits) =>
+      @to_numbers(edit buffer, edit findings, cell => parse_units(@arena.get(cell), scale, limits))
     :parse_float(precision) =>
-      @to_numbers(edit buffer, edit findings, row => parse_float(@column.bytes_at(row), precision))
+      @to_numbers(edit buffer, edit findings, cell => parse_float(@arena.get(cell), precision))
     :format_decimal(scale, room) => @format_decimals(scale, room, edit buffer, edit findings)
     :format_float(room) => @format_floats(room, edit buffer, edit findings)
     :string(room, is_text) => @copy_strings(room, is_text, edit buffer, edit findings)
@@ -81,12 +84,13 @@ fn Job.run_conversion(self, conversion: Conversion, edit buffer: [u8], edit find
 }
 
 fn Job.indicate(self, edit buffer: [u8], findings: Findings) {
-  is_null = @column.is_null[@block.first_row..][..@block.size]
   with_constant_width(@step.region.span.width, width => {
     each_field(@step.region.span, width, @block, edit buffer, (index, edit field) => {
       store_low_bytes(
         edit field,
-        u64.wrap(if is_null[index] { null_marker } else { findings.lengths[index] }),
+        u64.wrap(
+          if @chunk.is_null(@block.lane(index)) { null_marker } else { findings.lengths[index] }
+        ),
       )
     })
   })
@@ -99,51 +103,52 @@ simd fn Job.copy_strings(
   edit buffer: [u8],
   edit findings: Findings,
 ) {
-  heap = @column.heap[..]
-  bounds = @column.bounds[..]
-  @convert(@step.region.span.width, edit buffer, edit findings, (row, edit field) => {
-    value = heap[bounds[row]..bounds[row + 1]]
+  @convert(@step.region.span.width, edit buffer, edit findings, (lane, edit field) => {
+    cell = @chunk.cells[lane]
+    value = @arena.get(cell)
     size = fitting_size(value, room, is_text)
-    store_prefix(edit field, heap[bounds[row]..], size)
+    store_prefix(edit field, @arena.bytes[start_of(cell)..], size)
     Stored { size, full_length: value.size }
   })
 }
 
 fn Job.format_decimals(self, scale: Scale, room: Size, edit buffer: [u8], edit findings: Findings) {
   var space = [u8(0); longest_decimal]
-  @convert(@step.region.span.width, edit buffer, edit findings, (row, edit field) => {
-    start = write_decimal(@column.ints[row], scale, edit space)
-    @store_numeral(row, space[start..], room, edit field)
+  @convert(@step.region.span.width, edit buffer, edit findings, (lane, edit field) => {
+    cell = @chunk.cells[lane]
+    start = write_decimal(Int.wrap(cell), scale, edit space)
+    @store_numeral(lane, space[start..], room, edit field)
   })
 }
 
 fn Job.format_floats(self, room: Size, edit buffer: [u8], edit findings: Findings) {
   var numeral = ""
-  @convert(@step.region.span.width, edit buffer, edit findings, (row, edit field) => {
-    write_float(@column.floats[row], edit numeral)
-    @store_numeral(row, numeral, room, edit field)
+  @convert(@step.region.span.width, edit buffer, edit findings, (lane, edit field) => {
+    cell = @chunk.cells[lane]
+    write_float(F64.from_bits(cell), edit numeral)
+    @store_numeral(lane, numeral, room, edit field)
   })
 }
 
 // A number is never shortened, since the digits that were left would be another number.
-inline fn Job.store_numeral(self, row: Size, numeral: [u8], room: Size, edit field: [u8]) -> Stored
+inline fn Job.store_numeral(self, lane: Lane, numeral: [u8], room: Size, edit field: [u8]) -> Stored
     fails Trouble {
-  size = if @column.is_null[row] { 0 } else { numeral.size }
+  size = if @chunk.is_null(lane) { 0 } else { numeral.size }
   if size > room { fail :out_of_range }
   store_padded(edit field, numeral[..size])
   whole(size)
 }
 
-// Fills a field of 1, 2, 4 or 8 bytes in each record with the low end of `bits_at(row)`.
+// Fills a field of 1, 2, 4 or 8 bytes in each record with the low end of `bits_of(cell)`.
 inline fn Job.to_numbers(
   self,
   edit buffer: [u8],
   edit findings: Findings,
-  bits_at: fn(Size) -> u64 fails Trouble,
+  bits_of: fn(u64) -> u64 fails Trouble,
 ) {
   with_constant_width(@step.region.span.width, width => {
-    @convert(width, edit buffer, edit findings, (row, edit field) => {
-      store_low_bytes(edit field, bits_at(row))
+    @convert(width, edit buffer, edit findings, (lane, edit field) => {
+      store_low_bytes(edit field, bits_of(@chunk.cells[lane]))
       whole(width)
     })
   })
@@ -155,12 +160,11 @@ inline fn Job.convert(
   width: Size,
   edit buffer: [u8],
   edit findings: Findings,
-  write: fn(Size, edit [u8]) -> Stored fails Trouble,
+  write: fn(Lane, edit [u8]) -> Stored fails Trouble,
 ) {
-  first_row = @block.first_row
   max_length = @step.indicator?.max_length else Int.max_value()
   each_field(@step.region.span, width, @block, edit buffer, (index, edit field) => {
-    stored = write(first_row + index, edit field) catch trouble {
+    stored = write(@block.lane(index), edit field) catch trouble {
       @reject(index, trouble, edit field, edit findings)
       return
     }
@@ -173,19 +177,19 @@ inline fn Job.convert(
     }
   })
 
-  if @column.has_nulls and @step.indicator is none { @reject_nulls(edit findings) }
+  if @chunk.nulls != 0 and @step.indicator is none { @reject_nulls(edit findings) }
 }
 
 // The field is cleared, or it would still show the row that the last fetch put there.
 fn Job.reject(self, index: Size, trouble: Trouble, edit field: [u8], edit findings: Findings) {
   field.fill(0)
   findings.lengths[index] = error_marker
-  if not @column.is_null[@block.first_row + index] { @note(index, trouble, edit findings) }
+  if not @chunk.is_null(@block.lane(index)) { @note(index, trouble, edit findings) }
 }
 
 fn Job.reject_nulls(self, edit findings: Findings) {
-  for index, is_null in @column.is_null[@block.first_row..][..@block.size] {
-    if is_null { @note(index, :null_without_indicator, edit findings) }
+  for index in 0..@block.size {
+    if @chunk.is_null(@block.lane(index)) { @note(index, :null_without_indicator, edit findings) }
   }
 }
 

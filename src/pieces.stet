@@ -1,6 +1,6 @@
 // Reads one oversized value in pieces, through a buffer of any size.
 
-import ./batch { Batch, columns_of }
+import ./batch { Batch, arena_of, kinds_of, page_of, page_size }
 import ./strings { fitting_size }
 
 pub type PieceError = no_such_value | not_text_or_bytes | bad_start | no_room
@@ -25,13 +25,14 @@ pub type Pieces { rest: [u8], is_text: Bool }
 // start at the size that was kept.
 pub fn Pieces.open(batch: Batch, row: Size, column: Size, start: Size = 0) -> Pieces?
     fails PieceError {
-  source = columns_of(batch).get(column) else fail :no_such_value
+  kind = kinds_of(batch).get(column) else fail :no_such_value
   if row >= batch.size { fail :no_such_value }
-  if source.kind is not :text | :bytes { fail :not_text_or_bytes }
-  if source.is_null[row] { return none }
+  if kind is not :text | :bytes { fail :not_text_or_bytes }
+  chunk = page_of(batch, row)[column]
+  if chunk.is_null(row % page_size) { return none }
 
-  value = source.bytes_at(row)
-  is_text = source.kind is :text
+  value = arena_of(batch).get(chunk.cells[row % page_size])
+  is_text = kind is :text
   if start > value.size or fitting_size(value, start, is_text) != start { fail :bad_start }
   Pieces { rest: value[start..], is_text }
 }

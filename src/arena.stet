@@ -1,0 +1,58 @@
+// Keeps all of a batch's text and bytes end to end in one list.
+
+import ./copying { Copier }
+
+// There are this many spare bytes before the first value and after the last, so that a conversion
+// can read whole words and vectors around a value, and mask off what isn't part of it.
+pub const margin = 192
+
+// Says where a value is. The low 16 bits are its size, and the rest are its offset from the first
+// margin. A value of `long_size` or more has its real size in the 8 bytes before it. 0 is empty.
+pub type Handle = u64
+
+pub const long_size = 0xffff
+
+pub inline fn start_of(handle: Handle) -> Size { margin + Int(handle >> 16) }
+
+// The size of a value, or `long_size` if that's less.
+pub inline fn short_size_of(handle: Handle) -> Size { Int(handle & long_size) }
+
+// The list is lengthened this much at a time, so that most values needn't change its size.
+const growth = 4096
+
+pub type Arena { pub readonly bytes: List<u8>, pub readonly used: Size }
+
+pub fn Arena.new() -> Arena { Arena { bytes: List.filled(2 * margin, u8(0)), used: 0 } }
+
+pub fn Arena.add(edit self, value: [u8]) -> Handle {
+  offset = @used + if value.size >= long_size { 8 } else { 0 }
+  @used = offset + value.size
+  @bytes.grow_to(@used + 2 * margin + min(@used, growth), 0)
+  if value.size >= long_size { @bytes.store_le64(margin + offset - 8, u64(value.size)) }
+  @bytes[margin + offset..][..value.size].copy_from(value)
+  u64(offset) << 16 | u64(min(value.size, long_size))
+}
+
+// Like add, but returns none if the value is long, or the list would have to be lengthened.
+pub inline fn Arena.try_add(edit self, value: [u8], edit copier: Copier) -> Handle? {
+  offset = @used
+  end = offset + value.size
+  if end + 2 * margin > @bytes.size or value.size >= long_size { return none }
+  copier.run(edit @bytes[margin + offset..][..value.size], value)
+  @used = end
+  u64(offset) << 16 | u64(value.size)
+}
+
+// Asks the processor for the memory that values will soon be copied to.
+pub inline fn Arena.prefetch(self) {
+  for line in 0..4 { @bytes.prefetch(@used + 1024 + 64 * line) }
+}
+
+pub fn Arena.get(self, handle: Handle) -> [u8] {
+  start = start_of(handle)
+  size = short_size_of(handle)
+  @bytes[start..][..if size < long_size { size } else { Int(@bytes.load_le64(start - 8)) }]
+}
+
+// Forgets the values that were added since `used` had this value.
+pub fn Arena.rewind(edit self, used: Size) { @used = used }
