@@ -1,9 +1,11 @@
 // Delivers a batch's rows, one array of records at a time.
 
 import ./batch { Batch, arena_of, kinds_of, page_of, page_size }
-import ./fill { Block, Findings, Job }
+import ./fill { store }
+import ./lanes { Lanes }
 import ./plan { Plan, steps_of }
-import ./report { Report, summarize }
+import ./report { Problem, Report, summarize }
+import ./staging { Block, Job, Stage }
 
 pub data WrongColumns {}
 
@@ -35,7 +37,7 @@ pub fn Cursor.fetch(edit self, edit buffer: [u8]) -> Report? fails ShortBuffer {
   claim (old self).may_change(0, old buffer, buffer)
 
   check_sizes(@plan, [buffer.size])
-  @advance((job, edit findings) => job.run(edit buffer, edit findings))
+  @advance((job, stage) => store(job, stage, edit buffer))
 }
 
 // Like fetch, for bindings that name several buffers.
@@ -44,10 +46,10 @@ pub fn Cursor.fetch_many(edit self, edit buffers: [List<u8>]) -> Report? fails S
   claim (old self).may_change_all(old buffers, buffers)
 
   check_sizes(@plan, buffers.map(buffer => buffer.size))
-  @advance((job, edit findings) => {
+  @advance((job, stage) => {
     invariant (old self).may_change_all(old buffers, buffers)
 
-    job.run(edit buffers[job.step.region.buffer], edit findings)
+    store(job, stage, edit buffers[job.step.region.buffer])
   })
 }
 
@@ -75,7 +77,7 @@ fn check_sizes(plan: Plan, sizes: [Size]) fails ShortBuffer {
   }
 }
 
-fn Cursor.advance(edit self, run: fn(Job, edit Findings)) -> Report? {
+fn Cursor.advance(edit self, write: fn(Job, Stage)) -> Report? {
   // Each report takes up where the last left off, and they only stop at the end of the batch.
   claim if result is some(report) {
     report.first_row == old @next_row
@@ -89,23 +91,21 @@ fn Cursor.advance(edit self, run: fn(Job, edit Findings)) -> Report? {
   count = min(@plan.capacity, @batch.size - first_row)
   if count == 0 { return none }
 
-  var findings = Findings.new(), done: Size = 0
+  var stage = Stage.new(), problems = List<Problem>(), done: Size = 0
   while done < count {
     row = first_row + done
-    block = Block {
-      first_row: row,
-      first_record: done,
-      size: min(page_size - row % page_size, count - done),
-    }
-
+    lanes = Lanes { first: row % page_size, end: min(row % page_size + count - done, page_size) }
+    block = Block { first_row: row, first_record: done, lanes }
     page = page_of(@batch, row)
     for step in steps_of(@plan) {
-      run(Job { step, chunk: page[step.column], arena: arena_of(@batch), block }, edit findings)
+      job = Job { step, chunk: page[step.column], arena: arena_of(@batch), block }
+      if step.action is :convert(conversion) { stage.convert(job, conversion, edit problems) }
+      write(job, stage)
     }
 
-    done += block.size
+    done += block.size()
   }
 
   @next_row += count
-  summarize(first_row, count, take findings.problems)
+  summarize(first_row, count, problems)
 }

@@ -7,10 +7,16 @@ const powers_of_ten: List<u64> = List.filled_by(20, exponent => u64(10).pow(expo
 // The values that an integer field can hold, which always include 0.
 pub data Limits { low: Int, high: u64 } where low <= 0
 
+pub inline fn Limits.has(self, number: Int) -> Bool {
+  claim result == (@low <= number <= @high)
+
+  (number >= @low) & (number <= Int(min(@high, u64(Int.max_value()))))
+}
+
 pub inline fn Limits.fit(self, number: Int) -> Int fails Trouble {
   claim if @low <= number <= @high { succeeds and result == number } else { fails }
 
-  if number < @low or number > Int(min(@high, u64(Int.max_value()))) { fail :out_of_range }
+  if not @has(number) { fail :out_of_range }
   number
 }
 

@@ -1,0 +1,256 @@
+// Converts one binding's values for a block of rows, ready to be stored. Nothing here can reach an
+// application's buffer.
+//
+// Most conversions have two forms. The quick one runs on every lane without a branch, and says
+// whether it's sure of its answer. The exact one then takes the few values that are left in doubt,
+// and is the only one that reports trouble.
+
+import ./arena { Arena, long_size, short_size_of }
+import ./batch { Chunk, Lane, Scale, page_size }
+import ./binding { error_marker, null_marker }
+import ./conversion { Conversion }
+import ./floats
+import ./lanes { Lanes, Words, each_lane, map_lanes }
+import ./numbers { divide, multiply }
+import ./numerals { longest_decimal, parse_float, parse_units, write_decimal, write_float }
+import ./plan { Step }
+import ./report { Problem, Trouble }
+import ./strings { fitting_size }
+
+// Some rows of one page. Every step runs over one block before any starts on the next, so that the
+// block's records stay in the processor's cache.
+pub data Block { first_row: Size, first_record: Size, lanes: Lanes }
+
+pub inline fn Block.size(self) -> Size { @lanes.end - @lanes.first }
+
+pub data Job { step: read Step, chunk: read Chunk, arena: read Arena, block: Block }
+
+// The longest numeral is a float's, at 25 bytes.
+pub const numeral_words = 4
+
+// What the latest conversion made of each lane.
+pub type Stage { rows: [Words; 1 + numeral_words] }
+
+pub fn Stage.new() -> Stage { Stage { rows: [[0; page_size]; 1 + numeral_words] } }
+
+// The bits of each indicator.
+pub inline fn Stage.lengths(self) -> read Words { @rows[0] }
+
+// A number's bits are in word 0, and a numeral's bytes are in as many words as its field has. For
+// text and bytes, word 0 has the size that's kept.
+pub inline fn Stage.words(self, index: Size) -> read Words { @rows[1 + index] }
+
+pub simd fn Stage.convert(
+  edit self,
+  job: Job,
+  conversion: Conversion,
+  edit problems: List<Problem>,
+) {
+  doubts = @convert_quickly(job, conversion)
+  if doubts != 0 { @convert_exactly(job, conversion, doubts, edit problems) }
+  if job.step.indicator is none {
+    each_lane(
+      job.chunk.nulls & job.block.lanes.mask(),
+      lane => problems.push(job.problem(lane, :null_without_indicator)),
+    )
+  }
+}
+
+// Returns a mask of the lanes that are left in doubt, which never has a null.
+inline fn Stage.convert_quickly(edit self, job: Job, conversion: Conversion) -> u64 {
+  cells = job.chunk.cells
+  match conversion {
+    :integer(limits) =>
+      @quick_numbers(job, lane => (cells[lane], limits.has(Int.wrap(cells[lane]))))
+    :string(room, _) => {
+      longest = min(min(room, job.max_length()), long_size - 1)
+      @quick<2>(job, lane => {
+        size = short_size_of(cells[lane])
+        ([u64(size), u64(size)], size <= longest)
+      })
+    }
+    else => @quick<5>(job, _ => ([0; 5], false))
+  }
+}
+
+inline fn Stage.quick_numbers(edit self, job: Job, convert: fn(Lane) -> (u64, Bool)) -> u64 {
+  width = u64(job.step.region.span.width)
+  @quick<2>(job, lane => {
+    (bits, is_sure) = convert(lane)
+    ([width, bits], is_sure)
+  })
+}
+
+// `convert` returns a length and then the words, which for a null are replaced by its marker and
+// zeros.
+inline fn Stage.quick<n>(edit self, job: Job, convert: fn(Lane) -> ([u64; n], Bool)) -> u64 {
+  nulls = job.chunk.nulls
+  doubts = map_lanes<n>(job.block.lanes, edit @rows, lane => {
+    (words, is_sure) = convert(lane)
+    is_null = (nulls >> lane) & 1 != 0
+    var kept = [u64(0); n]
+    kept[0] = if is_null { u64.wrap(null_marker) } else { words[0] }
+    for index in 1..n {
+      kept[index] = if is_null { 0 } else { words[index] }
+    }
+
+    (kept, is_sure)
+  })
+
+  doubts & ~nulls
+}
+
+fn Stage.convert_exactly(
+  edit self,
+  job: Job,
+  conversion: Conversion,
+  doubts: u64,
+  edit problems: List<Problem>,
+) {
+  match conversion {
+    :integer(limits) =>
+      @exact_numbers(job, doubts, edit problems, cell => u64.wrap(limits.fit(Int.wrap(cell))))
+    :scale_up(factor) =>
+      @exact_numbers(job, doubts, edit problems, cell => u64.wrap(multiply(Int.wrap(cell), factor)))
+    :scale_down(divisor, limits) => @exact_numbers(
+      job,
+      doubts,
+      edit problems,
+      cell => u64.wrap(limits.fit(divide(Int.wrap(cell), divisor))),
+    )
+    :int_to_float(precision) =>
+      @exact_numbers(job, doubts, edit problems, cell => floats.from_int(Int.wrap(cell), precision))
+    :decimal_to_float(scale, precision) => @exact_numbers(
+      job,
+      doubts,
+      edit problems,
+      cell => floats.from_decimal(Int.wrap(cell), scale, precision),
+    )
+    :float(precision) => @exact_numbers(
+      job,
+      doubts,
+      edit problems,
+      cell => floats.from_float(F64.from_bits(cell), precision),
+    )
+    :float_to_units(scale, limits) => @exact_numbers(
+      job,
+      doubts,
+      edit problems,
+      cell => floats.to_units(F64.from_bits(cell), scale, limits),
+    )
+    :parse_units(scale, limits) => @exact_numbers(
+      job,
+      doubts,
+      edit problems,
+      cell => parse_units(job.arena.get(cell), scale, limits),
+    )
+    :parse_float(precision) => @exact_numbers(
+      job,
+      doubts,
+      edit problems,
+      cell => parse_float(job.arena.get(cell), precision),
+    )
+    :format_decimal(scale, room) => {
+      var space = [u8(0); longest_decimal]
+      @exact(job, doubts, edit problems, (lane, edit words) => {
+        start = write_decimal(Int.wrap(job.chunk.cells[lane]), scale, edit space)
+        put_numeral(space[start..], room, lane, edit words)
+      })
+    }
+    :format_float(room) => {
+      var numeral = ""
+      @exact(job, doubts, edit problems, (lane, edit words) => {
+        write_float(F64.from_bits(job.chunk.cells[lane]), edit numeral)
+        put_numeral(numeral, room, lane, edit words)
+      })
+    }
+    :string(room, is_text) => @cut_strings(job, room, is_text, doubts, edit problems)
+  }
+}
+
+inline fn Stage.exact_numbers(
+  edit self,
+  job: Job,
+  doubts: u64,
+  edit problems: List<Problem>,
+  bits_of: fn(u64) -> u64 fails Trouble,
+) {
+  @exact(job, doubts, edit problems, (lane, edit words) => {
+    words[0][lane] = bits_of(job.chunk.cells[lane])
+    job.step.region.span.width
+  })
+}
+
+// `convert` sets a lane's words, and returns its length.
+inline fn Stage.exact(
+  edit self,
+  job: Job,
+  doubts: u64,
+  edit problems: List<Problem>,
+  convert: fn(Lane, edit [Words]) -> Size fails Trouble,
+) {
+  each_lane(doubts, lane => {
+    length = convert(lane, edit @rows[1..]) catch trouble {
+      return @reject(job, lane, trouble, edit problems)
+    }
+
+    @rows[0][lane] = u64(length)
+  })
+}
+
+// A number is never shortened, since the digits that were left would be another number.
+inline fn put_numeral(numeral: [u8], room: Size, lane: Lane, edit words: [Words]) -> Size
+    fails Trouble {
+  require numeral.size <= 8 * numeral_words
+
+  if numeral.size > room { fail :out_of_range }
+  for index in 0..numeral_words {
+    words[index][lane] = numeral[min(8 * index, numeral.size)..].load_le64_padded()
+  }
+
+  numeral.size
+}
+
+fn Stage.cut_strings(
+  edit self,
+  job: Job,
+  room: Size,
+  is_text: Bool,
+  doubts: u64,
+  edit problems: List<Problem>,
+) {
+  max_length = job.max_length()
+  each_lane(doubts, lane => {
+    value = job.arena.get(job.chunk.cells[lane])
+    if value.size > max_length {
+      return @reject(job, lane, :length_too_large(value.size), edit problems)
+    }
+
+    kept = fitting_size(value, room, is_text)
+    @rows[0][lane] = u64(value.size)
+    @rows[1][lane] = u64(kept)
+    if kept < value.size {
+      problems.push(job.problem(lane, :shortened(kept, value.size)))
+    }
+  })
+}
+
+// The field is cleared, or it would still show the row that the last fetch put there.
+fn Stage.reject(edit self, job: Job, lane: Lane, trouble: Trouble, edit problems: List<Problem>) {
+  @rows[0][lane] = u64.wrap(error_marker)
+  for edit words in @rows[1..] { words[lane] = 0 }
+  problems.push(job.problem(lane, trouble))
+}
+
+fn Job.max_length(self) -> Int { @step.indicator?.max_length else Int.max_value() }
+
+inline fn Job.problem(self, lane: Lane, trouble: Trouble) -> Problem {
+  index = lane - @block.lanes.first
+  Problem {
+    row: @block.first_row + index,
+    column: @step.column,
+    record: @block.first_record + index,
+    binding: @step.binding,
+    trouble,
+  }
+}
