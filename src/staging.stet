@@ -14,6 +14,7 @@ import ./lanes { Lanes, Words, each_lane, map_lanes }
 import ./numbers { divide, multiply }
 import ./numerals { longest_decimal, parse_float, parse_units, write_decimal, write_float }
 import ./plan { Step }
+import ./quick { Units, narrow, narrow_estimate, widen }
 import ./report { Problem, Trouble }
 import ./strings { fitting_size }
 
@@ -62,6 +63,33 @@ inline fn Stage.convert_quickly(edit self, job: Job, conversion: Conversion) -> 
   match conversion {
     :integer(limits) =>
       @quick_numbers(job, lane => (cells[lane], limits.has(Int.wrap(cells[lane]))))
+    :scale_up(factor) => {
+      limit = Int.max_value() / factor
+      @quick_numbers(job, lane => {
+        units = Int.wrap(cells[lane])
+        (cells[lane] *% u64.wrap(factor), (units >= -limit) & (units <= limit))
+      })
+    }
+    :scale_down(divisor, limits) => {
+      units = Units.new(0, limits)
+      @quick_numbers(job, lane => units.of_quotient(Int.wrap(cells[lane]), F64(divisor)))
+    }
+    :int_to_float(:single) =>
+      @quick_widened(job, wide => (u64(F32(wide).bits()), F64(F32(wide)) == wide))
+    :int_to_float(:double) => @quick_widened(job, wide => (wide.bits(), true))
+    :decimal_to_float(scale, precision) => {
+      divisor = F64(10.pow(scale))
+      match precision {
+        :single => @quick_widened(job, wide => narrow_estimate(wide / divisor))
+        :double => @quick_widened(job, wide => ((wide / divisor).bits(), true))
+      }
+    }
+    :float(:single) => @quick_numbers(job, lane => narrow(F64.from_bits(cells[lane])))
+    :float(:double) => @quick_numbers(job, lane => (cells[lane], true))
+    :float_to_units(scale, limits) => {
+      units = Units.new(scale, limits)
+      @quick_numbers(job, lane => units.of_float(F64.from_bits(cells[lane])))
+    }
     :string(room, _) => {
       longest = min(min(room, job.max_length()), long_size - 1)
       @quick<2>(job, lane => {
@@ -71,6 +99,15 @@ inline fn Stage.convert_quickly(edit self, job: Job, conversion: Conversion) -> 
     }
     else => @quick<5>(job, _ => ([0; 5], false))
   }
+}
+
+// Gives `convert` each of a column's integers as a float.
+inline fn Stage.quick_widened(edit self, job: Job, convert: fn(F64) -> (u64, Bool)) -> u64 {
+  @quick_numbers(job, lane => {
+    (wide, is_exact) = widen(Int.wrap(job.chunk.cells[lane]))
+    (bits, is_sure) = convert(wide)
+    (bits, is_exact & is_sure)
+  })
 }
 
 inline fn Stage.quick_numbers(edit self, job: Job, convert: fn(Lane) -> (u64, Bool)) -> u64 {
