@@ -5,7 +5,7 @@
 // whether it's sure of its answer. The exact one then takes the few values that are left in doubt,
 // and is the only one that reports trouble.
 
-import ./arena { Arena, long_size, short_size_of }
+import ./arena { Arena, long_size, short_size_of, start_of }
 import ./batch { Chunk, Lane, Scale, page_size }
 import ./binding { error_marker, null_marker }
 import ./conversion { Conversion }
@@ -15,6 +15,7 @@ import ./numbers { divide, multiply }
 import ./numerals { longest_decimal, parse_float, parse_units, write_decimal, write_float }
 import ./plan { Step }
 import ./quick { Units, narrow, narrow_estimate, widen }
+import ./quick_parsing { Reading, read_numeral }
 import ./report { Problem, Trouble }
 import ./strings { fitting_size }
 
@@ -90,6 +91,15 @@ inline fn Stage.convert_quickly(edit self, job: Job, conversion: Conversion) -> 
       units = Units.new(scale, limits)
       @quick_numbers(job, lane => units.of_float(F64.from_bits(cells[lane])))
     }
+    :parse_units(scale, limits) => {
+      units = Units.new(scale, limits)
+      @quick_parsed(job, reading => reading.to_units(scale, units))
+    }
+    :parse_float(:single) => @quick_parsed(job, reading => narrow_estimate(reading.estimate().0))
+    :parse_float(:double) => @quick_parsed(job, reading => {
+      (estimate, is_nearest) = reading.estimate()
+      (estimate.bits(), is_nearest)
+    })
     :string(room, _) => {
       longest = min(min(room, job.max_length()), long_size - 1)
       @quick<2>(job, lane => {
@@ -107,6 +117,39 @@ inline fn Stage.quick_widened(edit self, job: Job, convert: fn(F64) -> (u64, Boo
     (wide, is_exact) = widen(Int.wrap(job.chunk.cells[lane]))
     (bits, is_sure) = convert(wide)
     (bits, is_exact & is_sure)
+  })
+}
+
+// Gives `convert` each of a column's plain numerals. Only as many words are read as the longest
+// needs.
+inline fn Stage.quick_parsed(edit self, job: Job, convert: fn(Reading) -> (u64, Bool)) -> u64 {
+  var longest: Size = 0
+  for lane in job.block.lanes.first..job.block.lanes.end {
+    longest = max(longest, short_size_of(job.chunk.cells[lane]))
+  }
+
+  if longest <= 8 { return @quick_parsed_words<1>(job, convert) }
+  if longest <= 16 { return @quick_parsed_words<2>(job, convert) }
+  @quick_parsed_words<3>(job, convert)
+}
+
+inline fn Stage.quick_parsed_words<n>(
+  edit self,
+  job: Job,
+  convert: fn(Reading) -> (u64, Bool),
+) -> u64 {
+  handles = job.chunk.cells
+  bytes = job.arena.bytes[..]
+  var ends = [[u64(0); page_size]; n]
+  for lane in job.block.lanes.first..job.block.lanes.end {
+    end = start_of(handles[lane]) + short_size_of(handles[lane])
+    for index in 0..n { ends[index][lane] = bytes.load_le64(end - 8 * (index + 1)) }
+  }
+
+  @quick_numbers(job, lane => {
+    reading = read_numeral<n>(short_size_of(handles[lane]), index => ends[index][lane])
+    (bits, is_sure) = convert(reading)
+    (bits, reading.is_plain & is_sure)
   })
 }
 
