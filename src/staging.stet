@@ -15,6 +15,7 @@ import ./numbers { divide, multiply }
 import ./numerals { longest_decimal, parse_float, parse_units, write_decimal, write_float }
 import ./plan { Step }
 import ./quick { Units, narrow, narrow_estimate, widen }
+import ./quick_formatting { spell_decimal }
 import ./quick_parsing { Reading, read_numeral }
 import ./report { Problem, Trouble }
 import ./strings { fitting_size }
@@ -100,6 +101,11 @@ inline fn Stage.convert_quickly(edit self, job: Job, conversion: Conversion) -> 
       (estimate, is_nearest) = reading.estimate()
       (estimate.bits(), is_nearest)
     })
+    :format_decimal(scale, room) if scale < 8 => @quick<5>(job, lane => {
+      (spelling, is_sure) = spell_decimal(Int.wrap(cells[lane]), scale)
+      ([u64(spelling.size), spelling.head, spelling.tail, 0, 0], is_sure & (spelling.size <= room))
+    })
+    :format_decimal(_, _) | :format_float(_) => @quick<5>(job, _ => ([0; 5], false))
     :string(room, _) => {
       longest = min(min(room, job.max_length()), long_size - 1)
       @quick<2>(job, lane => {
@@ -107,7 +113,6 @@ inline fn Stage.convert_quickly(edit self, job: Job, conversion: Conversion) -> 
         ([u64(size), u64(size)], size <= longest)
       })
     }
-    else => @quick<5>(job, _ => ([0; 5], false))
   }
 }
 
