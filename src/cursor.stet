@@ -1,7 +1,7 @@
 // Delivers a batch's rows, one array of records at a time.
 
 import ./batch { Batch, arena_of, kinds_of, page_of, page_size }
-import ./fill { store }
+import ./fill { store, store_many }
 import ./lanes { Lanes }
 import ./plan { Plan, steps_of }
 import ./report { Problem, Report, summarize }
@@ -49,7 +49,7 @@ pub fn Cursor.fetch_many(edit self, edit buffers: [List<u8>]) -> Report? fails S
   @advance((job, stage) => {
     invariant (old self).may_change_all(old buffers, buffers)
 
-    store(job, stage, edit buffers[job.step.region.buffer])
+    store_many(job, stage, edit buffers)
   })
 }
 
@@ -69,11 +69,13 @@ spec fn Cursor.may_change_all(self, before: [List<u8>], after: [List<u8>]) -> Bo
 // a short one would only be noticed on the day that a query returned enough rows.
 fn check_sizes(plan: Plan, sizes: [Size]) fails ShortBuffer {
   for step in steps_of(plan) {
-    buffer = step.region.buffer
-    size = if buffer < sizes.size { sizes[buffer] } else { 0 }
-    if size < step.region.span.end() {
-      fail ShortBuffer { buffer, size, needed: plan.buffer_size(buffer) }
-    }
+    step.placement.each_region(region => {
+      buffer = region.buffer
+      size = if buffer < sizes.size { sizes[buffer] } else { 0 }
+      if size < region.span.end() {
+        fail ShortBuffer { buffer, size, needed: plan.buffer_size(buffer) }
+      }
+    })
   }
 }
 
@@ -99,7 +101,7 @@ fn Cursor.advance(edit self, write: fn(Job, Stage)) -> Report? {
     page = page_of(@batch, row)
     for step in steps_of(@plan) {
       job = Job { step, chunk: page[step.column], arena: arena_of(@batch), block }
-      if step.action is :convert(conversion) { stage.convert(job, conversion, edit problems) }
+      stage.convert(job, edit problems)
       write(job, stage)
     }
 

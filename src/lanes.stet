@@ -15,6 +15,11 @@ pub inline fn Lanes.mask(self) -> u64 {
 // A number for each lane.
 pub type Words = [u64; page_size]
 
+const lane_bits: List<u64> = List.filled_by(page_size, lane => u64(1) << lane)
+
+// In a vector, a table takes fewer instructions than a shift.
+pub inline fn has_lane(mask: u64, lane: Lane) -> Bool { mask & lane_bits[lane] != 0 }
+
 // Stores the n words that `compute` returns for each lane, and returns a mask of the lanes that it
 // wasn't sure of. It's also called for the lanes that fill up a vector, so it must accept any cell.
 pub inline fn map_lanes<n>(

@@ -17,29 +17,50 @@ pub spec fn are_disjoint(regions: [Region]) -> Bool {
   }
 }
 
-// Returns each binding's field, directly followed by its indicator if it has one.
-pub fn lay_out(bindings: [Binding], capacity: Capacity) -> List<Region> fails BadBinding {
-  claim if succeeds { are_disjoint(result) }
+// Where one binding writes.
+pub data Placement { field: Region, indicator: Region? }
 
+pub inline fn Placement.each_region<E>(self, visit: fn(Region) fails E) fails E {
+  visit(@field)
+  if @indicator is some(own) { visit(own) }
+}
+
+// Whether a byte belongs to the field or the indicator in one of the first few records.
+pub spec fn Placement.has(self, buffer: Int, at: Int, records: Int) -> Bool {
+  (@field.buffer == buffer and @field.span.has(at, records))
+    or (@indicator is some(own) and own.buffer == buffer and own.span.has(at, records))
+}
+
+// Lists each field, directly followed by its indicator if it has one.
+pub fn regions_of(placements: [Placement]) -> List<Region> {
   var regions = List<Region>()
-  for index, Binding { storage, offset, stride, indicator, buffer, .. } in bindings {
-    regions.push(region(:field(index), buffer, offset, stride, storage.width(), capacity))
-    if indicator is some(own) {
-      regions.push(
-        region(
-          :indicator(index),
-          own.buffer else buffer,
-          own.offset,
-          own.stride else stride,
-          own.storage.width,
-          capacity,
-        )
-      )
-    }
-  }
+  for placement in placements { placement.each_region(own => regions.push(own)) }
 
-  if find_overlap(regions) is some(overlap) { fail :overlap(overlap) }
   regions
+}
+
+// Returns a placement for each binding.
+pub fn lay_out(bindings: [Binding], capacity: Capacity) -> List<Placement> fails BadBinding {
+  claim if succeeds { are_disjoint(regions_of(result)) }
+
+  placements = List.filled_by(bindings.size, index => place(bindings[index], index, capacity))
+  if find_overlap(regions_of(placements)) is some(overlap) { fail :overlap(overlap) }
+  placements
+}
+
+fn place(binding: Binding, index: Size, capacity: Capacity) -> Placement fails BadBinding {
+  Binding { storage, offset, stride, buffer, .. } = binding
+  field = region(:field(index), buffer, offset, stride, storage.width(), capacity)
+  own = binding.indicator else return Placement { field, indicator: none }
+  indicator = region(
+    :indicator(index),
+    own.buffer else buffer,
+    own.offset,
+    own.stride else stride,
+    own.storage.width,
+    capacity,
+  )
+  Placement { field, indicator }
 }
 
 fn region(

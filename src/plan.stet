@@ -1,34 +1,33 @@
 // Checks a list of bindings once, and turns it into the steps that each fetch runs.
 
 import ./batch { Kind }
-import ./binding { BadBinding, Binding, IndicatorStorage }
+import ./binding { BadBinding, Binding }
 import ./conversion { Conversion, choose }
-import ./layout { Capacity, Region, are_disjoint, lay_out }
+import ./layout { Capacity, Placement, are_disjoint, lay_out, regions_of }
 
-pub type Action = convert(Conversion) | indicate
-
-// Writes one region. A binding's `indicate` step comes directly after its `convert` step.
+// Delivers one binding.
 pub data Step {
-  region: Region,
-  action: Action,
+  placement: Placement,
+  conversion: Conversion,
   binding: Size,
   column: Size,
-  indicator: IndicatorStorage?,
+  // The longest length that its indicator can hold.
+  max_length: Int,
 }
 
 pub type Plan { pub readonly kinds: List<Kind>, pub readonly capacity: Capacity, steps: List<Step> }
   // No byte belongs to two fields or indicators, in the same record or in different ones.
-  claim are_disjoint(@steps.map(step => step.region))
+  claim are_disjoint(regions_of(@steps.map(step => step.placement)))
 
 // Checks bindings for results that have these kinds of column, and arrays of `capacity` records.
 // A column may be bound more than once, or not at all.
 pub fn Plan.new(kinds: [Kind], bindings: [Binding], capacity: Capacity) -> Plan fails BadBinding {
-  regions = lay_out(bindings, capacity)
+  placements = lay_out(bindings, capacity)
   var steps = List<Step>()
-  for index, region in regions {
-    invariant steps.map(step => step.region) == regions[..index]
+  for index, placement in placements {
+    invariant steps.map(step => step.placement) == placements[..index]
 
-    steps.push(step_for(region, kinds, bindings))
+    steps.push(step_for(placement, kinds, bindings[index]))
   }
 
   Plan { kinds, capacity, steps }
@@ -38,7 +37,9 @@ pub fn Plan.new(kinds: [Kind], bindings: [Binding], capacity: Capacity) -> Plan 
 pub fn Plan.buffer_size(self, buffer: Size = 0) -> Size {
   var size: Size = 0
   for step in @steps {
-    if step.region.buffer == buffer { size = max(size, step.region.span.end()) }
+    step.placement.each_region(region => {
+      if region.buffer == buffer { size = max(size, region.span.end()) }
+    })
   }
 
   size
@@ -46,22 +47,17 @@ pub fn Plan.buffer_size(self, buffer: Size = 0) -> Size {
 
 // Whether a byte belongs to a field or an indicator in one of the first few records.
 pub spec fn Plan.binds(self, buffer: Int, at: Int, records: Int) -> Bool {
-  any step in @steps {
-    step.region.buffer == buffer and step.region.span.has(at, records)
-  }
+  any step in @steps { step.placement.has(buffer, at, records) }
 }
 
 // This isn't a method, so that the package's users don't get it along with Plan.
 pub fn steps_of(plan: Plan) -> [Step] { plan.steps }
 
-fn step_for(region: Region, kinds: [Kind], bindings: [Binding]) -> Step fails BadBinding {
-  binding = region.target.binding()
-  Binding { column, storage, indicator, .. } = bindings[binding]
+fn step_for(placement: Placement, kinds: [Kind], source: Binding) -> Step fails BadBinding {
+  binding = placement.field.target.binding()
+  Binding { column, storage, indicator, .. } = source
   kind = kinds.get(column) else fail :no_such_column(binding)
-  action: Action = match region.target {
-    :field(_) => :convert(choose(kind, storage) else fail :no_conversion(binding))
-    :indicator(_) => :indicate
-  }
-
-  Step { region, action, binding, column, indicator: indicator?.storage }
+  conversion = choose(kind, storage) else fail :no_conversion(binding)
+  max_length = indicator?.storage.max_length else Int.max_value()
+  Step { placement, conversion, binding, column, max_length }
 }

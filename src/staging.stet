@@ -8,9 +8,8 @@
 import ./arena { Arena, long_size, short_size_of, start_of }
 import ./batch { Chunk, Lane, Scale, page_size }
 import ./binding { error_marker, null_marker }
-import ./conversion { Conversion }
 import ./floats
-import ./lanes { Lanes, Words, each_lane, map_lanes }
+import ./lanes { Lanes, Words, each_lane, has_lane, map_lanes }
 import ./numbers { divide, multiply }
 import ./numerals { longest_decimal, parse_float, parse_units, write_decimal, write_float }
 import ./plan { Step }
@@ -25,6 +24,9 @@ import ./strings { fitting_size }
 pub data Block { first_row: Size, first_record: Size, lanes: Lanes }
 
 pub inline fn Block.size(self) -> Size { @lanes.end - @lanes.first }
+
+// The record after the block's last.
+pub inline fn Block.end_record(self) -> Int { @first_record + @size() }
 
 pub data Job { step: read Step, chunk: read Chunk, arena: read Arena, block: Block }
 
@@ -43,15 +45,10 @@ pub inline fn Stage.lengths(self) -> read Words { @rows[0] }
 // text and bytes, word 0 has the size that's kept.
 pub inline fn Stage.words(self, index: Size) -> read Words { @rows[1 + index] }
 
-pub simd fn Stage.convert(
-  edit self,
-  job: Job,
-  conversion: Conversion,
-  edit problems: List<Problem>,
-) {
-  doubts = @convert_quickly(job, conversion)
-  if doubts != 0 { @convert_exactly(job, conversion, doubts, edit problems) }
-  if job.step.indicator is none {
+pub simd fn Stage.convert(edit self, job: Job, edit problems: List<Problem>) {
+  doubts = @convert_quickly(job)
+  if doubts != 0 { @convert_exactly(job, doubts, edit problems) }
+  if job.step.placement.indicator is none {
     each_lane(
       job.chunk.nulls & job.block.lanes.mask(),
       lane => problems.push(job.problem(lane, :null_without_indicator)),
@@ -60,9 +57,9 @@ pub simd fn Stage.convert(
 }
 
 // Returns a mask of the lanes that are left in doubt, which never has a null.
-inline fn Stage.convert_quickly(edit self, job: Job, conversion: Conversion) -> u64 {
+inline fn Stage.convert_quickly(edit self, job: Job) -> u64 {
   cells = job.chunk.cells
-  match conversion {
+  match job.step.conversion {
     :integer(limits) =>
       @quick_numbers(job, lane => (cells[lane], limits.has(Int.wrap(cells[lane]))))
     :scale_up(factor) => {
@@ -107,7 +104,7 @@ inline fn Stage.convert_quickly(edit self, job: Job, conversion: Conversion) -> 
     })
     :format_decimal(_, _) | :format_float(_) => @quick<5>(job, _ => ([0; 5], false))
     :string(room, _) => {
-      longest = min(min(room, job.max_length()), long_size - 1)
+      longest = min(min(room, job.step.max_length), long_size - 1)
       @quick<2>(job, lane => {
         size = short_size_of(cells[lane])
         ([u64(size), u64(size)], size <= longest)
@@ -159,7 +156,7 @@ inline fn Stage.quick_parsed_words<n>(
 }
 
 inline fn Stage.quick_numbers(edit self, job: Job, convert: fn(Lane) -> (u64, Bool)) -> u64 {
-  width = u64(job.step.region.span.width)
+  width = u64(job.step.placement.field.span.width)
   @quick<2>(job, lane => {
     (bits, is_sure) = convert(lane)
     ([width, bits], is_sure)
@@ -172,7 +169,7 @@ inline fn Stage.quick<n>(edit self, job: Job, convert: fn(Lane) -> ([u64; n], Bo
   nulls = job.chunk.nulls
   doubts = map_lanes<n>(job.block.lanes, edit @rows, lane => {
     (words, is_sure) = convert(lane)
-    is_null = (nulls >> lane) & 1 != 0
+    is_null = has_lane(nulls, lane)
     var kept = [u64(0); n]
     kept[0] = if is_null { u64.wrap(null_marker) } else { words[0] }
     for index in 1..n {
@@ -185,14 +182,8 @@ inline fn Stage.quick<n>(edit self, job: Job, convert: fn(Lane) -> ([u64; n], Bo
   doubts & ~nulls
 }
 
-fn Stage.convert_exactly(
-  edit self,
-  job: Job,
-  conversion: Conversion,
-  doubts: u64,
-  edit problems: List<Problem>,
-) {
-  match conversion {
+fn Stage.convert_exactly(edit self, job: Job, doubts: u64, edit problems: List<Problem>) {
+  match job.step.conversion {
     :integer(limits) =>
       @exact_numbers(job, doubts, edit problems, cell => u64.wrap(limits.fit(Int.wrap(cell))))
     :scale_up(factor) =>
@@ -262,7 +253,7 @@ inline fn Stage.exact_numbers(
 ) {
   @exact(job, doubts, edit problems, (lane, edit words) => {
     words[0][lane] = bits_of(job.chunk.cells[lane])
-    job.step.region.span.width
+    job.step.placement.field.span.width
   })
 }
 
@@ -304,7 +295,7 @@ fn Stage.cut_strings(
   doubts: u64,
   edit problems: List<Problem>,
 ) {
-  max_length = job.max_length()
+  max_length = job.step.max_length
   each_lane(doubts, lane => {
     value = job.arena.get(job.chunk.cells[lane])
     if value.size > max_length {
@@ -326,8 +317,6 @@ fn Stage.reject(edit self, job: Job, lane: Lane, trouble: Trouble, edit problems
   for edit words in @rows[1..] { words[lane] = 0 }
   problems.push(job.problem(lane, trouble))
 }
-
-fn Job.max_length(self) -> Int { @step.indicator?.max_length else Int.max_value() }
 
 inline fn Job.problem(self, lane: Lane, trouble: Trouble) -> Problem {
   index = lane - @block.lanes.first

@@ -17,43 +17,26 @@ pub inline fn store_padded(edit field: [u8], value: [u8]) {
 }
 
 // Beyond this width, reading a whole field's worth of bytes costs more than store_padded does.
-const max_masked = 192
+pub const max_masked = 192
 
 // Any run of ones and then zeros that a field needs is a slice of this.
 const masks: List<u8> = List.filled(max_masked, u8(0xff)) + List.filled(max_masked, u8(0))
 
-// Fills a field with the first `size` bytes of `source`, followed by zeros. If it can, it copies
-// the field's whole width and masks the excess, so that no branch depends on the size.
-pub inline fn store_prefix(edit field: [u8], source: [u8], size: Size) {
-  require size <= field.size, size <= source.size
-  tested claim field == source[..size] + List.filled(field.size - size, u8(0))
+// Fills a field with the first `size` bytes of `source`, followed by zeros. It copies the first and
+// the last n bytes and masks the excess, so that no branch depends on the size.
+pub inline fn store_masked<n>(edit field: [u8], source: [u8], size: u64) {
+  require n <= field.size <= min(2 * n, max_masked), source.size == field.size, size <= field.size
+  tested claim field == source[..Int(size)] + List.filled(field.size - Int(size), u8(0))
 
-  width = field.size
-  if width < 8 or width > max_masked or width > source.size {
-    return store_padded(edit field, source[..size])
-  }
-
-  mask = masks[max_masked - size..][..width]
-  if width >= 32 {
-    copy_masked<32>(edit field, source[..width], mask)
-  } else {
-    copy_masked<8>(edit field, source[..width], mask)
-  }
+  mask = masks[max_masked - Int(size)..][..field.size]
+  copy_masked<n>(edit field, source, mask, 0)
+  copy_masked<n>(edit field, source, mask, field.size - n)
 }
 
-// Goes n bytes at a time. The last chunk overlaps the one before it, so as to end with the field.
-inline fn copy_masked<n>(edit field: [u8], source: [u8], mask: [u8]) {
-  require n <= field.size, source.size == field.size, mask.size == field.size
-
-  last = field.size - n
-  for start in 0..last by n { copy_chunk<n>(edit field, source, mask, start) }
-  copy_chunk<n>(edit field, source, mask, last)
-}
-
-inline fn copy_chunk<n>(edit field: [u8], source: [u8], mask: [u8], start: Size) {
+inline fn copy_masked<n>(edit field: [u8], source: [u8], mask: [u8], start: Size) {
   require start + n <= field.size, source.size == field.size, mask.size == field.size
 
-  var chunk = [u8(0); n]
-  for k in 0..n { chunk[k] = source[start + k] & mask[start + k] }
-  for k in 0..n { field[start + k] = chunk[k] }
+  var part = [u8(0); n]
+  for k in 0..n { part[k] = source[start + k] & mask[start + k] }
+  for k in 0..n { field[start + k] = part[k] }
 }

@@ -1,5 +1,5 @@
-import rowbind { Binding, Cursor, Indicator, Plan, Storage }
-import ./helpers { Delivered, batch_of, deliver, untouched }
+import rowbind { Binding, Cursor, Indicator, Plan, Storage, Value }
+import ./helpers { Delivered, batch_of, deliver, expect_same_as_plain, untouched }
 
 fn text(value: Str, storage: Storage) -> Delivered { deliver(:text, :text(value), storage) }
 
@@ -61,4 +61,15 @@ test "a length that its indicator can't hold is an error, and never wraps into a
   expect buffer == ['a', 0xff, 0x7f, 0, 0xfe, 0xff, 0, 0xfe, 0xff]
   expect report.problems.map(problem => problem.trouble)
     == [:shortened(1, 32_767), :length_too_large(32_768), :length_too_large(65_535)]
+}
+
+test "a field never shows the next value's bytes, at any width" {
+  source = List.filled_by(200, index => u8(index + 1))
+  width = each(1..=200)
+  rows = [0, 1, width / 2, width - 1, width, 200].map(
+    size => List.filled(1, Value.bytes(source[..size]))
+  )
+  indicator = each(none, some(Indicator { offset: width + 1 }))
+  binding = Binding { column: 0, storage: :bytes(width), offset: 0, stride: width + 6, indicator }
+  expect_same_as_plain([:bytes], rows, [binding], rows.size, [0])
 }
