@@ -1,7 +1,5 @@
 // Keeps all of a batch's text and bytes end to end in one list.
 
-import ./copying { Copier }
-
 // There are this many spare bytes before the first value and after the last, so that a conversion
 // can read whole words and vectors around a value, and mask off what isn't part of it.
 pub const margin = 192
@@ -33,19 +31,27 @@ pub fn Arena.add(edit self, value: [u8]) -> Handle {
   u64(offset) << 16 | u64(min(value.size, long_size))
 }
 
-// Like add, but returns none if the value is long, or the list would have to be lengthened.
-pub inline fn Arena.try_add(edit self, value: [u8], edit copier: Copier) -> Handle? {
-  offset = @used
-  end = offset + value.size
-  if end + 2 * margin > @bytes.size or value.size >= long_size { return none }
-  copier.run(edit @bytes[margin + offset..][..value.size], value)
-  @used = end
-  u64(offset) << 16 | u64(value.size)
+// Adds several values, if `fill` finds room for them all. It's given the space between the margins
+// and how much of that is used, calls `try_write` for each value, and returns how much is used
+// then.
+pub inline fn Arena.try_fill(edit self, fill: fn(edit [u8], Size) -> Size?) -> Bool {
+  for line in 0..4 { @bytes.prefetch(@used + 1024 + 64 * line) }
+  @used = fill(edit @bytes[margin..@bytes.size - margin], @used) else return false
+  true
 }
 
-// Asks the processor for the memory that values will soon be copied to.
-pub inline fn Arena.prefetch(self) {
-  for line in 0..4 { @bytes.prefetch(@used + 1024 + 64 * line) }
+// Returns none if the value is long, or there's no room for it.
+pub inline fn try_write(
+  edit space: [u8],
+  edit used: Size,
+  value: [u8],
+  copier: fn(edit [u8], [u8]),
+) -> Handle? {
+  offset = used
+  if offset + value.size > space.size or value.size >= long_size { return none }
+  used += value.size
+  copier(edit space[offset..used], value)
+  u64(offset) << 16 | u64(value.size)
 }
 
 pub fn Arena.get(self, handle: Handle) -> [u8] {
@@ -54,5 +60,4 @@ pub fn Arena.get(self, handle: Handle) -> [u8] {
   @bytes[start..][..if size < long_size { size } else { Int(@bytes.load_le64(start - 8)) }]
 }
 
-// Forgets the values that were added since `used` had this value.
-pub fn Arena.rewind(edit self, used: Size) { @used = used }
+pub fn Arena.clear(edit self) { @used = 0 }

@@ -1,8 +1,8 @@
 // The rows that a query returned. They're kept in pages of 64, and by column within a page, so that
 // a fetch can run one conversion over many rows without looking at each value's type.
 
-import ./arena { Arena }
-import ./copying { Copier }
+import ./arena { Arena, short_size_of, try_write }
+import ./copying { copy_bytes, copy_short, max_short, min_short }
 
 // How many of a decimal's digits come after the point. 10^18 is the largest power of ten in an Int.
 pub type Scale = Int where 0 <= it <= 18
@@ -30,19 +30,25 @@ pub const page_size = 64
 pub type Lane = Int where 0 <= it < page_size
 
 // One column of one page. A cell has the bits of a number, or a handle for the batch's arena. A
-// null has a cell of 0, and its lane's bit is set in `nulls`.
+// null has a cell of 0, and its lane's bit is set in `nulls`. A lane with no row may have any cell.
 pub data Chunk {
   cells: [u64; page_size] = [0; page_size],
   nulls: u64 = 0,
   kind: Kind,
-  copier: Copier = Copier.new(),
+  // Whether the page before had short text in this column. It only affects speed.
+  expects_short_text: Bool = false,
 }
 
 pub inline fn Chunk.is_null(self, lane: Lane) -> Bool { (@nulls >> lane) & 1 == 1 }
 
+inline fn Chunk.put_null(edit self, lane: Lane) {
+  @cells[lane] = 0
+  @nulls |= u64(1) << lane
+}
+
 pub type Batch {
   kinds: List<Kind>,
-  // Each page has a chunk for each column.
+  // Each page has a chunk for each column. There may be spare pages after the last row's.
   chunks: List<Chunk>,
   arena: Arena,
   pub readonly size: Size,
@@ -53,28 +59,16 @@ pub fn Batch.new(kinds: [Kind]) -> Batch {
 }
 
 // Adds a row, which has a value for each column. A row that's refused changes nothing.
-pub simd fn Batch.add_row(edit self, values: [Value]) fails BadRow {
+pub inline fn Batch.add_row(edit self, values: [Value]) fails BadRow {
   claim @size == old @size + if fails { 0 } else { 1 }
 
   if values.size != @kinds.size { fail :wrong_count(@kinds.size, values.size) }
   lane = @size % page_size
-  if lane == 0 { @add_page() }
-  @arena.prefetch()
-  used = @arena.used
-  var next: Size = 0
-  while put_values(values, next, lane, edit @chunks[@chunks.size - values.size..], edit @arena)
-      is some(column) {
-    edit chunk = @chunks[@chunks.size - values.size + column]
-    match values[column] {
-      :text(text) if chunk.kind is :text => chunk.cells[lane] = @arena.add(text)
-      :bytes(bytes) if chunk.kind is :bytes => chunk.cells[lane] = @arena.add(bytes)
-      else => {
-        @take_back(lane, used)
-        fail :wrong_kind(column)
-      }
-    }
-
-    next = column + 1
+  first = @size / page_size * values.size
+  if lane == 0 { @start_page(first) }
+  edit page = @chunks[first..first + values.size]
+  if not @arena.try_fill((edit space, used) => try_put(values, lane, edit page, edit space, used)) {
+    put_slowly(values, lane, edit page, edit @arena)
   }
 
   @size += 1
@@ -82,8 +76,7 @@ pub simd fn Batch.add_row(edit self, values: [Value]) fails BadRow {
 
 // Removes the rows, and keeps their memory for the next ones.
 pub fn Batch.clear(edit self) {
-  @chunks.clear()
-  @arena.rewind(0)
+  @arena.clear()
   @size = 0
 }
 
@@ -96,53 +89,88 @@ pub fn page_of(batch: Batch, row: Size) -> [Chunk] {
   batch.chunks.chunk(row / page_size, batch.kinds.size)
 }
 
-fn Batch.add_page(edit self) {
-  for kind in @kinds { @chunks.push(Chunk { kind }) }
+// Readies the page whose chunks begin at `first`.
+fn Batch.start_page(edit self, first: Size) {
+  if first == @chunks.size {
+    for kind in @kinds { @chunks.push(Chunk { kind }) }
+  }
+
+  for index in first..first + @kinds.size {
+    @chunks[index].expects_short_text = first > 0 and @chunks[index - @kinds.size].has_short_text()
+    @chunks[index].nulls = 0
+  }
 }
 
-// Stores a row's values from column `first` on. If one is of the wrong kind or needs more room, it
-// stops and returns that column. It makes no calls, so that its variables can stay in registers,
-// and it isn't a match, whose jump is slower than these tests.
-inline fn put_values(
+// Judges by the first few rows.
+fn Chunk.has_short_text(self) -> Bool {
+  @kind is :text and @cells[..8].all(handle => short_size_of(handle) <= max_short)
+}
+
+// Stores a row, and returns how much of the space is then used. Gives up partway if a value is of
+// the wrong kind, or the arena can't take it at once. A match would be slower than these tests.
+inline fn try_put(
   values: [Value],
-  first: Size,
   lane: Lane,
   edit page: [Chunk],
-  edit arena: Arena,
+  edit space: [u8],
+  used: Size,
 ) -> Size? {
   require page.size == values.size
 
-  for column in first..values.size {
+  var end = used
+  for column, edit chunk in page {
     value = values[column]
-    edit chunk = page[column]
-    if chunk.kind is :text and value is :text(text) {
-      chunk.cells[lane] = arena.try_add(text, edit chunk.copier) else return column
-    } else if chunk.kind is :int and value is :int(number) {
+    if value is :text(text) {
+      if chunk.expects_short_text and min_short <= text.size <= max_short {
+        chunk.cells[lane] = try try_write(edit space, edit end, text, copy_short)
+      } else {
+        if chunk.kind is not :text { return none }
+        chunk.cells[lane] = try try_write(edit space, edit end, text, copy_bytes)
+      }
+    } else if value is :int(number) {
+      if chunk.kind is not :int { return none }
       chunk.cells[lane] = u64.wrap(number)
     } else if chunk.kind is :decimal(_) and value is :decimal(units) {
       chunk.cells[lane] = u64.wrap(units)
     } else if chunk.kind is :float and value is :float(real) {
       chunk.cells[lane] = real.bits()
     } else if value is :null {
-      chunk.nulls |= u64(1) << lane
+      chunk.put_null(lane)
     } else if chunk.kind is :bytes and value is :bytes(bytes) {
-      chunk.cells[lane] = arena.try_add(bytes, edit chunk.copier) else return column
+      chunk.cells[lane] = try try_write(edit space, edit end, bytes, copy_bytes)
     } else {
-      return column
+      return none
     }
   }
 
-  none
+  end
 }
 
-// Undoes the part of a refused row that was stored. That's quicker than checking each row first.
-fn Batch.take_back(edit self, lane: Lane, used: Size) {
-  last_page = @chunks.size - @kinds.size
-  for edit chunk in @chunks[last_page..] {
-    chunk.cells[lane] = 0
-    chunk.nulls &= ~(u64(1) << lane)
+// Takes over a row that try_put gave up on.
+fn put_slowly(values: [Value], lane: Lane, edit page: [Chunk], edit arena: Arena) fails BadRow {
+  // If the row is refused, its nulls mustn't pass to the next one.
+  for edit chunk in page { chunk.nulls &= ~(u64(1) << lane) }
+  for column, value in values {
+    if not can_hold(page[column].kind, value) { fail :wrong_kind(column) }
   }
 
-  if lane == 0 { @chunks.truncate(last_page) }
-  @arena.rewind(used)
+  for column, edit chunk in page {
+    match values[column] {
+      :null => chunk.put_null(lane)
+      :int(number) | :decimal(number) => chunk.cells[lane] = u64.wrap(number)
+      :float(number) => chunk.cells[lane] = number.bits()
+      :text(text) => chunk.cells[lane] = arena.add(text)
+      :bytes(bytes) => chunk.cells[lane] = arena.add(bytes)
+    }
+  }
+}
+
+table can_hold(kind: Kind, value: Value) -> Bool {
+  _           | :null       => true
+  :int        | :int(_)     => true
+  :decimal(_) | :decimal(_) => true
+  :float      | :float(_)   => true
+  :text       | :text(_)    => true
+  :bytes      | :bytes(_)   => true
+  _           | _           => false
 }

@@ -1,36 +1,27 @@
 // Copies bytes with few branches. Sizes vary from row to row, and a branch that's guessed wrong
 // costs more than a few overlapping moves.
 
-// Copies the values of one column. Those of 8 to 12 bytes can go either of two ways. They go with
-// the short ones until a longer one has been seen, so that numerals all take one branch and names
-// another.
-pub type Copier { longest_short: ShortSize }
+pub const min_short = 4
+pub const max_short = 12
 
-type ShortSize = Int where 7 <= it <= 12
+// Takes no branch for any of the sizes that numerals and codes usually have. copy_bytes would split
+// those at 8, which suits names.
+pub inline fn copy_short(edit to: [u8], from: [u8]) { copy_in_three<min_short>(edit to, from) }
 
-pub fn Copier.new() -> Copier { Copier { longest_short: 12 } }
-
-pub inline fn Copier.run(edit self, edit to: [u8], from: [u8]) {
+pub inline fn copy_bytes(edit to: [u8], from: [u8]) {
   require to.size == from.size
   tested claim to == from
 
-  if from.size <= @longest_short {
-    if from.size >= 4 {
-      copy_in_three<4>(edit to, from)
-    } else if from.size >= 1 {
-      copy_in_three<1>(edit to, from)
-    }
-
-    return
-  }
-
-  @longest_short = 7
-  if from.size <= 40 {
+  if 8 <= from.size <= 40 {
     copy_in_five<8>(edit to, from)
-  } else if from.size <= 160 {
+  } else if from.size < 4 {
+    if from.size >= 1 { copy_in_three<1>(edit to, from) }
+  } else if 40 < from.size <= 160 {
     copy_in_five<32>(edit to, from)
+  } else if from.size > 160 {
+    to.copy_from(from)
   } else {
-    copy_long(edit to, from)
+    copy_in_three<4>(edit to, from)
   }
 }
 
@@ -56,15 +47,6 @@ inline fn copy_in_five<n>(edit to: [u8], from: [u8]) {
   move<n>(edit to, from, last / 2)
   move<n>(edit to, from, 3 * last / 4)
   move<n>(edit to, from, last)
-}
-
-inline fn copy_long(edit to: [u8], from: [u8]) {
-  require from.size >= 128, to.size == from.size
-  tested claim to == from
-
-  last = from.size - 128
-  for start in 0..last by 128 { move<128>(edit to, from, start) }
-  move<128>(edit to, from, last)
 }
 
 inline fn move<n>(edit to: [u8], from: [u8], start: Int) {

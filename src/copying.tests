@@ -1,9 +1,15 @@
-test "every byte is copied, whatever the size and whatever came before" {
-  source = List.filled_by(400, index => u8(1 + index % 251))
-  var copier = Copier.new()
-  for size in List.filled_by(400, size => size).repeat(2) {
+test "every byte is copied, whatever the size" {
+  source = List.filled_by(200, index => u8(1 + index))
+  for size in 0..=source.size {
     var space = List.filled(size, u8(0))
-    copier.run(edit space, source[..size])
+    copy_bytes(edit space, source[..size])
     expect space == source[..size]
   }
+}
+
+test "so is every byte of a short value" {
+  source = "abcdefghijkl".bytes[..each(min_short..=max_short)]
+  var space = List.filled(source.size, u8(0))
+  copy_short(edit space, source)
+  expect space == source
 }
