@@ -54,6 +54,17 @@ pub inline fn map_lanes<n>(
   doubts & lanes.mask()
 }
 
+// Returns the greatest value. The lanes that fill up a vector count too.
+pub inline fn max_of_lanes(lanes: Lanes, value_of: fn(Lane) -> u64) -> u64 {
+  var row = [u64(0); group_size], greatest = u64(0)
+  for group in lanes.first / group_size..lanes.end.ceil_div(group_size) {
+    for k in 0..group_size { row[k] = max(row[k], value_of(group * group_size + k)) }
+  }
+
+  for k in 0..group_size { greatest = max(greatest, row[k]) }
+  greatest
+}
+
 // Visits the lanes whose bits are set, in order.
 pub inline fn each_lane(mask: u64, visit: fn(Lane)) {
   var rest = mask

@@ -9,13 +9,13 @@ import ./arena { Arena, long_size, short_size_of, start_of }
 import ./batch { Chunk, Lane, Scale, page_size }
 import ./binding { error_marker, null_marker }
 import ./floats
-import ./lanes { Lanes, Words, each_lane, has_lane, map_lanes }
+import ./lanes { Lanes, Words, each_lane, has_lane, map_lanes, max_of_lanes }
 import ./numbers { divide, multiply }
 import ./numerals { longest_decimal, parse_float, parse_units, write_decimal, write_float }
 import ./plan { Step }
 import ./quick { Units, narrow, narrow_estimate, widen }
 import ./quick_formatting { spell_decimal }
-import ./quick_parsing { Reading, read_numeral }
+import ./quick_parsing { Reading, Readings }
 import ./report { Problem, Trouble }
 import ./strings { fitting_size }
 
@@ -91,10 +91,14 @@ inline fn Stage.convert_quickly(edit self, job: Job) -> u64 {
     }
     :parse_units(scale, limits) => {
       units = Units.new(scale, limits)
-      @quick_parsed(job, reading => reading.to_units(scale, units))
+      if scale == 0 {
+        return @quick_parsed(job, 0, reading => units.fit(reading.digits))
+      }
+
+      @quick_parsed(job, 1, reading => reading.to_units(scale, units))
     }
-    :parse_float(:single) => @quick_parsed(job, reading => narrow_estimate(reading.estimate().0))
-    :parse_float(:double) => @quick_parsed(job, reading => {
+    :parse_float(:single) => @quick_parsed(job, 3, reading => narrow_estimate(reading.estimate().0))
+    :parse_float(:double) => @quick_parsed(job, 3, reading => {
       (estimate, is_nearest) = reading.estimate()
       (estimate.bits(), is_nearest)
     })
@@ -122,37 +126,16 @@ inline fn Stage.quick_widened(edit self, job: Job, convert: fn(F64) -> (u64, Boo
   })
 }
 
-// Gives `convert` each of a column's plain numerals. Only as many words are read as the longest
-// needs.
-inline fn Stage.quick_parsed(edit self, job: Job, convert: fn(Reading) -> (u64, Bool)) -> u64 {
-  var longest: Size = 0
-  for lane in job.block.lanes.first..job.block.lanes.end {
-    longest = max(longest, short_size_of(job.chunk.cells[lane]))
-  }
-
-  if longest <= 8 { return @quick_parsed_words<1>(job, convert) }
-  if longest <= 16 { return @quick_parsed_words<2>(job, convert) }
-  @quick_parsed_words<3>(job, convert)
-}
-
-inline fn Stage.quick_parsed_words<n>(
+// Gives `convert` each of a column's plain numerals.
+inline fn Stage.quick_parsed(
   edit self,
   job: Job,
+  point_words: Int,
   convert: fn(Reading) -> (u64, Bool),
 ) -> u64 {
-  handles = job.chunk.cells
-  bytes = job.arena.bytes[..]
-  var ends = [[u64(0); page_size]; n]
-  for lane in job.block.lanes.first..job.block.lanes.end {
-    end = start_of(handles[lane]) + short_size_of(handles[lane])
-    for index in 0..n { ends[index][lane] = bytes.load_le64(end - 8 * (index + 1)) }
-  }
-
-  @quick_numbers(job, lane => {
-    reading = read_numeral<n>(short_size_of(handles[lane]), index => ends[index][lane])
-    (bits, is_sure) = convert(reading)
-    (bits, reading.is_plain & is_sure)
-  })
+  var readings = Readings.new()
+  readings.fill(job.block.lanes, job.chunk.cells, job.arena.bytes, point_words)
+  @quick_numbers(job, lane => convert(readings.at(lane))) | (readings.doubts & ~job.chunk.nulls)
 }
 
 inline fn Stage.quick_numbers(edit self, job: Job, convert: fn(Lane) -> (u64, Bool)) -> u64 {
