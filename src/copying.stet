@@ -25,6 +25,19 @@ pub inline fn copy_bytes(edit to: [u8], from: [u8]) {
   }
 }
 
+// Takes no branch for sizes from 128 to 512.
+pub inline fn copy_piece(edit to: [u8], from: [u8]) {
+  require to.size == from.size
+  tested claim to == from
+
+  if not (128 <= from.size <= 512) { return to.copy_from(from) }
+  last = from.size - 128
+  move<128>(edit to, from, 0)
+  move<128>(edit to, from, min(128, last))
+  move<128>(edit to, from, min(256, last))
+  move<128>(edit to, from, last)
+}
+
 // Covers from n to 3n bytes.
 inline fn copy_in_three<n>(edit to: [u8], from: [u8]) {
   require n <= from.size <= 3 * n, to.size == from.size

@@ -1,6 +1,7 @@
 // Reads one oversized value in pieces, through a buffer of any size.
 
 import ./batch { Batch, arena_of, kinds_of, page_of, page_size }
+import ./copying { copy_piece }
 import ./strings { fitting_size }
 
 pub type PieceError = no_such_value | not_text_or_bytes | bad_start | no_room
@@ -39,7 +40,7 @@ pub fn Pieces.open(batch: Batch, row: Size, column: Size, start: Size = 0) -> Pi
 
 // Copies the next piece to the start of the buffer, or returns none if there are no more. Each
 // piece of a text is UTF-8 by itself, so a buffer for text should have at least 4 bytes.
-pub fn Pieces.fetch(edit self, edit buffer: [u8]) -> Piece? fails PieceError {
+pub inline fn Pieces.fetch(edit self, edit buffer: [u8]) -> Piece? fails PieceError {
   // A piece is never empty, is exactly the next bytes, and is all that's written.
   claim if succeeds and result is some(piece) {
     piece.size >= 1
@@ -58,7 +59,7 @@ pub fn Pieces.fetch(edit self, edit buffer: [u8]) -> Piece? fails PieceError {
 
   // An empty piece would keep the caller's loop going forever.
   if size == 0 { fail :no_room }
-  buffer[..size].copy_from(@rest[..size])
+  copy_piece(edit buffer[..size], @rest[..size])
   @rest = @rest[size..]
   Piece { size, remaining: @rest.size }
 }

@@ -7,7 +7,8 @@ pub inline fn fitting_size(value: [u8], room: Size, is_text: Bool) -> Size {
   claim if value.size <= room { result == value.size } else { result >= room - 3 }
 
   if value.size <= room { return value.size }
-  if is_text { value[..room].trim_partial_char().size } else { room }
+  splits_a_char = is_text and value[room] & 0xc0 == 0x80
+  if splits_a_char { value[..room].trim_partial_char().size } else { room }
 }
 
 // Fills a field with a value, followed by zeros.

@@ -47,3 +47,13 @@ test "a null has no pieces, and a place that doesn't exist is refused" {
   numbers = batch_of(:int, [:int(1)])
   expect Pieces.open(numbers, 0, 0) fails :not_text_or_bytes
 }
+
+test "a piece of any size is exactly the next bytes" {
+  source = List.filled_by(600, index => u8(index % 163))
+  batch = batch_of(:bytes, [:bytes(source)])
+  for size in 1..=source.size {
+    var pieces = try Pieces.open(batch, 0, 0, start: source.size - size), buffer = [x; 601]
+    expect pieces.fetch(edit buffer) == Piece { size, remaining: 0 }
+    expect buffer[..size] == source.last_items(size) and buffer[size..].all(byte => byte == x)
+  }
+}
