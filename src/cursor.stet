@@ -3,6 +3,7 @@
 import ./batch { Batch, arena_of, kinds_of, page_of, page_size }
 import ./fill { store, store_many }
 import ./lanes { Lanes }
+import ./lookahead { Lookahead }
 import ./plan { Plan, steps_of }
 import ./report { Problem, Report, summarize }
 import ./staging { Block, Job, Stage }
@@ -99,7 +100,9 @@ fn Cursor.advance(edit self, write: fn(Job, Stage)) -> Report? {
     lanes = Lanes { first: row % page_size, end: min(row % page_size + count - done, page_size) }
     block = Block { first_row: row, first_record: done, lanes }
     page = page_of(@batch, row)
+    var lookahead = Lookahead.new(@batch, row + block.size(), steps_of(@plan).size)
     for step in steps_of(@plan) {
+      lookahead.advance()
       job = Job { step, chunk: page[step.column], arena: arena_of(@batch), block }
       stage.convert(job, edit problems)
       write(job, stage)
