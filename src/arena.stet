@@ -23,11 +23,9 @@ pub type Arena { pub readonly bytes: List<u8>, pub readonly used: Size }
 pub fn Arena.new() -> Arena { Arena { bytes: List.filled(2 * margin, u8(0)), used: 0 } }
 
 pub fn Arena.add(edit self, value: [u8]) -> Handle {
-  offset = @used + if value.size >= long_size { 8 } else { 0 }
-  @used = offset + value.size
-  @bytes.grow_to(@used + 2 * margin + min(@used, growth), 0)
-  if value.size >= long_size { @bytes.store_le64(margin + offset - 8, u64(value.size)) }
-  @bytes[margin + offset..][..value.size].copy_from(value)
+  if value.size >= long_size { @append(u64(value.size).le_bytes()) }
+  offset = @used
+  @append(value)
   u64(offset) << 16 | u64(min(value.size, long_size))
 }
 
@@ -61,3 +59,12 @@ pub fn Arena.get(self, handle: Handle) -> [u8] {
 }
 
 pub fn Arena.clear(edit self) { @used = 0 }
+
+fn Arena.append(edit self, value: [u8]) {
+  start = margin + @used
+  @used += value.size
+  if @used + 2 * margin <= @bytes.size { return @bytes[start..][..value.size].copy_from(value) }
+  @bytes.truncate(start)
+  @bytes.extend(value)
+  @bytes.grow_by(margin + min(@used, growth), 0)
+}

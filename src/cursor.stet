@@ -23,12 +23,12 @@ ShortBuffer is Shown {
   fn text(self) -> Text { "buffer {@buffer} has {@size} bytes, and needs {@needed}" }
 }
 
-pub type Cursor { plan: read Plan, batch: read Batch, pub readonly next_row: Size }
+pub type Cursor { plan: read Plan, batch: read Batch, pub readonly next_row: Size, stage: Stage }
   where next_row <= batch.size
 
 pub fn Cursor.new(plan: Plan, batch: Batch) -> Cursor fails WrongColumns {
   if kinds_of(batch) != plan.kinds { fail WrongColumns {} }
-  Cursor { plan, batch, next_row: 0 }
+  Cursor { plan, batch, next_row: 0, stage: Stage.new() }
 }
 
 // Fills records with the next rows, or returns none if there are no more. If there are fewer rows
@@ -94,7 +94,7 @@ fn Cursor.advance(edit self, write: fn(Job, Stage)) -> Report? {
   count = min(@plan.capacity, @batch.size - first_row)
   if count == 0 { return none }
 
-  var stage = Stage.new(), problems = List<Problem>(), done: Size = 0
+  var problems = List<Problem>(), done: Size = 0
   while done < count {
     row = first_row + done
     lanes = Lanes { first: row % page_size, end: min(row % page_size + count - done, page_size) }
@@ -104,8 +104,8 @@ fn Cursor.advance(edit self, write: fn(Job, Stage)) -> Report? {
     for step in steps_of(@plan) {
       lookahead.advance()
       job = Job { step, chunk: page[step.column], arena: arena_of(@batch), block }
-      stage.convert(job, edit problems)
-      write(job, stage)
+      @stage.convert(job, edit problems)
+      write(job, @stage)
     }
 
     done += block.size()

@@ -2,7 +2,7 @@
 
 import ./report { Trouble }
 
-const powers_of_ten: List<u64> = List.filled_by(20, exponent => u64(10).pow(exponent))
+pub const powers_of_ten: List<u64> = List.filled_by(20, exponent => u64(10).pow(exponent))
 
 // The values that an integer field can hold, which always include 0.
 pub data Limits { low: Int, high: u64 } where low <= 0

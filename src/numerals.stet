@@ -2,7 +2,7 @@
 
 import ./batch { Scale }
 import ./floats { Precision, from_float }
-import ./numbers { Limits }
+import ./numbers { Limits, powers_of_ten }
 import ./report { Trouble }
 
 const digit = ascii_set("0123456789")
@@ -68,26 +68,18 @@ pub fn parse_float(text: [u8], precision: Precision) -> u64 fails Trouble {
   from_float(bare.to_inf_or_nan() else fail :not_a_number, precision)
 }
 
-// A sign, the 19 digits of an Int and a point.
-pub const longest_decimal = 21
+// Replaces `numeral` with a decimal that has all of its places.
+pub inline fn write_decimal(units: Int, scale: Scale, edit numeral: List<u8>) {
+  numeral.clear()
+  if scale == 0 { return numeral.extend_number(units, 10) }
+  one = Int(powers_of_ten[scale])
+  if units < 0 { numeral.push('-') }
+  numeral.extend_number((units / one).abs(), 10)
 
-// Writes a decimal with all of its places at the end of `space`, and returns where it starts.
-pub inline fn write_decimal(units: Int, scale: Scale, edit space: [u8; longest_decimal]) -> Size {
-  var start: Size = longest_decimal, rest = u64(i128(units).abs()), written = 0
-  while rest > 0 or written <= scale {
-    start -= 1
-    space[start] = '0' + u8(rest % 10)
-    rest /= 10
-    written += 1
-    if written == scale {
-      start -= 1
-      space[start] = '.'
-    }
-  }
-
-  if units >= 0 { return start }
-  space[start - 1] = '-'
-  start - 1
+  // Adding `one` keeps the fraction's leading zeros, and the point then takes its place.
+  point = numeral.size
+  numeral.extend_number(one + (units % one).abs(), 10)
+  numeral[point] = '.'
 }
 
 // Replaces `numeral` with the shortest digits that read back as the same float.

@@ -3,7 +3,7 @@
 // would too.
 
 import ./batch { Scale }
-import ./numbers { Limits }
+import ./numbers { Limits, powers_of_ten }
 
 // No two numbers with this many digits round to the same F64.
 const max_units = 999_999_999_999_999
@@ -16,7 +16,7 @@ pub type Units { factor: F64, low: F64, high: F64 }
 
 pub fn Units.new(scale: Scale, limits: Limits) -> Units {
   Units {
-    factor: F64(10.pow(scale)),
+    factor: F64(powers_of_ten[scale]),
     low: F64(max(limits.low, -max_units)),
     high: F64(min(limits.high, max_units)),
   }

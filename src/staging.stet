@@ -10,8 +10,8 @@ import ./batch { Chunk, Lane, Scale, page_size }
 import ./binding { error_marker, null_marker }
 import ./floats
 import ./lanes { Lanes, Words, each_lane, has_lane, map_lanes, max_of_lanes }
-import ./numbers { divide, multiply }
-import ./numerals { longest_decimal, parse_float, parse_units, write_decimal, write_float }
+import ./numbers { divide, multiply, powers_of_ten }
+import ./numerals { parse_float, parse_units, write_decimal, write_float }
 import ./plan { Step }
 import ./quick { Units, narrow, narrow_estimate, widen }
 import ./quick_formatting { spell_decimal }
@@ -60,6 +60,8 @@ pub simd fn Stage.convert(edit self, job: Job, edit problems: List<Problem>) {
 inline fn Stage.convert_quickly(edit self, job: Job) -> u64 {
   cells = job.chunk.cells
   match job.step.conversion {
+    // One numeral is read sooner than a vector of them.
+    :parse_units(_, _) | :parse_float(_) if job.block.size() == 1 => @doubt_all(job)
     :integer(limits) =>
       @quick_numbers(job, lane => (cells[lane], limits.has(Int.wrap(cells[lane]))))
     :scale_up(factor) => {
@@ -77,7 +79,7 @@ inline fn Stage.convert_quickly(edit self, job: Job) -> u64 {
       @quick_widened(job, wide => (u64(F32(wide).bits()), F64(F32(wide)) == wide))
     :int_to_float(:double) => @quick_widened(job, wide => (wide.bits(), true))
     :decimal_to_float(scale, precision) => {
-      divisor = F64(10.pow(scale))
+      divisor = F64(powers_of_ten[scale])
       match precision {
         :single => @quick_widened(job, wide => narrow_estimate(wide / divisor))
         :double => @quick_widened(job, wide => ((wide / divisor).bits(), true))
@@ -106,7 +108,7 @@ inline fn Stage.convert_quickly(edit self, job: Job) -> u64 {
       (spelling, is_sure) = spell_decimal(Int.wrap(cells[lane]), scale)
       ([u64(spelling.size), spelling.head, spelling.tail, 0, 0], is_sure & (spelling.size <= room))
     })
-    :format_decimal(_, _) | :format_float(_) => @quick<5>(job, _ => ([0; 5], false))
+    :format_decimal(_, _) | :format_float(_) => @doubt_all(job)
     :string(room, _) => {
       longest = min(min(room, job.step.max_length), long_size - 1)
       @quick<2>(job, lane => {
@@ -116,6 +118,8 @@ inline fn Stage.convert_quickly(edit self, job: Job) -> u64 {
     }
   }
 }
+
+inline fn Stage.doubt_all(edit self, job: Job) -> u64 { @quick<5>(job, _ => ([0; 5], false)) }
 
 // Gives `convert` each of a column's integers as a float.
 inline fn Stage.quick_widened(edit self, job: Job, convert: fn(F64) -> (u64, Bool)) -> u64 {
@@ -210,10 +214,10 @@ fn Stage.convert_exactly(edit self, job: Job, doubts: u64, edit problems: List<P
       cell => parse_float(job.arena.get(cell), precision),
     )
     :format_decimal(scale, room) => {
-      var space = [u8(0); longest_decimal]
+      var numeral = List<u8>()
       @exact(job, doubts, edit problems, (lane, edit words) => {
-        start = write_decimal(Int.wrap(job.chunk.cells[lane]), scale, edit space)
-        put_numeral(space[start..], room, lane, edit words)
+        write_decimal(Int.wrap(job.chunk.cells[lane]), scale, edit numeral)
+        put_numeral(numeral, room, lane, edit words)
       })
     }
     :format_float(room) => {
