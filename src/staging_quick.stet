@@ -1,0 +1,117 @@
+// Runs the quick form of a conversion on all of a block's lanes.
+
+part of staging
+
+// Returns a mask of the lanes that are left in doubt, which never has a null.
+inline fn Stage.convert_quickly(edit self, job: Job) -> u64 {
+  cells = job.chunk.cells
+  match job.step.conversion {
+    // One numeral is read sooner than a vector of them.
+    :parse_units(_, _) | :parse_float(_) if job.block.size() == 1 => @doubt_all(job)
+    :integer(limits) =>
+      @quick_numbers(job, lane => (cells[lane], limits.has(Int.wrap(cells[lane]))))
+    :scale_up(factor) => {
+      limit = Int.max_value() / factor
+      @quick_numbers(job, lane => {
+        units = Int.wrap(cells[lane])
+        (cells[lane] *% u64.wrap(factor), (units >= -limit) & (units <= limit))
+      })
+    }
+    :scale_down(divisor, limits) => {
+      units = Units.new(0, limits)
+      @quick_numbers(job, lane => units.of_quotient(Int.wrap(cells[lane]), F64(divisor)))
+    }
+    :int_to_float(:single) =>
+      @quick_widened(job, wide => (u64(F32(wide).bits()), F64(F32(wide)) == wide))
+    :int_to_float(:double) => @quick_widened(job, wide => (wide.bits(), true))
+    :decimal_to_float(scale, precision) => {
+      divisor = F64(powers_of_ten[scale])
+      match precision {
+        :single => @quick_widened(job, wide => narrow_estimate(wide / divisor))
+        :double => @quick_widened(job, wide => ((wide / divisor).bits(), true))
+      }
+    }
+    :float(:single) => @quick_numbers(job, lane => narrow(F64.from_bits(cells[lane])))
+    :float(:double) => @quick_numbers(job, lane => (cells[lane], true))
+    :float_to_units(scale, limits) => {
+      units = Units.new(scale, limits)
+      @quick_numbers(job, lane => units.of_float(F64.from_bits(cells[lane])))
+    }
+    :parse_units(scale, limits) => {
+      units = Units.new(scale, limits)
+      if scale == 0 {
+        return @quick_parsed(job, point_words: 0, reading => units.fit(reading.digits))
+      }
+
+      @quick_parsed(job, point_words: 1, reading => reading.to_units(scale, units))
+    }
+    :parse_float(:single) =>
+      @quick_parsed(job, point_words: 3, reading => narrow_estimate(reading.estimate().0))
+    :parse_float(:double) => @quick_parsed(job, point_words: 3, reading => {
+      (estimate, is_nearest) = reading.estimate()
+      (estimate.bits(), is_nearest)
+    })
+    :format_decimal(scale, room) if scale < 8 => @quick<5>(job, lane => {
+      (spelling, is_sure) = spell_decimal(Int.wrap(cells[lane]), scale)
+      ([u64(spelling.size), spelling.head, spelling.tail, 0, 0], is_sure & (spelling.size <= room))
+    })
+    :format_decimal(_, _) | :format_float(_) => @doubt_all(job)
+    :string(room, _) => {
+      longest = min(min(room, job.step.max_length), long_size - 1)
+      @quick<2>(job, lane => {
+        size = short_size_of(cells[lane])
+        ([u64(size), u64(size)], size <= longest)
+      })
+    }
+  }
+}
+
+inline fn Stage.doubt_all(edit self, job: Job) -> u64 { @quick<5>(job, _ => ([0; 5], false)) }
+
+// Gives `convert` each of a column's integers as a float.
+inline fn Stage.quick_widened(edit self, job: Job, convert: fn(F64) -> (u64, Bool)) -> u64 {
+  @quick_numbers(job, lane => {
+    (wide, is_exact) = widen(Int.wrap(job.chunk.cells[lane]))
+    (bits, is_sure) = convert(wide)
+    (bits, is_exact & is_sure)
+  })
+}
+
+// Gives `convert` each of a column's plain numerals.
+inline fn Stage.quick_parsed(
+  edit self,
+  job: Job,
+  point_words: Int,
+  convert: fn(Reading) -> (u64, Bool),
+) -> u64 {
+  var readings = Readings.new()
+  readings.fill(job.block.lanes, job.chunk.cells, job.arena.bytes, point_words)
+  @quick_numbers(job, lane => convert(readings.at(lane))) | (readings.doubts & ~job.chunk.nulls)
+}
+
+inline fn Stage.quick_numbers(edit self, job: Job, convert: fn(Lane) -> (u64, Bool)) -> u64 {
+  width = u64(job.step.placement.field.span.width)
+  @quick<2>(job, lane => {
+    (bits, is_sure) = convert(lane)
+    ([width, bits], is_sure)
+  })
+}
+
+// `convert` returns a length and then the words, which for a null are replaced by its marker and
+// zeros.
+inline fn Stage.quick<n>(edit self, job: Job, convert: fn(Lane) -> ([u64; n], Bool)) -> u64 {
+  nulls = job.chunk.nulls
+  doubts = map_lanes<n>(job.block.lanes, edit @rows, lane => {
+    (words, is_sure) = convert(lane)
+    is_null = has_lane(nulls, lane)
+    var kept = [u64(0); n]
+    kept[0] = if is_null { u64.wrap(null_marker) } else { words[0] }
+    for index in 1..n {
+      kept[index] = if is_null { 0 } else { words[index] }
+    }
+
+    (kept, is_sure)
+  })
+
+  doubts & ~nulls
+}
