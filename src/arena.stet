@@ -58,6 +58,12 @@ pub fn Arena.get(self, handle: Handle) -> [u8] {
   @bytes[start..][..if size < long_size { size } else { Int(@bytes.load_le64(start - 8)) }]
 }
 
+pub spec fn Arena.has_values_of(self, before: Arena) -> Bool {
+  @used == before.used
+    and @bytes.size == before.bytes.size
+    and every at in 0..min(margin + @used, @bytes.size) { @bytes[at] == before.bytes[at] }
+}
+
 pub fn Arena.clear(edit self) { @used = 0 }
 
 fn Arena.append(edit self, value: [u8]) {

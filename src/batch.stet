@@ -42,8 +42,16 @@ pub data Chunk {
 pub inline fn Chunk.is_null(self, lane: Lane) -> Bool { (@nulls >> lane) & 1 == 1 }
 
 inline fn Chunk.put_null(edit self, lane: Lane) {
+  claim @agrees(old self, lane)
+
   @cells[lane] = 0
   @nulls |= u64(1) << lane
+}
+
+fn Chunk.forget_null(edit self, lane: Lane) {
+  claim @agrees(old self, lane)
+
+  @nulls &= ~(u64(1) << lane)
 }
 
 pub type Batch {
@@ -61,6 +69,7 @@ pub fn Batch.new(kinds: [Kind]) -> Batch {
 // Adds a row, which has a value for each column. A row that's refused changes nothing.
 pub inline fn Batch.add_row(edit self, values: [Value]) fails BadRow {
   claim @size == old @size + if fails { 0 } else { 1 }
+  claim if fails { @has_rows_of(old self) }
 
   if values.size != @kinds.size { fail :wrong_count(@kinds.size, values.size) }
   lane = @size % page_size
@@ -72,6 +81,26 @@ pub inline fn Batch.add_row(edit self, values: [Value]) fails BadRow {
   }
 
   @size += 1
+}
+
+// Whether only lanes and bytes that no row uses have changed.
+spec fn Batch.has_rows_of(self, before: Batch) -> Bool {
+  open_page = before.size / page_size * before.kinds.size
+  @kinds == before.kinds
+    and @arena.has_values_of(before.arena)
+    and @chunks.size >= before.chunks.size
+    and every index, chunk in before.chunks {
+      @chunks[index].agrees(
+        chunk,
+        if index < open_page { page_size } else { before.size % page_size },
+      )
+    }
+}
+
+spec fn Chunk.agrees(self, other: Chunk, lanes: Int) -> Bool {
+  every lane in 0..min(lanes, page_size) {
+    @cells[lane] == other.cells[lane] and has_bit(@nulls, lane) == has_bit(other.nulls, lane)
+  }
 }
 
 // Removes the rows, and keeps their memory for the next ones.
@@ -91,6 +120,9 @@ pub fn page_of(batch: Batch, row: Size) -> [Chunk] {
 
 // Readies the page whose chunks begin at `first`.
 fn Batch.start_page(edit self, first: Size) {
+  claim @chunks.size >= (old @chunks).size
+  claim every index, chunk in old @chunks { index >= first or @chunks[index] == chunk }
+
   if first == @chunks.size {
     for kind in @kinds { @chunks.push(Chunk { kind }) }
   }
@@ -116,6 +148,8 @@ inline fn try_put(
   used: Size,
 ) -> Size? {
   require page.size == values.size
+  claim every column, chunk in page { chunk.agrees((old page)[column], lane) }
+  claim every at in 0..min(used, space.size) { space[at] == (old space)[at] }
 
   var end = used
   for column, edit chunk in page {
@@ -148,8 +182,13 @@ inline fn try_put(
 
 // Takes over a row that try_put gave up on.
 fn put_slowly(values: [Value], lane: Lane, edit page: [Chunk], edit arena: Arena) fails BadRow {
+  claim if fails {
+    identical(arena, old arena)
+      and every column, chunk in page { chunk.agrees((old page)[column], lane) }
+  }
+
   // If the row is refused, its nulls mustn't pass to the next one.
-  for edit chunk in page { chunk.nulls &= ~(u64(1) << lane) }
+  for edit chunk in page { chunk.forget_null(lane) }
   for column, value in values {
     if not can_hold(page[column].kind, value) { fail :wrong_kind(column) }
   }

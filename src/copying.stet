@@ -10,7 +10,7 @@ pub inline fn copy_short(edit to: [u8], from: [u8]) { copy_in_three<min_short>(e
 
 pub inline fn copy_bytes(edit to: [u8], from: [u8]) {
   require to.size == from.size
-  tested claim to == from
+  claim to == from
 
   if 8 <= from.size <= 40 {
     copy_in_five<8>(edit to, from)
@@ -28,7 +28,7 @@ pub inline fn copy_bytes(edit to: [u8], from: [u8]) {
 // Takes no branch for sizes from 128 to 512.
 pub inline fn copy_piece(edit to: [u8], from: [u8]) {
   require to.size == from.size
-  tested claim to == from
+  claim to == from
 
   if not (128 <= from.size <= 512) { return to.copy_from(from) }
   last = from.size - 128
@@ -41,7 +41,7 @@ pub inline fn copy_piece(edit to: [u8], from: [u8]) {
 // Covers from n to 3n bytes.
 inline fn copy_in_three<n>(edit to: [u8], from: [u8]) {
   require n <= from.size <= 3 * n, to.size == from.size
-  tested claim to == from
+  claim to == from
 
   last = from.size - n
   move<n>(edit to, from, 0)
@@ -52,7 +52,7 @@ inline fn copy_in_three<n>(edit to: [u8], from: [u8]) {
 // Covers from n to 5n bytes.
 inline fn copy_in_five<n>(edit to: [u8], from: [u8]) {
   require n <= from.size <= 5 * n, to.size == from.size
-  tested claim to == from
+  claim to == from
 
   last = from.size - n
   move<n>(edit to, from, 0)

@@ -69,6 +69,13 @@ spec fn Cursor.may_change_all(self, before: [List<u8>], after: [List<u8>]) -> Bo
 // The buffers must have room for all of the plan's records, even if fewer rows are left. Otherwise
 // a short one would only be noticed on the day that a query returned enough rows.
 fn check_sizes(plan: Plan, sizes: [Size]) fails ShortBuffer {
+  claim if succeeds {
+    every step in steps_of(plan) {
+      step.placement.field.buffer < sizes.size
+        and if step.placement.indicator is some(own) { own.buffer < sizes.size } else { true }
+    }
+  }
+
   for step in steps_of(plan) {
     step.placement.each_region(region => {
       buffer = region.buffer

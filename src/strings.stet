@@ -27,7 +27,7 @@ const masks: List<u8> = List.filled(max_masked, u8(0xff)) + List.filled(max_mask
 // the last n bytes and masks the excess, so that no branch depends on the size.
 pub inline fn store_masked<n>(edit field: [u8], source: [u8], size: u64) {
   require n <= field.size <= min(2 * n, max_masked), source.size == field.size, size <= field.size
-  tested claim field == source[..Int(size)] + List.filled(field.size - Int(size), u8(0))
+  claim field == source[..Int(size)] + List.filled(field.size - Int(size), u8(0))
 
   mask = masks[max_masked - Int(size)..][..field.size]
   copy_masked<n>(edit field, source, mask, 0)
