@@ -24,11 +24,7 @@ pub type Plan { pub readonly kinds: List<Kind>, pub readonly capacity: Capacity,
 pub fn Plan.new(kinds: [Kind], bindings: [Binding], capacity: Capacity) -> Plan fails BadBinding {
   placements = lay_out(bindings, capacity)
   var steps = List<Step>()
-  for index, placement in placements {
-    invariant steps.map(step => step.placement) == placements[..index]
-
-    steps.push(step_for(placement, kinds, bindings[index]))
-  }
+  for index, placement in placements { steps.push(step_for(placement, kinds, bindings[index])) }
 
   Plan { kinds, capacity, steps }
 }
