@@ -2,7 +2,7 @@
 // with those at the edges of each storage, and with numerals of every length.
 
 import random { Rng }
-import rowbind { Binding, Indicator, IndicatorStorage, Kind, Storage, Value }
+import rowbind { Binding, Indicator, IndicatorStorage, Kind, Scale, Storage, Value }
 import ./helpers { expect_same_as_plain }
 
 const row_count = 70
@@ -128,4 +128,18 @@ test "numerals" {
 
   others: List<Storage> = [:decimal(digits % 19), :decimal(rng.below(19))]
   compare(edit rng, :text, values, numeric + others)
+}
+
+type Digits = Int where 1 <= it <= 20
+
+test "generated values" (seed: u32, digits: Digits, scale: Scale, units: Int, number: F64) {
+  var rng = random.new(seed)
+  storages: List<Storage> = [numeric[rng.below(numeric.size)], :decimal(scale), :text(digits + 4)]
+  numerals = List.filled_by(3, _ => random_numeral(edit rng, digits))
+  texts: List<Value> = [:text(numerals[0]), :text(numerals[1]), :text(numerals[2])]
+  decimals: List<Value> = [:decimal(units), :decimal(random_int(edit rng, digits))]
+  floats: List<Value> = [:float(number), :float(random_float(edit rng, digits))]
+  compare(edit rng, :text, texts, storages)
+  compare(edit rng, :decimal(scale), decimals, storages)
+  compare(edit rng, :float, floats, storages)
 }

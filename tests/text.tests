@@ -73,3 +73,9 @@ test "a field never shows the next value's bytes, at any width" {
   binding = Binding { column: 0, storage: :bytes(width), offset: 0, stride: width + 6, indicator }
   expect_same_as_plain([:bytes], rows, [binding], rows.size, [0])
 }
+
+test "a value of 64 KB or more fits a field that's wide enough" {
+  long = "a".repeat(each(65_534, 65_535, 65_536))
+  expect text(long, :c_text(long.size + 1)) == whole("{long}\0", long.size)
+  expect text(long, :c_text(long.size)) == cut("{long[1..]}\0", long.size - 1, long.size)
+}
