@@ -86,11 +86,11 @@ inline fn read_numeral<n>(
 ) -> (Reading, Bool) {
   require 1 <= n <= 3
 
-  // A loop would be too long for the compiler to unroll.
   var scan = Scan {}
-  if n > 2 { scan.add<n>(handle, 2, word_at(2), point_words > 2) }
-  if n > 1 { scan.add<n>(handle, 1, word_at(1), point_words > 1) }
-  scan.add<n>(handle, 0, word_at(0), point_words > 0)
+  for index in reverse 0..n {
+    scan.add<n>(handle, index, word_at(index), index < point_words)
+  }
+
   digits = if scan.signs != 0 { -scan.digits } else { scan.digits }
   is_plain = (scan.flaws == 0) & (scan.figures != 0) & (not exceeds(handle, n))
   (Reading { digits, places: Int(scan.places) }, is_plain)
