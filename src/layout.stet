@@ -33,10 +33,18 @@ pub spec fn Placement.has(self, buffer: Int, at: Int, records: Int) -> Bool {
 
 // Lists each field, directly followed by its indicator if it has one.
 pub fn regions_of(placements: [Placement]) -> List<Region> {
+  claim result == all_regions(placements)
+
   var regions = List<Region>()
   for placement in placements { placement.each_region(own => regions.push(own)) }
 
   regions
+}
+
+spec fn all_regions(placements: [Placement]) -> [Region] {
+  last = placements.last() else return []
+  with_field = all_regions(placements[..placements.size - 1]) + [last.field]
+  if last.indicator is some(own) { with_field + [own] } else { with_field }
 }
 
 // Returns a placement for each binding.
