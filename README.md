@@ -68,12 +68,15 @@ A row has the worst status of its fields, and `report.problems` names each field
 - No two of a plan's fields and indicators share a byte, in the same record or in different ones. The search for overlaps finds one only if there is one.
 - A fetch changes no byte outside the plan's fields and indicators, and no record that it has no row for. A fetch that's refused changes nothing.
 - Each report begins at the row where the last one ended, and they stop only at the batch's end. A row's status agrees with the problems that were found in it.
-- The range checks and changes of scale for integers and decimals give the exact value if it fits their limits, and fail if it doesn't.
+- The range check for integers is exact. So are the changes of scale that go a value at a time, but most values take a quicker form that's only tested.
+- A row that's refused leaves the batch's rows as they were.
 - Each piece is exactly the next bytes of what's left, and nothing else in its buffer changes. A buffer of 4 bytes is always enough.
 
-**Only tested:** that a plan's fields are where the bindings said, and that each gets the right value, indicator and problem. That includes each storage's limits, full lengths, and where pieces start. The tests compare whole buffers with a plain version (tests/plain.tests) on random layouts and rows. Floats and the parsing of numbers are tested by edge cases and round trips.
+**Only tested:** that a plan's fields are where the bindings said, and that each gets the right value, indicator and problem. That includes what a batch keeps of a row that it accepts, the conversions that run in vectors, each storage's limits, full lengths, and where pieces start. The tests compare whole buffers with a plain version (tests/plain.tests) on random layouts and rows, and for every conversion of numbers. There are edge cases and round trips too.
 
 **Checked at run time:** the indexes and sums that the compiler can't prove safe, so a bug there would panic.
 
 ## Speed
-A fetch runs one specialized loop for each field over 128 rows at a time. In bench/main.stet, a 168-byte record with four numbers, two texts and four indicators takes about 14 ns on one x86-64 core when there are 50,000 rows, and 27 ns when there are two million. That leaves out building the batch.
+A batch keeps its rows in pages of 64, by column. For each binding, a fetch converts a page's values in vectors, gives any that are unusual or don't fit to exact code, and then stores the fields and indicators. An int32 indicator in its field's record is the quickest kind. Reuse a batch with `clear()`, which keeps its memory: 9 bytes for each value, plus the text and bytes themselves.
+
+bench/portal.stet times a portal's whole job. It fills batches of 5,000 rows of ten columns, fetches them into 268-byte records, and reads the rest of each shortened text. On one x86-64 core with AVX-512, 20 million rows take about 1.5 s with typed columns, and 1.9 s if every column is text. Half of that is filling the batches. With only AVX2 it takes up to a sixth longer. bench/main.stet times each conversion by itself.

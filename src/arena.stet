@@ -33,6 +33,7 @@ pub fn Arena.add(edit self, value: [u8]) -> Handle {
 // and how much of that is used, calls `try_write` for each value, and returns how much is used
 // then.
 pub inline fn Arena.try_fill(edit self, fill: fn(edit [u8], Size) -> Size?) -> Bool {
+  // A batch outgrows the processor's nearer caches, so this asks for where later rows will go.
   for line in 0..4 { @bytes.prefetch(@used + 1024 + 64 * line) }
   @used = fill(edit @bytes[margin..@bytes.size - margin], @used) else return false
   true

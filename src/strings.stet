@@ -17,8 +17,9 @@ pub inline fn store_padded(edit field: [u8], value: [u8]) {
   field[value.size..].fill(0)
 }
 
-// Beyond this width, reading a whole field's worth of bytes costs more than store_padded does.
-pub const max_masked = 192
+// Beyond this width, reading a whole field's worth of bytes costs more than store_padded does. The
+// arena's margin must be at least this wide.
+const max_masked = 192
 
 // Any run of ones and then zeros that a field needs is a slice of this.
 const masks: List<u8> = List.filled(max_masked, u8(0xff)) + List.filled(max_masked, u8(0))
