@@ -79,4 +79,4 @@ A row has the worst status of its fields, and `report.problems` names each field
 ## Speed
 A batch keeps its rows in pages of 64, by column. For each binding, a fetch converts a page's values in vectors, gives any that are unusual or don't fit to exact code, and then stores the fields and indicators. An int32 indicator in its field's record is the quickest kind. Reuse a batch with `clear()`, which keeps its memory: 9 bytes for each value, plus the text and bytes themselves.
 
-bench/portal.stet times a portal's whole job. It fills batches of 5,000 rows of ten columns, fetches them into 268-byte records, and reads the rest of each shortened text. On one x86-64 core with AVX-512, 20 million rows take about 1.5 s with typed columns, and 1.9 s if every column is text. Half of that is filling the batches. With only AVX2 it takes up to a sixth longer. bench/main.stet times each conversion by itself.
+bench/portal.stet times a portal's whole job. It fills batches of 5,000 rows of ten columns, fetches them into 264-byte records, and reads the rest of each shortened text. On one x86-64 core with AVX-512, 20 million rows take about 1.5 s with typed columns, and 1.9 s if every column is text. Half of that is filling the batches. With only AVX2 it takes up to a sixth longer. bench/main.stet times each conversion by itself.
