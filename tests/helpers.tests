@@ -1,5 +1,5 @@
-import rowbind { Batch, Binding, Cursor, Indicator, Kind, Plan, Problem, Storage, Trouble, Value }
-import ./plain { Row, status_of }
+import rowbind { Batch, Binding, Cursor, Indicator, Kind, Plan, Report, Storage, Trouble, Value }
+import ./plain { Fetched, fetch_all }
 
 // Buffers start out full of this, which shows any byte that a fetch has written.
 pub const untouched: u8 = 0xaa
@@ -38,8 +38,9 @@ pub fn rejected(trouble: Trouble, storage: Storage) -> Delivered {
   Delivered { field: List.filled(storage.width(), u8(0)), indicator: -2, trouble }
 }
 
-// Fetches all the rows, and compares every byte, status and problem with the plain version's.
-// `spare_bytes` says how much longer each buffer is than it has to be.
+// Fetches all the rows, and compares every byte, status and problem with the plain version's. It
+// does so for a new batch and a reused one, each by fetch_many and by fetch. `spare_bytes` says how
+// much longer each buffer is than it has to be.
 pub fn expect_same_as_plain(
   kinds: [Kind],
   rows: [List<Value>],
@@ -47,29 +48,79 @@ pub fn expect_same_as_plain(
   capacity: Size,
   spare_bytes: [Int],
 ) {
-  var batch = Batch.new(kinds)
-  for values in rows { batch.add_row(values) }
   plan = Plan.new(kinds, bindings, capacity)
-  var buffers = List.filled_by(
+  blank = List.filled_by(
     spare_bytes.size,
-    buffer => List.filled(plan.buffer_size(buffer) + spare_bytes[buffer], u8(0xaa)),
+    buffer => List.filled(plan.buffer_size(buffer) + spare_bytes[buffer], untouched),
   )
-  var expected = copy buffers, cursor = Cursor.new(plan, batch)
-  for first_row in 0..rows.size by capacity {
-    report = cursor.fetch_many(edit buffers) else panic("there are rows left")
-    expect report.first_row == first_row
-    expect report.statuses.size == min(capacity, rows.size - first_row)
-    var problems = List<Problem>()
-    for record, status in report.statuses {
-      row = Row { index: first_row + record, kinds, values: rows[first_row + record] }
-      found = row.deliver(bindings, record, edit expected)
-      expect status == status_of(found)
-      problems.append(found)
+  joined_plan = Plan.new(kinds, in_one_buffer(bindings, blank), capacity)
+  fetches = fetch_all(kinds, rows, bindings, capacity, blank)
+  for batch in [new_batch(kinds, rows), reused_batch(kinds, rows)] {
+    var cursor = Cursor.new(plan, batch), buffers = copy blank
+    var joined_cursor = Cursor.new(joined_plan, batch), joined = blank.join([])
+    for expected in fetches {
+      expect_report(cursor.fetch_many(edit buffers), expected)
+      expect buffers == expected.buffers
+      expect_report(joined_cursor.fetch(edit joined), expected)
+      expect joined == expected.buffers.join([])
     }
 
-    expect buffers == expected
-    expect report.problems == problems
+    expect cursor.fetch_many(edit buffers) is none
+    expect joined_cursor.fetch(edit joined) is none
+  }
+}
+
+fn expect_report(found: Report?, expected: Fetched) {
+  report = found else panic("there are rows left")
+  expect report.first_row == expected.first_row
+  expect report.statuses == expected.statuses
+  expect report.problems == expected.problems
+}
+
+// Moves the bindings to where they'd be if the buffers were laid end to end.
+fn in_one_buffer(bindings: [Binding], buffers: [List<u8>]) -> List<Binding> {
+  starts = List.filled_by(buffers.size, index => buffers[..index].sum(buffer => buffer.size))
+  bindings.map(binding => {
+    indicator = binding.indicator.map(own => {
+      Indicator { ..own, offset: starts[own.buffer else binding.buffer] + own.offset, buffer: none }
+    })
+
+    Binding { ..binding, offset: starts[binding.buffer] + binding.offset, buffer: 0, indicator }
+  })
+}
+
+fn new_batch(kinds: [Kind], rows: [List<Value>]) -> Batch {
+  var batch = Batch.new(kinds)
+  for values in rows { batch.add_row(values) }
+  batch
+}
+
+// This one's spare lanes and bytes still hold earlier rows, and it refuses a row before each one
+// that it accepts.
+fn reused_batch(kinds: [Kind], rows: [List<Value>]) -> Batch {
+  var batch = Batch.new(kinds)
+  for row in 0..rows.size + 9 { batch.add_row(kinds.map(kind => leftover(kind, row))) }
+  batch.clear()
+  for row, values in rows {
+    var bad_row = kinds.map(kind => leftover(kind, row + 1))
+    bad_row[kinds.size - 1] = if kinds.last() == :int { :float(0.0) } else { :int(0) }
+    expect batch.add_row(bad_row) fails :wrong_kind(kinds.size - 1)
+    batch.add_row(values)
   }
 
-  expect cursor.fetch_many(edit buffers) is none
+  batch
+}
+
+// These would change a number or a text that they became part of.
+const leftover_text: Text = "-98.7654321".repeat(4)
+
+fn leftover(kind: Kind, row: Size) -> Value {
+  match kind {
+    _ if row % 3 == 0 => :null
+    :int => :int(Int.min_value() + row)
+    :decimal(_) => :decimal(-row)
+    :float => :float(F64.max_value())
+    :text => :text(leftover_text[..row * 7 % leftover_text.size])
+    :bytes => :bytes(leftover_text)
+  }
 }

@@ -1,11 +1,9 @@
 // Compares the package with the plain version, byte for byte, on random layouts and rows.
 
 import random { Rng }
-import rowbind {
-  Batch, Binding, Cursor, Indicator, IndicatorStorage, Kind, Plan, Problem, Storage, Value,
-}
+import rowbind { Binding, Indicator, IndicatorStorage, Kind, Plan, Storage, Value }
 import ./helpers { expect_same_as_plain }
-import ./plain { Address, Row, addresses, status_of, width_of }
+import ./plain { Address, addresses, width_of }
 
 const kinds: List<Kind> = [:int, :decimal(2), :text, :bytes]
 const integers: List<Storage> = [:int8, :int16, :int32, :int64, :uint8, :uint16, :uint32, :uint64]

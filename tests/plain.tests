@@ -30,14 +30,40 @@ pub fn addresses(binding: Binding, record: Int) -> List<Address> {
   field + List.filled_by(indicator_width(own.storage), byte => (buffer, own_start + byte))
 }
 
-pub data Row { index: Size, kinds: [Kind], values: [Value] }
+// What one fetch reports, and what's in the buffers after it.
+pub data Fetched {
+  first_row: Size,
+  statuses: List<Status>,
+  problems: List<Problem>,
+  buffers: List<List<u8>>,
+}
 
-pub fn Row.deliver(
-  self,
+pub fn fetch_all(
+  kinds: [Kind],
+  rows: [List<Value>],
   bindings: [Binding],
-  record: Size,
-  edit buffers: [List<u8>],
-) -> List<Problem> {
+  capacity: Size,
+  blank: [List<u8>],
+) -> List<Fetched> {
+  var fetches = List<Fetched>(), buffers = copy blank
+  for first_row in 0..rows.size by capacity {
+    var statuses = List<Status>(), problems = List<Problem>()
+    for record, values in rows[first_row..].first_items(capacity) {
+      row = Row { index: first_row + record, kinds, values }
+      found = row.deliver(bindings, record, edit buffers)
+      statuses.push(status_of(found))
+      problems.append(found)
+    }
+
+    fetches.push(Fetched { first_row, statuses, problems, buffers })
+  }
+
+  fetches
+}
+
+data Row { index: Size, kinds: [Kind], values: [Value] }
+
+fn Row.deliver(self, bindings: [Binding], record: Size, edit buffers: [List<u8>]) -> List<Problem> {
   var problems = List<Problem>()
   for position, binding in bindings {
     column = binding.column
@@ -59,7 +85,7 @@ pub fn Row.deliver(
   problems
 }
 
-pub fn status_of(problems: [Problem]) -> Status {
+fn status_of(problems: [Problem]) -> Status {
   if problems.is_empty() { return :ok }
   if problems.all(problem => problem.trouble is :shortened(_, _)) { :shortened } else { :failed }
 }
