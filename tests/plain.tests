@@ -100,8 +100,8 @@ fn convert(kind: Kind, value: Value, binding: Binding) -> Cell fails Trouble {
   bytes = match value {
     :null if binding.indicator is none => fail :null_without_indicator
     :null => return Cell { bytes: [], indicator: -1 }
-    :bytes(raw) => return prefix(raw, room, false)
-    :text(text) if is_text or storage is :bytes(_) => return prefix(text, room, is_text)
+    :bytes(raw) => return prefix(raw, room, false, binding)
+    :text(text) if is_text or storage is :bytes(_) => return prefix(text, room, is_text, binding)
     :text(text) => from_text(text, storage)
     :int(units) | :decimal(units) => from_units(units, places, storage)
     :float(number) => from_float(number, storage)
@@ -170,7 +170,11 @@ fn significant_digits(text: Str) -> (Text, Int)? {
   (kept, (try (power else "0").to_int()) + whole.size - kept.size)
 }
 
-fn prefix(value: [u8], room: Int, is_text: Bool) -> Cell {
+fn prefix(value: [u8], room: Int, is_text: Bool, binding: Binding) -> Cell fails Trouble {
+  if binding.indicator is some(own) and value.size >> (8 * indicator_width(own.storage) - 1) > 0 {
+    fail :length_too_large(value.size)
+  }
+
   if value.size <= room { return Cell { bytes: value, indicator: value.size } }
   var kept = room
   while is_text and value[..kept].utf8() is none { kept -= 1 }

@@ -1,4 +1,4 @@
-import rowbind { Binding, Cursor, Indicator, Plan, Storage, Value }
+import rowbind { Binding, Cursor, Indicator, IndicatorStorage, Plan, Storage, Value }
 import ./helpers { Delivered, batch_of, deliver, expect_same_as_plain, untouched }
 
 fn text(value: Str, storage: Storage) -> Delivered { deliver(:text, :text(value), storage) }
@@ -78,4 +78,15 @@ test "a value of 64 KB or more fits a field that's wide enough" {
   long = "a".repeat(each(65_534, 65_535, 65_536))
   expect text(long, :c_text(long.size + 1)) == whole("{long}\0", long.size)
   expect text(long, :c_text(long.size)) == cut("{long[1..]}\0", long.size - 1, long.size)
+}
+
+test "a length is too large for its indicator whether or not the value fits its field" {
+  long = "a".repeat(65_536)
+  rows = [5, 32_767, 32_768, 40_000, 65_534, 65_535, 65_536].map(
+    size => List.filled(1, Value.text(long[..size]))
+  )
+  storage = each(Storage.text(9), Storage.text(40_000), Storage.bytes(65_536))
+  own = Indicator { offset: 0, storage: each(IndicatorStorage.int16, IndicatorStorage.int32) }
+  binding = Binding { column: 0, storage, offset: 4, stride: 4 + storage.width(), indicator: own }
+  expect_same_as_plain([:text], rows, [binding], 4, [0])
 }
