@@ -1,0 +1,85 @@
+// Aims at the numbers where a quick estimate of a float stops being the nearest one. Random digits
+// almost never land on those.
+
+import random { Rng }
+import rowbind { Binding, Cursor, Kind, Plan, Scale, Storage, Value }
+import ./helpers { batch_of, expect_same_as_plain }
+
+fn compare(kind: Kind, values: [Value]) {
+  single = Binding { column: 0, storage: :float32, offset: 0, stride: 12 }
+  double = Binding { column: 0, storage: :float64, offset: 4, stride: 12 }
+  rows = values.map(value => List.filled(1, value))
+  expect_same_as_plain([kind], rows, [single, double], rows.size, [0])
+}
+
+fn compare_numerals(numerals: [Text]) {
+  var values = List<Value>()
+  for numeral in numerals { values.push(:text(numeral)) }
+  compare(:text, values)
+}
+
+// Writes digits / 10^places, with nothing before the point that isn't needed.
+fn numeral(digits: Int, places: Size) -> Text {
+  var text = digits.zero_pad(places)
+  if places > 0 { text.insert(text.size - places, ".") }
+  text
+}
+
+// Returns the units of 10^-places that are nearest to the middle of two F32s. They have about so
+// many digits.
+fn near_a_middle(edit rng: Rng, digits: Int, places: Size) -> Int {
+  below = F32(F64.from_decimal(10.pow(digits - 1) + rng.below(9 * 10.pow(digits - 1)), -places))
+  middle = (F64(below) + F64(F32.from_bits(below.bits() + 1))) / 2.0
+  middle.to_fixed(places).replace(".", "").to_int() else panic("18 digits fit an Int")
+}
+
+test "a numeral next to the middle of two F32s is rounded only once" {
+  digits = each(14..=18)
+  places = each(0..=23)
+  var rng = random.new(100 * digits + places)
+  compare_numerals(
+    List.filled_by(128, _ => numeral(near_a_middle(edit rng, digits, places), places))
+  )
+}
+
+test "so is a decimal" {
+  digits = each(14..=18)
+  scale: Scale = each(1..=18)
+  var rng = random.new(100 * digits + scale)
+  compare(
+    :decimal(scale),
+    List.filled_by(128, _ => {
+      Value.decimal(near_a_middle(edit rng, digits, scale) * (1 - 2 * rng.below(2)))
+    }),
+  )
+}
+
+test "digits that an F64 can't hold aren't rounded before they're scaled" {
+  first = each(1_000_000_000_000_000 - 32, (1 << 53) - 32, (1 << 54) - 32)
+  places = each(0..=23)
+  compare_numerals(List.filled_by(64, index => numeral(first + index, places)))
+  if places <= 18 {
+    compare(:decimal(places), List.filled_by(64, index => Value.decimal(first + index)))
+  }
+}
+
+test "nor is a power of ten that an F64 can't hold" {
+  places = each(15..=25)
+  compare_numerals(List.filled_by(64, digits => numeral(digits, places)))
+}
+
+// A block of one row skips the quick form, so each numeral comes twice.
+fn fetched(text: Str, storage: Storage) -> List<u8> {
+  width = storage.width()
+  plan = Plan.new([:text], [Binding { column: 0, storage, offset: 0, stride: width }], 2)
+  batch = batch_of(:text, [:text(text), :text(text)])
+  var cursor = Cursor.new(plan, batch), buffer = List.filled(2 * width, u8(0))
+  expect cursor.fetch(edit buffer)?.statuses == [:ok, :ok]
+  buffer[..width]
+}
+
+test "numerals that an estimate gets wrong" {
+  expect fetched("998.7878112792969", :float32) == F32(998.78784).bits().le_bytes()
+  expect fetched("9.007199254741005", :float64) == F64(9.007199254741005).bits().le_bytes()
+  expect fetched(".00000000000000000000001", :float64) == F64(1e-23).bits().le_bytes()
+}
