@@ -38,6 +38,7 @@ pub fn Cursor.fetch(edit self, edit buffer: [u8]) -> Report? fails ShortBuffer {
   claim (old self).may_change(0, old buffer, buffer)
 
   check_sizes(@plan, [buffer.size])
+  proof @plan.binds_steps(min(@plan.capacity, @batch.size - @next_row))
   @advance((job, stage) => store(job, stage, edit buffer))
 }
 
@@ -47,6 +48,7 @@ pub fn Cursor.fetch_many(edit self, edit buffers: [List<u8>]) -> Report? fails S
   claim (old self).may_change_all(old buffers, buffers)
 
   check_sizes(@plan, buffers.map(buffer => buffer.size))
+  proof @plan.binds_steps(min(@plan.capacity, @batch.size - @next_row))
   @advance((job, stage) => {
     invariant (old self).may_change_all(old buffers, buffers)
 

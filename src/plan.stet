@@ -1,9 +1,10 @@
 // Checks a list of bindings once, and turns it into the steps that each fetch runs.
 
+import ./area { field_of, indicator_of, is_layout }
 import ./batch { Kind }
 import ./binding { BadBinding, Binding }
 import ./conversion { Conversion, choose }
-import ./layout { Capacity, Placement, are_disjoint, lay_out, regions_of }
+import ./layout { Capacity, Placement, lay_out, stays_in_area }
 
 // Delivers one binding.
 pub data Step {
@@ -15,18 +16,31 @@ pub data Step {
   max_length: Int,
 }
 
-pub type Plan { pub readonly kinds: List<Kind>, pub readonly capacity: Capacity, steps: List<Step> }
+pub type Plan {
+  pub readonly kinds: List<Kind>,
+  pub readonly capacity: Capacity,
+  steps: List<Step>,
+  // What the caller asked for.
+  bindings: ProofOnly<List<Binding>>,
+}
   // No byte belongs to two fields or indicators, in the same record or in different ones.
-  claim are_disjoint(regions_of(@steps.map(step => step.placement)))
+  claim is_layout(@bindings, @capacity)
+  // There's a step for each binding, which writes where that says.
+  claim @steps.size == @bindings.size
+    and every index, step in @steps { step.placement.follows(@bindings[index], @capacity) }
 
 // Checks bindings for results that have these kinds of column, and arrays of `capacity` records.
 // A column may be bound more than once, or not at all.
 pub fn Plan.new(kinds: [Kind], bindings: [Binding], capacity: Capacity) -> Plan fails BadBinding {
+  claim if succeeds {
+    result.bindings == bindings and result.kinds == kinds and result.capacity == capacity
+  }
+
   placements = lay_out(bindings, capacity)
   var steps = List<Step>()
   for index, placement in placements { steps.push(step_for(placement, kinds, bindings[index])) }
 
-  Plan { kinds, capacity, steps }
+  Plan { kinds, capacity, steps, bindings: proof_only(bindings) }
 }
 
 // The number of bytes that a buffer must have. It ends at the last bound byte of the last record.
@@ -43,7 +57,37 @@ pub fn Plan.buffer_size(self, buffer: Size = 0) -> Size {
 
 // Whether a byte belongs to a field or an indicator in one of the first few records.
 pub spec fn Plan.binds(self, buffer: Int, at: Int, records: Int) -> Bool {
-  any step in @steps { step.placement.has(buffer, at, records) }
+  opaque
+
+  any binding in @bindings {
+    field_of(binding).has(buffer, at, records) or indicator_of(binding).has(buffer, at, records)
+  }
+}
+
+// A step's bytes are all bytes that the caller bound.
+pub proof fn Plan.binds_steps(self, records: Int) {
+  require records <= @capacity
+  claim every step in @steps {
+    every buffer: Int {
+      every at: Int {
+        if step.placement.has(buffer, at, records) { @binds(buffer, at, records) }
+      }
+    }
+  }
+
+  prove every index, step in @steps {
+    every buffer: Int {
+      every at: Int {
+        if step.placement.has(buffer, at, records) { @binds(buffer, at, records) }
+      }
+    }
+  } by {
+    binding = @bindings[index]
+    stays_in_area(step.placement.field, field_of(binding), @capacity, at, records)
+    if step.placement.indicator is some(own) {
+      stays_in_area(own, indicator_of(binding), @capacity, at, records)
+    }
+  }
 }
 
 // This isn't a method, so that the package's users don't get it along with Plan.

@@ -1,0 +1,92 @@
+// Ties the regions that the code works with to the areas that the caller named.
+
+part of layout
+
+// Two regions share a byte exactly when their areas do.
+proof fn same_avoidance(a: Region, b: Region, a_area: Area, b_area: Area, records: Int) {
+  require a.is_at(a_area, records), b.is_at(b_area, records)
+  claim a.avoids(b) == a_area.avoids(b_area, records)
+
+  prove every i in 0..records {
+    every j in 0..records {
+      a_area.meets(i, b_area, j) == (a.buffer == b.buffer and collide(a.span, i, b.span, j))
+    }
+  }
+}
+
+proof fn same_avoidance_of_both(
+  a: Placement,
+  b: Region,
+  binding: Binding,
+  area: Area,
+  records: Int,
+) {
+  require a.follows(binding, records), b.is_at(area, records)
+  claim a.avoids(b) == avoids_both(area, binding, records)
+
+  same_avoidance(a.field, b, field_of(binding), area, records)
+  if a.indicator is some(own) { same_avoidance(own, b, indicator_of(binding), area, records) }
+}
+
+proof fn disjoint_is_layout(placements: [Placement], bindings: [Binding], records: Int) {
+  require placements.size == bindings.size
+  require every index, binding in bindings {
+    placements[index].follows(binding, records)
+      and field_of(binding).is_sound(records)
+      and indicator_of(binding).is_sound(records)
+  }
+
+  claim are_disjoint(placements) == is_layout(bindings, records)
+
+  prove every j in 0..bindings.size {
+    every i in 0..j {
+      placements[i].avoids(placements[j].field)
+        == avoids_both(field_of(bindings[j]), bindings[i], records)
+    }
+  } by {
+    same_avoidance_of_both(
+      placements[i],
+      placements[j].field,
+      bindings[i],
+      field_of(bindings[j]),
+      records,
+    )
+  }
+
+  prove every j in 0..bindings.size {
+    every i in 0..j {
+      (if placements[j].indicator is some(own) { placements[i].avoids(own) } else { true })
+        == avoids_both(indicator_of(bindings[j]), bindings[i], records)
+    }
+  } by {
+    if placements[j].indicator is some(own) {
+      same_avoidance_of_both(placements[i], own, bindings[i], indicator_of(bindings[j]), records)
+    }
+  }
+
+  prove every j in 0..bindings.size {
+    (if placements[j].indicator is some(own) { placements[j].field.avoids(own) } else { true })
+      == field_of(bindings[j]).avoids(indicator_of(bindings[j]), records)
+  } by {
+    if placements[j].indicator is some(own) {
+      same_avoidance(
+        placements[j].field,
+        own,
+        field_of(bindings[j]),
+        indicator_of(bindings[j]),
+        records,
+      )
+    }
+  }
+}
+
+// A region's bytes are all in its area.
+pub proof fn stays_in_area(region: Region, area: Area, capacity: Int, at: Int, records: Int) {
+  require region.is_at(area, capacity), records <= capacity
+  claim if region.span.has(at, records) { area.has(region.buffer, at, records) }
+
+  record = (at - region.span.offset) / region.span.stride
+  prove if region.span.has(at, records) {
+    0 <= record < records and area.start(record) <= at < area.end(record)
+  }
+}
