@@ -4,6 +4,9 @@ import ./batch { Kind, Scale }
 import ./binding { Storage }
 import ./floats { Precision }
 import ./numbers { Limits }
+import ./rules {
+  can_bind, copies, highest, holds_text, holds_units, lowest, places_in, places_of, room_in,
+}
 
 pub type Conversion =
   | integer(Limits)
@@ -19,8 +22,48 @@ pub type Conversion =
   | format_float(room: Size)
   | string(room: Size, is_text: Bool)
 
+// Whether this is the conversion from that kind to that storage, with the storage's own limits.
+pub spec fn Conversion.suits(self, kind: Kind, storage: Storage) -> Bool {
+  is_exact = kind is :int | :decimal(_)
+  extra_places = places_of(storage) - places_in(kind)
+  match self {
+    :integer(limits) => is_exact and extra_places == 0 and are_limits_of(limits, storage)
+    :scale_up(factor) => is_exact and extra_places > 0 and factor == 10.power(extra_places)
+    :scale_down(divisor, limits) => is_exact
+      and extra_places < 0
+      and divisor == 10.power(-extra_places)
+      and are_limits_of(limits, storage)
+    :int_to_float(precision) =>
+      is_exact and places_in(kind) == 0 and is_precision_of(precision, storage)
+    :decimal_to_float(scale, precision) =>
+      kind == :decimal(scale) and scale > 0 and is_precision_of(precision, storage)
+    :float(precision) => kind is :float and is_precision_of(precision, storage)
+    :float_to_units(scale, limits) =>
+      kind is :float and scale == places_of(storage) and are_limits_of(limits, storage)
+    :parse_units(scale, limits) =>
+      kind is :text and scale == places_of(storage) and are_limits_of(limits, storage)
+    :parse_float(precision) => kind is :text and is_precision_of(precision, storage)
+    :format_decimal(scale, room) =>
+      is_exact and scale == places_in(kind) and holds_text(storage) and room == room_in(storage)
+    :format_float(room) => kind is :float and holds_text(storage) and room == room_in(storage)
+    :string(room, is_text) =>
+      copies(kind, storage) and is_text == holds_text(storage) and room == room_in(storage)
+  }
+}
+
+spec fn are_limits_of(limits: Limits, storage: Storage) -> Bool {
+  holds_units(storage) and limits.low == lowest(storage) and limits.high == highest(storage)
+}
+
+spec fn is_precision_of(precision: Precision, storage: Storage) -> Bool {
+  storage == if precision is :single { :float32 } else { :float64 }
+}
+
 // Returns none if the column can't be bound to that storage.
 pub fn choose(kind: Kind, storage: Storage) -> Conversion? {
+  claim if result is some(chosen) { chosen.suits(kind, storage) }
+  claim (result is not none) == can_bind(kind, storage)
+
   match kind {
     :int => from_decimal(0, storage)
     :decimal(scale) => from_decimal(scale, storage)

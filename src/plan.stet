@@ -5,6 +5,7 @@ import ./batch { Kind }
 import ./binding { BadBinding, Binding }
 import ./conversion { Conversion, choose }
 import ./layout { Capacity, Placement, lay_out, stays_in_area }
+import ./rules { can_bind, max_length_of }
 
 // Delivers one binding.
 pub data Step {
@@ -16,6 +17,15 @@ pub data Step {
   max_length: Int,
 }
 
+// Whether the step delivers the binding's column where and how the binding says.
+pub spec fn Step.follows(self, source: Binding, kinds: [Kind], capacity: Int) -> Bool {
+  @placement.follows(source, capacity)
+    and @column == source.column
+    and @column < kinds.size
+    and @conversion.suits(kinds[@column], source.storage)
+    and @max_length == max_length_of(source)
+}
+
 pub type Plan {
   pub readonly kinds: List<Kind>,
   pub readonly capacity: Capacity,
@@ -25,13 +35,19 @@ pub type Plan {
 }
   // No byte belongs to two fields or indicators, in the same record or in different ones.
   claim is_layout(@bindings, @capacity)
-  // There's a step for each binding, which writes where that says.
-  claim @steps.size == @bindings.size
-    and every index, step in @steps { step.placement.follows(@bindings[index], @capacity) }
+  // There's a step for each binding, in order.
+  claim @steps.size == @bindings.size and every index, step in @steps {
+    step.binding == index and step.follows(@bindings[index], @kinds, @capacity)
+  }
 
 // Checks bindings for results that have these kinds of column, and arrays of `capacity` records.
 // A column may be bound more than once, or not at all.
 pub fn Plan.new(kinds: [Kind], bindings: [Binding], capacity: Capacity) -> Plan fails BadBinding {
+  claim succeeds
+    == (is_layout(bindings, capacity) and every binding in bindings {
+      binding.column < kinds.size and can_bind(kinds[binding.column], binding.storage)
+    })
+
   claim if succeeds {
     result.bindings == bindings and result.kinds == kinds and result.capacity == capacity
   }

@@ -1,0 +1,56 @@
+// Says what each storage can hold. These are README.md's rules, which the claims use. None of this
+// runs, and it shares nothing with the code that it judges, apart from each storage's width.
+
+import ./batch { Kind }
+import ./binding { Binding, Storage }
+
+pub spec fn holds_text(storage: Storage) -> Bool { storage is :text(_) | :c_text(_) }
+
+// Whether it's an integer or a decimal.
+pub spec fn holds_units(storage: Storage) -> Bool {
+  storage is not :float32 | :float64 | :text(_) | :c_text(_) | :bytes(_)
+}
+
+// Whether a column's bytes go into the field as they are.
+pub spec fn copies(kind: Kind, storage: Storage) -> Bool {
+  if storage is :bytes(_) { kind is :text | :bytes } else { kind is :text and holds_text(storage) }
+}
+
+pub spec fn can_bind(kind: Kind, storage: Storage) -> Bool {
+  copies(kind, storage) or (kind is not :bytes and storage is not :bytes(_))
+}
+
+// How many bytes of a text a field has room for.
+pub spec fn room_in(storage: Storage) -> Int {
+  storage.width() - if storage is :c_text(_) { 1 } else { 0 }
+}
+
+pub spec fn places_in(kind: Kind) -> Int {
+  if kind is :decimal(scale) { scale } else { 0 }
+}
+
+pub spec fn places_of(storage: Storage) -> Int {
+  if storage is :decimal(scale) { scale } else { 0 }
+}
+
+// The range of an integer, or of a decimal's units, follows from its width and its sign.
+pub spec fn lowest(storage: Storage) -> Int {
+  if storage is :uint8 | :uint16 | :uint32 | :uint64 { 0 } else { -patterns(storage.width()) / 2 }
+}
+
+pub spec fn highest(storage: Storage) -> Int { lowest(storage) + patterns(storage.width()) - 1 }
+
+// The longest length that a binding's indicator can say. With none, there's no limit in practice.
+pub spec fn max_length_of(binding: Binding) -> Int {
+  patterns(binding.indicator?.storage.width else 8) / 2 - 1
+}
+
+// How many different numbers fit in 1, 2, 4 or 8 bytes.
+pub spec fn patterns(width: Int) -> Int {
+  match width {
+    1 => 1 << 8
+    2 => 1 << 16
+    4 => 1 << 32
+    else => 1 << 64
+  }
+}
