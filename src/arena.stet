@@ -20,9 +20,49 @@ const growth = 4096
 
 pub type Arena { pub readonly bytes: List<u8>, pub readonly used: Size }
 
+pub spec fn Arena.has_margins(self) -> Bool { @used + 2 * margin <= @bytes.size }
+
+// Whether a handle is for bytes that have been added.
+pub spec fn Arena.has(self, handle: Handle) -> Bool {
+  @has_margins() and start_of(handle) + @size_of(handle) <= margin + @used
+}
+
+pub spec fn Arena.size_of(self, handle: Handle) -> Int {
+  if short_size_of(handle) < long_size { return short_size_of(handle) }
+  if start_of(handle) > @bytes.size { 0 } else { @bytes.load_le64(start_of(handle) - 8) }
+}
+
+pub spec fn Arena.value(self, handle: Handle) -> [u8] {
+  if @has(handle) {
+    @bytes[start_of(handle)..start_of(handle) + @size_of(handle)]
+  } else {
+    []
+  }
+}
+
+// Whether values have only been added since then.
+pub spec fn Arena.extends(self, before: Arena) -> Bool {
+  @has_margins()
+    and before.has_margins()
+    and @used >= before.used
+    and every at in 0..margin + before.used { @bytes[at] == before.bytes[at] }
+}
+
+pub proof fn keeps_values(after: Arena, before: Arena) {
+  require after.extends(before)
+  claim every handle: Handle {
+    if before.has(handle) {
+      after.has(handle) and after.value(handle) == before.value(handle)
+    }
+  }
+}
+
 pub fn Arena.new() -> Arena { Arena { bytes: List.filled(2 * margin, u8(0)), used: 0 } }
 
 pub fn Arena.add(edit self, value: [u8]) -> Handle {
+  proved require @has_margins()
+  claim @extends(old self) and @has(result) and @value(result) == value
+
   if value.size >= long_size { @append(u64(value.size).le_bytes()) }
   offset = @used
   @append(value)
@@ -46,6 +86,12 @@ pub inline fn try_write(
   value: [u8],
   copier: fn(edit [u8], [u8]),
 ) -> Handle? {
+  claim if result is some(handle) {
+    is_written(handle, value, space[..used]) and used >= old used
+  }
+
+  claim every at in 0..min(old used, space.size) { space[at] == (old space)[at] }
+
   offset = used
   if offset + value.size > space.size or value.size >= long_size { return none }
   used += value.size
@@ -53,7 +99,18 @@ pub inline fn try_write(
   u64(offset) << 16 | u64(value.size)
 }
 
+// Whether a handle is for this short value, in the used part of the space between the margins.
+pub spec fn is_written(handle: Handle, value: [u8], space: [u8]) -> Bool {
+  offset = start_of(handle) - margin
+  short_size_of(handle) == value.size
+    and value.size < long_size
+    and offset + value.size <= space.size
+    and space[offset..offset + value.size] == value
+}
+
 pub fn Arena.get(self, handle: Handle) -> [u8] {
+  claim if @has(handle) { result == @value(handle) }
+
   start = start_of(handle)
   size = short_size_of(handle)
   @bytes[start..][..if size < long_size { size } else { Int(@bytes.load_le64(start - 8)) }]
@@ -68,6 +125,10 @@ pub spec fn Arena.has_values_of(self, before: Arena) -> Bool {
 pub fn Arena.clear(edit self) { @used = 0 }
 
 fn Arena.append(edit self, value: [u8]) {
+  proved require @has_margins()
+  claim @extends(old self) and @used == old @used + value.size
+  claim @bytes[margin + old @used..margin + @used] == value
+
   start = margin + @used
   @used += value.size
   if @used + 2 * margin <= @bytes.size { return @bytes[start..][..value.size].copy_from(value) }

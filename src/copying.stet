@@ -6,7 +6,11 @@ pub const max_short = 12
 
 // Takes no branch for any of the sizes that numerals and codes usually have. copy_bytes would split
 // those at 8, which suits names.
-pub inline fn copy_short(edit to: [u8], from: [u8]) { copy_in_three<min_short>(edit to, from) }
+pub inline fn copy_short(edit to: [u8], from: [u8]) {
+  claim to == from
+
+  copy_in_three<min_short>(edit to, from)
+}
 
 pub inline fn copy_bytes(edit to: [u8], from: [u8]) {
   require to.size == from.size

@@ -1,6 +1,6 @@
 // Reads one oversized value in pieces, through a buffer of any size.
 
-import ./batch { Batch, arena_of, kinds_of, page_of, page_size }
+import ./batch { Batch, arena_of, datum_at, kinds_of, page_of, page_size }
 import ./copying { copy_piece }
 import ./strings { fitting_size }
 
@@ -26,6 +26,19 @@ pub type Pieces { rest: [u8], is_text: Bool }
 // start at the size that was kept.
 pub fn Pieces.open(batch: Batch, row: Size, column: Size, start: Size = 0) -> Pieces?
     fails PieceError {
+  spec datum = datum_at(batch, row, column)
+
+  claim if succeeds and result is some(pieces) {
+    datum is :string(whole) and start <= whole.size and pieces.rest == whole[start..]
+  } else {
+    fails or datum is :null
+  }
+
+  // It can start at any byte that doesn't continue a character.
+  claim if row < batch.size and column < kinds_of(batch).size and datum is :string(whole) {
+    succeeds or start > whole.size or (start < whole.size and whole[start] & 0xc0 == 0x80)
+  }
+
   kind = kinds_of(batch).get(column) else fail :no_such_value
   if row >= batch.size { fail :no_such_value }
   if kind is not :text | :bytes { fail :not_text_or_bytes }
