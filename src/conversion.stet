@@ -8,10 +8,13 @@ import ./rules {
   can_bind, copies, highest, holds_text, holds_units, lowest, places_in, places_of, room_in,
 }
 
+// A power of ten.
+pub type Factor = Int where it >= 1
+
 pub type Conversion =
   | integer(Limits)
-  | scale_up(factor: Int)
-  | scale_down(divisor: Int, limits: Limits)
+  | scale_up(factor: Factor)
+  | scale_down(divisor: Factor, limits: Limits)
   | int_to_float(Precision)
   | decimal_to_float(Scale, Precision)
   | float(Precision)

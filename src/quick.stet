@@ -2,43 +2,51 @@
 // they can run in vectors. Each returns a field's bits, and whether it's sure that the exact form
 // would too.
 
-import ./batch { Scale }
-import ./numbers { Limits, powers_of_ten }
+import ./numbers { Limits }
 
 // No two numbers with this many digits round to the same F64.
-const max_units = 999_999_999_999_999
+pub const max_units = 999_999_999_999_999
 
 // Adding this to a float below 2^51 rounds it to an integer, which is left in the sum's low bits.
 const shifter = F64(3 << 51)
 
-// The integers from `low` to `high`, which count units of 1 / factor.
-pub type Units { factor: F64, low: F64, high: F64 }
+// Rounds a float to an integer. One that's beyond 2^51, or a NaN, gives a number that's beyond it
+// too.
+pub inline fn nearest(number: F64) -> Int { Int.wrap((number + shifter).bits() -% shifter.bits()) }
 
-pub fn Units.new(scale: Scale, limits: Limits) -> Units {
-  Units {
-    factor: F64(powers_of_ten[scale]),
-    low: F64(max(limits.low, -max_units)),
-    high: F64(min(limits.high, max_units)),
+// Narrows limits to the numbers that `nearest` can be trusted with.
+pub inline fn trusted(limits: Limits) -> Limits {
+  Limits { low: max(limits.low, -max_units), high: min(limits.high, max_units) }
+}
+
+// Floats only propose an integer here. Whether it fits is decided in integers, where it's proved.
+pub inline fn float_to_units(number: F64, factor: F64, limits: Limits) -> (u64, Bool) {
+  claim if result.1 { limits.low <= Int.wrap(result.0) <= limits.high }
+
+  // If the nearest units read back as the number, then they're the digits that it prints as.
+  units = nearest(number * factor)
+  reads_back = (number * factor + shifter - shifter) / factor == number
+  (u64.wrap(units), trusted(limits).has(units) & reads_back)
+}
+
+pub inline fn scale_up(units: Int, factor: Int) -> (u64, Bool) {
+  require factor >= 1
+  claim if result.1 { Int.wrap(result.0) == units * factor }
+
+  limit = Int.max_value() / factor
+  (u64.wrap(units *% factor), (units >= -limit) & (units <= limit))
+}
+
+// The quotient is only a guess, until it has been multiplied back.
+pub inline fn scale_down(units: Int, divisor: Int, limits: Limits) -> (u64, Bool) {
+  require divisor >= 1
+  claim if result.1 {
+    Int.wrap(result.0) * divisor == units and limits.low <= Int.wrap(result.0) <= limits.high
   }
-}
 
-// Takes a whole number of units.
-pub inline fn Units.fit(self, units: F64) -> (u64, Bool) {
-  ((units + shifter).bits() -% shifter.bits(), (units >= @low) & (units <= @high))
-}
-
-// If the nearest units read back as the number, then they're the digits that it prints as.
-pub inline fn Units.of_float(self, number: F64) -> (u64, Bool) {
-  units = number * @factor + shifter - shifter
-  (bits, fits) = @fit(units)
-  (bits, fits & (units / @factor == number))
-}
-
-pub inline fn Units.of_quotient(self, number: Int, divisor: F64) -> (u64, Bool) {
-  (wide, is_exact) = widen(number)
-  units = wide / divisor + shifter - shifter
-  (bits, fits) = @fit(units)
-  (bits, is_exact & fits & (units * divisor == wide))
+  quotient = nearest(widen(units).0 / F64(divisor))
+  (product, is_exact) = scale_up(quotient, divisor)
+  (u64.wrap(quotient), limits.has(quotient) & is_exact & (Int.wrap(product) == units))
 }
 
 // Converts an integer to a float, which AVX2 has no instruction for.

@@ -1,10 +1,12 @@
 // Reads plain numerals eight bytes at a time, with no branches, so that it can run in vectors. A
 // plain numeral is digits, perhaps with a minus sign before them and a point among them.
 
+import arrays
 import ./arena { Handle, short_size_of, start_of }
 import ./batch { Lane, page_size }
 import ./lanes { Lanes, Words, map_lanes, max_of_lanes }
-import ./quick { Units }
+import ./numbers { Limits }
+import ./quick { max_units, nearest, trusted }
 
 // Multiplying a byte by this puts it in all eight places of a word.
 const each_byte: u64 = 0x0101_0101_0101_0101
@@ -14,6 +16,10 @@ const minus: u64 = 0x1d
 const point: u64 = 0x1e
 
 const small_powers = [1e0, 1e1, 1e2, 1e3, 1e4, 1e5, 1e6, 1e7]
+const small_factors = [1, 10, 100, 1000, 10_000, 100_000, 1_000_000, 10_000_000]
+
+// The most that each of those can multiply, of the numbers that a reading has exactly.
+const most_digits = arrays.map(small_factors, factor => min(Int.max_value() / factor, max_units))
 
 // The number `digits` / 10^places. Beyond 2^53, `digits` has been rounded.
 pub data Reading { digits: F64, places: Int }
@@ -131,10 +137,28 @@ inline fn Scan.add<n>(edit self, handle: Handle, index: Int, bytes: u64, allows_
   @figures = (body & each_byte) ^ marker
 }
 
-pub inline fn Reading.to_units(self, scale: Int, units: Units) -> (u64, Bool) {
+// Takes a reading that has no point.
+pub inline fn Reading.to_integer(self, limits: Limits) -> (u64, Bool) {
+  claim if result.1 {
+    Int.wrap(result.0) == nearest(@digits) and limits.low <= nearest(@digits) <= limits.high
+  }
+
+  (u64.wrap(nearest(@digits)), trusted(limits).has(nearest(@digits)))
+}
+
+// Returns the bits of an int64 that counts units of 10^-scale.
+pub inline fn Reading.to_units(self, scale: Int) -> (u64, Bool) {
+  claim if result.1 {
+    scale >= @places and Int.wrap(result.0) == nearest(@digits) * 10.power(scale - @places)
+  }
+
   zeros = scale - @places
-  (bits, fits) = units.fit(@digits * small_powers[zeros & 7])
-  (bits, fits & (zeros & 7 == zeros))
+  digits = nearest(@digits)
+  most = most_digits[zeros & 7]
+  (
+    u64.wrap(digits *% small_factors[zeros & 7]),
+    (digits >= -most) & (digits <= most) & (zeros & 7 == zeros),
+  )
 }
 
 // Returns the number to within a few units in the last place, and whether that's the nearest F64.

@@ -15,7 +15,7 @@ import ./lanes { Lanes, Words, each_lane, has_lane, map_lanes }
 import ./numbers { divide, multiply, powers_of_ten }
 import ./numerals { parse_float, parse_units, write_decimal, write_float }
 import ./plan { Step }
-import ./quick { Units, narrow, narrow_estimate, widen }
+import ./quick { float_to_units, narrow, narrow_estimate, scale_down, scale_up, widen }
 import ./quick_formatting { spell_decimal }
 import ./quick_parsing { Reading, Readings }
 import ./report { Problem, Trouble }

@@ -18,6 +18,8 @@ fn doubts_about(kind: Kind, values: [Value], storage: Storage) -> u64 {
 // A quick form that doubted everything would pass the other tests, and only be slow.
 test "everyday values aren't left to the exact forms" {
   expect doubts_about(:int, [:int(-7), :null, :int(1 << 31)], :int32) == 0b100
+  expect doubts_about(:int, [:int(-7), :int(1 << 62)], :decimal(2)) == 0b10
+  expect doubts_about(:decimal(2), [:decimal(-700), :decimal(0), :decimal(750)], :int8) == 0b100
   expect doubts_about(:float, [:float(19.99), :float(-0.07), :float(0.001)], :decimal(2)) == 0b100
   expect doubts_about(:float, [:float(0.0), :float(4.35), :float(1e39)], :float32) == 0b100
   expect doubts_about(:decimal(2), [:decimal(0), :decimal(-123_456)], :text(12)) == 0

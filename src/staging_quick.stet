@@ -10,17 +10,9 @@ inline fn Stage.convert_quickly(edit self, job: Job) -> u64 {
     :parse_units(_, _) | :parse_float(_) if job.block.size() == 1 => @doubt_all(job)
     :integer(limits) =>
       @quick_numbers(job, lane => (cells[lane], limits.has(Int.wrap(cells[lane]))))
-    :scale_up(factor) => {
-      limit = Int.max_value() / factor
-      @quick_numbers(job, lane => {
-        units = Int.wrap(cells[lane])
-        (cells[lane] *% u64.wrap(factor), (units >= -limit) & (units <= limit))
-      })
-    }
-    :scale_down(divisor, limits) => {
-      units = Units.new(0, limits)
-      @quick_numbers(job, lane => units.of_quotient(Int.wrap(cells[lane]), F64(divisor)))
-    }
+    :scale_up(factor) => @quick_numbers(job, lane => scale_up(Int.wrap(cells[lane]), factor))
+    :scale_down(divisor, limits) =>
+      @quick_numbers(job, lane => scale_down(Int.wrap(cells[lane]), divisor, limits))
     :int_to_float(:single) =>
       @quick_widened(job, wide => (u64(F32(wide).bits()), F64(F32(wide)) == wide))
     :int_to_float(:double) => @quick_widened(job, wide => (wide.bits(), true))
@@ -34,17 +26,12 @@ inline fn Stage.convert_quickly(edit self, job: Job) -> u64 {
     :float(:single) => @quick_numbers(job, lane => narrow(F64.from_bits(cells[lane])))
     :float(:double) => @quick_numbers(job, lane => (cells[lane], true))
     :float_to_units(scale, limits) => {
-      units = Units.new(scale, limits)
-      @quick_numbers(job, lane => units.of_float(F64.from_bits(cells[lane])))
+      factor = F64(powers_of_ten[scale])
+      @quick_numbers(job, lane => float_to_units(F64.from_bits(cells[lane]), factor, limits))
     }
-    :parse_units(scale, limits) => {
-      units = Units.new(scale, limits)
-      if scale == 0 {
-        return @quick_parsed(job, point_words: 0, reading => units.fit(reading.digits))
-      }
-
-      @quick_parsed(job, point_words: 1, reading => reading.to_units(scale, units))
-    }
+    :parse_units(0, limits) =>
+      @quick_parsed(job, point_words: 0, reading => reading.to_integer(limits))
+    :parse_units(scale, _) => @quick_parsed(job, point_words: 1, reading => reading.to_units(scale))
     :parse_float(:single) =>
       @quick_parsed(job, point_words: 3, reading => narrow_estimate(reading.estimate().0))
     :parse_float(:double) => @quick_parsed(job, point_words: 3, reading => {

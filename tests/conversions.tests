@@ -130,6 +130,21 @@ test "numerals" {
   compare(edit rng, :text, values, numeric + others)
 }
 
+test "numbers at the edges of the quick forms" {
+  scale: Scale = each(0..=18)
+  edge = each(10.pow(15), 1 << 51, 3 << 51, 1 << 53, Int.max_value() / 10.pow(max(scale, 1)))
+  numbers = [-2, -1, 0, 1, 2].flat_map(step => [edge + step, -edge - step])
+  numerals = numbers.flat_map(number => ["{number}", "{number / 10}.{number.abs() % 10}"])
+  var rng = random.new(scale), texts = List<Value>()
+  for numeral in numerals { texts.push(:text(numeral)) }
+  storages: List<Storage> = [:int64, :uint64, :decimal(scale), :decimal(min(scale + 1, 18))]
+  compare(edit rng, :text, texts, storages)
+  compare(edit rng, :int, numbers.map(number => Value.int(number)), storages)
+  compare(edit rng, :decimal(scale), numbers.map(number => Value.decimal(number)), storages)
+  floats = numbers.map(number => Value.float(F64.from_decimal(number, -scale)))
+  compare(edit rng, :float, floats, storages)
+}
+
 type Digits = Int where 1 <= it <= 20
 
 test "generated values" (seed: u32, digits: Digits, scale: Scale, units: Int, number: F64) {
