@@ -11,7 +11,7 @@ import ./arena { Arena, long_size, short_size_of }
 import ./batch { Chunk, Lane, page_size }
 import ./binding { error_marker, null_marker }
 import ./floats
-import ./lanes { Lanes, Words, each_lane, has_lane, map_lanes }
+import ./lanes { Lanes, Words, has_lane, map_lanes, pop_lane }
 import ./numbers { divide, multiply, powers_of_ten }
 import ./numerals { parse_float, parse_units, write_decimal, write_float }
 import ./plan { Step }
@@ -51,10 +51,10 @@ pub simd fn Stage.convert(edit self, job: Job, edit problems: List<Problem>) {
   doubts = @convert_quickly(job)
   if doubts != 0 { @convert_exactly(job, doubts, edit problems) }
   if job.step.placement.indicator is none {
-    each_lane(
-      job.chunk.nulls & job.block.lanes.mask(),
-      lane => problems.push(job.problem(lane, :null_without_indicator)),
-    )
+    var rest = job.chunk.nulls & job.block.lanes.mask()
+    while rest != 0 {
+      problems.push(job.problem(pop_lane(edit rest), :null_without_indicator))
+    }
   }
 }
 

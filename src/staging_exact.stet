@@ -85,13 +85,16 @@ inline fn Stage.exact(
   edit problems: List<Problem>,
   convert: fn(Lane, edit [Words]) -> Size fails Trouble,
 ) {
-  each_lane(doubts, lane => {
+  var rest = doubts
+  while rest != 0 {
+    lane = pop_lane(edit rest)
     length = convert(lane, edit @rows[1..]) catch trouble {
-      return @reject(job, lane, trouble, edit problems)
+      @reject(job, lane, trouble, edit problems)
+      continue
     }
 
     @rows[0][lane] = u64(length)
-  })
+  }
 }
 
 // A number is never shortened, since the digits that were left would be another number.
@@ -116,10 +119,13 @@ fn Stage.cut_strings(
   edit problems: List<Problem>,
 ) {
   max_length = job.step.max_length
-  each_lane(doubts, lane => {
+  var rest = doubts
+  while rest != 0 {
+    lane = pop_lane(edit rest)
     value = job.arena.get(job.chunk.cells[lane])
     if value.size > max_length {
-      return @reject(job, lane, :length_too_large(value.size), edit problems)
+      @reject(job, lane, :length_too_large(value.size), edit problems)
+      continue
     }
 
     kept = fitting_size(value, room, is_text)
@@ -128,7 +134,7 @@ fn Stage.cut_strings(
     if kept < value.size {
       problems.push(job.problem(lane, :shortened(kept, value.size)))
     }
-  })
+  }
 }
 
 // The field is cleared, or it would still show the row that the last fetch put there.
