@@ -25,6 +25,7 @@ ShortBuffer is Shown {
 
 pub type Cursor { plan: read Plan, batch: read Batch, pub readonly next_row: Size, stage: Stage }
   where next_row <= batch.size
+  claim kinds_of(@batch) == @plan.kinds
 
 pub fn Cursor.new(plan: Plan, batch: Batch) -> Cursor fails WrongColumns {
   if kinds_of(batch) != plan.kinds { fail WrongColumns {} }
@@ -113,6 +114,11 @@ fn Cursor.advance(edit self, write: fn(Job, Stage)) -> Report? {
     for step in steps_of(@plan) {
       lookahead.advance()
       job = Job { step, chunk: page[step.column], arena: arena_of(@batch), block }
+      prove step.converts(page[step.column].kind)
+      prove every lane in lanes.first..lanes.end {
+        page[step.column].is_backed(lane, arena_of(@batch))
+      }
+
       @stage.convert(job, edit problems)
       write(job, @stage)
     }

@@ -37,6 +37,12 @@ pub inline fn from_decimal(units: Int, scale: Scale, precision: Precision) -> u6
 // Returns the bits of an integer that counts units of 10^-scale. A float with a fraction stands for
 // the digits that it prints as, so 19.99 is 1999 hundredths.
 pub inline fn to_units(number: F64, scale: Scale, limits: Limits) -> u64 fails Trouble {
+  claim if succeeds {
+    limits.admits(result)
+  } else {
+    fails :out_of_range | :inexact | :not_a_number
+  }
+
   if number.is_nan() or number.abs() >= 18_446_744_073_709_551_616.0 { fail :out_of_range }
   if number == number.floor() {
     return limits.fit_scaled(number < 0.0, u64(number.abs()), scale)

@@ -7,6 +7,9 @@ pub const powers_of_ten: List<u64> = List.filled_by(20, exponent => u64(10).pow(
 // The values that an integer field can hold, which always include 0.
 pub data Limits { low: Int, high: u64 } where low <= 0
 
+// Whether these are the 64 bits of a number in the range, in two's complement if it's negative.
+pub spec fn Limits.admits(self, bits: u64) -> Bool { bits <= @high or bits - (1 << 64) >= @low }
+
 pub inline fn Limits.has(self, number: Int) -> Bool {
   claim result == (@low <= number <= @high)
 
@@ -25,6 +28,7 @@ pub inline fn Limits.fit(self, number: Int) -> Int fails Trouble {
 pub inline fn Limits.fit_scaled(self, is_negative: Bool, digits: u64, zeros: Int) -> u64
     fails Trouble {
   require zeros >= 0
+  claim if succeeds { @admits(result) }
   claim if zeros < 20 {
     exact = (if is_negative { -1 } else { 1 }) * digits * u64(10).pow(zeros)
     bits = if exact < 0 { exact + (1 << 64) } else { exact }

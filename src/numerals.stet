@@ -13,6 +13,12 @@ data Numeral { is_negative: Bool, whole: [u8], fraction: [u8], exponent: Int }
 // Returns the bits of an integer that counts units of 10^-scale. Spaces around the number are
 // ignored, since a database pads a CHAR column with them.
 pub inline fn parse_units(text: [u8], scale: Scale, limits: Limits) -> u64 fails Trouble {
+  claim if succeeds {
+    limits.admits(result)
+  } else {
+    fails :out_of_range | :inexact | :not_a_number
+  }
+
   (is_negative, body) = split_sign(text)
   if read_short(body) is some((digits, places)) and places <= scale {
     return limits.fit_scaled(is_negative, digits, scale - places)
@@ -40,6 +46,12 @@ inline fn read_short(text: [u8]) -> (u64, Size)? {
 }
 
 fn parse_any_units(text: [u8], scale: Scale, limits: Limits) -> u64 fails Trouble {
+  claim if succeeds {
+    limits.admits(result)
+  } else {
+    fails :out_of_range | :inexact | :not_a_number
+  }
+
   numeral = split(text.trim()) else fail :not_a_number
   if numeral.is_zero() { return 0 }
 
@@ -53,6 +65,8 @@ fn parse_any_units(text: [u8], scale: Scale, limits: Limits) -> u64 fails Troubl
 
 // Returns the bits of the nearest float. A number that would become infinite or zero doesn't fit.
 pub fn parse_float(text: [u8], precision: Precision) -> u64 fails Trouble {
+  claim if fails { fails :out_of_range | :not_a_number }
+
   bare = text.trim()
   parsed = if precision is :double {
     bare.to_float()

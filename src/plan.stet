@@ -2,7 +2,7 @@
 
 import ./area { field_of, indicator_of, is_layout }
 import ./batch { Kind }
-import ./binding { BadBinding, Binding }
+import ./binding { BadBinding, Binding, Storage }
 import ./conversion { Conversion, choose }
 import ./layout { Capacity, Placement, lay_out, stays_in_area }
 import ./rules { can_bind, max_length_of }
@@ -24,6 +24,13 @@ pub spec fn Step.follows(self, source: Binding, kinds: [Kind], capacity: Int) ->
     and @column < kinds.size
     and @conversion.suits(kinds[@column], source.storage)
     and @max_length == max_length_of(source)
+}
+
+// Whether the step's conversion is one for this kind of column.
+pub spec fn Step.converts(self, kind: Kind) -> Bool {
+  opaque
+
+  @max_length >= 0 and any storage: Storage { @conversion.suits(kind, storage) }
 }
 
 pub type Plan {
@@ -107,7 +114,17 @@ pub proof fn Plan.binds_steps(self, records: Int) {
 }
 
 // This isn't a method, so that the package's users don't get it along with Plan.
-pub fn steps_of(plan: Plan) -> [Step] { plan.steps }
+pub fn steps_of(plan: Plan) -> [Step] {
+  claim every step in result {
+    step.column < plan.kinds.size and step.converts(plan.kinds[step.column])
+  }
+
+  prove every index, step in plan.steps {
+    step.conversion.suits(plan.kinds[step.column], plan.bindings[index].storage)
+  }
+
+  plan.steps
+}
 
 fn step_for(placement: Placement, kinds: [Kind], source: Binding) -> Step fails BadBinding {
   binding = placement.field.target.binding()

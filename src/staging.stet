@@ -5,7 +5,7 @@
 // whether it's sure of its answer. The exact one then takes the few values that are left in doubt,
 // and is the only one that reports trouble.
 
-part staging_exact, staging_quick
+part proofs/staging, staging_exact, staging_quick
 
 import ./arena { Arena, long_size, short_size_of }
 import ./batch { Chunk, Lane, page_size }
@@ -19,6 +19,7 @@ import ./quick { float_to_units, narrow, narrow_estimate, scale_down, scale_up, 
 import ./quick_formatting { spell_decimal }
 import ./quick_parsing { Reading, Readings }
 import ./report { Problem, Trouble }
+import ./staged { Staged, is_converted, null_trouble }
 import ./strings { fitting_size }
 
 // Some rows of one page. Every step runs over one block before any starts on the next, so that the
@@ -47,12 +48,69 @@ pub inline fn Stage.lengths(self) -> read Words { @rows[0] }
 // text and bytes, word 0 has the size that's kept.
 pub inline fn Stage.words(self, index: Size) -> read Words { @rows[1 + index] }
 
+// Whether the chunk is of a kind that the step converts, and has its text in the arena.
+pub spec fn Job.is_sound(self) -> Bool {
+  @step.converts(@chunk.kind)
+    and every lane in @block.lanes.first..@block.lanes.end { @chunk.is_backed(lane, @arena) }
+}
+
+pub spec fn Stage.at(self, job: Job, lane: Lane) -> Staged {
+  has_one_word = job.step.conversion is not :format_decimal(_, _) | :format_float(_)
+  Staged {
+    length: Int.wrap(@rows[0][lane]),
+    word: @rows[1][lane],
+    is_blank: @rows[1][lane] == 0
+      and (has_one_word or (@rows[2][lane] == 0 and @rows[3][lane] == 0 and @rows[4][lane] == 0)),
+  }
+}
+
+// Whether a lane is as it should be, if it has this trouble.
+pub spec fn Stage.is_right(self, job: Job, lane: Int, trouble: Trouble?) -> Bool {
+  job.block.lanes.has(lane)
+    and is_converted(job.step, job.chunk.datum(lane, job.arena), @at(job, lane), trouble)
+}
+
+// The lane that a problem is about.
+pub spec fn Job.lane_of(self, problem: Problem) -> Int {
+  @block.lanes.first + problem.record - @block.first_record
+}
+
+pub spec fn Job.owns(self, problem: Problem) -> Bool {
+  problem.binding == @step.binding
+    and problem.column == @step.column
+    and problem.row - @block.first_row == problem.record - @block.first_record
+}
+
+// Whether each of the mask's lanes is right, with no trouble or with one of the problems that have
+// been added, and each of those problems is true of one of them.
+pub spec fn Stage.has_done(self, job: Job, mask: u64, before: [Problem], after: [Problem]) -> Bool {
+  before.is_prefix_of(after)
+    and (every index in before.size..after.size {
+      lane = job.lane_of(after[index])
+      job.owns(after[index]) and has_bit(mask, lane) and @is_right(job, lane, after[index].trouble)
+    })
+    and every lane in job.block.lanes.first..job.block.lanes.end {
+      not has_bit(mask, lane)
+        or @is_right(job, lane, none)
+        or any index in before.size..after.size { job.lane_of(after[index]) == lane }
+    }
+}
+
 pub simd fn Stage.convert(edit self, job: Job, edit problems: List<Problem>) {
+  proved require job.is_sound()
+  claim @has_done(job, u64.max_value(), old problems, problems)
+
   doubts = @convert_quickly(job)
   if doubts != 0 { @convert_exactly(job, doubts, edit problems) }
   if job.step.placement.indicator is none {
     var rest = job.chunk.nulls & job.block.lanes.mask()
     while rest != 0 {
+      invariant every lane in 0..page_size {
+        if has_bit(rest, lane) { job.block.lanes.has(lane) and has_bit(job.chunk.nulls, lane) }
+      }
+
+      invariant @has_done(job, ~rest, old problems, problems)
+
       problems.push(job.problem(pop_lane(edit rest), :null_without_indicator))
     }
   }

@@ -3,111 +3,115 @@
 part of staging
 
 fn Stage.convert_exactly(edit self, job: Job, doubts: u64, edit problems: List<Problem>) {
+  proved require job.is_sound() and job.has_values(doubts)
+  claim @has_done(job, doubts, old problems, problems) and @keeps_others(old self, doubts)
+
   match job.step.conversion {
-    :integer(limits) =>
-      @exact_numbers(job, doubts, edit problems, cell => u64.wrap(limits.fit(Int.wrap(cell))))
-    :scale_up(factor) =>
-      @exact_numbers(job, doubts, edit problems, cell => u64.wrap(multiply(Int.wrap(cell), factor)))
-    :scale_down(divisor, limits) => @exact_numbers(
-      job,
-      doubts,
-      edit problems,
-      cell => u64.wrap(limits.fit(divide(Int.wrap(cell), divisor))),
-    )
-    :int_to_float(precision) =>
-      @exact_numbers(job, doubts, edit problems, cell => floats.from_int(Int.wrap(cell), precision))
-    :decimal_to_float(scale, precision) => @exact_numbers(
-      job,
-      doubts,
-      edit problems,
-      cell => floats.from_decimal(Int.wrap(cell), scale, precision),
-    )
-    :float(precision) => @exact_numbers(
-      job,
-      doubts,
-      edit problems,
-      cell => floats.from_float(F64.from_bits(cell), precision),
-    )
-    :float_to_units(scale, limits) => @exact_numbers(
-      job,
-      doubts,
-      edit problems,
-      cell => floats.to_units(F64.from_bits(cell), scale, limits),
-    )
-    :parse_units(scale, limits) => @exact_numbers(
-      job,
-      doubts,
-      edit problems,
-      cell => parse_units(job.arena.get(cell), scale, limits),
-    )
-    :parse_float(precision) => @exact_numbers(
-      job,
-      doubts,
-      edit problems,
-      cell => parse_float(job.arena.get(cell), precision),
-    )
     :format_decimal(scale, room) => {
       var numeral = List<u8>()
-      @exact(job, doubts, edit problems, (lane, edit words) => {
-        write_decimal(Int.wrap(job.chunk.cells[lane]), scale, edit numeral)
-        put_numeral(numeral, room, lane, edit words)
+      @exact_numerals(job, room, doubts, edit problems, cell => {
+        write_decimal(Int.wrap(cell), scale, edit numeral)
+        pack(numeral)
       })
     }
     :format_float(room) => {
       var numeral = ""
-      @exact(job, doubts, edit problems, (lane, edit words) => {
-        write_float(F64.from_bits(job.chunk.cells[lane]), edit numeral)
-        put_numeral(numeral, room, lane, edit words)
+      @exact_numerals(job, room, doubts, edit problems, cell => {
+        write_float(F64.from_bits(cell), edit numeral)
+        pack(numeral)
       })
     }
     :string(room, is_text) => @cut_strings(job, room, is_text, doubts, edit problems)
+    else => @exact_numbers(job, doubts, edit problems)
   }
 }
 
-inline fn Stage.exact_numbers(
-  edit self,
-  job: Job,
-  doubts: u64,
-  edit problems: List<Problem>,
-  bits_of: fn(u64) -> u64 fails Trouble,
-) {
-  @exact(job, doubts, edit problems, (lane, edit words) => {
-    words[0][lane] = bits_of(job.chunk.cells[lane])
-    job.step.placement.field.span.width
-  })
+// Returns the bits of a field that holds a number.
+inline fn Job.exact_bits(self, lane: Lane) -> u64 fails Trouble {
+  proved require @is_sound() and @has_values(u64(1) << lane)
+  claim if fails Trouble(trouble) { @allows_error(lane, trouble) }
+  claim if succeeds { @allows_bits(lane, result) }
+
+  cell = @chunk.cells[lane]
+  match @step.conversion {
+    :integer(limits) => u64.wrap(limits.fit(Int.wrap(cell)))
+    :scale_up(factor) => u64.wrap(multiply(Int.wrap(cell), factor))
+    :scale_down(divisor, limits) => u64.wrap(limits.fit(divide(Int.wrap(cell), divisor)))
+    :int_to_float(precision) => floats.from_int(Int.wrap(cell), precision)
+    :decimal_to_float(scale, precision) => floats.from_decimal(Int.wrap(cell), scale, precision)
+    :float(precision) => floats.from_float(F64.from_bits(cell), precision)
+    :float_to_units(scale, limits) => floats.to_units(F64.from_bits(cell), scale, limits)
+    :parse_units(scale, limits) => parse_units(@arena.get(cell), scale, limits)
+    :parse_float(precision) => parse_float(@arena.get(cell), precision)
+    :format_decimal(_, _) | :format_float(_) | :string(_, _) => panic("the field holds text")
+  }
 }
 
-// `convert` sets a lane's words, and returns its length.
-inline fn Stage.exact(
-  edit self,
-  job: Job,
-  doubts: u64,
-  edit problems: List<Problem>,
-  convert: fn(Lane, edit [Words]) -> Size fails Trouble,
-) {
+inline fn Stage.exact_numbers(edit self, job: Job, doubts: u64, edit problems: List<Problem>) {
+  proved require job.is_sound() and job.has_values(doubts)
+  claim @has_done(job, doubts, old problems, problems) and @keeps_others(old self, doubts)
+
   var rest = doubts
+  spec start = @progress(problems, rest)
   while rest != 0 {
+    invariant @progress(problems, rest).follows(start, job)
+
+    spec before = @progress(problems, rest)
     lane = pop_lane(edit rest)
-    length = convert(lane, edit @rows[1..]) catch trouble {
+    {
+      @rows[1][lane] = job.exact_bits(lane)
+      @rows[0][lane] = u64(job.step.placement.field.span.width)
+    } catch trouble {
       @reject(job, lane, trouble, edit problems)
-      continue
     }
 
-    @rows[0][lane] = u64(length)
+    proof one_more_lane(job, start, before, @progress(problems, rest), lane)
   }
 }
 
-// A number is never shortened, since the digits that were left would be another number.
-inline fn put_numeral(numeral: [u8], room: Size, lane: Lane, edit words: [Words]) -> Size
-    fails Trouble {
-  require numeral.size <= 8 * numeral_words
+// A numeral's bytes in little-endian words, padded with zeros.
+data Packed { size: Size, words: [u64; numeral_words] } where size <= 8 * numeral_words
 
-  if numeral.size > room { fail :out_of_range }
+inline fn pack(numeral: [u8]) -> Packed {
+  var words = [u64(0); numeral_words]
   for index in 0..numeral_words {
-    words[index][lane] = numeral[min(8 * index, numeral.size)..].load_le64_padded()
+    words[index] = numeral[min(8 * index, numeral.size)..].load_le64_padded()
   }
 
-  numeral.size
+  Packed { size: numeral.size, words }
+}
+
+inline fn Stage.exact_numerals(
+  edit self,
+  job: Job,
+  room: Size,
+  doubts: u64,
+  edit problems: List<Problem>,
+  numeral_of: fn(u64) -> Packed,
+) {
+  proved require job.step.conversion is :format_decimal(_, own) | :format_float(own) and own == room
+  proved require job.has_values(doubts)
+  claim @has_done(job, doubts, old problems, problems) and @keeps_others(old self, doubts)
+
+  var rest = doubts
+  spec start = @progress(problems, rest)
+  while rest != 0 {
+    invariant @progress(problems, rest).follows(start, job)
+
+    spec before = @progress(problems, rest)
+    lane = pop_lane(edit rest)
+    numeral = numeral_of(job.chunk.cells[lane])
+
+    // A number is never shortened, since the digits that were left would be another number.
+    if numeral.size > room {
+      @reject(job, lane, :out_of_range, edit problems)
+    } else {
+      @rows[0][lane] = u64(numeral.size)
+      for index in 0..numeral_words { @rows[1 + index][lane] = numeral.words[index] }
+    }
+
+    proof one_more_lane(job, start, before, @progress(problems, rest), lane)
+  }
 }
 
 fn Stage.cut_strings(
@@ -118,27 +122,39 @@ fn Stage.cut_strings(
   doubts: u64,
   edit problems: List<Problem>,
 ) {
+  proved require job.step.conversion == :string(room, is_text)
+  proved require job.is_sound() and job.has_values(doubts)
+  claim @has_done(job, doubts, old problems, problems) and @keeps_others(old self, doubts)
+
   max_length = job.step.max_length
   var rest = doubts
+  spec start = @progress(problems, rest)
   while rest != 0 {
+    invariant @progress(problems, rest).follows(start, job)
+
+    spec before = @progress(problems, rest)
     lane = pop_lane(edit rest)
     value = job.arena.get(job.chunk.cells[lane])
     if value.size > max_length {
       @reject(job, lane, :length_too_large(value.size), edit problems)
-      continue
+    } else {
+      kept = fitting_size(value, room, is_text)
+      @rows[0][lane] = u64(value.size)
+      @rows[1][lane] = u64(kept)
+      if kept < value.size {
+        problems.push(job.problem(lane, :shortened(kept, value.size)))
+      }
     }
 
-    kept = fitting_size(value, room, is_text)
-    @rows[0][lane] = u64(value.size)
-    @rows[1][lane] = u64(kept)
-    if kept < value.size {
-      problems.push(job.problem(lane, :shortened(kept, value.size)))
-    }
+    proof one_more_lane(job, start, before, @progress(problems, rest), lane)
   }
 }
 
 // The field is cleared, or it would still show the row that the last fetch put there.
 fn Stage.reject(edit self, job: Job, lane: Lane, trouble: Trouble, edit problems: List<Problem>) {
+  claim @at(job, lane).is_error() and @keeps_others(old self, u64(1) << lane)
+  claim problems == old problems + [job.problem(lane, trouble)]
+
   @rows[0][lane] = u64.wrap(error_marker)
   for edit words in @rows[1..] { words[lane] = 0 }
   problems.push(job.problem(lane, trouble))

@@ -1,0 +1,81 @@
+// Says what a conversion has to stage for each value, whichever of its forms does the work. None of
+// this runs.
+
+import ./batch { Datum }
+import ./numbers { Limits }
+import ./plan { Step }
+import ./report { Trouble }
+
+// What's waiting to be stored for one value. `word` has a number's bits, or the size that's kept of
+// a text. A blank field will be all zeros.
+pub spec data Staged { length: Int, word: u64, is_blank: Bool }
+
+pub spec fn is_converted(step: Step, datum: Datum, staged: Staged, trouble: Trouble?) -> Bool {
+  match (datum, step.conversion) {
+    (:null, _) => staged.is_blank and staged.length == -1 and trouble == null_trouble(step)
+    (:string(value), :string(room, is_text)) =>
+      is_cut(value.size, room, is_text, step.max_length, staged, trouble)
+    (:number(cell), :integer(limits)) => is_scaled(step, Int.wrap(cell), 1, limits, staged, trouble)
+    (:number(cell), :scale_up(factor)) =>
+      is_scaled(step, Int.wrap(cell) * factor, 1, any_int, staged, trouble)
+    (:number(cell), :scale_down(divisor, limits)) =>
+      is_scaled(step, Int.wrap(cell), divisor, limits, staged, trouble)
+    _ if trouble is some(found) =>
+      found is :out_of_range | :inexact | :not_a_number and staged.is_error()
+    (_, :float_to_units(_, limits) | :parse_units(_, limits)) =>
+      staged.is_number(step) and limits.admits(staged.word)
+    (_, :format_decimal(_, room) | :format_float(room)) => 0 <= staged.length <= min(room, 32)
+    else => staged.is_number(step)
+  }
+}
+
+pub spec fn null_trouble(step: Step) -> Trouble? {
+  if step.placement.indicator is none { :null_without_indicator } else { none }
+}
+
+const any_int = Limits { low: Int.min_value(), high: u64(Int.max_value()) }
+
+pub spec fn Staged.is_error(self) -> Bool { @is_blank and @length == -2 }
+spec fn Staged.is_number(self, step: Step) -> Bool { @length == step.placement.field.span.width }
+
+// Whether it's exactly units / divisor, or else the error that says why it can't be.
+spec fn is_scaled(
+  step: Step,
+  units: Int,
+  divisor: Int,
+  limits: Limits,
+  staged: Staged,
+  trouble: Trouble?,
+) -> Bool {
+  require divisor >= 1
+
+  if units % divisor != 0 { return trouble == :inexact and staged.is_error() }
+  if not (limits.low <= units / divisor <= limits.high) {
+    return trouble == :out_of_range and staged.is_error()
+  }
+
+  trouble is none and staged.is_number(step) and Int.wrap(staged.word) == units / divisor
+}
+
+spec fn is_cut(
+  size: Int,
+  room: Int,
+  is_text: Bool,
+  max_length: Int,
+  staged: Staged,
+  trouble: Trouble?,
+) -> Bool {
+  if size > max_length {
+    return trouble is some(:length_too_large(length)) and length == size and staged.is_error()
+  }
+
+  staged.length == size
+    and if size <= room {
+      trouble is none and staged.word == size
+    } else {
+      trouble is some(:shortened(kept, length))
+        and length == size
+        and kept == staged.word
+        and room - (if is_text { 3 } else { 0 }) <= kept <= room
+    }
+}
