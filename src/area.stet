@@ -34,6 +34,10 @@ pub spec fn Area.has(self, buffer: Int, at: Int, records: Int) -> Bool {
   @buffer == buffer and any record in 0..records { @start(record) <= at < @end(record) }
 }
 
+pub spec fn Area.fits(self, buffers: [List<u8>], records: Int) -> Bool {
+  @width == 0 or (0 <= @buffer < buffers.size and @end(records - 1) <= buffers[@buffer].size)
+}
+
 // Whether record i of one area has a byte of record j of the other.
 pub spec fn Area.meets(self, i: Int, other: Area, j: Int) -> Bool {
   @buffer == other.buffer and max(@start(i), other.start(j)) < min(@end(i), other.end(j))

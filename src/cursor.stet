@@ -1,12 +1,18 @@
 // Delivers a batch's rows, one array of records at a time.
 
-import ./batch { Batch, arena_of, kinds_of, page_of, page_size }
+part proofs/cursor
+
+import ./area { field_of, indicator_of }
+import ./batch { Batch, arena_of, datum_at, kinds_of, page_of, page_size }
+import ./delivery { Fetch }
 import ./fill { store, store_many }
 import ./lanes { Lanes }
+import ./layout { Region, same_avoidance }
 import ./lookahead { Lookahead }
-import ./plan { Plan, steps_of }
+import ./plan { Plan, bindings_of, steps_of }
 import ./report { Problem, Report, summarize }
 import ./staging { Block, Job, Stage }
+import ./stored { can_store, is_stored }
 
 pub data WrongColumns {}
 
@@ -35,48 +41,45 @@ pub fn Cursor.new(plan: Plan, batch: Batch) -> Cursor fails WrongColumns {
 // Fills records with the next rows, or returns none if there are no more. If there are fewer rows
 // than records, the records after them are left alone. A call that fails writes nothing.
 pub fn Cursor.fetch(edit self, edit buffer: [u8]) -> Report? fails ShortBuffer {
+  spec fetch = (old self).next_fetch()
+
+  claim succeeds == fetch.fits([old buffer])
   claim if fails { buffer == old buffer and @next_row == old @next_row }
-  claim (old self).may_change(0, old buffer, buffer)
+  claim fetch.may_change([old buffer], [buffer])
 
   check_sizes(@plan, [buffer.size])
-  proof @plan.binds_steps(min(@plan.capacity, @batch.size - @next_row))
-  @advance((job, stage) => store(job, stage, edit buffer))
+  @advance(edit buffer, (job, stage, edit bytes) => store(job, stage, edit bytes), one_buffer)
 }
 
 // Like fetch, for bindings that name several buffers.
 pub fn Cursor.fetch_many(edit self, edit buffers: [List<u8>]) -> Report? fails ShortBuffer {
+  spec fetch = (old self).next_fetch()
+
+  claim succeeds == fetch.fits(old buffers)
   claim if fails { buffers == old buffers and @next_row == old @next_row }
-  claim (old self).may_change_all(old buffers, buffers)
+  claim fetch.may_change(old buffers, buffers)
 
   check_sizes(@plan, buffers.map(buffer => buffer.size))
-  proof @plan.binds_steps(min(@plan.capacity, @batch.size - @next_row))
-  @advance((job, stage) => {
-    invariant (old self).may_change_all(old buffers, buffers)
-
-    store_many(job, stage, edit buffers)
-  })
+  @advance(
+    edit buffers,
+    (job, stage, edit lists) => store_many(job, stage, edit lists),
+    all_buffers,
+  )
 }
 
-// The next fetch may only change bound bytes, and only in the records that it has rows for.
-spec fn Cursor.may_change(self, buffer: Int, before: [u8], after: [u8]) -> Bool {
-  records = min(@plan.capacity, @batch.size - @next_row)
-  after.size == before.size
-    and every at in 0..before.size { after[at] == before[at] or @plan.binds(buffer, at, records) }
+spec fn Cursor.next_fetch(self) -> Fetch {
+  Fetch { plan: @plan, batch: @batch, first_row: @next_row }
 }
 
-spec fn Cursor.may_change_all(self, before: [List<u8>], after: [List<u8>]) -> Bool {
-  after.size == before.size
-    and every buffer in 0..before.size { @may_change(buffer, before[buffer], after[buffer]) }
-}
+inline fn one_buffer(buffer: [u8]) -> ProofOnly<List<List<u8>>> { proof_only([buffer]) }
+inline fn all_buffers(buffers: [List<u8>]) -> ProofOnly<List<List<u8>>> { proof_only(buffers) }
 
 // The buffers must have room for all of the plan's records, even if fewer rows are left. Otherwise
 // a short one would only be noticed on the day that a query returned enough rows.
 fn check_sizes(plan: Plan, sizes: [Size]) fails ShortBuffer {
-  claim if succeeds {
-    every step in steps_of(plan) {
-      step.placement.field.buffer < sizes.size
-        and if step.placement.indicator is some(own) { own.buffer < sizes.size } else { true }
-    }
+  claim succeeds == every step in steps_of(plan) {
+    has_room(step.placement.field, sizes)
+      and if step.placement.indicator is some(own) { has_room(own, sizes) } else { true }
   }
 
   for step in steps_of(plan) {
@@ -90,7 +93,19 @@ fn check_sizes(plan: Plan, sizes: [Size]) fails ShortBuffer {
   }
 }
 
-fn Cursor.advance(edit self, write: fn(Job, Stage)) -> Report? {
+// `output` is one buffer's bytes, or several buffers. `view` never runs, and shows it to the claims
+// as a list of buffers.
+fn Cursor.advance<T>(
+  edit self,
+  edit output: [T],
+  write: fn(Job, Stage, edit [T]),
+  view: fn([T]) -> ProofOnly<List<List<u8>>>,
+) -> Report? {
+  spec fetch = (old self).next_fetch()
+
+  proved require fetch.fits(view(output))
+  claim fetch.may_change(view(old output), view(output))
+
   // Each report takes up where the last left off, and they only stop at the end of the batch.
   claim if result is some(report) {
     report.first_row == old @next_row
@@ -106,21 +121,24 @@ fn Cursor.advance(edit self, write: fn(Job, Stage)) -> Report? {
 
   var problems = List<Problem>(), done: Size = 0
   while done < count {
+    invariant fetch.may_change(view(old output), view(output))
+
     row = first_row + done
     lanes = Lanes { first: row % page_size, end: min(row % page_size + count - done, page_size) }
     block = Block { first_row: row, first_record: done, lanes }
     page = page_of(@batch, row)
     var lookahead = Lookahead.new(@batch, row + block.size(), steps_of(@plan).size)
-    for step in steps_of(@plan) {
+    for index, step in steps_of(@plan) {
+      invariant fetch.may_change(view(old output), view(output))
+
       lookahead.advance()
       job = Job { step, chunk: page[step.column], arena: arena_of(@batch), block }
-      prove step.converts(page[step.column].kind)
-      prove every lane in lanes.first..lanes.end {
-        page[step.column].is_backed(lane, arena_of(@batch))
-      }
-
+      prove is_job_of(fetch, job, index)
+      proof is_ready(fetch, job, index, view(old output))
+      spec before = output
       @stage.convert(job, edit problems)
-      write(job, @stage)
+      write(job, @stage, edit output)
+      proof stays_in_bounds(fetch, job, index, @stage, view(old output), view(before), view(output))
     }
 
     done += block.size()

@@ -1,26 +1,47 @@
 // Stores what a conversion has staged in an application's buffers. Each loop runs a single step
 // over a block of rows. Its body is lent only its own field's bytes, and can't reach any others.
 
+part proofs/fill
+
 import ./arena { start_of }
 import ./batch { Lane }
 import ./lanes { Words }
 import ./layout { Placement }
-import ./span { Span }
+import ./span { Span, are_apart, collide }
 import ./staging { Block, Job, Stage, numeral_words }
+import ./stored { can_store, is_field, is_numeral, is_stored, is_string, is_word }
 import ./strings { store_masked, store_padded }
 
 // Stores a step's fields and indicators, which must all be in this buffer.
 pub inline fn store(job: Job, stage: Stage, edit buffer: [u8]) {
+  proved require can_store(job, 1)
+  claim is_stored(job, stage, [old buffer], [buffer])
+
   store_fields(job, stage, edit buffer)
+  spec with_fields = buffer
   if job.step.placement.indicator is some(own) and not is_joint(job.step.placement) {
     store_indicators(own.span, job.block, stage, edit buffer)
+    proof keeps_fields(job.step.placement.field.span, own.span, job.block, with_fields, buffer)
   }
 }
 
 pub inline fn store_many(job: Job, stage: Stage, edit buffers: [List<u8>]) {
+  proved require can_store(job, buffers.size)
+  claim is_stored(job, stage, old buffers, buffers)
+
   store_fields(job, stage, edit buffers[job.step.placement.field.buffer])
+  spec with_fields = buffers[job.step.placement.field.buffer]
   if job.step.placement.indicator is some(own) and not is_joint(job.step.placement) {
     store_indicators(own.span, job.block, stage, edit buffers[own.buffer])
+    proof if own.buffer == job.step.placement.field.buffer {
+      keeps_fields(
+        job.step.placement.field.span,
+        own.span,
+        job.block,
+        with_fields,
+        buffers[own.buffer],
+      )
+    }
   }
 }
 
@@ -35,60 +56,120 @@ inline fn is_joint(placement: Placement) -> Bool {
 // The fields that one loop fills, and their indicators if it fills those too.
 data Run { span: Span, indicators: Span?, block: Block }
 
-simd fn store_fields(job: Job, stage: Stage, edit buffer: [u8]) {
+inline fn run_of(job: Job) -> Run {
   placement = job.step.placement
   indicators = if is_joint(placement) { placement.indicator?.span } else { none }
-  run = Run { span: placement.field.span, indicators, block: job.block }
+  Run { span: placement.field.span, indicators, block: job.block }
+}
+
+simd fn store_fields(job: Job, stage: Stage, edit buffer: [u8]) {
+  spec run = run_of(job)
+
+  proved require run.is_sound()
+  claim run.may_change(old buffer, buffer) and run.has_lengths(stage, buffer)
+  claim every lane in job.block.lanes.first..job.block.lanes.end {
+    is_field(run.field(buffer, lane), job, stage, lane)
+  }
+
+  fields = run_of(job)
   match job.step.conversion {
-    :string(_, _) => run.store_strings(job.chunk.cells, job.arena.bytes, stage, edit buffer)
-    :format_decimal(_, _) | :format_float(_) => run.store_numerals(stage, edit buffer)
-    else => run.store_numbers(stage.words(0), stage, edit buffer)
+    :string(_, _) => fields.store_strings(job.chunk.cells, job.arena.bytes, stage, edit buffer)
+    :format_decimal(_, _) | :format_float(_) => fields.store_numerals(stage, edit buffer)
+    else => fields.store_numbers(stage.words(0), stage, edit buffer)
   }
 }
 
 fn store_indicators(span: Span, block: Block, stage: Stage, edit buffer: [u8]) {
+  spec run = Run { span, indicators: none, block }
+
+  proved require run.is_sound()
+  claim run.may_change(old buffer, buffer)
+  claim every lane in block.lanes.first..block.lanes.end {
+    is_word(run.field(buffer, lane), stage.lengths()[lane])
+  }
+
   Run { span, indicators: none, block }.store_numbers(stage.lengths(), stage, edit buffer)
 }
 
 inline fn Run.store_numbers(self, words: Words, stage: Stage, edit buffer: [u8]) {
+  proved require @is_sound()
+
   match @span.width {
-    1 => @each_field(stage, edit buffer, (lane, edit field) => { field[0] = u8.wrap(words[lane]) })
-    2 => @each_field(
-      stage,
-      edit buffer,
-      (lane, edit field) => field.store_le16(0, u16.wrap(words[lane])),
-    )
-    4 => @each_field(
-      stage,
-      edit buffer,
-      (lane, edit field) => field.store_le32(0, u32.wrap(words[lane])),
-    )
-    8 => @each_field(stage, edit buffer, (lane, edit field) => field.store_le64(0, words[lane]))
+    1 => @store_words<1>(words, stage, edit buffer)
+    2 => @store_words<2>(words, stage, edit buffer)
+    4 => @store_words<4>(words, stage, edit buffer)
+    8 => @store_words<8>(words, stage, edit buffer)
     else => panic("a number has 1, 2, 4 or 8 bytes")
   }
 }
 
+inline fn Run.store_words<n>(self, words: Words, stage: Stage, edit buffer: [u8]) {
+  proved require @is_sound()
+
+  @each_field(
+    stage,
+    edit buffer,
+    (lane, edit field) => store_word<n>(edit field, words[lane]),
+    (lane, field) => shows_word(field, words[lane]),
+  )
+}
+
+inline fn store_word<n>(edit field: [u8], word: u64) {
+  require field.size == n
+  claim is_word(field, word)
+
+  match n {
+    1 => field[0] = u8.wrap(word)
+    2 => field.store_le16(0, u16.wrap(word))
+    4 => field.store_le32(0, u32.wrap(word))
+    else => field.store_le64(0, word)
+  }
+}
+
 inline fn Run.store_numerals(self, stage: Stage, edit buffer: [u8]) {
-  width = @span.width
-  if 8 < width <= 16 {
-    return @each_field(stage, edit buffer, (lane, edit field) => {
-      field.store_le64(width - 8, stage.words(1)[lane] <<% (8 * (16 - width)))
-      field.store_le64(0, stage.words(0)[lane])
-    })
+  proved require @is_sound()
+
+  if 8 < @span.width <= 16 {
+    return @each_field(
+      stage,
+      edit buffer,
+      (lane, edit field) => store_two_words(edit field, stage, lane),
+      (lane, field) => shows_numeral(field, stage, lane),
+    )
   }
 
-  @each_field(stage, edit buffer, (lane, edit field) => {
-    whole_words = min(width / 8, numeral_words)
-    for index in 0..whole_words { field.store_le64(8 * index, stage.words(index)[lane]) }
-    edit rest = field[8 * whole_words..]
-    if whole_words == numeral_words { return rest.fill(0) }
-    for index, edit byte in rest {
-      byte = u8.wrap(stage.words(whole_words)[lane] >> (8 * index))
-    }
-  })
+  @each_field(
+    stage,
+    edit buffer,
+    (lane, edit field) => store_numeral(edit field, stage, lane),
+    (lane, field) => shows_numeral(field, stage, lane),
+  )
+}
+
+inline fn store_two_words(edit field: [u8], stage: Stage, lane: Lane) {
+  require 8 < field.size <= 16
+  claim is_numeral(field, stage, lane)
+
+  field.store_le64(field.size - 8, stage.words(1)[lane] <<% (8 * (16 - field.size)))
+  field.store_le64(0, stage.words(0)[lane])
+}
+
+inline fn store_numeral(edit field: [u8], stage: Stage, lane: Lane) {
+  require not field.is_empty()
+  claim is_numeral(field, stage, lane)
+
+  whole_words = min(field.size / 8, numeral_words)
+  for index in 0..whole_words { field.store_le64(8 * index, stage.words(index)[lane]) }
+  edit rest = field[8 * whole_words..]
+  if whole_words == numeral_words { return rest.fill(0) }
+  for index, edit byte in rest {
+    byte = u8.wrap(stage.words(whole_words)[lane] >> (8 * index))
+  }
 }
 
 inline fn Run.store_strings(self, handles: Words, bytes: [u8], stage: Stage, edit buffer: [u8]) {
+  proved require @is_sound()
+
   match @span.width {
     4..=8 => @store_masked<4>(handles, bytes, stage, edit buffer)
     9..=16 => @store_masked<8>(handles, bytes, stage, edit buffer)
@@ -96,27 +177,47 @@ inline fn Run.store_strings(self, handles: Words, bytes: [u8], stage: Stage, edi
     33..=64 => @store_masked<32>(handles, bytes, stage, edit buffer)
     65..=128 => @store_masked<64>(handles, bytes, stage, edit buffer)
     129..=192 => @store_masked<96>(handles, bytes, stage, edit buffer)
-    else => @each_field(stage, edit buffer, (lane, edit field) => {
-      store_padded(edit field, bytes[start_of(handles[lane])..][..Int(stage.words(0)[lane])])
-    })
+    else => @each_field(
+      stage,
+      edit buffer,
+      (lane, edit field) => store_padded(
+        edit field,
+        bytes[start_of(handles[lane])..][..Int(stage.words(0)[lane])],
+      ),
+      (lane, field) => shows_string(field, bytes, handles[lane], stage.words(0)[lane]),
+    )
   }
 }
 
 inline fn Run.store_masked<n>(self, handles: Words, bytes: [u8], stage: Stage, edit buffer: [u8]) {
+  proved require @is_sound()
+
   require n <= @span.width <= 2 * n
 
-  @each_field(stage, edit buffer, (lane, edit field) => {
-    start = start_of(handles[lane])
-    store_masked<n>(edit field, bytes[start..start + field.size], stage.words(0)[lane])
-  })
+  @each_field(
+    stage,
+    edit buffer,
+    (lane, edit field) => {
+      start = start_of(handles[lane])
+      store_masked<n>(edit field, bytes[start..start + field.size], stage.words(0)[lane])
+    },
+    (lane, field) => shows_string(field, bytes, handles[lane], stage.words(0)[lane]),
+  )
 }
 
 // Lends each of the block's fields to `visit`, with its row's lane. All writing to an application's
-// buffer goes through here.
-inline fn Run.each_field(self, stage: Stage, edit buffer: [u8], visit: fn(Lane, edit [u8])) {
+// buffer goes through here. `is_filled` never runs, and says what a visit leaves in a field.
+inline fn Run.each_field(
+  self,
+  stage: Stage,
+  edit buffer: [u8],
+  visit: fn(Lane, edit [u8]),
+  is_filled: fn(Lane, [u8]) -> ProofOnly<Bool>,
+) {
   require if @indicators is some(own) { own.stride == @span.stride and own.width == 4 }
-
-  claim @may_change(old buffer, buffer)
+  proved require @is_sound()
+  claim @may_change(old buffer, buffer) and @has_lengths(stage, buffer)
+  claim every lane in @block.lanes.first..@block.lanes.end { is_filled(lane, @field(buffer, lane)) }
 
   Span { offset, stride, width, .. } = @span
   Block { first_record, lanes, .. } = @block
@@ -124,8 +225,12 @@ inline fn Run.each_field(self, stage: Stage, edit buffer: [u8], visit: fn(Lane, 
   own = @indicators else {
     for lane in lanes.first..lanes.end {
       invariant start == offset + (first_record + lane - lanes.first) * stride
+      invariant @may_change(old buffer, buffer)
+      invariant every done in lanes.first..lane { is_filled(done, @field(buffer, done)) }
 
+      spec before = buffer
       visit(lane, edit buffer[start..start + width])
+      proof keeps_earlier(self, lane, before, buffer)
       start += stride
     }
 
@@ -134,18 +239,20 @@ inline fn Run.each_field(self, stage: Stage, edit buffer: [u8], visit: fn(Lane, 
 
   for lane in lanes.first..lanes.end {
     invariant start == offset + (first_record + lane - lanes.first) * stride
+    invariant @may_change(old buffer, buffer)
+    invariant every done in lanes.first..lane {
+      is_filled(done, @field(buffer, done))
+        and is_word(@indicator(buffer, done), stage.lengths()[done])
+    }
 
+    spec before = buffer
     visit(lane, edit buffer[start..start + width])
+    spec visited = buffer
     buffer.store_le32(start + (own.offset - offset), u32.wrap(stage.lengths()[lane]))
+    proof keeps_earlier(self, lane, before, buffer)
+    prove not collide(@span, @block.record_of(lane), own, @block.record_of(lane))
+    prove @field(buffer, lane) == @field(visited, lane)
+    prove is_word(@indicator(buffer, lane), stage.lengths()[lane])
     start += stride
-  }
-}
-
-spec fn Run.may_change(self, before: [u8], after: [u8]) -> Bool {
-  records = @block.end_record()
-  after.size == before.size and every at in 0..before.size {
-    after[at] == before[at]
-      or @span.has(at, records)
-      or (@indicators is some(own) and own.has(at, records))
   }
 }

@@ -21,18 +21,16 @@ pub spec fn Region.is_at(self, area: Area, records: Int) -> Bool {
     and (@span.stride == area.stride or records == 1)
 }
 
+pub spec fn Region.bytes(self, buffers: [List<u8>], record: Int) -> [u8] {
+  if @buffer < buffers.size { @span.bytes(buffers[@buffer], record) } else { [] }
+}
+
 // Where one binding writes.
 pub data Placement { field: Region, indicator: Region? }
 
 pub inline fn Placement.each_region<E>(self, visit: fn(Region) fails E) fails E {
   visit(@field)
   if @indicator is some(own) { visit(own) }
-}
-
-// Whether a byte belongs to the field or the indicator in one of the first few records.
-pub spec fn Placement.has(self, buffer: Int, at: Int, records: Int) -> Bool {
-  (@field.buffer == buffer and @field.span.has(at, records))
-    or (@indicator is some(own) and own.buffer == buffer and own.span.has(at, records))
 }
 
 // Whether the placement is where the binding says.
@@ -141,7 +139,7 @@ inline fn overlap_of(first: Region, second: Region) -> Overlap? {
   Overlap { first: first.target, first_record, second: second.target, second_record }
 }
 
-spec fn Region.avoids(self, other: Region) -> Bool {
+pub spec fn Region.avoids(self, other: Region) -> Bool {
   opaque
 
   @buffer != other.buffer or are_apart(@span, other.span)

@@ -1,10 +1,10 @@
 // Checks a list of bindings once, and turns it into the steps that each fetch runs.
 
-import ./area { field_of, indicator_of, is_layout }
+import ./area { is_layout }
 import ./batch { Kind }
 import ./binding { BadBinding, Binding, Storage }
 import ./conversion { Conversion, choose }
-import ./layout { Capacity, Placement, lay_out, stays_in_area }
+import ./layout { Capacity, Placement, lay_out }
 import ./rules { can_bind, max_length_of }
 
 // Delivers one binding.
@@ -78,53 +78,9 @@ pub fn Plan.buffer_size(self, buffer: Size = 0) -> Size {
   size
 }
 
-// Whether a byte belongs to a field or an indicator in one of the first few records.
-pub spec fn Plan.binds(self, buffer: Int, at: Int, records: Int) -> Bool {
-  opaque
-
-  any binding in @bindings {
-    field_of(binding).has(buffer, at, records) or indicator_of(binding).has(buffer, at, records)
-  }
-}
-
-// A step's bytes are all bytes that the caller bound.
-pub proof fn Plan.binds_steps(self, records: Int) {
-  require records <= @capacity
-  claim every step in @steps {
-    every buffer: Int {
-      every at: Int {
-        if step.placement.has(buffer, at, records) { @binds(buffer, at, records) }
-      }
-    }
-  }
-
-  prove every index, step in @steps {
-    every buffer: Int {
-      every at: Int {
-        if step.placement.has(buffer, at, records) { @binds(buffer, at, records) }
-      }
-    }
-  } by {
-    binding = @bindings[index]
-    stays_in_area(step.placement.field, field_of(binding), @capacity, at, records)
-    if step.placement.indicator is some(own) {
-      stays_in_area(own, indicator_of(binding), @capacity, at, records)
-    }
-  }
-}
-
-// This isn't a method, so that the package's users don't get it along with Plan.
-pub fn steps_of(plan: Plan) -> [Step] {
-  claim every step in result {
-    step.column < plan.kinds.size and step.converts(plan.kinds[step.column])
-  }
-
-  prove every index, step in plan.steps {
-    step.conversion.suits(plan.kinds[step.column], plan.bindings[index].storage)
-  }
-
-  plan.steps
-}
+// These aren't methods, so that the package's users don't get them along with Plan.
+pub fn steps_of(plan: Plan) -> [Step] { plan.steps }
+pub spec fn bindings_of(plan: Plan) -> [Binding] { plan.bindings }
 
 fn step_for(placement: Placement, kinds: [Kind], source: Binding) -> Step fails BadBinding {
   binding = placement.field.target.binding()

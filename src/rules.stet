@@ -54,3 +54,14 @@ pub spec fn patterns(width: Int) -> Int {
     else => 1 << 64
   }
 }
+
+// The little-endian number in 1, 2, 4 or 8 bytes.
+pub spec fn unsigned(bytes: [u8]) -> Int {
+  match bytes.size {
+    1 => bytes[0]
+    2 => bytes.load_le16(0)
+    4 => bytes.load_le32(0)
+    8 => bytes.load_le64(0)
+    else => 0
+  }
+}

@@ -16,9 +16,15 @@ spec fn Span.touches(self, record: Int, start: Int, end: Int) -> Bool {
   0 <= record < @count and first < end and start < first + @width
 }
 
-// Whether a byte is in one of the span's first few records.
-pub spec fn Span.has(self, at: Int, records: Int) -> Bool {
-  0 <= at - @offset < records * @stride and (at - @offset) % @stride < @width
+// Whether a byte is in this record.
+pub spec fn Span.covers(self, record: Int, at: Int) -> Bool {
+  0 <= at - (@offset + record * @stride) < @width
+}
+
+// A record's bytes, or none of them if the buffer is too short.
+pub spec fn Span.bytes(self, buffer: [u8], record: Int) -> [u8] {
+  first = @offset + record * @stride
+  if 0 <= first and first + @width <= buffer.size { buffer[first..first + @width] } else { [] }
 }
 
 // Whether record i of one span shares a byte with record j of the other.

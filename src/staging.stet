@@ -19,6 +19,7 @@ import ./quick { float_to_units, narrow, narrow_estimate, scale_down, scale_up, 
 import ./quick_formatting { spell_decimal }
 import ./quick_parsing { Reading, Readings }
 import ./report { Problem, Trouble }
+import ./span { Span }
 import ./staged { Staged, is_converted, null_trouble }
 import ./strings { fitting_size }
 
@@ -30,6 +31,13 @@ pub inline fn Block.size(self) -> Size { @lanes.end - @lanes.first }
 
 // The record after the block's last.
 pub inline fn Block.end_record(self) -> Int { @first_record + @size() }
+
+pub spec fn Block.record_of(self, lane: Int) -> Int { @first_record + lane - @lanes.first }
+
+// Whether a byte is in one of the span's records that the block fills.
+pub spec fn Block.has(self, span: Span, at: Int) -> Bool {
+  any record in @first_record..@end_record() { span.covers(record, at) }
+}
 
 pub data Job { step: read Step, chunk: read Chunk, arena: read Arena, block: Block }
 

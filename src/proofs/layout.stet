@@ -3,7 +3,7 @@
 part of layout
 
 // Two regions share a byte exactly when their areas do.
-proof fn same_avoidance(a: Region, b: Region, a_area: Area, b_area: Area, records: Int) {
+pub proof fn same_avoidance(a: Region, b: Region, a_area: Area, b_area: Area, records: Int) {
   require a.is_at(a_area, records), b.is_at(b_area, records)
   claim a.avoids(b) == a_area.avoids(b_area, records)
 
@@ -77,16 +77,5 @@ proof fn disjoint_is_layout(placements: [Placement], bindings: [Binding], record
         records,
       )
     }
-  }
-}
-
-// A region's bytes are all in its area.
-pub proof fn stays_in_area(region: Region, area: Area, capacity: Int, at: Int, records: Int) {
-  require region.is_at(area, capacity), records <= capacity
-  claim if region.span.has(at, records) { area.has(region.buffer, at, records) }
-
-  record = (at - region.span.offset) / region.span.stride
-  prove if region.span.has(at, records) {
-    0 <= record < records and area.start(record) <= at < area.end(record)
   }
 }
