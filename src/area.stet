@@ -34,6 +34,16 @@ pub spec fn Area.has(self, buffer: Int, at: Int, records: Int) -> Bool {
   @buffer == buffer and any record in 0..records { @start(record) <= at < @end(record) }
 }
 
+// A record's bytes, or none of them if there's no room for it.
+pub spec fn Area.bytes(self, buffers: [List<u8>], record: Int) -> [u8] {
+  buffer = buffers.get(@buffer) else return []
+  if 0 <= @start(record) <= @end(record) <= buffer.size {
+    buffer[@start(record)..@end(record)]
+  } else {
+    []
+  }
+}
+
 pub spec fn Area.fits(self, buffers: [List<u8>], records: Int) -> Bool {
   @width == 0 or (0 <= @buffer < buffers.size and @end(records - 1) <= buffers[@buffer].size)
 }
@@ -76,4 +86,20 @@ pub spec fn is_layout(bindings: [Binding], records: Int) -> Bool {
 
 pub spec fn avoids_both(area: Area, binding: Binding, records: Int) -> Bool {
   field_of(binding).avoids(area, records) and indicator_of(binding).avoids(area, records)
+}
+
+// In a layout, nothing of one binding's record meets anything of another binding or record.
+pub proof fn never_meet(bindings: [Binding], records: Int, a: Int, i: Int, b: Int, j: Int) {
+  require is_layout(bindings, records), 0 <= a < bindings.size, 0 <= b < bindings.size
+  require 0 <= i < records, 0 <= j < records, a != b or i != j
+  claim not field_of(bindings[a]).meets(i, field_of(bindings[b]), j)
+  claim not field_of(bindings[a]).meets(i, indicator_of(bindings[b]), j)
+  claim not indicator_of(bindings[a]).meets(i, field_of(bindings[b]), j)
+  claim not indicator_of(bindings[a]).meets(i, indicator_of(bindings[b]), j)
+
+  prove every first in [field_of(bindings[a]), indicator_of(bindings[a])] {
+    every second in [field_of(bindings[b]), indicator_of(bindings[b])] {
+      first.meets(i, second, j) == second.meets(j, first, i)
+    }
+  }
 }

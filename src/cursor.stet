@@ -1,18 +1,20 @@
 // Delivers a batch's rows, one array of records at a time.
 
-part proofs/cursor
+part proofs/cursor, proofs/outcome
 
-import ./area { field_of, indicator_of }
-import ./batch { Batch, arena_of, datum_at, kinds_of, page_of, page_size }
+import ./area { Area, field_of, indicator_of, never_meet }
+import ./batch { Batch, Lane, arena_of, datum_at, kinds_of, page_of, page_size }
 import ./delivery { Fetch }
 import ./fill { store, store_many }
 import ./lanes { Lanes }
 import ./layout { Region, same_avoidance }
 import ./lookahead { Lookahead }
+import ./outcome { Outcome }
 import ./plan { Plan, bindings_of, steps_of }
-import ./report { Problem, Report, summarize }
+import ./report { Problem, Report, Trouble, summarize }
+import ./rules { highest, holds_units, lowest, max_length_of, number_in, signed }
 import ./staging { Block, Job, Stage }
-import ./stored { can_store, is_stored }
+import ./stored { can_store, is_field, is_stored, is_word }
 
 pub data WrongColumns {}
 
@@ -46,6 +48,9 @@ pub fn Cursor.fetch(edit self, edit buffer: [u8]) -> Report? fails ShortBuffer {
   claim succeeds == fetch.fits([old buffer])
   claim if fails { buffer == old buffer and @next_row == old @next_row }
   claim fetch.may_change([old buffer], [buffer])
+  claim if succeeds {
+    fetch.is_done([buffer], result) and @next_row == fetch.first_row + fetch.records()
+  }
 
   check_sizes(@plan, [buffer.size])
   @advance(edit buffer, (job, stage, edit bytes) => store(job, stage, edit bytes), one_buffer)
@@ -58,6 +63,9 @@ pub fn Cursor.fetch_many(edit self, edit buffers: [List<u8>]) -> Report? fails S
   claim succeeds == fetch.fits(old buffers)
   claim if fails { buffers == old buffers and @next_row == old @next_row }
   claim fetch.may_change(old buffers, buffers)
+  claim if succeeds {
+    fetch.is_done(buffers, result) and @next_row == fetch.first_row + fetch.records()
+  }
 
   check_sizes(@plan, buffers.map(buffer => buffer.size))
   @advance(
@@ -105,6 +113,7 @@ fn Cursor.advance<T>(
 
   proved require fetch.fits(view(output))
   claim fetch.may_change(view(old output), view(output))
+  claim fetch.is_done(view(output), result)
 
   // Each report takes up where the last left off, and they only stop at the end of the batch.
   claim if result is some(report) {
@@ -122,6 +131,12 @@ fn Cursor.advance<T>(
   var problems = List<Problem>(), done: Size = 0
   while done < count {
     invariant fetch.may_change(view(old output), view(output))
+    invariant done <= count
+    invariant Front { records: done, end: done, bindings: 0 }.is_reached(
+      fetch,
+      view(output),
+      problems,
+    )
 
     row = first_row + done
     lanes = Lanes { first: row % page_size, end: min(row % page_size + count - done, page_size) }
@@ -130,15 +145,18 @@ fn Cursor.advance<T>(
     var lookahead = Lookahead.new(@batch, row + block.size(), steps_of(@plan).size)
     for index, step in steps_of(@plan) {
       invariant fetch.may_change(view(old output), view(output))
+      invariant front_at(block, index).is_reached(fetch, view(output), problems)
 
       lookahead.advance()
       job = Job { step, chunk: page[step.column], arena: arena_of(@batch), block }
       prove is_job_of(fetch, job, index)
       proof is_ready(fetch, job, index, view(old output))
       spec before = output
+      spec earlier = problems
       @stage.convert(job, edit problems)
       write(job, @stage, edit output)
       proof stays_in_bounds(fetch, job, index, @stage, view(old output), view(before), view(output))
+      proof one_more_job(fetch, job, index, @stage, view(before), view(output), earlier, problems)
     }
 
     done += block.size()

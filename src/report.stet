@@ -41,8 +41,22 @@ pub type Report {
   pub readonly problems: List<Problem>,
 }
 
+// Whether each row's status is the worst of its problems.
+pub spec fn Report.has_true_statuses(self) -> Bool {
+  every record, status in @statuses { is_status(status, record, @problems) }
+}
+
 // Makes the report for `count` records. Each record's problems must be in order of binding.
 pub fn summarize(first_row: Size, count: Size, take problems: List<Problem>) -> Report {
+  claim result.first_row == first_row
+    and result.statuses.size == count
+    and result.has_true_statuses()
+  claim every problem in result.problems { (old problems).has(problem) }
+  claim every problem in old problems { result.problems.has(problem) }
+  claim every index in 1..result.problems.size {
+    result.problems[index - 1].record <= result.problems[index].record
+  }
+
   statuses = statuses_of(count, problems)
   problems.sort_by_int(problem => problem.record)
   Report { first_row, statuses, problems }

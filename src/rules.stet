@@ -65,3 +65,13 @@ pub spec fn unsigned(bytes: [u8]) -> Int {
     else => 0
   }
 }
+
+pub spec fn signed(bytes: [u8]) -> Int {
+  count = patterns(bytes.size)
+  if unsigned(bytes) < count / 2 { unsigned(bytes) } else { unsigned(bytes) - count }
+}
+
+// What an application reads from an integer's field, or a decimal's.
+pub spec fn number_in(field: [u8], storage: Storage) -> Int {
+  if lowest(storage) < 0 { signed(field) } else { unsigned(field) }
+}

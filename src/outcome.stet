@@ -1,0 +1,82 @@
+// Says what one value has to leave in its field, its indicator and the report. This is README.md's
+// table of what gets written. None of this runs.
+
+import ./batch { Datum, Kind }
+import ./binding { Binding }
+import ./report { Trouble }
+import ./rules {
+  copies, highest, holds_text, holds_units, lowest, max_length_of, number_in, places_in, places_of,
+  room_in, signed,
+}
+
+pub spec data Outcome { binding: Binding, field: [u8], indicator: [u8], trouble: Trouble? }
+
+pub spec fn Outcome.is_for(self, kind: Kind, datum: Datum) -> Bool {
+  storage = @binding.storage
+  @field.size == storage.width() and match datum {
+    :null => @is_null()
+    :string(value) if copies(kind, storage) => @is_copy_of(value)
+    :number(bits) if kind is :int | :decimal(_) and holds_units(storage) =>
+      @is_exactly(Int.wrap(bits), places_in(kind))
+    else => @is_some_number()
+  }
+}
+
+spec fn Outcome.is_null(self) -> Bool {
+  @is_blank(-1)
+    and @trouble == if @binding.indicator is none { :null_without_indicator } else { none }
+}
+
+// Text and bytes are whole, or else as much as fits, and always come with their full length.
+spec fn Outcome.is_copy_of(self, value: [u8]) -> Bool {
+  if value.size > max_length_of(@binding) {
+    return @trouble is some(:length_too_large(length)) and length == value.size and @is_blank(-2)
+  }
+
+  room = room_in(@binding.storage)
+  if value.size <= room {
+    return @trouble is none and @has_bytes(value) and @indicates(value.size)
+  }
+
+  // A character that's cut off has at most 3 bytes in the field.
+  slack = if holds_text(@binding.storage) { 3 } else { 0 }
+  @trouble is some(:shortened(kept, length))
+    and length == value.size
+    and room - slack <= kept <= room
+    and @has_bytes(value[..kept])
+    and @indicates(value.size)
+}
+
+// The field has the very number units / 10^places, or else the error that says why it can't.
+spec fn Outcome.is_exactly(self, units: Int, places: Int) -> Bool {
+  storage = @binding.storage
+  scaled = units * 10.power(max(places_of(storage) - places, 0))
+  divisor = 10.power(max(places - places_of(storage), 0))
+  if scaled % divisor != 0 { return @trouble == :inexact and @is_blank(-2) }
+  if not (lowest(storage) <= scaled / divisor <= highest(storage)) {
+    return @trouble == :out_of_range and @is_blank(-2)
+  }
+
+  @trouble is none and number_in(@field, storage) == scaled / divisor and @indicates(@field.size)
+}
+
+// This doesn't say which number a float or a numeral gives, but an error is always marked as one.
+spec fn Outcome.is_some_number(self) -> Bool {
+  if @trouble is some(trouble) {
+    return trouble is :out_of_range | :inexact | :not_a_number and @is_blank(-2)
+  }
+
+  if not holds_text(@binding.storage) { return @indicates(@field.size) }
+  @binding.indicator is none or 0 <= signed(@indicator) <= room_in(@binding.storage)
+}
+
+spec fn Outcome.is_blank(self, marker: Int) -> Bool { @has_bytes([]) and @indicates(marker) }
+
+// Whether the field has these bytes, and then only zeros.
+spec fn Outcome.has_bytes(self, bytes: [u8]) -> Bool {
+  every at, byte in @field { byte == (bytes.get(at) else 0) }
+}
+
+spec fn Outcome.indicates(self, number: Int) -> Bool {
+  @binding.indicator is none or signed(@indicator) == number
+}
