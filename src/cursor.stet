@@ -36,6 +36,11 @@ pub type Cursor { plan: read Plan, batch: read Batch, pub readonly next_row: Siz
   claim kinds_of(@batch) == @plan.kinds
 
 pub fn Cursor.new(plan: Plan, batch: Batch) -> Cursor fails WrongColumns {
+  claim succeeds == (kinds_of(batch) == plan.kinds)
+  claim if succeeds {
+    identical(result.next_fetch(), Fetch { plan, batch, first_row: 0 })
+  }
+
   if kinds_of(batch) != plan.kinds { fail WrongColumns {} }
   Cursor { plan, batch, next_row: 0, stage: Stage.new() }
 }

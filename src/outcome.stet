@@ -5,8 +5,8 @@ import ./batch { Datum, Kind }
 import ./binding { Binding }
 import ./report { Trouble }
 import ./rules {
-  copies, highest, holds_text, holds_units, lowest, max_length_of, number_in, places_in, places_of,
-  room_in, signed,
+  copies, fits_float32, unsigned, highest, holds_text, holds_units, lowest, max_length_of,
+  number_in, places_in, places_of, room_in, signed,
 }
 
 pub spec data Outcome { binding: Binding, field: [u8], indicator: [u8], trouble: Trouble? }
@@ -18,6 +18,7 @@ pub spec fn Outcome.is_for(self, kind: Kind, datum: Datum) -> Bool {
     :string(value) if copies(kind, storage) => @is_copy_of(value)
     :number(bits) if kind is :int | :decimal(_) and holds_units(storage) =>
       @is_exactly(Int.wrap(bits), places_in(kind))
+    :number(bits) if kind is :float and storage is :float32 => @is_narrowed(F64.from_bits(bits))
     else => @is_some_number()
   }
 }
@@ -58,6 +59,11 @@ spec fn Outcome.is_exactly(self, units: Int, places: Int) -> Bool {
   }
 
   @trouble is none and number_in(@field, storage) == scaled / divisor and @indicates(@field.size)
+}
+
+spec fn Outcome.is_narrowed(self, number: F64) -> Bool {
+  if not fits_float32(number) { return @trouble == :out_of_range and @is_blank(-2) }
+  @trouble is none and unsigned(@field) == F32(number).bits() and @indicates(4)
 }
 
 // This doesn't say which number a float or a numeral gives, but an error is always marked as one.

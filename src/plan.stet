@@ -1,6 +1,6 @@
 // Checks a list of bindings once, and turns it into the steps that each fetch runs.
 
-import ./area { is_layout }
+import ./area { field_of, indicator_of, is_layout }
 import ./batch { Kind }
 import ./binding { BadBinding, Binding, Storage }
 import ./conversion { Conversion, choose }
@@ -68,6 +68,12 @@ pub fn Plan.new(kinds: [Kind], bindings: [Binding], capacity: Capacity) -> Plan 
 
 // The number of bytes that a buffer must have. It ends at the last bound byte of the last record.
 pub fn Plan.buffer_size(self, buffer: Size = 0) -> Size {
+  claim every binding in @bindings {
+    every area in [field_of(binding), indicator_of(binding)] {
+      area.buffer != buffer or area.end(@capacity - 1) <= result
+    }
+  }
+
   var size: Size = 0
   for step in @steps {
     step.placement.each_region(region => {

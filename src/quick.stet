@@ -3,6 +3,7 @@
 // would too.
 
 import ./numbers { Limits }
+import ./rules { fits_float32 }
 
 // No two numbers with this many digits round to the same F64.
 pub const max_units = 999_999_999_999_999
@@ -56,6 +57,8 @@ pub inline fn widen(number: Int) -> (F64, Bool) {
 }
 
 pub inline fn narrow(number: F64) -> (u64, Bool) {
+  claim if result.1 { fits_float32(number) and result.0 == F32(number).bits() }
+
   (u64(F32(number).bits()), (number == 0.0) | ((number.abs() >= 1e-44) & (number.abs() <= 3.4e38)))
 }
 

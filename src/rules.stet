@@ -40,6 +40,11 @@ pub spec fn lowest(storage: Storage) -> Int {
 
 pub spec fn highest(storage: Storage) -> Int { lowest(storage) + patterns(storage.width()) - 1 }
 
+// A float may be rounded, but not to infinity or to zero.
+pub spec fn fits_float32(number: F64) -> Bool {
+  (F32(number).is_finite() or not number.is_finite()) and (F32(number) != 0.0 or number == 0.0)
+}
+
 // The longest length that a binding's indicator can say. With none, there's no limit in practice.
 pub spec fn max_length_of(binding: Binding) -> Int {
   patterns(binding.indicator?.storage.width else 8) / 2 - 1

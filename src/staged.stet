@@ -5,6 +5,7 @@ import ./batch { Datum }
 import ./numbers { Limits }
 import ./plan { Step }
 import ./report { Trouble }
+import ./rules { fits_float32 }
 
 // What's waiting to be stored for one value. `word` has a number's bits, or the size that's kept of
 // a text. A blank field will be all zeros.
@@ -20,6 +21,7 @@ pub spec fn is_converted(step: Step, datum: Datum, staged: Staged, trouble: Trou
       is_scaled(step, Int.wrap(cell) * factor, 1, any_int, staged, trouble)
     (:number(cell), :scale_down(divisor, limits)) =>
       is_scaled(step, Int.wrap(cell), divisor, limits, staged, trouble)
+    (:number(cell), :float(:single)) => is_narrowed(step, F64.from_bits(cell), staged, trouble)
     _ if trouble is some(found) =>
       found is :out_of_range | :inexact | :not_a_number and staged.is_error()
     (_, :float_to_units(_, limits) | :parse_units(_, limits)) =>
@@ -55,6 +57,11 @@ spec fn is_scaled(
   }
 
   trouble is none and staged.is_number(step) and Int.wrap(staged.word) == units / divisor
+}
+
+spec fn is_narrowed(step: Step, number: F64, staged: Staged, trouble: Trouble?) -> Bool {
+  if not fits_float32(number) { return trouble == :out_of_range and staged.is_error() }
+  trouble is none and staged.is_number(step) and staged.word == F32(number).bits()
 }
 
 spec fn is_cut(
