@@ -25,21 +25,20 @@ fn numeral(digits: Int, places: Size) -> Text {
   text
 }
 
-// Returns the units of 10^-places that are nearest to the middle of two F32s. They have about so
-// many digits.
-fn near_a_middle(edit rng: Rng, digits: Int, places: Size) -> Int {
-  below = F32(F64.from_decimal(10.pow(digits - 1) + rng.below(9 * 10.pow(digits - 1)), -places))
-  middle = (F64(below) + F64(F32.from_bits(below.bits() + 1))) / 2.0
-  middle.to_fixed(places).replace(".", "").to_int() else panic("18 digits fit an Int")
+// Returns the middle of two F32s, which has about so many digits when it's written to those places.
+fn random_middle(edit rng: Rng, digits: Int, places: Size) -> F64 {
+  below = F32(F64.from_decimal(100_000_000 + rng.below(900_000_000), digits - places - 9))
+  (F64(below) + F64(F32.from_bits(below.bits() + 1))) / 2.0
 }
 
 test "a numeral next to the middle of two F32s is rounded only once" {
-  digits = each(14..=18)
+  digits = each(14..=23)
   places = each(0..=23)
   var rng = random.new(100 * digits + places)
-  compare_numerals(
-    List.filled_by(128, _ => numeral(near_a_middle(edit rng, digits, places), places))
-  )
+  compare_numerals(List.filled_by(128, _ => {
+    text = random_middle(edit rng, digits, places).to_fixed(places)
+    "{text.trim_prefix("0")}"
+  }))
 }
 
 test "so is a decimal" {
@@ -49,7 +48,9 @@ test "so is a decimal" {
   compare(
     :decimal(scale),
     List.filled_by(128, _ => {
-      Value.decimal(near_a_middle(edit rng, digits, scale) * (1 - 2 * rng.below(2)))
+      text = random_middle(edit rng, digits, scale).to_fixed(scale).replace(".", "")
+      units = text.to_int() else panic("18 digits fit an Int")
+      Value.decimal(if rng.below(2) == 0 { units } else { -units })
     }),
   )
 }
