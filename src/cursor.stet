@@ -84,9 +84,6 @@ spec fn Cursor.next_fetch(self) -> Fetch {
   Fetch { plan: @plan, batch: @batch, first_row: @next_row }
 }
 
-inline fn one_buffer(buffer: [u8]) -> ProofOnly<List<List<u8>>> { proof_only([buffer]) }
-inline fn all_buffers(buffers: [List<u8>]) -> ProofOnly<List<List<u8>>> { proof_only(buffers) }
-
 // The buffers must have room for all of the plan's records, even if fewer rows are left. Otherwise
 // a short one would only be noticed on the day that a query returned enough rows.
 fn check_sizes(plan: Plan, sizes: [Size]) fails ShortBuffer {
@@ -135,13 +132,7 @@ fn Cursor.advance<T>(
 
   var problems = List<Problem>(), done: Size = 0
   while done < count {
-    invariant fetch.may_change(view(old output), view(output))
-    invariant done <= count
-    invariant Front { records: done, end: done, bindings: 0 }.is_reached(
-      fetch,
-      view(output),
-      problems,
-    )
+    invariant front_between_blocks(done).is_reached(fetch, view(output), problems)
 
     row = first_row + done
     lanes = Lanes { first: row % page_size, end: min(row % page_size + count - done, page_size) }
@@ -149,12 +140,10 @@ fn Cursor.advance<T>(
     page = page_of(@batch, row)
     var lookahead = Lookahead.new(@batch, row + block.size(), steps_of(@plan).size)
     for index, step in steps_of(@plan) {
-      invariant fetch.may_change(view(old output), view(output))
       invariant front_at(block, index).is_reached(fetch, view(output), problems)
 
       lookahead.advance()
       job = Job { step, chunk: page[step.column], arena: arena_of(@batch), block }
-      prove is_job_of(fetch, job, index)
       proof is_ready(fetch, job, index, view(old output))
       spec before = output
       spec earlier = problems

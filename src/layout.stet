@@ -93,7 +93,6 @@ fn region(
   claim succeeds == area.is_sound(count)
   claim if succeeds { result.is_at(area, count) and result.target == target }
 
-  prove area.meets(0, area, 1) == (stride < width)
   if count > 1 and stride < width {
     fail :overlap(Overlap { first: target, first_record: 0, second: target, second_record: 1 })
   }

@@ -2,6 +2,10 @@
 
 part of cursor
 
+// These show each kind of output as a list of buffers.
+inline fn one_buffer(buffer: [u8]) -> ProofOnly<List<List<u8>>> { proof_only([buffer]) }
+inline fn all_buffers(buffers: [List<u8>]) -> ProofOnly<List<List<u8>>> { proof_only(buffers) }
+
 spec fn has_room(region: Region, sizes: [Size]) -> Bool {
   region.buffer < sizes.size
     and region.span.offset + (region.span.count - 1) * region.span.stride + region.span.width
@@ -29,7 +33,6 @@ proof fn is_ready(fetch: Fetch, job: Job, index: Int, buffers: [List<u8>]) {
   claim job.is_sound() and can_store(job, buffers.size)
 
   binding = bindings_of(fetch.plan)[index]
-  prove job.step.conversion.suits(job.chunk.kind, binding.storage)
   if job.step.placement.indicator is some(own) {
     same_avoidance(
       job.step.placement.field,
@@ -85,6 +88,8 @@ spec fn Front.is_reached(self, fetch: Fetch, buffers: [List<u8>], problems: [Pro
       }
     }
 }
+
+spec fn front_between_blocks(records: Int) -> Front { Front { records, end: records, bindings: 0 } }
 
 spec fn front_at(block: Block, index: Int) -> Front {
   Front { records: block.first_record, end: block.end_record(), bindings: index }

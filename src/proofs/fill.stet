@@ -54,9 +54,7 @@ proof fn keeps_earlier(run: Run, lane: Int, before: [u8], after: [u8]) {
       and run.indicator(after, done) == run.indicator(before, done)
   } by {
     (earlier, record) = (run.block.record_of(done), run.block.record_of(lane))
-    prove not collide(run.span, earlier, run.span, record)
     if run.indicators is some(own) {
-      prove not collide(own, earlier, own, record)
       prove not collide(run.span, earlier, own, record)
       prove not collide(run.span, record, own, earlier)
     }
@@ -74,10 +72,6 @@ proof fn keeps_fields(fields: Span, indicators: Span, block: Block, before: [u8]
   prove every record in block.first_record..block.end_record() {
     fields.bytes(after, record) == fields.bytes(before, record)
   } by {
-    prove every other in block.first_record..block.end_record() {
-      not collide(fields, record, indicators, other)
-    }
-
     prove every at in 0..before.size {
       not (fields.covers(record, at) and block.has(indicators, at))
     }

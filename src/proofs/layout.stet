@@ -6,12 +6,6 @@ part of layout
 pub proof fn same_avoidance(a: Region, b: Region, a_area: Area, b_area: Area, records: Int) {
   require a.is_at(a_area, records), b.is_at(b_area, records)
   claim a.avoids(b) == a_area.avoids(b_area, records)
-
-  prove every i in 0..records {
-    every j in 0..records {
-      a_area.meets(i, b_area, j) == (a.buffer == b.buffer and collide(a.span, i, b.span, j))
-    }
-  }
 }
 
 proof fn same_avoidance_of_both(
@@ -38,6 +32,7 @@ proof fn disjoint_is_layout(placements: [Placement], bindings: [Binding], record
 
   claim are_disjoint(placements) == is_layout(bindings, records)
 
+  // Each field against the bindings before it.
   prove every j in 0..bindings.size {
     every i in 0..j {
       placements[i].avoids(placements[j].field)
@@ -53,6 +48,7 @@ proof fn disjoint_is_layout(placements: [Placement], bindings: [Binding], record
     )
   }
 
+  // Each indicator against the bindings before it.
   prove every j in 0..bindings.size {
     every i in 0..j {
       (if placements[j].indicator is some(own) { placements[i].avoids(own) } else { true })
@@ -64,6 +60,7 @@ proof fn disjoint_is_layout(placements: [Placement], bindings: [Binding], record
     }
   }
 
+  // Each indicator against its own field.
   prove every j in 0..bindings.size {
     (if placements[j].indicator is some(own) { placements[j].field.avoids(own) } else { true })
       == field_of(bindings[j]).avoids(indicator_of(bindings[j]), records)
