@@ -1,7 +1,6 @@
 // Reads plain numerals eight bytes at a time, with no branches, so that it can run in vectors. A
 // plain numeral is digits, perhaps with a minus sign before them and a point among them.
 
-import arrays
 import ./arena { Handle, short_size_of, start_of }
 import ./batch { Lane, page_size }
 import ./lanes { Lanes, Words, map_lanes, max_of_lanes }
@@ -19,7 +18,7 @@ const small_powers = [1e0, 1e1, 1e2, 1e3, 1e4, 1e5, 1e6, 1e7]
 const small_factors = [1, 10, 100, 1000, 10_000, 100_000, 1_000_000, 10_000_000]
 
 // The most that each of those can multiply, of the numbers that a reading has exactly.
-const most_digits = arrays.map(small_factors, factor => min(Int.max_value() / factor, max_units))
+const most_digits = small_factors.map(factor => min(Int.max_value() / factor, max_units))
 
 // The number `digits` / 10^places. Beyond 2^53, `digits` has been rounded.
 pub data Reading { digits: F64, places: Int }
