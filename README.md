@@ -71,17 +71,16 @@ A row has the worst status of its fields, and `report.problems` names each field
 - Each fetch delivers the next rows, as many as there are records for, and they stop only at the batch's end. A row's status is the worst of its problems.
 - For these values, the field, the indicator and the problem are what the second table says, and no problem is reported that there wasn't:
   - Any null.
-  - Text or bytes that's bound to text or bytes. A shortened value has its full length in both the indicator and the problem. Bytes fill their room, and text leaves at most 3 bytes of it.
+  - Text or bytes that's bound to text or bytes. A shortened value has its full length in both the indicator and the problem. It keeps as much as fits, and a text field ends between characters.
   - An int or a decimal that's bound to an integer or a decimal of any scale. The field has exactly that number if its storage can hold it, and otherwise it's an error.
   - A float that's bound to `:float32`. It's an error exactly when it would round to infinity or to zero.
 - For any other number, either it has no problem and its indicator has no marker, or it has a problem, a field of zeros and `error_marker`. A float or a numeral never reaches an integer field as a number that's too wide for it. The steps that check its range and scale a numeral's digits are exact too, but getting those digits is only tested.
-- Pieces begin at the byte that you ask for. Each is exactly the next bytes of the value, and nothing else in its buffer changes. A buffer of 4 bytes is always enough.
+- Pieces begin at the byte that you ask for, which can be anywhere in the value but inside a text's character. Each is as many of the next bytes as fit, without splitting a character, and nothing else in its buffer changes. A buffer of 4 bytes is always enough.
 
 What's said of a fetch holds for both `fetch` and `fetch_many`, whether a value goes through the vectors or the exact code. src/area.stet, src/delivery.stet, src/outcome.stet and src/rules.stet say what the claims mean. They take each storage's width from the code.
 
 **Only tested:**
 - Which number the other conversions give, and when they refuse one. Those are reading a numeral, writing one, a float to an integer, a decimal or `:float64`, and an int or a decimal to a float. The proofs alone would let them refuse every value.
-- That text is cut between characters.
 - Each storage's width, the order of `report.problems`, that a field has at most one problem, and what a refusal says.
 
 The tests compare whole buffers and reports with a plain version (tests/plain.tests), on random layouts and rows and for every conversion of numbers. Each comparison runs by `fetch` and by `fetch_many`, on a new batch and on a cleared one. Some aim at the edges of the quick conversions, such as the middle of two floats. The plain version reads and prints floats with the standard library, as the exact code does.

@@ -5,8 +5,8 @@ import ./batch { Datum, Kind }
 import ./binding { Binding }
 import ./report { Trouble }
 import ./rules {
-  copies, fits_float32, unsigned, highest, holds_text, holds_units, lowest, max_length_of,
-  number_in, places_in, places_of, room_in, signed,
+  copies, fits_float32, unsigned, highest, holds_text, holds_units, is_best_cut, lowest,
+  max_length_of, number_in, places_in, places_of, room_in, signed,
 }
 
 pub spec data Outcome { binding: Binding, field: [u8], indicator: [u8], trouble: Trouble? }
@@ -39,11 +39,10 @@ spec fn Outcome.is_copy_of(self, value: [u8]) -> Bool {
     return @trouble is none and @has_bytes(value) and @indicates(value.size)
   }
 
-  // A character that's cut off has at most 3 bytes in the field.
-  slack = if holds_text(@binding.storage) { 3 } else { 0 }
   @trouble is some(:shortened(kept, length))
     and length == value.size
-    and room - slack <= kept <= room
+    and kept >= room - 3
+    and is_best_cut(value, kept, room, holds_text(@binding.storage))
     and @has_bytes(value[..kept])
     and @indicates(value.size)
 }

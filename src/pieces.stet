@@ -2,6 +2,7 @@
 
 import ./batch { Batch, arena_of, datum_at, kinds_of, page_of, page_size }
 import ./copying { copy_piece }
+import ./rules { can_cut, is_best_cut }
 import ./strings { fitting_size }
 
 pub type PieceError = no_such_value | not_text_or_bytes | bad_start | no_room
@@ -27,17 +28,24 @@ pub type Pieces { rest: [u8], is_text: Bool }
 pub fn Pieces.open(batch: Batch, row: Size, column: Size, start: Size = 0) -> Pieces?
     fails PieceError {
   spec datum = datum_at(batch, row, column)
+  spec has_text = kinds_of(batch).get(column) == :text
+  spec has_bytes = kinds_of(batch).get(column) == :bytes
 
   claim if succeeds and result is some(pieces) {
-    datum is :string(whole) and start <= whole.size and pieces.rest == whole[start..]
+    datum is :string(whole)
+      and start <= whole.size
+      and pieces.rest == whole[start..]
+      and pieces.is_text == has_text
   } else {
     fails or datum is :null
   }
 
-  // It can start at any byte that doesn't continue a character.
-  claim if row < batch.size and column < kinds_of(batch).size and datum is :string(whole) {
-    succeeds or start > whole.size or (start < whole.size and whole[start] & 0xc0 == 0x80)
-  }
+  // It can start wherever the value can be cut.
+  claim succeeds
+    == (row < batch.size and (has_text or has_bytes) and match datum {
+      :string(whole) => can_cut(whole, start, has_text)
+      else => true
+    })
 
   kind = kinds_of(batch).get(column) else fail :no_such_value
   if row >= batch.size { fail :no_such_value }
@@ -64,6 +72,11 @@ pub inline fn Pieces.fetch(edit self, edit buffer: [u8]) -> Piece? fails PieceEr
     buffer == old buffer and @rest == old @rest
   }
 
+  claim if succeeds and result is some(piece) {
+    is_best_cut(old @rest, piece.size, buffer.size, @is_text)
+  }
+
+  claim @is_text == old @is_text
   claim if succeeds { (result is none) == (old @rest).is_empty() }
   claim if buffer.size >= 4 { succeeds }
 

@@ -25,6 +25,18 @@ pub spec fn room_in(storage: Storage) -> Int {
   storage.width() - if storage is :c_text(_) { 1 } else { 0 }
 }
 
+// Whether a value can be cut before this byte. In UTF-8, a byte 10xxxxxx continues a character.
+pub spec fn can_cut(value: [u8], at: Int, is_text: Bool) -> Bool {
+  0 <= at <= value.size and (not is_text or at == value.size or value[at] & 0xc0 != 0x80)
+}
+
+// Whether the first `kept` bytes are as much of a value as fits.
+pub spec fn is_best_cut(value: [u8], kept: Int, room: Int, is_text: Bool) -> Bool {
+  kept <= room
+    and can_cut(value, kept, is_text)
+    and every at in kept + 1..=room { not can_cut(value, at, is_text) }
+}
+
 pub spec fn places_in(kind: Kind) -> Int {
   if kind is :decimal(scale) { scale } else { 0 }
 }

@@ -5,7 +5,7 @@ import ./batch { Datum }
 import ./numbers { Limits }
 import ./plan { Step }
 import ./report { Trouble }
-import ./rules { fits_float32 }
+import ./rules { fits_float32, is_best_cut }
 
 // What's waiting to be stored for one value. `word` has a number's bits, or the size that's kept of
 // a text. A blank field will be all zeros.
@@ -15,7 +15,7 @@ pub spec fn is_converted(step: Step, datum: Datum, staged: Staged, trouble: Trou
   match (datum, step.conversion) {
     (:null, _) => staged.is_blank and staged.length == -1 and trouble == null_trouble(step)
     (:string(value), :string(room, is_text)) =>
-      is_cut(value.size, room, is_text, step.max_length, staged, trouble)
+      is_cut(value, room, is_text, step.max_length, staged, trouble)
     (:number(cell), :integer(limits)) => is_scaled(step, Int.wrap(cell), 1, limits, staged, trouble)
     (:number(cell), :scale_up(factor)) =>
       is_scaled(step, Int.wrap(cell) * factor, 1, any_int, staged, trouble)
@@ -65,13 +65,14 @@ spec fn is_narrowed(step: Step, number: F64, staged: Staged, trouble: Trouble?) 
 }
 
 spec fn is_cut(
-  size: Int,
+  value: [u8],
   room: Int,
   is_text: Bool,
   max_length: Int,
   staged: Staged,
   trouble: Trouble?,
 ) -> Bool {
+  size = value.size
   if size > max_length {
     return trouble is some(:length_too_large(length)) and length == size and staged.is_error()
   }
@@ -83,6 +84,7 @@ spec fn is_cut(
       trouble is some(:shortened(kept, length))
         and length == size
         and kept == staged.word
-        and room - (if is_text { 3 } else { 0 }) <= kept <= room
+        and kept >= room - 3
+        and is_best_cut(value, kept, room, is_text)
     }
 }

@@ -1,14 +1,21 @@
 // Puts text and bytes into fields of a fixed size.
 
+import ./rules { is_best_cut }
+
 // Returns how many bytes of a value to keep, if there's only room for so many. Text is cut between
 // characters, so that what's kept is still UTF-8.
 pub inline fn fitting_size(value: [u8], room: Size, is_text: Bool) -> Size {
+  claim is_best_cut(value, result, room, is_text)
   claim result <= min(value.size, room)
   claim if value.size <= room { result == value.size } else { result >= room - 3 }
 
   if value.size <= room { return value.size }
-  splits_a_char = is_text and value[room] & 0xc0 == 0x80
-  if splits_a_char { value[..room].trim_partial_char().size } else { room }
+  if not is_text { return room }
+  for back in 0..=min(room, 3) {
+    if value[room - back] & 0xc0 != 0x80 { return room - back }
+  }
+
+  panic("text is UTF-8, whose characters have at most 4 bytes")
 }
 
 // Fills a field with a value, followed by zeros.
