@@ -57,3 +57,12 @@ test "a piece of any size is exactly the next bytes" {
     expect buffer[..size] == source.last_items(size) and buffer[size..].all(byte => byte == x)
   }
 }
+
+test "text that was shortened in a bytes field goes on in pieces" {
+  delivered = deliver(:text, :text("Zoë K"), :bytes(3))
+  :shortened(kept, _) = try delivered.trouble else panic("the text is too long for its field")
+  batch = batch_of(:text, [:text("Zoë K")])
+  var pieces = try Pieces.open(batch, 0, 0, start: kept), buffer = [x; 8]
+  piece = try pieces.fetch(edit buffer)
+  expect delivered.field[..kept] + buffer[..piece.size] == "Zoë K".bytes
+}
