@@ -15,7 +15,7 @@ pub spec fn Outcome.is_for(self, kind: Kind, datum: Datum) -> Bool {
   storage = @binding.storage
   @field.size == storage.width() and match datum {
     :null => @is_null()
-    :string(value) if copies(kind, storage) => @is_copy_of(value)
+    :string(value) if copies(kind, storage) => @is_copy_of(value, is_text: kind is :text)
     :number(bits) if kind is :int | :decimal(_) and holds_units(storage) =>
       @is_exactly(Int.wrap(bits), places_in(kind))
     :number(bits) if kind is :float and storage is :float32 => @is_narrowed(F64.from_bits(bits))
@@ -29,7 +29,8 @@ spec fn Outcome.is_null(self) -> Bool {
 }
 
 // Text and bytes are whole, or else as much as fits, and always come with their full length.
-spec fn Outcome.is_copy_of(self, value: [u8]) -> Bool {
+// Whatever the storage, a value is only cut where Pieces.open can go on.
+spec fn Outcome.is_copy_of(self, value: [u8], is_text: Bool) -> Bool {
   if value.size > max_length_of(@binding) {
     return @trouble is some(:length_too_large(length)) and length == value.size and @is_blank(-2)
   }
@@ -42,7 +43,7 @@ spec fn Outcome.is_copy_of(self, value: [u8]) -> Bool {
   @trouble is some(:shortened(kept, length))
     and length == value.size
     and kept >= room - 3
-    and is_best_cut(value, kept, room, holds_text(@binding.storage))
+    and is_best_cut(value, kept, room, is_text)
     and @has_bytes(value[..kept])
     and @indicates(value.size)
 }

@@ -1,4 +1,4 @@
-import rowbind { Piece, Pieces }
+import rowbind { Piece, Pieces, Storage }
 import ./helpers { batch_of, deliver, untouched }
 
 const x = untouched
@@ -15,7 +15,8 @@ test "each piece says how much is left, and leaves the rest of the buffer alone"
 type Small = Int where 1 <= it <= 9
 
 test "a shortened field and its pieces add up to the text" (text: Text, width: Small, room: Small) {
-  delivered = deliver(:text, :text(text), :c_text(width))
+  storage = each(Storage.text(width), Storage.c_text(width), Storage.bytes(width))
+  delivered = deliver(:text, :text(text), storage)
   kept = if delivered.trouble is some(:shortened(size, _)) { size } else { text.size }
   batch = batch_of(:text, [:text(text)])
   var pieces = try Pieces.open(batch, 0, 0, start: kept), buffer = List.filled(room + 3, x)
