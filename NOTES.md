@@ -3,6 +3,7 @@
 ## Open questions
 - SPEC.md names no database or wire format. So a driver hands its rows over in a `Batch`, and the package does no I/O. Should it also read some protocol's rows directly?
 - Does 2.5 "fit" an integer? Here it doesn't, and is an error. ODBC would store 2 with a warning.
+- Text that's too long for a `:bytes` field is cut between characters, like any other text, so that its pieces can go on from there. Should it fill the field instead, as in ODBC? Its pieces would then have to be raw bytes too.
 
 ## Rules that must always hold
 1. Bindings that would overlap in any row are refused before anything is written, and bindings that only interleave are accepted.

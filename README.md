@@ -52,7 +52,7 @@ One plan serves any number of batches, and `batch.clear()` readies a batch for m
 | `:float32`, `:float64` | A little-endian IEEE float | int, decimal, float, text |
 | `:text(n)` | UTF-8 in n bytes, cut between characters and padded with zeros | int, decimal, float, text |
 | `:c_text(n)` | The same, and the last of the n bytes is always zero | int, decimal, float, text |
-| `:bytes(n)` | n bytes, padded with zeros | text, bytes |
+| `:bytes(n)` | n bytes, padded with zeros. Text is still cut between characters | text, bytes |
 
 | The value | Its field | Its indicator | Its row's status |
 |-|-|-|-|
@@ -71,7 +71,7 @@ A row has the worst status of its fields, and `report.problems` names each field
 - Each fetch delivers the next rows, as many as there are records for, and they stop only at the batch's end. A row's status is the worst of its problems.
 - For these values, the field, the indicator and the problem are what the second table says, and no problem is reported that there wasn't:
   - Any null.
-  - Text or bytes that's bound to text or bytes. A shortened value has its full length in both the indicator and the problem. It keeps as much as fits, and a text field ends between characters.
+  - Text or bytes that's bound to text or bytes. A shortened value has its full length in both the indicator and the problem. It keeps as much as fits without splitting a text's character, so its pieces can always go on from there.
   - An int or a decimal that's bound to an integer or a decimal of any scale. The field has exactly that number if its storage can hold it, and otherwise it's an error.
   - A float that's bound to `:float32`. It's an error exactly when it would round to infinity or to zero.
 - For any other number, either it has no problem and its indicator has no marker, or it has a problem, a field of zeros and `error_marker`. A float or a numeral never reaches an integer field as a number that's too wide for it. The steps that check its range and scale a numeral's digits are exact too, but getting those digits is only tested.

@@ -50,7 +50,7 @@ pub spec fn Conversion.suits(self, kind: Kind, storage: Storage) -> Bool {
       is_exact and scale == places_in(kind) and holds_text(storage) and room == room_in(storage)
     :format_float(room) => kind is :float and holds_text(storage) and room == room_in(storage)
     :string(room, is_text) =>
-      copies(kind, storage) and is_text == holds_text(storage) and room == room_in(storage)
+      copies(kind, storage) and is_text == (kind is :text) and room == room_in(storage)
   }
 }
 
@@ -71,7 +71,7 @@ pub fn choose(kind: Kind, storage: Storage) -> Conversion? {
     :int => from_decimal(0, storage)
     :decimal(scale) => from_decimal(scale, storage)
     :float => from_float(storage)
-    :text => from_text(storage) else from_bytes(storage)
+    :text => from_text(storage)
     :bytes => from_bytes(storage)
   }
 }
@@ -95,7 +95,9 @@ fn from_float(storage: Storage) -> Conversion? {
   :float_to_units(scale_of(storage), try limits_of(storage))
 }
 
+// Text is cut between characters even in a field of bytes, since its pieces can only start there.
 fn from_text(storage: Storage) -> Conversion? {
+  if storage is :bytes(width) { return :string(width, is_text: true) }
   if room_for_text(storage) is some(room) { return :string(room, is_text: true) }
   if precision_of(storage) is some(precision) { return :parse_float(precision) }
   :parse_units(scale_of(storage), try limits_of(storage))

@@ -101,7 +101,7 @@ fn convert(kind: Kind, value: Value, binding: Binding) -> Cell fails Trouble {
     :null if binding.indicator is none => fail :null_without_indicator
     :null => return Cell { bytes: [], indicator: -1 }
     :bytes(raw) => return prefix(raw, room, false, binding)
-    :text(text) if is_text or storage is :bytes(_) => return prefix(text, room, is_text, binding)
+    :text(text) if is_text or storage is :bytes(_) => return prefix(text, room, true, binding)
     :text(text) => from_text(text, storage)
     :int(units) | :decimal(units) => from_units(units, places, storage)
     :float(number) => from_float(number, storage)

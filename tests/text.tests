@@ -32,7 +32,7 @@ test "empty text isn't null" {
 test "text is cut between characters, and bytes are cut anywhere" {
   expect text("Zoë", :text(3)) == cut("Zo\0", 2, 4)
   expect text("😀", :text(3)) == cut("\0\0\0", 0, 4)
-  expect text("Zoë", :bytes(3)).field == ['Z', 'o', 0xc3]
+  expect text("Zoë", :bytes(3)) == cut("Zo\0", 2, 4)
   expect deliver(:bytes, :bytes([0xc3, 0xab]), :bytes(1)).trouble == :shortened(1, 2)
 }
 
