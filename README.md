@@ -4,7 +4,7 @@ Delivers batches of query results straight into an application's own records, wi
 Add it to a project with `stet add PATH local/rowbind`.
 
 ```stet
-import local/rowbind { Batch, Binding, Cursor, Indicator, Kind, Pieces, Plan }
+import local/rowbind { Batch, Binding, Cursor, Indicator, Kind, Pieces, Plan, Problem }
 
 fn main() {
   // Each record has 16 bytes: an id, the name's length, and the name.
@@ -24,11 +24,16 @@ fn main() {
       if status is not :failed { Console.print("id {records.load_le32(16 * index)}") }
     }
 
-    for problem in report.problems { Console.print("{problem}") }
+    for problem in report.problems {
+      Console.print("{problem}")
+      if problem.trouble is :shortened(kept, _) { print_rest(batch, problem, kept) }
+    }
   }
+}
 
-  // The rest of the name that didn't fit.
-  var pieces = Pieces.open(batch, row: 0, column: 1, start: 8) else return
+// The rest of a name begins at the size that was kept, which may be less than its field's width.
+fn print_rest(batch: Batch, problem: Problem, kept: Size) {
+  var pieces = Pieces.open(batch, problem.row, problem.column, start: kept) else return
   var buffer = [u8(0); 4096]
   while pieces.fetch(edit buffer) is some(piece) {
     Console.print(buffer[..piece.size].utf8_lossy())
@@ -38,8 +43,8 @@ fn main() {
 ```text
 id 1
 row 0, column 1: only 8 of 11 bytes fit
-row 1, column 0: the number is out of the field's range
 mew
+row 1, column 0: the number is out of the field's range
 ```
 
 One plan serves any number of batches, and `batch.clear()` readies a batch for more rows. If your arrays are separate lists, give each binding a `buffer` number and call `fetch_many`. rowbind.stet lists all the types, and demo/main.stet is a small personnel portal.
