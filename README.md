@@ -79,7 +79,7 @@ A row has the worst status of its fields, and `report.problems` names each field
   - Text or bytes that's bound to text or bytes. A shortened value has its full length in both the indicator and the problem. It keeps as much as fits without splitting a text's character, so its pieces can always go on from there.
   - An int or a decimal that's bound to an integer or a decimal of any scale. The field has exactly that number if its storage can hold it, and otherwise it's an error.
   - A float that's bound to `:float32`. It's an error exactly when it would round to infinity or to zero.
-- For any other number, either it has no problem and its indicator has no marker, or it has a problem, a field of zeros and `error_marker`. A float or a numeral never reaches an integer field as a number that's too wide for it. The steps that check its range and scale a numeral's digits are exact too, but getting those digits is only tested.
+- For any other number, either it has no problem and its indicator has no marker, or it has a problem, a field of zeros and `error_marker`. When a float or a numeral goes to an integer field, the range check is exact. Getting its digits and sign is only tested, so the proofs alone don't rule out a wrapped number there.
 - Pieces begin at the byte that you ask for, which can be anywhere in the value but inside a text's character. Each is as many of the next bytes as fit, without splitting a character, and nothing else in its buffer changes. A buffer of 4 bytes is always enough.
 
 What's said of a fetch holds for both `fetch` and `fetch_many`, whether a value goes through the vectors or the exact code. src/area.stet, src/delivery.stet, src/outcome.stet and src/rules.stet say what the claims mean. They take each storage's width from the code.
@@ -90,9 +90,11 @@ What's said of a fetch holds for both `fetch` and `fetch_many`, whether a value 
 
 The tests compare whole buffers and reports with a plain version (tests/plain.tests), on random layouts and rows and for every conversion of numbers. Each comparison runs by `fetch` and by `fetch_many`, on a new batch and on a cleared one. Some aim at the edges of the quick conversions, such as the middle of two floats. The plain version reads and prints floats with the standard library, as the exact code does.
 
-**Checked at run time:** the indexes and sums that the compiler can't prove safe, so a bug there would panic.
+**Checked at run time:** the indexes and sums that the compiler can't prove safe, and that no character has more than 4 bytes, so a bug there would panic.
 
 ## Speed
 A batch keeps its rows in pages of 64, by column. For each binding, a fetch converts a page's values in vectors, gives any that are unusual or don't fit to exact code, and then stores the fields and indicators. An int32 indicator in its field's record is the quickest kind. Reuse a batch with `clear()`, which keeps its memory: 9 bytes for each value, plus the text and bytes themselves.
+
+`Plan.new` compares every pair of bindings. That takes about 40 ms for 1,000 with indicators and 9 s for 16,000, so keep a plan and reuse it.
 
 bench/portal.stet times a portal's whole job. It fills batches of 5,000 rows of ten columns, fetches them into 264-byte records, and reads the rest of each shortened text. On one x86-64 core with AVX-512, 20 million rows take about 1.5 s with typed columns, and 1.9 s if every column is text. Half of that is filling the batches. With only AVX2 it takes up to a sixth longer. bench/main.stet times each conversion by itself.
