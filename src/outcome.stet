@@ -5,8 +5,8 @@ import ./batch { Datum, Kind }
 import ./binding { Binding }
 import ./report { Trouble }
 import ./rules {
-  copies, fits_float32, unsigned, highest, holds_text, holds_units, is_best_cut, lowest,
-  max_length_of, number_in, places_in, places_of, room_in, signed,
+  copies, fits_float32, unsigned, highest, holds_text, holds_units, is_best_cut, keeps_zero_byte,
+  lowest, max_length_of, number_in, places_in, places_of, room_in, signed,
 }
 
 pub spec data Outcome { binding: Binding, field: [u8], indicator: [u8], trouble: Trouble? }
@@ -15,7 +15,8 @@ pub spec fn Outcome.is_for(self, kind: Kind, datum: Datum) -> Bool {
   storage = @binding.storage
   @field.size == storage.width() and match datum {
     :null => @is_null()
-    :string(value) if copies(kind, storage) => @is_copy_of(value, is_text: kind is :text)
+    :string(value) if copies(kind, storage) =>
+      @is_copy_of(value, is_text: kind is :text) and @is_honest_in_c(value)
     :number(bits) if kind is :int | :decimal(_) and holds_units(storage) =>
       @is_exactly(Int.wrap(bits), places_in(kind))
     :number(bits) if kind is :float and storage is :float32 => @is_narrowed(F64.from_bits(bits))
@@ -36,6 +37,10 @@ spec fn Outcome.is_copy_of(self, value: [u8], is_text: Bool) -> Bool {
   }
 
   room = room_in(@binding.storage)
+  if @binding.storage is :c_text(_) and keeps_zero_byte(value, room) {
+    return @trouble is some(:zero_byte(length)) and length == value.size and @is_blank(-2)
+  }
+
   if value.size <= room {
     return @trouble is none and @has_bytes(value) and @indicates(value.size)
   }
@@ -46,6 +51,17 @@ spec fn Outcome.is_copy_of(self, value: [u8], is_text: Bool) -> Bool {
     and is_best_cut(value, kept, room, is_text)
     and @has_bytes(value[..kept])
     and @indicates(value.size)
+}
+
+// C reads a field up to its first zero byte, and must find just what the report says was delivered.
+spec fn Outcome.is_honest_in_c(self, text: [u8]) -> Bool {
+  if @binding.storage is not :c_text(_) { return true }
+  end = @field.find(0) else return false
+  match @trouble {
+    none => @field[..end] == text
+    some(:shortened(kept, _)) => end == kept and @field[..end].is_prefix_of(text)
+    else => end == 0
+  }
 }
 
 // The field has the very number units / 10^places, or else the error that says why it can't.

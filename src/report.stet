@@ -10,6 +10,7 @@ pub type Trouble =
   | not_a_number
   | null_without_indicator
   | length_too_large(full_length: Size)
+  | zero_byte(full_length: Size)
 
 Trouble is Shown {
   fn text(self) -> Text {
@@ -20,6 +21,8 @@ Trouble is Shown {
       :not_a_number => "the text isn't a number"
       :null_without_indicator => "the value is null, and there's no indicator to say so"
       :length_too_large(full_length) => "the indicator can't hold a length of {full_length}"
+      :zero_byte(full_length) =>
+        "a zero byte would end the text early, and its full length is {full_length}"
     }
   }
 }

@@ -37,6 +37,11 @@ pub spec fn is_best_cut(value: [u8], kept: Int, room: Int, is_text: Bool) -> Boo
     and every at in kept + 1..=room { not can_cut(value, at, is_text) }
 }
 
+// Whether there's a zero byte in as much of a text as fits.
+pub spec fn keeps_zero_byte(text: [u8], room: Int) -> Bool {
+  any kept in 0..=room { is_best_cut(text, kept, room, true) and text[..kept].has(0) }
+}
+
 pub spec fn places_in(kind: Kind) -> Int {
   if kind is :decimal(scale) { scale } else { 0 }
 }

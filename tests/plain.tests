@@ -175,9 +175,10 @@ fn prefix(value: [u8], room: Int, is_text: Bool, binding: Binding) -> Cell fails
     fail :length_too_large(value.size)
   }
 
-  if value.size <= room { return Cell { bytes: value, indicator: value.size } }
-  var kept = room
+  var kept = min(room, value.size)
   while is_text and value[..kept].utf8() is none { kept -= 1 }
+  if binding.storage is :c_text(_) and value[..kept].has(0) { fail :zero_byte(value.size) }
+  if kept == value.size { return Cell { bytes: value, indicator: value.size } }
   Cell { bytes: value[..kept], indicator: value.size, trouble: :shortened(kept, value.size) }
 }
 

@@ -1,7 +1,7 @@
 // C stops reading a text at its first zero byte, so a :c_text field can't keep one.
 
-import rowbind { Batch, Binding, Cursor, Indicator, Pieces, Plan, Report, Storage }
-import ./helpers { Delivered, batch_of, deliver, untouched }
+import rowbind { Batch, Binding, Cursor, Indicator, Pieces, Plan, Report, Storage, Value }
+import ./helpers { Delivered, batch_of, deliver, expect_same_as_plain, untouched }
 
 const ends_early = "a zero byte would end the text early, and its full length is"
 
@@ -77,4 +77,42 @@ test "a length that's too large for its indicator is reported as that, zero byte
     "row 0, column 0: {ends_early} 299",
     "row 1, column 0: the indicator can't hold a length of 40000",
   ]
+}
+
+type Room = Int where 0 <= it <= 40
+
+test "C reads the whole text, or what's reported as kept, or else the row fails" (
+  parts: List<Text>,
+  room: Room,
+) {
+  text = parts.join("\0")
+  Delivered { field, trouble, .. } = deliver(:text, :text(text), :c_text(room + 1))
+  in_c = field[..try field.find(0)]
+  match trouble {
+    none => expect in_c == text.bytes
+    some(:shortened(kept, _)) => expect in_c == text.bytes[..kept]
+    else => expect trouble == :zero_byte(text.size) and text.first_bytes(room).has(0)
+  }
+}
+
+// The search goes a vector at a time, so the widths are on each side of a vector's end.
+test "a zero byte is found wherever it is, and spoils no text beside it" {
+  width = each(1, 2, 9, 16, 17, 18, 32, 33, 34, 64, 65, 66, 97, 98, 129, 130, 193, 194)
+  letters = "a".repeat(width + 1)
+  var texts = List<Text>()
+  for at in 0..=width {
+    texts.extend([letters[..at], letters[..at] + "\0", letters[..at] + "\0" + letters[at..]])
+  }
+
+  rows = texts.map(text => List.filled(1, Value.text(text)))
+  binding = with_indicator(:c_text(width), 0, width + 4)
+  expect_same_as_plain([:text], rows, [binding], 70, [0])
+}
+
+test "so is one in a text of 64 KB or more" {
+  size = each(65_534, 65_535, 70_000)
+  at = each(0, 65_533, size - 1)
+  text = "a".repeat(at) + "\0" + "a".repeat(size - at - 1)
+  expect deliver(:text, :text(text), :c_text(size + 1)).trouble == :zero_byte(size)
+  expect deliver(:text, :text(text), :c_text(at + 1)).trouble == :shortened(at, size)
 }
