@@ -4,7 +4,6 @@
 - SPEC.md names no database or wire format. So a driver hands its rows over in a `Batch`, and the package does no I/O. Should it also read some protocol's rows directly?
 - Does 2.5 "fit" an integer? Here it doesn't, and is an error. ODBC would store 2 with a warning.
 - Text that's too long for a `:bytes` field is cut between characters, like any other text, so that its pieces can go on from there. Should it fill the field instead, as in ODBC? Its pieces would then have to be raw bytes too.
-- Should text with a zero byte in it be an error for `:c_text`? Today "ad\0min" is stored whole and is `:ok`, but C reads it as "ad", and only an indicator shows that there's more.
 - Should a whole number in a text column be refused by a float field that would round it? Today "16777217" becomes 16777216 in `:float32` and is `:ok`, while the same number in an int column is an error.
 
 ## Rules that must always hold
@@ -14,6 +13,7 @@
 4. Shortened text always reports its full length, and its pieces add up to the whole text.
 5. A missing value is never passed off as a real one, and nothing of one person's row is left in the next person's record.
 6. Every row is delivered once, in order, with a status of its own. Trouble in one row never spoils another.
+7. A text in a `:c_text` field, read up to its first zero byte, is the whole text if the field has no problem, and exactly the bytes reported as kept if it was shortened.
 
 ## Other rules
 - Every buffer must have room for the plan's whole capacity, even if fewer rows are left. Records after the last row keep what they had.

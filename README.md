@@ -56,7 +56,7 @@ One plan serves any number of batches, and `batch.clear()` readies a batch for m
 | `:decimal(scale)` | An int64 that counts units of 10^-scale | int, decimal, float, text |
 | `:float32`, `:float64` | A little-endian IEEE float | int, decimal, float, text |
 | `:text(n)` | UTF-8 in n bytes, cut between characters and padded with zeros | int, decimal, float, text |
-| `:c_text(n)` | The same, and the last of the n bytes is always zero | int, decimal, float, text |
+| `:c_text(n)` | The same, but the text can have no zero byte, and the last of the n bytes is always zero | int, decimal, float, text |
 | `:bytes(n)` | n bytes, padded with zeros. Text is still cut between characters | text, bytes |
 
 | The value | Its field | Its indicator | Its row's status |
@@ -64,9 +64,10 @@ One plan serves any number of batches, and `batch.clear()` readies a batch for m
 | fits | the value | its length in bytes | `:ok` |
 | is null | zeros | `null_marker`, -1 | `:ok`, or `:failed` if there's no indicator |
 | is text or bytes, and too long | as much as fits | its full length | `:shortened` |
+| is text for `:c_text`, with a zero byte in the part that would be kept | zeros | `error_marker`, -2 | `:failed` |
 | is a number that doesn't fit, isn't a number, or is longer than its indicator can say | zeros | `error_marker`, -2 | `:failed` |
 
-A row has the worst status of its fields, and `report.problems` names each field that had trouble, with the full length of any text that didn't fit. Only float storage rounds, and never for a column of integers. NOTES.md has the finer rules.
+A row has the worst status of its fields, and `report.problems` names each field that had trouble, with the full length of any text that didn't fit. A zero byte would end a C text early, so even one at the text's end is a `:zero_byte` problem, unless the length is too large for its indicator, which is reported instead. `:text` and `:bytes` fields, and pieces, carry zero bytes. Only float storage rounds, and never for a column of integers. NOTES.md has the finer rules.
 
 ## How sure it is
 **Proved,** for every call that returns:
@@ -76,7 +77,7 @@ A row has the worst status of its fields, and `report.problems` names each field
 - Each fetch delivers the next rows, as many as there are records for, and they stop only at the batch's end. A row's status is the worst of its problems.
 - For these values, the field, the indicator and the problem are what the second table says, and no problem is reported that there wasn't:
   - Any null.
-  - Text or bytes that's bound to text or bytes. A shortened value has its full length in both the indicator and the problem. It keeps as much as fits without splitting a text's character, so its pieces can always go on from there.
+  - Text or bytes that's bound to text or bytes. A shortened value has its full length in both the indicator and the problem. It keeps as much as fits without splitting a text's character, so its pieces can always go on from there. Read up to its first zero byte, a `:c_text` field has the whole text if there's no problem, and exactly the bytes reported as kept if it was shortened.
   - An int or a decimal that's bound to an integer or a decimal of any scale. The field has exactly that number if its storage can hold it, and otherwise it's an error.
   - A float that's bound to `:float32`. It's an error exactly when it would round to infinity or to zero.
 - For any other number, either it has no problem and its indicator has no marker, or it has a problem, a field of zeros and `error_marker`. When a float or a numeral goes to an integer field, the range check is exact. Getting its digits and sign is only tested, so the proofs alone don't rule out a wrapped number there.

@@ -23,7 +23,7 @@ pub type Conversion =
   | parse_float(Precision)
   | format_decimal(scale: Scale, room: Size)
   | format_float(room: Size)
-  | string(room: Size, is_text: Bool)
+  | string(room: Size, is_text: Bool, ends_at_zero: Bool)  // C reads no further than a zero byte.
 
 // Whether this is the conversion from that kind to that storage, with the storage's own limits.
 pub spec fn Conversion.suits(self, kind: Kind, storage: Storage) -> Bool {
@@ -49,8 +49,10 @@ pub spec fn Conversion.suits(self, kind: Kind, storage: Storage) -> Bool {
     :format_decimal(scale, room) =>
       is_exact and scale == places_in(kind) and holds_text(storage) and room == room_in(storage)
     :format_float(room) => kind is :float and holds_text(storage) and room == room_in(storage)
-    :string(room, is_text) =>
-      copies(kind, storage) and is_text == (kind is :text) and room == room_in(storage)
+    :string(room, is_text, ends_at_zero) => copies(kind, storage)
+      and room == room_in(storage)
+      and is_text == (kind is :text)
+      and ends_at_zero == (storage is :c_text(_))
   }
 }
 
@@ -97,14 +99,17 @@ fn from_float(storage: Storage) -> Conversion? {
 
 // Text is cut between characters even in a field of bytes, since its pieces can only start there.
 fn from_text(storage: Storage) -> Conversion? {
-  if storage is :bytes(width) { return :string(width, is_text: true) }
-  if room_for_text(storage) is some(room) { return :string(room, is_text: true) }
+  if storage is :bytes(width) { return :string(width, is_text: true, ends_at_zero: false) }
+  if room_for_text(storage) is some(room) {
+    return :string(room, is_text: true, ends_at_zero: storage is :c_text(_))
+  }
+
   if precision_of(storage) is some(precision) { return :parse_float(precision) }
   :parse_units(scale_of(storage), try limits_of(storage))
 }
 
 fn from_bytes(storage: Storage) -> Conversion? {
-  if storage is :bytes(width) { :string(width, is_text: false) } else { none }
+  if storage is :bytes(width) { :string(width, is_text: false, ends_at_zero: false) } else { none }
 }
 
 fn room_for_text(storage: Storage) -> Size? {

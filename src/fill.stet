@@ -73,7 +73,7 @@ simd fn store_fields(job: Job, stage: Stage, edit buffer: [u8]) {
 
   fields = run_of(job)
   match job.step.conversion {
-    :string(_, _) => fields.store_strings(job.chunk.cells, job.arena.bytes, stage, edit buffer)
+    :string(_, _, _) => fields.store_strings(job.chunk.cells, job.arena.bytes, stage, edit buffer)
     :format_decimal(_, _) | :format_float(_) => fields.store_numerals(stage, edit buffer)
     else => fields.store_numbers(stage.words(0), stage, edit buffer)
   }

@@ -39,6 +39,12 @@ pub spec fn is_best_cut(value: [u8], kept: Int, room: Int, is_text: Bool) -> Boo
 
 // Whether there's a zero byte in as much of a text as fits.
 pub spec fn keeps_zero_byte(text: [u8], room: Int) -> Bool {
+  claim if text.size <= room { result == text.has(0) }
+
+  prove if text.size <= room {
+    is_best_cut(text, text.size, room, true) and text[..text.size] == text
+  }
+
   any kept in 0..=room { is_best_cut(text, kept, room, true) and text[..kept].has(0) }
 }
 

@@ -5,7 +5,7 @@ import ./batch { Datum }
 import ./numbers { Limits }
 import ./plan { Step }
 import ./report { Trouble }
-import ./rules { fits_float32, is_best_cut }
+import ./rules { fits_float32, is_best_cut, keeps_zero_byte }
 
 // What's waiting to be stored for one value. `word` has a number's bits, or the size that's kept of
 // a text. A blank field will be all zeros.
@@ -14,8 +14,8 @@ pub spec data Staged { length: Int, word: u64, is_blank: Bool }
 pub spec fn is_converted(step: Step, datum: Datum, staged: Staged, trouble: Trouble?) -> Bool {
   match (datum, step.conversion) {
     (:null, _) => staged.is_blank and staged.length == -1 and trouble == null_trouble(step)
-    (:string(value), :string(room, is_text)) =>
-      is_cut(value, room, is_text, step.max_length, staged, trouble)
+    (:string(value), :string(room, is_text, ends_at_zero)) =>
+      is_cut(value, room, is_text, ends_at_zero, step.max_length, staged, trouble)
     (:number(cell), :integer(limits)) => is_scaled(step, Int.wrap(cell), 1, limits, staged, trouble)
     (:number(cell), :scale_up(factor)) =>
       is_scaled(step, Int.wrap(cell) * factor, 1, any_int, staged, trouble)
@@ -68,6 +68,7 @@ spec fn is_cut(
   value: [u8],
   room: Int,
   is_text: Bool,
+  ends_at_zero: Bool,
   max_length: Int,
   staged: Staged,
   trouble: Trouble?,
@@ -75,6 +76,10 @@ spec fn is_cut(
   size = value.size
   if size > max_length {
     return trouble is some(:length_too_large(length)) and length == size and staged.is_error()
+  }
+
+  if ends_at_zero and keeps_zero_byte(value, room) {
+    return trouble is some(:zero_byte(length)) and length == size and staged.is_error()
   }
 
   staged.length == size

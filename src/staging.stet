@@ -22,6 +22,7 @@ import ./report { Problem, Trouble }
 import ./span { Span }
 import ./staged { Staged, is_converted, null_trouble }
 import ./strings { fitting_size }
+import ./zero_bytes { has_zero_byte }
 
 // Some rows of one page. Every step runs over one block before any starts on the next, so that the
 // block's records stay in the processor's cache.

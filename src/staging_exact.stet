@@ -21,7 +21,8 @@ fn Stage.convert_exactly(edit self, job: Job, doubts: u64, edit problems: List<P
         pack(numeral)
       })
     }
-    :string(room, is_text) => @cut_strings(job, room, is_text, doubts, edit problems)
+    :string(room, is_text, ends_at_zero) =>
+      @cut_strings(job, room, is_text, ends_at_zero, doubts, edit problems)
     else => @exact_numbers(job, doubts, edit problems)
   }
 }
@@ -43,7 +44,7 @@ inline fn Job.exact_bits(self, lane: Lane) -> u64 fails Trouble {
     :float_to_units(scale, limits) => floats.to_units(F64.from_bits(cell), scale, limits)
     :parse_units(scale, limits) => parse_units(@arena.get(cell), scale, limits)
     :parse_float(precision) => parse_float(@arena.get(cell), precision)
-    :format_decimal(_, _) | :format_float(_) | :string(_, _) => panic("the field holds text")
+    :format_decimal(_, _) | :format_float(_) | :string(_, _, _) => panic("the field holds text")
   }
 }
 
@@ -119,10 +120,11 @@ fn Stage.cut_strings(
   job: Job,
   room: Size,
   is_text: Bool,
+  ends_at_zero: Bool,
   doubts: u64,
   edit problems: List<Problem>,
 ) {
-  proved require job.step.conversion == :string(room, is_text)
+  proved require job.step.conversion == :string(room, is_text, ends_at_zero)
   proved require job.is_sound() and job.has_values(doubts)
   claim @has_done(job, doubts, old problems, problems) and @keeps_others(old self, doubts)
 
@@ -135,10 +137,12 @@ fn Stage.cut_strings(
     spec before = @progress(problems, rest)
     lane = pop_lane(edit rest)
     value = job.arena.get(job.chunk.cells[lane])
+    kept = fitting_size(value, room, is_text)
     if value.size > max_length {
       @reject(job, lane, :length_too_large(value.size), edit problems)
+    } else if ends_at_zero and value[..kept].has(0) {
+      @reject(job, lane, :zero_byte(value.size), edit problems)
     } else {
-      kept = fitting_size(value, room, is_text)
       @rows[0][lane] = u64(value.size)
       @rows[1][lane] = u64(kept)
       if kept < value.size {

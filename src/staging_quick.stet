@@ -55,11 +55,14 @@ inline fn Stage.convert_quickly(edit self, job: Job) -> u64 {
       ([u64(spelling.size), spelling.head, spelling.tail, 0, 0], is_sure & (spelling.size <= room))
     })
     :format_decimal(_, _) | :format_float(_) => @doubt_all(job)
-    :string(room, _) => {
+    :string(room, _, ends_at_zero) => {
       longest = min(min(room, job.step.max_length), long_size - 1)
+
+      // Zero bytes are rare, so one of them leaves the whole block to the exact form.
+      has_zero = ends_at_zero and has_zero_byte(job.block.lanes, cells, job.arena.bytes, longest)
       @quick<2>(job, lane => {
         size = short_size_of(cells[lane])
-        ([u64(size), u64(size)], size <= longest)
+        ([u64(size), u64(size)], (size <= longest) & (not has_zero))
       })
     }
   }

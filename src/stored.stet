@@ -43,7 +43,8 @@ pub spec fn is_stored(job: Job, stage: Stage, before: [List<u8>], after: [List<u
 // Whether a field has what's staged for its lane.
 pub spec fn is_field(field: [u8], job: Job, stage: Stage, lane: Lane) -> Bool {
   match job.step.conversion {
-    :string(_, _) => is_string(field, job.arena.bytes, job.chunk.cells[lane], stage.words(0)[lane])
+    :string(_, _, _) =>
+      is_string(field, job.arena.bytes, job.chunk.cells[lane], stage.words(0)[lane])
     :format_decimal(_, _) | :format_float(_) => is_numeral(field, stage, lane)
     else => is_word(field, stage.words(0)[lane])
   }

@@ -17,12 +17,18 @@ type Small = Int where 1 <= it <= 9
 test "a shortened field and its pieces add up to the text" (text: Text, width: Small, room: Small) {
   storage = each(Storage.text(width), Storage.c_text(width), Storage.bytes(width))
   delivered = deliver(:text, :text(text), storage)
-  kept = if delivered.trouble is some(:shortened(size, _)) { size } else { text.size }
+  is_refused = storage is :c_text(_) and text.first_bytes(width - 1).has(0)
+  kept = match delivered.trouble {
+    _ if is_refused => 0
+    some(:shortened(size, _)) => size
+    else => text.size
+  }
+
   batch = batch_of(:text, [:text(text)])
   var pieces = try Pieces.open(batch, 0, 0, start: kept), buffer = List.filled(room + 3, x)
   var joined: Text = try delivered.field[..kept].utf8()
   while pieces.fetch(edit buffer) is some(piece) { joined.add(try buffer[..piece.size].utf8()) }
-  expect joined == text and delivered.indicator == text.size
+  expect joined == text and delivered.indicator == if is_refused { -2 } else { text.size }
 }
 
 test "a buffer that can't hold the next character fails, and a larger one carries on" {

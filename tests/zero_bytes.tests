@@ -97,7 +97,7 @@ test "C reads the whole text, or what's reported as kept, or else the row fails"
 
 // The search goes a vector at a time, so the widths are on each side of a vector's end.
 test "a zero byte is found wherever it is, and spoils no text beside it" {
-  width = each(1, 2, 9, 16, 17, 18, 32, 33, 34, 64, 65, 66, 97, 98, 129, 130, 193, 194)
+  width = each(1, 2, 9, 16, 17, 18, 32, 33, 34, 64, 65, 66, 97, 98, 129, 130, 193, 194, 386)
   letters = "a".repeat(width + 1)
   var texts = List<Text>()
   for at in 0..=width {
@@ -106,7 +106,9 @@ test "a zero byte is found wherever it is, and spoils no text beside it" {
 
   rows = texts.map(text => List.filled(1, Value.text(text)))
   binding = with_indicator(:c_text(width), 0, width + 4)
-  expect_same_as_plain([:text], rows, [binding], 70, [0])
+
+  // In a small array, no other zero byte can stand in for one that the search misses.
+  expect_same_as_plain([:text], rows, [binding], each(3, 70), [0])
 }
 
 test "so is one in a text of 64 KB or more" {
