@@ -26,6 +26,21 @@ pub fn deliver(kind: Kind, value: Value, storage: Storage) -> Delivered {
   }
 }
 
+// Fetches several values at once, into fields that have int32 indicators.
+pub fn deliver_all(kind: Kind, values: [Value], storage: Storage) -> List<Delivered> {
+  stride = 4 + storage.width()
+  binding = Binding { column: 0, storage, offset: 4, stride, indicator: Indicator { offset: 0 } }
+  plan = Plan.new([kind], [binding], values.size)
+  batch = batch_of(kind, values)
+  var cursor = Cursor.new(plan, batch), buffer = List.filled(plan.buffer_size(), untouched)
+  report = cursor.fetch(edit buffer) else panic("the batch has a row")
+  List.filled_by(values.size, record => Delivered {
+    field: buffer.chunk(record, stride)[4..],
+    indicator: i32.wrap(buffer.load_le32(record * stride)),
+    trouble: report.problems.first_where(problem => problem.record == record)?.trouble,
+  })
+}
+
 pub fn stored(field: [u8]) -> Delivered {
   Delivered { field, indicator: field.size, trouble: none }
 }

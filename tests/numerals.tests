@@ -1,5 +1,5 @@
-import rowbind { Scale, Storage }
-import ./helpers { Delivered, deliver, rejected, stored, stored_int }
+import rowbind { Scale, Storage, Value }
+import ./helpers { Delivered, deliver, deliver_all, rejected, stored, stored_int }
 
 fn parsed(text: Str, storage: Storage) -> Delivered { deliver(:text, :text(text), storage) }
 
@@ -39,6 +39,20 @@ test "a number in text is never wrapped or cut" {
   expect parsed("-1", :uint64) == rejected(:out_of_range, :uint64)
   expect parsed("19.999", :decimal(2)) == rejected(:inexact, :int64)
   expect parsed("1.00000000000000000000000001", :int8) == rejected(:inexact, :int8)
+}
+
+test "a minus sign counts when there's an exponent too" {
+  expect parsed("-1.5e-1", :decimal(2)) == stored_int(-15, :int64)
+  expect parsed("-2500e-2", :decimal(2)) == stored_int(-2500, :int64)
+  expect parsed("-100e-2", :uint8) == rejected(:out_of_range, :uint8)
+}
+
+test "a long numeral among other rows is read from its start" {
+  zeros = "0".repeat(255)
+  texts: List<Text> = ["7", "1{zeros}7", "x".repeat(256) + "7", "0{zeros}7"]
+  seven = stored_int(7, :int32)
+  expect deliver_all(:text, texts.map(text => Value.text(text)), :int32)
+    == [seven, rejected(:out_of_range, :int32), rejected(:not_a_number, :int32), seven]
 }
 
 test "a huge exponent only fits if the number is zero" {
