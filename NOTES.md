@@ -14,6 +14,7 @@
 5. A missing value is never passed off as a real one, and nothing of one person's row is left in the next person's record.
 6. Every row is delivered once, in order, with a status of its own. Trouble in one row never spoils another.
 7. A text in a `:c_text` field, read up to its first zero byte, is the whole text if the field has no problem, and exactly the bytes reported as kept if it was shortened.
+8. A numeral is never stored in an integer or decimal field as some other number.
 
 ## Other rules
 - Every buffer must have room for the plan's whole capacity, even if fewer rows are left. Records after the last row keep what they had.

@@ -80,7 +80,7 @@ A row has the worst status of its fields, and `report.problems` names each field
   - Text or bytes that's bound to text or bytes. A shortened value has its full length in both the indicator and the problem. It keeps as much as fits without splitting a text's character, so its pieces can always go on from there. Read up to its first zero byte, a `:c_text` field has the whole text if there's no problem, and exactly the bytes reported as kept if it was shortened.
   - An int or a decimal that's bound to an integer or a decimal of any scale. The field has exactly that number if its storage can hold it, and otherwise it's an error.
   - A float that's bound to `:float32`. It's an error exactly when it would round to infinity or to zero.
-- For any other number, either it has no problem and its indicator has no marker, or it has a problem, a field of zeros and `error_marker`. When a float or a numeral goes to an integer field, the range check is exact. Getting its digits and sign is only tested, so the proofs alone don't rule out a wrapped number there.
+- For any other number, either it has no problem and its indicator has no marker, or it has a problem, a field of zeros and `error_marker`. When a float or a numeral goes to an integer field, the range check is exact. Getting its digits and sign is only tested, so the proofs alone don't rule out a wrapped number there. Two steps of that are proved by themselves: the exact code never gives a numeral the wrong sign in an integer or a decimal, and the vectors' reader is never sure of a numeral that's longer than what it read.
 - Pieces begin at the byte that you ask for, which can be anywhere in the value but inside a text's character. Each is as many of the next bytes as fit, without splitting a character, and nothing else in its buffer changes. A buffer of 4 bytes is always enough.
 
 What's said of a fetch holds for both `fetch` and `fetch_many`, whether a value goes through the vectors or the exact code. src/area.stet, src/delivery.stet, src/outcome.stet and src/rules.stet say what the claims mean. They take each storage's width from the code.
@@ -89,7 +89,7 @@ What's said of a fetch holds for both `fetch` and `fetch_many`, whether a value 
 - Which number the other conversions give, and when they refuse one. Those are reading a numeral, writing one, a float to an integer, a decimal or `:float64`, and an int or a decimal to a float. The proofs alone would let them refuse every value.
 - Each storage's width, the order of `report.problems`, that a field has at most one problem, and what a refusal says.
 
-The tests compare whole buffers and reports with a plain version (tests/plain.tests), on random layouts and rows and for every conversion of numbers. Each comparison runs by `fetch` and by `fetch_many`, on a new batch and on a cleared one. Some aim at the edges of the quick conversions, such as the middle of two floats. The plain version reads and prints floats with the standard library, as the exact code does.
+The tests compare whole buffers and reports with a plain version (tests/plain.tests), on random layouts and rows and for every conversion of numbers. Each comparison runs by `fetch` and by `fetch_many`, on a new batch and on a cleared one. Some aim at the edges of the quick conversions, such as the middle of two floats. Others fetch numerals among other rows, with every kind of sign, point and exponent, and at lengths up to 128 KB. The plain version reads and prints floats with the standard library, as the exact code does.
 
 **Checked at run time:** the indexes and sums that the compiler can't prove safe, and that no character has more than 4 bytes, so a bug there would panic.
 

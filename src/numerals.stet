@@ -14,7 +14,7 @@ data Numeral { is_negative: Bool, whole: [u8], fraction: [u8], exponent: Int }
 // ignored, since a database pads a CHAR column with them.
 pub inline fn parse_units(text: [u8], scale: Scale, limits: Limits) -> u64 fails Trouble {
   claim if succeeds {
-    limits.admits(result)
+    limits.admits(result) and has_sign_of(text, result, limits)
   } else {
     fails :out_of_range | :inexact | :not_a_number
   }
@@ -25,6 +25,15 @@ pub inline fn parse_units(text: [u8], scale: Scale, limits: Limits) -> u64 fails
   }
 
   parse_any_units(text, scale, limits)
+}
+
+// Whether a field's bits are 0, or else are negative just when the text begins with a minus sign.
+spec fn has_sign_of(text: [u8], bits: u64, limits: Limits) -> Bool {
+  if text.trim().first() == '-' {
+    bits == 0 or bits - (1 << 64) >= limits.low
+  } else {
+    bits <= limits.high
+  }
 }
 
 // Reads the usual kind of number in one pass: up to 19 digits, perhaps with a point among them.
@@ -47,7 +56,7 @@ inline fn read_short(text: [u8]) -> (u64, Size)? {
 
 fn parse_any_units(text: [u8], scale: Scale, limits: Limits) -> u64 fails Trouble {
   claim if succeeds {
-    limits.admits(result)
+    limits.admits(result) and has_sign_of(text, result, limits)
   } else {
     fails :out_of_range | :inexact | :not_a_number
   }

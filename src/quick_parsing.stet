@@ -90,6 +90,7 @@ inline fn read_numeral<n>(
   word_at: fn(Size) -> u64,
 ) -> (Reading, Bool) {
   require 1 <= n <= 3
+  claim if result.1 { short_size_of(handle) <= 8 * n }
 
   var scan = Scan {}
   for index in reverse 0..n {
@@ -102,7 +103,11 @@ inline fn read_numeral<n>(
 }
 
 // Whether a value is longer than so many words.
-inline fn exceeds(handle: Handle, words: Int) -> Bool { handle <<% 48 > u64(8 * words) << 48 }
+inline fn exceeds(handle: Handle, words: Int) -> Bool {
+  claim result == (short_size_of(handle) > 8 * words)
+
+  handle <<% 48 > u64(8 * words) << 48
+}
 
 inline fn Scan.add<n>(edit self, handle: Handle, index: Int, bytes: u64, allows_point: Bool) {
   word = bytes ^ ('0' * each_byte)
