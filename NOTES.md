@@ -1,10 +1,7 @@
 # Notes
 
 ## Open questions
-- SPEC.md names no database or wire format. So a driver hands its rows over in a `Batch`, and the package does no I/O. Should it also read some protocol's rows directly?
-- Does 2.5 "fit" an integer? Here it doesn't, and is an error. ODBC would store 2 with a warning.
-- Text that's too long for a `:bytes` field is cut between characters, like any other text, so that its pieces can go on from there. Should it fill the field instead, as in ODBC? Its pieces would then have to be raw bytes too.
-- Should a whole number in a text column be refused by a float field that would round it? Today "16777217" becomes 16777216 in `:float32` and is `:ok`, while the same number in an int column is an error.
+None.
 
 ## Rules that must always hold
 1. Bindings that would overlap in any row are refused before anything is written, and bindings that only interleave are accepted.
@@ -22,6 +19,7 @@
 - A column may be bound several times, or not at all. A plan for one record accepts any stride.
 - An indicator is a little-endian int32 with its field's stride and buffer, unless it says otherwise.
 - A number that's bound to text is written whole, or is out of range. A decimal is written with all of its places, and a float with the fewest digits that read back the same. A float has an exponent only if its size is below 1e-6 or at least 1e21, so 1e20 needs 21 bytes.
+- A number with a fraction, such as 2.5, doesn't fit an integer field, and is an error.
 - A number in text may have a sign, a point, an exponent and whitespace around it. Only a float field accepts "Infinity" and "NaN".
 - A number that a float field would round to infinity or to zero is out of range. A NaN loses its sign and payload.
 - A float with a fraction counts as the digits that it prints as, so 19.99 fits `:decimal(2)`.

@@ -1,5 +1,5 @@
 # rowbind
-Delivers batches of query results straight into an application's own records, with length indicators, null markers and a status for every row. A driver puts its rows in a `Batch`. You bind each column to an offset, a stride and a storage type, `Plan.new` checks those bindings once, and a `Cursor` fills your bytes an array at a time.
+Delivers batches of query results straight into an application's own records, with length indicators, null markers and a status for every row. A driver puts its rows in a `Batch`, so the package has no wire format and does no I/O. You bind each column to an offset, a stride and a storage type, `Plan.new` checks those bindings once, and a `Cursor` fills your bytes an array at a time.
 
 Add it to a project with `stet add PATH local/rowbind`.
 
@@ -67,7 +67,9 @@ One plan serves any number of batches, and `batch.clear()` readies a batch for m
 | is text for `:c_text`, with a zero byte in the part that would be kept | zeros | `error_marker`, -2 | `:failed` |
 | is a number that doesn't fit, isn't a number, or is longer than its indicator can say | zeros | `error_marker`, -2 | `:failed` |
 
-A row has the worst status of its fields, and `report.problems` names each field that had trouble, with the full length of any text that didn't fit. A zero byte would end a C text early, so even one at the text's end is a `:zero_byte` problem, unless the length is too large for its indicator, which is reported instead. `:text` and `:bytes` fields, and pieces, carry zero bytes. Only float storage rounds, and never for a column of integers. NOTES.md has the finer rules.
+A row has the worst status of its fields, and `report.problems` names each field that had trouble, with the full length of any text that didn't fit. A zero byte would end a C text early, so even one at the text's end is a `:zero_byte` problem, unless the length is too large for its indicator, which is reported instead. `:text` and `:bytes` fields, and pieces, carry zero bytes.
+
+Only float storage rounds, and never for a column of integers. A numeral in a text column rounds there even if it's whole, since it may be a float that was sent as text: "16777217" is 16777216 in `:float32`, and is `:ok`. So an id that comes as text belongs in an integer field. NOTES.md has the finer rules.
 
 ## How sure it is
 **Proved,** for every call that returns:
