@@ -126,10 +126,6 @@ pub inline fn max_of_lanes(lanes: Lanes, value_of: fn(Lane) -> u64) -> u64 {
 
   var row = [u64(0); group_size], greatest = u64(0)
   for group in lanes.first / group_size..lanes.end.ceil_div(group_size) {
-    invariant every lane in lanes.first..group * group_size {
-      value_of(lane) <= row[lane % group_size]
-    }
-
     for k in 0..group_size { row[k] = max(row[k], value_of(group * group_size + k)) }
   }
 

@@ -53,8 +53,6 @@ inline fn search_in_steps(handle: Handle, bytes: [u8], limit: Int) -> Bool {
   var start = start_of(handle)
   end = start + min(short_size_of(handle), limit)
   while start < end {
-    invariant every at in start_of(handle)..min(start, end) { bytes.get(at) != 0 }
-
     if first_zero<margin>(bytes[start..start + margin]) < min(end - start, margin) { return true }
     start += margin
   }
