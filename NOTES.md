@@ -1,7 +1,7 @@
 # Notes
 
 ## Open questions
-None.
+1. A text can lie less than one unit past a `:unix_time` field's largest count, as "2262-04-11 23:47:16.8547758071" does in `:unix_time(9)`. Is that out of range, or finer than the field? For now it's out of range, since the value itself is beyond the largest count and that problem comes first. The same goes for one just below the smallest.
 
 ## Rules that must always hold
 1. Bindings that would overlap in any row are refused before anything is written, and bindings that only interleave are accepted.
@@ -12,6 +12,8 @@ None.
 6. Every row is delivered once, in order, with a status of its own. Trouble in one row never spoils another.
 7. A text in a `:c_text` field, read up to its first zero byte, is the whole text if the field has no problem, and exactly the bytes reported as kept if it was shortened.
 8. A numeral is never stored in an integer or decimal field as some other number.
+9. A date or time that's delivered is a real one, and is exactly the column's. It's never rolled over into another day, wrapped or cut.
+10. A date or timestamp that's written as text reads back as the same moment.
 
 ## Other rules
 - Every buffer must have room for the plan's whole capacity, even if fewer rows are left. Records after the last row keep what they had.
@@ -23,5 +25,7 @@ None.
 - A number in text may have a sign, a point, an exponent and whitespace around it. Only a float field accepts "Infinity" and "NaN".
 - A number that a float field would round to infinity or to zero is out of range. A NaN loses its sign and payload.
 - A float with a fraction counts as the digits that it prints as, so 19.99 fits `:decimal(2)`.
-- A decimal has at most 18 places, and its units fit an int64. A driver passes a wider one as text, and dates and booleans as integers or text.
+- A decimal has at most 18 places, and its units fit an int64. A driver passes a wider one as text, and booleans as integers or text.
 - Each piece of a text is UTF-8 by itself, with no terminator. An empty value has no pieces.
+- A text whose year is 0000 or has five digits isn't a date. Only a count can be outside the calendar.
+- A timestamp that's written as text has its time even at midnight, so it needs at least 19 bytes.
