@@ -10,10 +10,18 @@ import ./copying { copy_bytes, copy_short, max_short, min_short }
 pub type Scale = Int where 0 <= it <= 18
 
 // The type of a result column.
-pub type Kind = int | decimal(Scale) | float | text | bytes
+pub type Kind = int | decimal(Scale) | float | text | bytes | date | timestamp
 
 // A decimal is a count of its column's smallest unit, so with a scale of 2, 1999 stands for 19.99.
-pub type Value = null | int(Int) | decimal(Int) | float(F64) | text(Str) | bytes([u8])
+pub type Value =
+  | null
+  | int(Int)
+  | decimal(Int)
+  | float(F64)
+  | text(Str)
+  | bytes([u8])
+  | date(Int)       // Days since 1970-01-01.
+  | timestamp(Int)  // Microseconds since that day's midnight.
 
 pub type BadRow = wrong_count(expected: Size, found: Size) | wrong_kind(column: Size)
 
@@ -54,7 +62,8 @@ pub spec fn Chunk.datum(self, lane: Int, arena: Arena) -> Datum {
 spec fn datum_for(value: Value) -> Datum {
   match value {
     :null => :null
-    :int(number) | :decimal(number) => :number(u64.wrap(number))
+    :int(number) | :decimal(number) | :date(number) | :timestamp(number) =>
+      :number(u64.wrap(number))
     :float(number) => :number(number.bits())
     :text(text) => :string(text.bytes)
     :bytes(bytes) => :string(bytes)
@@ -248,6 +257,10 @@ inline fn try_put(
       chunk.put_null(lane)
     } else if chunk.kind is :bytes and value is :bytes(bytes) {
       chunk.cells[lane] = try try_write(edit space, edit end, bytes, copy_bytes)
+    } else if chunk.kind is :date and value is :date(days) {
+      chunk.cells[lane] = u64.wrap(days)
+    } else if chunk.kind is :timestamp and value is :timestamp(micros) {
+      chunk.cells[lane] = u64.wrap(micros)
     } else {
       return none
     }
@@ -278,7 +291,8 @@ fn put_slowly(values: [Value], lane: Lane, edit page: [Chunk], edit arena: Arena
   for column, edit chunk in page {
     match values[column] {
       :null => chunk.put_null(lane)
-      :int(number) | :decimal(number) => chunk.cells[lane] = u64.wrap(number)
+      :int(number) | :decimal(number) | :date(number) | :timestamp(number) =>
+        chunk.cells[lane] = u64.wrap(number)
       :float(number) => chunk.cells[lane] = number.bits()
       :text(text) => chunk.cells[lane] = arena.add(text)
       :bytes(bytes) => chunk.cells[lane] = arena.add(bytes)
@@ -287,11 +301,13 @@ fn put_slowly(values: [Value], lane: Lane, edit page: [Chunk], edit arena: Arena
 }
 
 table can_hold(kind: Kind, value: Value) -> Bool {
-  _           | :null       => true
-  :int        | :int(_)     => true
-  :decimal(_) | :decimal(_) => true
-  :float      | :float(_)   => true
-  :text       | :text(_)    => true
-  :bytes      | :bytes(_)   => true
-  _           | _           => false
+  _           | :null         => true
+  :int        | :int(_)       => true
+  :decimal(_) | :decimal(_)   => true
+  :float      | :float(_)     => true
+  :text       | :text(_)      => true
+  :bytes      | :bytes(_)     => true
+  :date       | :date(_)      => true
+  :timestamp  | :timestamp(_) => true
+  _           | _             => false
 }

@@ -75,6 +75,7 @@ pub fn choose(kind: Kind, storage: Storage) -> Conversion? {
     :float => from_float(storage)
     :text => from_text(storage)
     :bytes => from_bytes(storage)
+    :date | :timestamp => none
   }
 }
 

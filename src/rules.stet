@@ -17,7 +17,7 @@ pub spec fn copies(kind: Kind, storage: Storage) -> Bool {
 }
 
 pub spec fn can_bind(kind: Kind, storage: Storage) -> Bool {
-  copies(kind, storage) or (kind is not :bytes and storage is not :bytes(_))
+  copies(kind, storage) or (kind is not :bytes | :date | :timestamp and storage is not :bytes(_))
 }
 
 // How many bytes of a text a field has room for.

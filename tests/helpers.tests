@@ -137,5 +137,7 @@ fn leftover(kind: Kind, row: Size) -> Value {
     :float => :float(F64.max_value())
     :text => :text(leftover_text[..row * 7 % leftover_text.size])
     :bytes => :bytes(leftover_text)
+    :date => :date(Int.max_value() - row)
+    :timestamp => :timestamp(Int.min_value() + row)
   }
 }

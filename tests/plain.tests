@@ -105,6 +105,7 @@ fn convert(kind: Kind, value: Value, binding: Binding) -> Cell fails Trouble {
     :text(text) => from_text(text, storage)
     :int(units) | :decimal(units) => from_units(units, places, storage)
     :float(number) => from_float(number, storage)
+    :date(_) | :timestamp(_) => panic("no storage takes a date yet")
   }
 
   if bytes.size > room { fail :out_of_range }
