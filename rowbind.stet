@@ -22,6 +22,7 @@ pub type Plan = plan.Plan
 pub type Binding = binding.Binding
 pub type Storage = binding.Storage
 pub type Width = binding.Width
+pub type Places = binding.Places
 pub type Indicator = binding.Indicator
 pub type IndicatorStorage = binding.IndicatorStorage
 pub type Capacity = layout.Capacity

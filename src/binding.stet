@@ -5,6 +5,9 @@ import ./batch { Scale }
 // A field's size in bytes.
 pub type Width = Size where it >= 1
 
+// How many digits of a second's fraction a field holds.
+pub type Places = Int where 0 <= it <= 9
+
 // How a field is stored. Numbers are little-endian, and need no alignment.
 pub type Storage =
   | int8
@@ -17,18 +20,24 @@ pub type Storage =
   | uint64
   | float32
   | float64
-  | decimal(Scale)  // An int64 that counts units of 10^-scale.
-  | text(Width)     // UTF-8, padded with zeros.
-  | c_text(Width)   // The same, but its last byte is always zero.
-  | bytes(Width)    // Padded with zeros.
+  | decimal(Scale)     // An int64 that counts units of 10^-scale.
+  | text(Width)        // UTF-8, padded with zeros.
+  | c_text(Width)      // The same, but its last byte is always zero.
+  | bytes(Width)       // Padded with zeros.
+  | date               // The year, month and day, in 16 bits each.
+  | timestamp          // Those, the hour, minute and second in 16 bits each, and nanoseconds in 32.
+  | unix_days          // An int32 that counts days since 1970-01-01.
+  | unix_time(Places)  // An int64 that counts 10^-places seconds since that day's midnight.
 
 // The number of bytes that a field takes up.
 pub fn Storage.width(self) -> Width {
   match self {
     :int8 | :uint8 => 1
     :int16 | :uint16 => 2
-    :int32 | :uint32 | :float32 => 4
-    :int64 | :uint64 | :float64 | :decimal(_) => 8
+    :int32 | :uint32 | :float32 | :unix_days => 4
+    :date => 6
+    :int64 | :uint64 | :float64 | :decimal(_) | :unix_time(_) => 8
+    :timestamp => 16
     :text(width) | :c_text(width) | :bytes(width) => width
   }
 }

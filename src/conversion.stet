@@ -2,6 +2,7 @@
 
 import ./batch { Kind, Scale }
 import ./binding { Storage }
+import ./dates { Form, Source }
 import ./floats { Precision }
 import ./numbers { Limits }
 import ./rules {
@@ -24,6 +25,7 @@ pub type Conversion =
   | format_decimal(scale: Scale, room: Size)
   | format_float(room: Size)
   | string(room: Size, is_text: Bool, ends_at_zero: Bool)  // C reads no further than a zero byte.
+  | date(Source, Form)
 
 // Whether this is the conversion from that kind to that storage, with the storage's own limits.
 pub spec fn Conversion.suits(self, kind: Kind, storage: Storage) -> Bool {
@@ -53,6 +55,23 @@ pub spec fn Conversion.suits(self, kind: Kind, storage: Storage) -> Bool {
       and room == room_in(storage)
       and is_text == (kind is :text)
       and ends_at_zero == (storage is :c_text(_))
+    :date(source, form) => is_source_of(source, kind) and is_form_of(form, storage)
+  }
+}
+
+spec fn is_source_of(source: Source, kind: Kind) -> Bool {
+  match source {
+    :days => kind is :date
+    :micros => kind is :timestamp
+  }
+}
+
+spec fn is_form_of(form: Form, storage: Storage) -> Bool {
+  match form {
+    :date => storage is :date
+    :timestamp => storage is :timestamp
+    :unix_days => storage is :unix_days
+    :unix_time(places) => storage == :unix_time(places)
   }
 }
 
@@ -75,7 +94,8 @@ pub fn choose(kind: Kind, storage: Storage) -> Conversion? {
     :float => from_float(storage)
     :text => from_text(storage)
     :bytes => from_bytes(storage)
-    :date | :timestamp => none
+    :date => from_date(:days, storage)
+    :timestamp => from_date(:micros, storage)
   }
 }
 
@@ -111,6 +131,20 @@ fn from_text(storage: Storage) -> Conversion? {
 
 fn from_bytes(storage: Storage) -> Conversion? {
   if storage is :bytes(width) { :string(width, is_text: false, ends_at_zero: false) } else { none }
+}
+
+fn from_date(source: Source, storage: Storage) -> Conversion? {
+  :date(source, try form_of(storage))
+}
+
+fn form_of(storage: Storage) -> Form? {
+  match storage {
+    :date => :date
+    :timestamp => :timestamp
+    :unix_days => :unix_days
+    :unix_time(places) => :unix_time(places)
+    else => none
+  }
 }
 
 fn room_for_text(storage: Storage) -> Size? {

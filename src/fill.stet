@@ -7,8 +7,9 @@ import ./arena { start_of }
 import ./batch { Lane }
 import ./lanes { Words }
 import ./layout { Placement }
+import ./packed { numeral_words }
 import ./span { Span, are_apart, collide }
-import ./staging { Block, Job, Stage, numeral_words }
+import ./staging { Block, Job, Stage }
 import ./stored { can_store, is_field, is_numeral, is_stored, is_string, is_word }
 import ./strings { store_masked, store_padded }
 
@@ -74,7 +75,8 @@ simd fn store_fields(job: Job, stage: Stage, edit buffer: [u8]) {
   fields = run_of(job)
   match job.step.conversion {
     :string(_, _, _) => fields.store_strings(job.chunk.cells, job.arena.bytes, stage, edit buffer)
-    :format_decimal(_, _) | :format_float(_) => fields.store_numerals(stage, edit buffer)
+    :format_decimal(_, _) | :format_float(_) | :date(_, _) =>
+      fields.store_numerals(stage, edit buffer)
     else => fields.store_numbers(stage.words(0), stage, edit buffer)
   }
 }

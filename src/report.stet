@@ -11,6 +11,8 @@ pub type Trouble =
   | null_without_indicator
   | length_too_large(full_length: Size)
   | zero_byte(full_length: Size)
+  | date_out_of_range
+  | inexact_time
 
 Trouble is Shown {
   fn text(self) -> Text {
@@ -23,6 +25,8 @@ Trouble is Shown {
       :length_too_large(full_length) => "the indicator can't hold a length of {full_length}"
       :zero_byte(full_length) =>
         "a zero byte would end the text early, and its full length is {full_length}"
+      :date_out_of_range => "the date is out of the field's range"
+      :inexact_time => "the field can't hold all of the time"
     }
   }
 }

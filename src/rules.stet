@@ -6,9 +6,14 @@ import ./binding { Binding, Storage }
 
 pub spec fn holds_text(storage: Storage) -> Bool { storage is :text(_) | :c_text(_) }
 
+pub spec fn holds_dates(storage: Storage) -> Bool {
+  storage is :date | :timestamp | :unix_days | :unix_time(_)
+}
+
 // Whether it's an integer or a decimal.
 pub spec fn holds_units(storage: Storage) -> Bool {
   storage is not :float32 | :float64 | :text(_) | :c_text(_) | :bytes(_)
+    and not holds_dates(storage)
 }
 
 // Whether a column's bytes go into the field as they are.
@@ -17,7 +22,12 @@ pub spec fn copies(kind: Kind, storage: Storage) -> Bool {
 }
 
 pub spec fn can_bind(kind: Kind, storage: Storage) -> Bool {
-  copies(kind, storage) or (kind is not :bytes | :date | :timestamp and storage is not :bytes(_))
+  match kind {
+    :int | :decimal(_) | :float => storage is not :bytes(_) and not holds_dates(storage)
+    :text => not holds_dates(storage)
+    :bytes => storage is :bytes(_)
+    :date | :timestamp => holds_dates(storage)
+  }
 }
 
 // How many bytes of a text a field has room for.

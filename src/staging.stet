@@ -5,15 +5,17 @@
 // whether it's sure of its answer. The exact one then takes the few values that are left in doubt,
 // and is the only one that reports trouble.
 
-part proofs/staging, staging_exact, staging_quick
+part proofs/staging, staging_dates, staging_exact, staging_quick
 
 import ./arena { Arena, long_size, short_size_of }
 import ./batch { Chunk, Lane, page_size }
 import ./binding { error_marker, null_marker }
+import ./dates { Form, Source, convert_count }
 import ./floats
 import ./lanes { Lanes, Words, has_lane, map_lanes, pop_lane }
 import ./numbers { divide, multiply, powers_of_ten }
 import ./numerals { parse_float, parse_units, write_decimal, write_float }
+import ./packed { Packed, numeral_words, pack }
 import ./plan { Step }
 import ./quick { float_to_units, narrow, narrow_estimate, scale_down, scale_up, widen }
 import ./quick_formatting { spell_decimal }
@@ -42,9 +44,6 @@ pub spec fn Block.has(self, span: Span, at: Int) -> Bool {
 
 pub data Job { step: read Step, chunk: read Chunk, arena: read Arena, block: Block }
 
-// The longest numeral is a float's, at 25 bytes.
-pub const numeral_words = 4
-
 // What the latest conversion made of each lane.
 pub type Stage { rows: [Words; 1 + numeral_words] }
 
@@ -53,8 +52,8 @@ pub fn Stage.new() -> Stage { Stage { rows: [[0; page_size]; 1 + numeral_words] 
 // The bits of each indicator.
 pub inline fn Stage.lengths(self) -> read Words { @rows[0] }
 
-// A number's bits are in word 0, and a numeral's bytes are in as many words as its field has. For
-// text and bytes, word 0 has the size that's kept.
+// A number's bits are in word 0, and the bytes of a numeral or a date are in as many words as its
+// field has. For text and bytes, word 0 has the size that's kept.
 pub inline fn Stage.words(self, index: Size) -> read Words { @rows[1 + index] }
 
 // Whether the chunk is of a kind that the step converts, and has its text in the arena.
@@ -64,7 +63,7 @@ pub spec fn Job.is_sound(self) -> Bool {
 }
 
 pub spec fn Stage.at(self, job: Job, lane: Lane) -> Staged {
-  has_one_word = job.step.conversion is not :format_decimal(_, _) | :format_float(_)
+  has_one_word = job.step.conversion is not :format_decimal(_, _) | :format_float(_) | :date(_, _)
   Staged {
     length: Int.wrap(@rows[0][lane]),
     word: @rows[1][lane],

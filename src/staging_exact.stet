@@ -23,6 +23,7 @@ fn Stage.convert_exactly(edit self, job: Job, doubts: u64, edit problems: List<P
     }
     :string(room, is_text, ends_at_zero) =>
       @cut_strings(job, room, is_text, ends_at_zero, doubts, edit problems)
+    :date(source, form) => @exact_dates(job, source, form, doubts, edit problems)
     else => @exact_numbers(job, doubts, edit problems)
   }
 }
@@ -44,7 +45,8 @@ inline fn Job.exact_bits(self, lane: Lane) -> u64 fails Trouble {
     :float_to_units(scale, limits) => floats.to_units(F64.from_bits(cell), scale, limits)
     :parse_units(scale, limits) => parse_units(@arena.get(cell), scale, limits)
     :parse_float(precision) => parse_float(@arena.get(cell), precision)
-    :format_decimal(_, _) | :format_float(_) | :string(_, _, _) => panic("the field holds text")
+    :format_decimal(_, _) | :format_float(_) | :string(_, _, _) | :date(_, _) =>
+      panic("the field doesn't hold a number")
   }
 }
 
@@ -68,18 +70,6 @@ inline fn Stage.exact_numbers(edit self, job: Job, doubts: u64, edit problems: L
 
     proof one_more_lane(job, start, before, @progress(problems, rest), lane)
   }
-}
-
-// A numeral's bytes in little-endian words, padded with zeros.
-data Packed { size: Size, words: [u64; numeral_words] } where size <= 8 * numeral_words
-
-inline fn pack(numeral: [u8]) -> Packed {
-  var words = [u64(0); numeral_words]
-  for index in 0..numeral_words {
-    words[index] = numeral[min(8 * index, numeral.size)..].load_le64_padded()
-  }
-
-  Packed { size: numeral.size, words }
 }
 
 inline fn Stage.exact_numerals(
@@ -107,8 +97,7 @@ inline fn Stage.exact_numerals(
     if numeral.size > room {
       @reject(job, lane, :out_of_range, edit problems)
     } else {
-      @rows[0][lane] = u64(numeral.size)
-      for index in 0..numeral_words { @rows[1 + index][lane] = numeral.words[index] }
+      @accept(lane, numeral)
     }
 
     proof one_more_lane(job, start, before, @progress(problems, rest), lane)
@@ -152,6 +141,11 @@ fn Stage.cut_strings(
 
     proof one_more_lane(job, start, before, @progress(problems, rest), lane)
   }
+}
+
+inline fn Stage.accept(edit self, lane: Lane, value: Packed) {
+  @rows[0][lane] = u64(value.size)
+  for index in 0..numeral_words { @rows[1 + index][lane] = value.words[index] }
 }
 
 // The field is cleared, or it would still show the row that the last fetch put there.

@@ -3,8 +3,9 @@
 import ./arena { start_of }
 import ./batch { Lane }
 import ./layout { Placement }
+import ./packed { numeral_words }
 import ./rules { patterns, unsigned }
-import ./staging { Job, Stage, numeral_words }
+import ./staging { Job, Stage }
 
 // Whether the job's records exist, in one of so many buffers, with no indicator in a field.
 pub spec fn can_store(job: Job, buffers: Int) -> Bool {
@@ -45,7 +46,7 @@ pub spec fn is_field(field: [u8], job: Job, stage: Stage, lane: Lane) -> Bool {
   match job.step.conversion {
     :string(_, _, _) =>
       is_string(field, job.arena.bytes, job.chunk.cells[lane], stage.words(0)[lane])
-    :format_decimal(_, _) | :format_float(_) => is_numeral(field, stage, lane)
+    :format_decimal(_, _) | :format_float(_) | :date(_, _) => is_numeral(field, stage, lane)
     else => is_word(field, stage.words(0)[lane])
   }
 }

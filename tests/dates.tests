@@ -1,7 +1,31 @@
 // Dates and timestamps, as a caller sees them.
 
-import rowbind { Batch, Kind, Pieces, Value }
-import ./helpers { batch_of }
+import rowbind { Batch, Binding, Cursor, Kind, Pieces, Plan, Storage, Trouble, Value }
+import ./helpers {
+  Delivered, batch_of, deliver, deliver_all, rejected, stored, stored_int, untouched,
+}
+
+const storages: List<Storage> = [:date, :timestamp, :unix_days, :unix_time(0), :unix_time(9)]
+
+// A `:date` field if there are three parts, and a `:timestamp` field if there are seven.
+fn stored_parts(parts: [Int]) -> Delivered {
+  var field = List<u8>()
+  for index, part in parts {
+    if index < 6 { field.put_le16(u16(part)) } else { field.put_le32(u32(part)) }
+  }
+
+  stored(field)
+}
+
+// Fetches a value by itself and among others, which take different paths.
+fn expect_delivered(kind: Kind, value: Value, storage: Storage, expected: Delivered) {
+  expect deliver(kind, value, storage) == expected
+  expect deliver_all(kind, [value, :null, value], storage)[2] == expected
+}
+
+fn expect_rejected(kind: Kind, value: Value, storage: Storage, trouble: Trouble) {
+  expect_delivered(kind, value, storage, rejected(trouble, storage))
+}
 
 test "a batch takes any count, but only in a column of its own kind" {
   count = each(0, -1, Int.min_value(), Int.max_value())
@@ -20,4 +44,86 @@ test "neither kind can be read in pieces" {
   (kind, value) = each((Kind.date, Value.date(1)), (Kind.timestamp, Value.timestamp(1)))
   batch = batch_of(kind, [value, :null])
   expect Pieces.open(batch, each(0, 1), 0) fails :not_text_or_bytes
+}
+
+test "dates from one end of the calendar to the other" {
+  (days, year, month, day) = each(
+    (19_782, 2024, 2, 29),
+    (-1, 1969, 12, 31),
+    (-25_508, 1900, 3, 1),
+    (-719_162, 1, 1, 1),
+    (2_932_896, 9999, 12, 31),
+  )
+  expect_delivered(:date, :date(days), :date, stored_parts([year, month, day]))
+  expect_delivered(:date, :date(days), :timestamp, stored_parts([year, month, day, 0, 0, 0, 0]))
+  expect_delivered(:date, :date(days), :unix_days, stored_int(days, :unix_days))
+}
+
+expect deliver(:date, :date(19_782), :date) == stored([0xe8, 0x07, 0x02, 0x00, 0x1d, 0x00])
+
+test "a count outside the calendar is out of range in any storage" {
+  storage = each(storages)
+  for days in [-719_163, 2_932_897, 4_294_987_078, Int.max_value(), Int.min_value()] {
+    expect_rejected(:date, :date(days), storage, :date_out_of_range)
+  }
+
+  for micros in [
+    -62_135_596_800_000_001,
+    253_402_300_800_000_000,
+    Int.max_value(),
+    Int.min_value(),
+  ] {
+    expect_rejected(:timestamp, :timestamp(micros), storage, :date_out_of_range)
+  }
+}
+
+test "a timestamp just before 1970 is in the last second of 1969" {
+  value = Value.timestamp(-1)
+  expect_delivered(:timestamp, value, :timestamp, stored_parts([
+    1969, 12, 31, 23, 59, 59, 999_999_000,
+  ]))
+  expect_delivered(:timestamp, value, :unix_time(9), stored_int(-1000, :int64))
+  expect_rejected(:timestamp, value, each(Storage.unix_time(3), :unix_days, :date), :inexact_time)
+}
+
+test "a timestamp at midnight is a date" {
+  value = Value.timestamp(-86_400_000_000)
+  expect_delivered(:timestamp, value, :date, stored_parts([1969, 12, 31]))
+  expect_delivered(:timestamp, value, :unix_days, stored_int(-1, :int32))
+  expect_delivered(:timestamp, value, :unix_time(0), stored_int(-86_400, :int64))
+}
+
+test "a date has six bytes of its record, and touches no others" {
+  date = Binding { column: 0, storage: :date, offset: 0, stride: 16 }
+  grade = Binding { column: 1, storage: :uint8, offset: 6, stride: 16 }
+  expect Plan.new([:date, :int], [date, Binding { ..grade, offset: 5 }], 2) fails :overlap(_)
+
+  plan = Plan.new([:date, :int], [date, grade], 2)
+  var batch = Batch.new([:date, :int])
+  batch.add_row([:date(19_782), :int(7)])
+  batch.add_row([:date(-1), :int(8)])
+  var cursor = Cursor.new(plan, batch), buffer = [untouched; 32]
+  expect cursor.fetch(edit buffer)?.statuses == [:ok, :ok]
+  expect buffer[..7] == [0xe8, 7, 2, 0, 29, 0, 7] and buffer[16..23] == [0xb1, 7, 12, 0, 31, 0, 8]
+  expect buffer[7..16] == [untouched; 9] and buffer[23..] == [untouched; 9]
+}
+
+test "timestamps can't be closer than their 16 bytes" {
+  binding = Binding { column: 0, storage: :timestamp, offset: 0, stride: 15 }
+  expect Plan.new([:timestamp], [binding], 2) fails :overlap(_)
+  expect Plan.new([:timestamp], [Binding { ..binding, stride: 16 }], 2).buffer_size() == 32
+}
+
+fn expect_unsuitable(kind: Kind, storage: Storage) {
+  binding = Binding { column: 0, storage, offset: 0, stride: 16 }
+  expect Plan.new([kind], [binding], 1) fails :no_conversion(0)
+}
+
+test "a date doesn't go to a field for numbers or bytes" {
+  storage = each(Storage.int32, :int64, :uint64, :float64, :decimal(0), :bytes(10))
+  expect_unsuitable(each(Kind.date, :timestamp), storage)
+}
+
+test "numbers and bytes don't go to a field for dates" {
+  expect_unsuitable(each(Kind.int, :decimal(0), :float, :bytes), each(storages))
 }

@@ -2,16 +2,19 @@
 // package.
 
 import rowbind { Binding, IndicatorStorage, Kind, Problem, Status, Storage, Trouble, Value }
+import time
 
 // A buffer and an offset in it.
 pub type Address = (Int, Int)
 
 pub table width_of(storage: Storage) -> Int {
-  :int8 or :uint8               => 1
-  :int16 or :uint16             => 2
-  :int32 or :uint32 or :float32 => 4
+  :int8 or :uint8                             => 1
+  :int16 or :uint16                           => 2
+  :int32 or :uint32 or :float32 or :unix_days => 4
+  :date                                       => 6
+  :timestamp                                  => 16
   :text(width) or :c_text(width) or :bytes(width) => width
-  else                          => 8
+  else                                        => 8
 }
 
 table indicator_width(storage: IndicatorStorage) -> Int {
@@ -105,7 +108,8 @@ fn convert(kind: Kind, value: Value, binding: Binding) -> Cell fails Trouble {
     :text(text) => from_text(text, storage)
     :int(units) | :decimal(units) => from_units(units, places, storage)
     :float(number) => from_float(number, storage)
-    :date(_) | :timestamp(_) => panic("no storage takes a date yet")
+    :date(days) => from_nanos(i128(days) * nanos_in_day, storage)
+    :timestamp(micros) => from_nanos(i128(micros) * 1000, storage)
   }
 
   if bytes.size > room { fail :out_of_range }
@@ -158,6 +162,32 @@ fn from_text(padded: Str, storage: Storage) -> List<u8> fails Trouble {
   if zeros < 0 { fail :inexact }
   magnitude = i128((digits + "0".repeat(min(zeros, 20))).to_u64() else fail :out_of_range)
   in_range(if text.starts_with("-") { -magnitude } else { magnitude }, storage)
+}
+
+const nanos_in_day = 86_400_000_000_000
+
+// The moment is so many nanoseconds after the start of 1970. Its date comes from std's calendar.
+fn from_nanos(nanos: i128, storage: Storage) -> List<u8> fails Trouble {
+  in_day = Int((nanos % nanos_in_day + nanos_in_day) % nanos_in_day)
+  days = (nanos - in_day) / nanos_in_day
+  date = time.Date.from_day_number(time.DayNumber.of(days) else fail :date_out_of_range)
+  if date.year == 0 { fail :date_out_of_range }
+  unit = match storage {
+    :timestamp => 1
+    :unix_time(places) => 10.pow(9 - places)
+    else => nanos_in_day
+  }
+
+  if nanos < i128(Int.min_value()) * unit or nanos > i128(Int.max_value()) * unit {
+    if storage is :unix_time(_) { fail :date_out_of_range }
+  }
+
+  if nanos % unit != 0 { fail :inexact_time }
+  if storage is not :date | :timestamp { return little_endian(nanos / unit, width_of(storage)) }
+  clock = time.TimeOfDay.from_ms_since_midnight(in_day / 1_000_000)
+  parts: List<Int> = [date.year, date.month, date.day, clock.hour, clock.minute, clock.second]
+  bytes = parts.flat_map(part => little_endian(part, 2)) + little_endian(in_day % 1_000_000_000, 4)
+  bytes[..width_of(storage)]
 }
 
 // Returns a number's digits without the zeros at their end, and the power of ten that they count.

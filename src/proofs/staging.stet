@@ -21,7 +21,7 @@ spec fn Job.has_values(self, mask: u64) -> Bool {
 spec fn Job.allows_bits(self, lane: Int, bits: u64) -> Bool {
   width = @step.placement.field.span.width
   staged = Staged { length: width, word: bits, is_blank: bits == 0 }
-  @step.conversion is not :format_decimal(_, _) | :format_float(_)
+  @step.conversion is not :format_decimal(_, _) | :format_float(_) | :date(_, _)
     and is_converted(@step, @chunk.datum(lane, @arena), staged, none)
 }
 

@@ -1,0 +1,37 @@
+// The Gregorian calendar, from 0001-01-01 to 9999-12-31. Nothing here has a branch, so it can run
+// in vectors.
+//
+// The arithmetic counts years from March, which puts a leap day at its year's end.
+
+// Days are counted from 1970-01-01.
+pub const first_day = -719_162
+pub const last_day = 2_932_896
+
+// From 0000-03-01 to 1970-01-01.
+const epoch = 719_468
+
+const days_in_400_years = 146_097
+const days_in_4_years = 1461
+
+pub data Date { year: u32, month: u32, day: u32 }
+
+pub inline fn is_in_calendar(days: Int) -> Bool { (days >= first_day) & (days <= last_day) }
+
+// The answer is only right for a day in the calendar.
+pub inline fn date_of(days: Int) -> Date {
+  // Counting quarter days makes every fourth century a day longer, and then every fourth year.
+  quarters = 4 * (u32.wrap(days +% epoch) & 0x3f_ffff) + 3
+  century = quarters / days_in_400_years
+  in_century = (quarters % days_in_400_years) | 3
+  year = 100 * century + in_century / days_in_4_years
+  in_year = in_century % days_in_4_years / 4
+
+  // From March on, every five months have 153 days.
+  fifths = 5 * in_year + 2
+  months = fifths / 153
+  Date {
+    year: if months < 10 { year } else { year + 1 },
+    month: if months < 10 { months + 3 } else { months -% 9 },
+    day: fifths % 153 / 5 + 1,
+  }
+}
