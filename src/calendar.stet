@@ -15,6 +15,23 @@ const days_in_4_years = 1461
 
 pub data Date { year: u32, month: u32, day: u32 }
 
+// Whether the calendar has this day.
+pub inline fn Date.is_real(self) -> Bool {
+  is_leap = @year & (if @year % 100 == 0 { 15 } else { 3 }) == 0
+
+  // Odd months are the long ones until July, and even ones from August.
+  length = if @month == 2 { 28 + u32(is_leap) } else { 30 + ((@month ^ (@month >> 3)) & 1) }
+  (@year >= 1) & (@year <= 9999) & (@month >= 1) & (@month <= 12) & (@day >= 1) & (@day <= length)
+}
+
+// The answer is only right for a real date.
+pub inline fn Date.days(self) -> i32 {
+  year = if @month > 2 { @year } else { @year -% 1 }
+  months = if @month > 2 { @month -% 3 } else { @month + 9 }
+  before_year = 365 *% year +% year / 4 -% year / 100 +% year / 400
+  i32.wrap(before_year +% (153 *% months +% 2) / 5 +% @day -% (epoch + 1))
+}
+
 pub inline fn is_in_calendar(days: Int) -> Bool { (days >= first_day) & (days <= last_day) }
 
 // The answer is only right for a day in the calendar.

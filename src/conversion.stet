@@ -63,6 +63,7 @@ spec fn is_source_of(source: Source, kind: Kind) -> Bool {
   match source {
     :days => kind is :date
     :micros => kind is :timestamp
+    :text => kind is :text
   }
 }
 
@@ -125,6 +126,7 @@ fn from_text(storage: Storage) -> Conversion? {
     return :string(room, is_text: true, ends_at_zero: storage is :c_text(_))
   }
 
+  if form_of(storage) is some(form) { return :date(:text, form) }
   if precision_of(storage) is some(precision) { return :parse_float(precision) }
   :parse_units(scale_of(storage), try limits_of(storage))
 }

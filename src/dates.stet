@@ -1,29 +1,47 @@
 // Converts dates and timestamps, and fails where one doesn't fit.
 
+import ./arena { Arena }
 import ./binding { Places }
+import ./date_parsing { nanos_size, read_stamp }
 import ./numbers { powers_of_ten }
-import ./packed { Packed }
+import ./packed { Packed, pack }
 import ./report { Trouble }
 import ./stamp { Stamp }
 
 // How a column gives a moment.
-pub type Source = days | micros
+pub type Source = days | micros | text
 
 // How a field holds one.
 pub type Form = date | timestamp | unix_days | unix_time(Places)
 
-pub fn convert_count(count: Int, source: Source, form: Form) -> Packed fails Trouble {
+// Converts a column's cell.
+pub fn convert_date(cell: u64, arena: Arena, source: Source, form: Form) -> Packed fails Trouble {
   (stamp, is_in_calendar) = match source {
-    :days => Stamp.of_days(count)
-    :micros => Stamp.of_micros(count)
+    :days => Stamp.of_days(Int.wrap(cell))
+    :micros => Stamp.of_micros(Int.wrap(cell))
+    :text => return convert_text(arena.get(cell).trim(), form)
   }
 
   if not is_in_calendar { fail :date_out_of_range }
-  pack_stamp(stamp, form)
+  pack_stamp(stamp, is_finer: false, form)
 }
 
-fn pack_stamp(stamp: Stamp, form: Form) -> Packed fails Trouble {
+fn convert_text(text: [u8], form: Form) -> Packed fails Trouble {
+  head = pack(text.first_items(nanos_size))
+  extra_places = text[head.size..]
+  (stamp, is_date) = read_stamp(head.words, head.size)
+  if not is_date or not extra_places.all(byte => byte.is_digit()) { fail :not_a_date }
+  pack_stamp(stamp, is_finer: extra_places.any(byte => byte != '0'), form)
+}
+
+// `is_finer` says that the moment is part of a nanosecond after the stamp.
+fn pack_stamp(stamp: Stamp, is_finer: Bool, form: Form) -> Packed fails Trouble {
   match form {
+    :unix_time(places) => Packed {
+      size: 8,
+      words: [u64.wrap(unix_time(stamp, is_finer, places)), 0, 0, 0],
+    }
+    _ if is_finer => fail :inexact_time
     :date | :unix_days if not stamp.is_midnight() => fail :inexact_time
     :date => Packed { size: 6, words: [stamp.date_word(), 0, 0, 0] }
     :unix_days => Packed { size: 4, words: [u32.wrap(stamp.days), 0, 0, 0] }
@@ -31,14 +49,13 @@ fn pack_stamp(stamp: Stamp, form: Form) -> Packed fails Trouble {
       (head, tail) = stamp.timestamp_words()
       Packed { size: 16, words: [head, tail, 0, 0] }
     }
-    :unix_time(places) => Packed { size: 8, words: [u64.wrap(unix_time(stamp, places)), 0, 0, 0] }
   }
 }
 
-fn unix_time(stamp: Stamp, places: Places) -> Int fails Trouble {
+fn unix_time(stamp: Stamp, is_finer: Bool, places: Places) -> Int fails Trouble {
   unit = Int(powers_of_ten[9 - places])
   count = i128(stamp.unix_seconds()) * Int(powers_of_ten[places]) + Int(stamp.nanos) / unit
-  is_exact = Int(stamp.nanos) % unit == 0
+  is_exact = Int(stamp.nanos) % unit == 0 and not is_finer
 
   // The count has been rounded down, so anything more is beyond the largest one.
   if count < Int.min_value() or count + Int(not is_exact) > Int.max_value() {

@@ -3,8 +3,11 @@
 // The longest is a timestamp's text, at 26 bytes.
 pub const numeral_words = 4
 
-// A value's bytes in little-endian words, padded with zeros.
-pub data Packed { size: Size, words: [u64; numeral_words] } where size <= 8 * numeral_words
+// Bytes in little-endian words.
+pub type Bytes32 = [u64; numeral_words]
+
+// A value's bytes, padded with zeros.
+pub data Packed { size: Size, words: Bytes32 } where size <= 8 * numeral_words
 
 pub inline fn pack(bytes: [u8]) -> Packed {
   var words = [u64(0); numeral_words]
@@ -13,4 +16,9 @@ pub inline fn pack(bytes: [u8]) -> Packed {
   }
 
   Packed { size: bytes.size, words }
+}
+
+// Keeps so many of a word's bytes, which may be none or all, and zeros the rest.
+pub inline fn first_bytes(word: u64, count: Int) -> u64 {
+  if count >= 8 { word } else { word & ~(u64.max_value() <<% (8 * (max(count, 0) & 7))) }
 }

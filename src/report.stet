@@ -11,6 +11,7 @@ pub type Trouble =
   | null_without_indicator
   | length_too_large(full_length: Size)
   | zero_byte(full_length: Size)
+  | not_a_date
   | date_out_of_range
   | inexact_time
 
@@ -25,6 +26,7 @@ Trouble is Shown {
       :length_too_large(full_length) => "the indicator can't hold a length of {full_length}"
       :zero_byte(full_length) =>
         "a zero byte would end the text early, and its full length is {full_length}"
+      :not_a_date => "the text isn't a date"
       :date_out_of_range => "the date is out of the field's range"
       :inexact_time => "the field can't hold all of the time"
     }

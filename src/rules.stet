@@ -24,7 +24,7 @@ pub spec fn copies(kind: Kind, storage: Storage) -> Bool {
 pub spec fn can_bind(kind: Kind, storage: Storage) -> Bool {
   match kind {
     :int | :decimal(_) | :float => storage is not :bytes(_) and not holds_dates(storage)
-    :text => not holds_dates(storage)
+    :text => true
     :bytes => storage is :bytes(_)
     :date | :timestamp => holds_dates(storage)
   }

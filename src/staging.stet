@@ -10,7 +10,7 @@ part proofs/staging, staging_dates, staging_exact, staging_quick
 import ./arena { Arena, long_size, short_size_of }
 import ./batch { Chunk, Lane, page_size }
 import ./binding { error_marker, null_marker }
-import ./dates { Form, Source, convert_count }
+import ./dates { Form, Source, convert_date }
 import ./floats
 import ./lanes { Lanes, Words, has_lane, map_lanes, pop_lane }
 import ./numbers { divide, multiply, powers_of_ten }

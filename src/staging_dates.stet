@@ -18,7 +18,7 @@ fn Stage.exact_dates(
   while rest != 0 {
     lane = pop_lane(edit rest)
     {
-      @accept(lane, convert_count(Int.wrap(job.chunk.cells[lane]), source, form))
+      @accept(lane, convert_date(job.chunk.cells[lane], job.arena, source, form))
     } catch trouble {
       @reject(job, lane, trouble, edit problems)
     }

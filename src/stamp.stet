@@ -8,6 +8,8 @@ const micros_in_day = 86_400_000_000
 
 pub data Time { hour: u32, minute: u32, second: u32 }
 
+pub inline fn Time.is_real(self) -> Bool { (@hour < 24) & (@minute < 60) & (@second < 60) }
+
 // It says when twice, by the calendar and as counts. A conversion only pays for the parts that its
 // field needs, since the compiler drops the rest.
 pub data Stamp {
@@ -35,6 +37,12 @@ pub inline fn Stamp.of_micros(micros: Int) -> (Stamp, Bool) {
     Stamp.at(Int.wrap(days) +% first_day, seconds, nanos),
     elapsed < (last_day + 1 - first_day) * micros_in_day,
   )
+}
+
+// The stamp is only right if the date and the time are real.
+pub inline fn Stamp.of_parts(date: Date, time: Time, nanos: u32) -> Stamp {
+  seconds = time.hour *% 3600 +% time.minute *% 60 +% time.second
+  Stamp { date, days: date.days(), time, seconds, nanos }
 }
 
 // Divides microseconds into days and a remainder, for up to 2^59 of them. Vectors can't divide 64

@@ -70,6 +70,60 @@ test "timestamps" {
   compare(edit rng, :timestamp, values, date_storages(seed))
 }
 
+// Each part is sometimes just outside its range.
+fn random_text(edit rng: Rng) -> Text {
+  year = [rng.below(10_000), 100 * rng.below(100), 1900 + rng.below(200)][rng.below(3)]
+  month = if rng.below(4) == 0 { 2 } else { rng.below(14) }
+  day = if rng.below(3) == 0 { 28 + rng.below(5) } else { rng.below(29) }
+  var text = "{year.zero_pad(4)}-{month.zero_pad(2)}-{day.zero_pad(2)}"
+  if rng.below(3) > 0 {
+    is_midnight = rng.below(4) == 0
+    parts = [25, 61, 61].map(limit => (if is_midnight { 0 } else { rng.below(limit) }).zero_pad(2))
+    text.add("{[" ", "T"][rng.below(2)]}{parts.join(":")}")
+    if rng.below(2) == 0 {
+      text.add(
+        "." + "{rng.below(10.pow(12))}".first_bytes(rng.below(12)) + "0".repeat(rng.below(5))
+      )
+    }
+  }
+
+  if rng.below(8) == 0 {
+    text.insert([0, text.size, rng.below(text.size)][rng.below(3)], " ")
+  }
+
+  text
+}
+
+fn compare_texts(edit rng: Rng, texts: [Text], storages: [Storage]) {
+  var values = List<Value>()
+  for text in texts { values.push(:text(text)) }
+  compare(edit rng, :text, values, storages)
+}
+
+test "texts" {
+  seed = each(0..60)
+  var rng = random.new(seed)
+  texts = List.filled_by(row_count, _ => random_text(edit rng))
+  compare_texts(edit rng, texts, date_storages(seed))
+}
+
+const longest: Text = "2012-10-11 12:10:11.123456789000"
+
+test "every beginning of a timestamp" {
+  var rng = random.new(each(0..3))
+  texts = List.filled_by(longest.size + 1, size => copy longest[..size])
+  compare_texts(edit rng, texts, date_storages(3))
+}
+
+test "every character in every place" {
+  size = each(10, 19, 29, 32)
+  at = each(0..size)
+  var rng = random.new(at)
+  texts = List.filled_by(128, code => "{longest[..at]}{Char(u8(code))}{longest[at + 1..size]}")
+  wide = ["°", "ÿ"].map(stray => "{longest[..at]}{stray}{longest[min(at + 2, size)..size]}")
+  compare_texts(edit rng, texts + wide, [:timestamp])
+}
+
 test "timestamps at the ends of 64 bits" {
   places = each(8, 9)
   last = Int.max_value() / 10.pow(places - 6)

@@ -1,6 +1,6 @@
 // Dates and timestamps, as a caller sees them.
 
-import rowbind { Batch, Binding, Cursor, Kind, Pieces, Plan, Storage, Trouble, Value }
+import rowbind { Batch, Binding, Cursor, Indicator, Kind, Pieces, Plan, Storage, Trouble, Value }
 import ./helpers {
   Delivered, batch_of, deliver, deliver_all, rejected, stored, stored_int, untouched,
 }
@@ -127,3 +127,98 @@ test "a date doesn't go to a field for numbers or bytes" {
 test "numbers and bytes don't go to a field for dates" {
   expect_unsuitable(each(Kind.int, :decimal(0), :float, :bytes), each(storages))
 }
+
+test "a text may have a time, any number of places, and whitespace around it" {
+  (text, parts) = each(
+    (" 2000-02-29T08:05:09.5 ", [2000, 2, 29, 8, 5, 9, 500_000_000]),
+    ("1985-07-04", [1985, 7, 4, 0, 0, 0, 0]),
+    ("\t1985-07-04 23:59:59\r\n", [1985, 7, 4, 23, 59, 59, 0]),
+    ("2024-01-01 00:00:00.123456789000", [2024, 1, 1, 0, 0, 0, 123_456_789]),
+    ("9999-12-31 23:59:59.999999999", [9999, 12, 31, 23, 59, 59, 999_999_999]),
+  )
+  expect_delivered(:text, :text(text), :timestamp, stored_parts(parts))
+}
+
+test "places that are zeros don't make a text finer" {
+  text = "1985-07-04 00:00:00." + "0".repeat(each(3, 9, 10, 70_000))
+  expect_delivered(:text, :text(text), :date, stored_parts([1985, 7, 4]))
+  expect_rejected(:text, :text(text + "x"), :date, :not_a_date)
+}
+
+test "no field holds part of a nanosecond" {
+  text = "2024-01-01 00:00:00." + "0".repeat(each(9, 12, 13, 70_000)) + "1"
+  expect_rejected(:text, :text(text), each(storages), :inexact_time)
+}
+
+const non_dates: List<Text> = [
+  "1900-02-29",
+  "2023-04-31",
+  "0000-00-00",
+  "0000-01-01",
+  "2024-1-5",
+  "05/01/2024",
+  "20240105",
+  "2024-01-05 24:00:00",
+  "2016-12-31 23:59:60",
+  "2024-01-05 10:00",
+  "2024-01-05 10:00:00.",
+  "2024-01-05T10:00:00Z",
+  "",
+  "2024-01-05t10:00:00",
+  "2024-01-05  10:00:00",
+  "2024-01-05T",
+  "10000-01-01",
+  "-2024-01-05",
+  "2024-01-05\0",
+  "2023-02-29 00:00:00.0000000001",
+]
+
+test "a text that isn't a date spoils no other field or row" {
+  storage = each(storages)
+  bindings = [
+    Binding { column: 0, storage, offset: 8, stride: 24, indicator: Indicator { offset: 4 } },
+    Binding { column: 1, storage: :int32, offset: 0, stride: 24 },
+  ]
+
+  texts = non_dates[..6] + ["2024-01-05"] + non_dates[6..]
+  plan = Plan.new([:text, :int], bindings, texts.size)
+  var batch = Batch.new([:text, :int])
+  for text in texts { batch.add_row([:text(text), :int(7)]) }
+  var cursor = Cursor.new(plan, batch), buffer = List.filled(24 * texts.size, untouched)
+  report = try cursor.fetch(edit buffer)
+  for row, status in report.statuses {
+    record = buffer.chunk(row, 24)
+    expect record.load_le32(0) == 7 and status == if row == 6 { :ok } else { :failed }
+    expect i32.wrap(record.load_le32(4)) == if row == 6 { storage.width() } else { -2 }
+    expect record[8..][..storage.width()].all(byte => byte == 0) == (row != 6)
+  }
+
+  expect report.problems.map(problem => "{problem.trouble}")
+    == List.filled(non_dates.size, "the text isn't a date")
+}
+
+test "a unix time reaches both ends of its 64 bits, and no further" {
+  nanos = Storage.unix_time(9)
+  (last, first) = ("2262-04-11 23:47:16.854775807", "1677-09-21 00:12:43.145224192")
+  expect_delivered(:text, :text(last), nanos, stored_int(Int.max_value(), nanos))
+  expect_delivered(:text, :text(first), nanos, stored_int(Int.min_value(), nanos))
+  expect_delivered(:text, :text("9999-12-31"), :unix_time(0), stored_int(253_402_214_400, nanos))
+  for text in ["2262-04-11 23:47:16.854775808", "1677-09-21 00:12:43.145224191"] {
+    expect_rejected(:text, :text(text), nanos, :date_out_of_range)
+  }
+
+  // A value that's both too far and too fine is out of range.
+  for text in [
+    "9999-12-31 00:00:00.0000000001",
+    "2262-04-11 23:47:16.8547758071",
+    "1677-09-21 00:12:43.1452241919",
+  ] {
+    expect_rejected(:text, :text(text), nanos, :date_out_of_range)
+  }
+
+  for text in ["2262-04-11 23:47:16.8547758069", "1677-09-21 00:12:43.1452241921"] {
+    expect_rejected(:text, :text(text), nanos, :inexact_time)
+  }
+}
+
+expect "{Trouble.inexact_time}" == "the field can't hold all of the time"

@@ -105,11 +105,13 @@ fn convert(kind: Kind, value: Value, binding: Binding) -> Cell fails Trouble {
     :null => return Cell { bytes: [], indicator: -1 }
     :bytes(raw) => return prefix(raw, room, false, binding)
     :text(text) if is_text or storage is :bytes(_) => return prefix(text, room, true, binding)
+    :text(text) if storage is :date | :timestamp | :unix_days | :unix_time(_) =>
+      from_moment(moment_in(text) else fail :not_a_date, storage)
     :text(text) => from_text(text, storage)
     :int(units) | :decimal(units) => from_units(units, places, storage)
     :float(number) => from_float(number, storage)
-    :date(days) => from_nanos(i128(days) * nanos_in_day, storage)
-    :timestamp(micros) => from_nanos(i128(micros) * 1000, storage)
+    :date(days) => from_moment(Instant { nanos: i128(days) * nanos_in_day }, storage)
+    :timestamp(micros) => from_moment(Instant { nanos: i128(micros) * 1000 }, storage)
   }
 
   if bytes.size > room { fail :out_of_range }
@@ -166,8 +168,32 @@ fn from_text(padded: Str, storage: Storage) -> List<u8> fails Trouble {
 
 const nanos_in_day = 86_400_000_000_000
 
-// The moment is so many nanoseconds after the start of 1970. Its date comes from std's calendar.
-fn from_nanos(nanos: i128, storage: Storage) -> List<u8> fails Trouble {
+// So many nanoseconds after the start of 1970, and perhaps part of another.
+data Instant { nanos: i128, has_more: Bool = false }
+
+fn moment_in(padded: Str) -> Instant? {
+  (whole, fraction) = padded.trim().cut('.')
+  text = if whole.size == 10 and fraction is none { whole + " 00:00:00" } else { copy whole }
+  shape = text.bytes.map(byte => if byte.is_digit() { u8('9') } else { byte })
+  if shape != "9999-99-99 99:99:99".bytes and shape != "9999-99-99T99:99:99".bytes { return none }
+  digits = fraction else "0"
+  if digits.is_empty() or not digits.bytes.all(byte => byte.is_digit()) { return none }
+
+  date = try time.Date.parse(text[..10])
+  clock = try time.TimeOfDay.of(
+    try text[11..13].to_int(),
+    try text[14..16].to_int(),
+    try text[17..].to_int(),
+  )
+  if date.year == 0 { return none }
+  places = digits.trim_end_chars("0").pad_end(9, '0')
+  in_day = clock.ms_since_midnight() * 1_000_000 + try places[..9].to_int()
+  Instant { nanos: i128(date.day_number()) * nanos_in_day + in_day, has_more: places.size > 9 }
+}
+
+// The date comes from std's calendar.
+fn from_moment(moment: Instant, storage: Storage) -> List<u8> fails Trouble {
+  Instant { nanos, has_more } = moment
   in_day = Int((nanos % nanos_in_day + nanos_in_day) % nanos_in_day)
   days = (nanos - in_day) / nanos_in_day
   date = time.Date.from_day_number(time.DayNumber.of(days) else fail :date_out_of_range)
@@ -178,11 +204,11 @@ fn from_nanos(nanos: i128, storage: Storage) -> List<u8> fails Trouble {
     else => nanos_in_day
   }
 
-  if nanos < i128(Int.min_value()) * unit or nanos > i128(Int.max_value()) * unit {
+  if nanos < i128(Int.min_value()) * unit or nanos + Int(has_more) > i128(Int.max_value()) * unit {
     if storage is :unix_time(_) { fail :date_out_of_range }
   }
 
-  if nanos % unit != 0 { fail :inexact_time }
+  if nanos % unit != 0 or has_more { fail :inexact_time }
   if storage is not :date | :timestamp { return little_endian(nanos / unit, width_of(storage)) }
   clock = time.TimeOfDay.from_ms_since_midnight(in_day / 1_000_000)
   parts: List<Int> = [date.year, date.month, date.day, clock.hour, clock.minute, clock.second]
