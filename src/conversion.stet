@@ -55,7 +55,7 @@ pub spec fn Conversion.suits(self, kind: Kind, storage: Storage) -> Bool {
       and room == room_in(storage)
       and is_text == (kind is :text)
       and ends_at_zero == (storage is :c_text(_))
-    :date(source, form) => is_source_of(source, kind) and is_form_of(form, storage)
+    :date(source, form) => is_source_of(source, kind) and is_form_of(form, kind, storage)
   }
 }
 
@@ -67,12 +67,14 @@ spec fn is_source_of(source: Source, kind: Kind) -> Bool {
   }
 }
 
-spec fn is_form_of(form: Form, storage: Storage) -> Bool {
+spec fn is_form_of(form: Form, kind: Kind, storage: Storage) -> Bool {
   match form {
     :date => storage is :date
     :timestamp => storage is :timestamp
     :unix_days => storage is :unix_days
     :unix_time(places) => storage == :unix_time(places)
+    :date_text(room) => kind is :date and holds_text(storage) and room == room_in(storage)
+    :timestamp_text(room) => kind is :timestamp and holds_text(storage) and room == room_in(storage)
   }
 }
 
@@ -136,7 +138,8 @@ fn from_bytes(storage: Storage) -> Conversion? {
 }
 
 fn from_date(source: Source, storage: Storage) -> Conversion? {
-  :date(source, try form_of(storage))
+  room = room_for_text(storage) else return :date(source, try form_of(storage))
+  :date(source, if source is :days { :date_text(room) } else { :timestamp_text(room) })
 }
 
 fn form_of(storage: Storage) -> Form? {

@@ -2,6 +2,7 @@
 
 import ./arena { Arena }
 import ./binding { Places }
+import ./date_formatting { spell_date, spell_timestamp }
 import ./date_parsing { nanos_size, read_stamp }
 import ./numbers { powers_of_ten }
 import ./packed { Packed, pack }
@@ -12,7 +13,13 @@ import ./stamp { Stamp }
 pub type Source = days | micros | text
 
 // How a field holds one.
-pub type Form = date | timestamp | unix_days | unix_time(Places)
+pub type Form =
+  | date
+  | timestamp
+  | unix_days
+  | unix_time(Places)
+  | date_text(room: Size)
+  | timestamp_text(room: Size)
 
 // Converts a column's cell.
 pub fn convert_date(cell: u64, arena: Arena, source: Source, form: Form) -> Packed fails Trouble {
@@ -49,7 +56,15 @@ fn pack_stamp(stamp: Stamp, is_finer: Bool, form: Form) -> Packed fails Trouble 
       (head, tail) = stamp.timestamp_words()
       Packed { size: 16, words: [head, tail, 0, 0] }
     }
+    :date_text(room) => whole(spell_date(stamp.date), room)
+    :timestamp_text(room) => whole(spell_timestamp(stamp), room)
   }
+}
+
+// A date is never shortened, since what was left might be another moment.
+fn whole(text: Packed, room: Size) -> Packed fails Trouble {
+  if text.size > room { fail :date_out_of_range }
+  text
 }
 
 fn unix_time(stamp: Stamp, is_finer: Bool, places: Places) -> Int fails Trouble {

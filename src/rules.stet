@@ -26,7 +26,7 @@ pub spec fn can_bind(kind: Kind, storage: Storage) -> Bool {
     :int | :decimal(_) | :float => storage is not :bytes(_) and not holds_dates(storage)
     :text => true
     :bytes => storage is :bytes(_)
-    :date | :timestamp => holds_dates(storage)
+    :date | :timestamp => holds_dates(storage) or holds_text(storage)
   }
 }
 

@@ -3,7 +3,7 @@
 
 import random { Rng }
 import rowbind { Binding, Indicator, IndicatorStorage, Kind, Storage, Value }
-import ./helpers { expect_same_as_plain }
+import ./helpers { deliver, expect_same_as_plain }
 
 const row_count = 70
 const micros_in_day = 86_400_000_000
@@ -44,6 +44,10 @@ fn compare(edit rng: Rng, kind: Kind, values: [Value], storages: [Storage]) {
   expect_same_as_plain([kind], rows, bindings, 20 + rng.below(row_count), [0])
 }
 
+fn text_storages(seed: Size) -> List<Storage> {
+  [:text(1 + seed % 40), :c_text(18 + seed % 10), :text(26 + seed % 15)]
+}
+
 fn date_storages(seed: Size) -> List<Storage> {
   [:date, :timestamp, :unix_days, :unix_time(seed % 10)]
 }
@@ -56,7 +60,7 @@ test "dates" {
     Value.date(disturb(edit rng, days))
   })
 
-  compare(edit rng, :date, values, date_storages(seed))
+  compare(edit rng, :date, values, date_storages(seed) + text_storages(seed))
 }
 
 test "timestamps" {
@@ -67,7 +71,7 @@ test "timestamps" {
     Value.timestamp(disturb(edit rng, micros))
   })
 
-  compare(edit rng, :timestamp, values, date_storages(seed))
+  compare(edit rng, :timestamp, values, date_storages(seed) + text_storages(seed))
 }
 
 // Each part is sometimes just outside its range.
@@ -137,4 +141,18 @@ test "generated counts" (seed: u32, count: Int) {
   var rng = random.new(seed)
   compare(edit rng, :date, [:date(count), :date(count % 3_000_000)], date_storages(seed))
   compare(edit rng, :timestamp, [:timestamp(count), :timestamp(count / 37)], date_storages(seed))
+}
+
+test "what's written as text reads back as the same moment" (seed: u32, is_date: Bool) {
+  var rng = random.new(seed)
+  micros = random_micros(edit rng)
+  kind: Kind = if is_date { :date } else { :timestamp }
+  value: Value = if is_date { :date(micros / micros_in_day) } else { :timestamp(micros) }
+  written = deliver(kind, value, :text(26))
+  direct = deliver(kind, value, :timestamp)
+  expect written.trouble == direct.trouble
+  if written.trouble is none {
+    text = written.field[..written.indicator].utf8_lossy()
+    expect deliver(:text, :text(text), :timestamp) == direct
+  }
 }

@@ -17,6 +17,10 @@ fn stored_parts(parts: [Int]) -> Delivered {
   stored(field)
 }
 
+fn stored_text(text: Str, width: Size) -> Delivered {
+  Delivered { field: text.pad_end(width, '\0').into_bytes(), indicator: text.size, trouble: none }
+}
+
 // Fetches a value by itself and among others, which take different paths.
 fn expect_delivered(kind: Kind, value: Value, storage: Storage, expected: Delivered) {
   expect deliver(kind, value, storage) == expected
@@ -47,22 +51,23 @@ test "neither kind can be read in pieces" {
 }
 
 test "dates from one end of the calendar to the other" {
-  (days, year, month, day) = each(
-    (19_782, 2024, 2, 29),
-    (-1, 1969, 12, 31),
-    (-25_508, 1900, 3, 1),
-    (-719_162, 1, 1, 1),
-    (2_932_896, 9999, 12, 31),
+  (days, year, month, day, text) = each(
+    (19_782, 2024, 2, 29, "2024-02-29"),
+    (-1, 1969, 12, 31, "1969-12-31"),
+    (-25_508, 1900, 3, 1, "1900-03-01"),
+    (-719_162, 1, 1, 1, "0001-01-01"),
+    (2_932_896, 9999, 12, 31, "9999-12-31"),
   )
   expect_delivered(:date, :date(days), :date, stored_parts([year, month, day]))
   expect_delivered(:date, :date(days), :timestamp, stored_parts([year, month, day, 0, 0, 0, 0]))
   expect_delivered(:date, :date(days), :unix_days, stored_int(days, :unix_days))
+  expect_delivered(:date, :date(days), :c_text(11), stored_text(text, 11))
 }
 
 expect deliver(:date, :date(19_782), :date) == stored([0xe8, 0x07, 0x02, 0x00, 0x1d, 0x00])
 
 test "a count outside the calendar is out of range in any storage" {
-  storage = each(storages)
+  storage = each(storages + [:text(40), :c_text(40)])
   for days in [-719_163, 2_932_897, 4_294_987_078, Int.max_value(), Int.min_value()] {
     expect_rejected(:date, :date(days), storage, :date_out_of_range)
   }
@@ -83,6 +88,7 @@ test "a timestamp just before 1970 is in the last second of 1969" {
     1969, 12, 31, 23, 59, 59, 999_999_000,
   ]))
   expect_delivered(:timestamp, value, :unix_time(9), stored_int(-1000, :int64))
+  expect_delivered(:timestamp, value, :text(26), stored_text("1969-12-31 23:59:59.999999", 26))
   expect_rejected(:timestamp, value, each(Storage.unix_time(3), :unix_days, :date), :inexact_time)
 }
 
@@ -91,6 +97,7 @@ test "a timestamp at midnight is a date" {
   expect_delivered(:timestamp, value, :date, stored_parts([1969, 12, 31]))
   expect_delivered(:timestamp, value, :unix_days, stored_int(-1, :int32))
   expect_delivered(:timestamp, value, :unix_time(0), stored_int(-86_400, :int64))
+  expect_delivered(:timestamp, value, :text(26), stored_text("1969-12-31 00:00:00", 26))
 }
 
 test "a date has six bytes of its record, and touches no others" {
@@ -222,3 +229,39 @@ test "a unix time reaches both ends of its 64 bits, and no further" {
 }
 
 expect "{Trouble.inexact_time}" == "the field can't hold all of the time"
+
+test "a date's text is written whole or not at all" {
+  expect_delivered(:date, :date(19_782), :text(10), stored_text("2024-02-29", 10))
+  expect_rejected(:date, :date(19_782), :c_text(10), :date_out_of_range)
+
+  value = Value.timestamp(1_709_193_909_500_000)
+  expect_delivered(:timestamp, value, :text(21), stored_text("2024-02-29 08:05:09.5", 21))
+  expect_rejected(:timestamp, value, :text(20), :date_out_of_range)
+}
+
+test "one fetch has bad dates, a null and a good date" {
+  fields: List<Storage> = [:date, :unix_days, :c_text(11)]
+  bindings = List.filled_by(3, index => {
+    indicator = Indicator { offset: 16 * index }
+    Binding { column: 0, storage: fields[index], offset: 16 * index + 4, stride: 48, indicator }
+  })
+
+  bad_days = [-719_163, 2_932_897, 4_294_987_078, Int.max_value()]
+  batch = batch_of(:date, bad_days.map(days => Value.date(days)) + [:null, :date(19_782)])
+  plan = Plan.new([:date], bindings, 6)
+  var cursor = Cursor.new(plan, batch), buffer = [untouched; 6 * 48]
+  report = try cursor.fetch(edit buffer)
+  expect report.statuses == [:failed, :failed, :failed, :failed, :ok, :ok]
+  expect "{report.problems[0]}" == "row 0, column 0: the date is out of the field's range"
+  for row, marker in [-2, -2, -2, -2, -1] {
+    for index, storage in fields {
+      part = buffer.chunk(3 * row + index, 16)
+      expect i32.wrap(part.load_le32(0)) == marker
+      expect part[4..][..storage.width()].all(byte => byte == 0)
+    }
+  }
+
+  bare_plan = Plan.new([:date], bindings.map(binding => Binding { ..binding, indicator: none }), 6)
+  var bare_cursor = Cursor.new(bare_plan, batch)
+  expect (try bare_cursor.fetch(edit buffer)).statuses[4..] == [:failed, :ok]
+}

@@ -110,6 +110,8 @@ fn convert(kind: Kind, value: Value, binding: Binding) -> Cell fails Trouble {
     :text(text) => from_text(text, storage)
     :int(units) | :decimal(units) => from_units(units, places, storage)
     :float(number) => from_float(number, storage)
+    :date(days) if is_text => date_text(i128(days) * nanos_in_day, false, room)
+    :timestamp(micros) if is_text => date_text(i128(micros) * 1000, true, room)
     :date(days) => from_moment(Instant { nanos: i128(days) * nanos_in_day }, storage)
     :timestamp(micros) => from_moment(Instant { nanos: i128(micros) * 1000 }, storage)
   }
@@ -191,13 +193,30 @@ fn moment_in(padded: Str) -> Instant? {
   Instant { nanos: i128(date.day_number()) * nanos_in_day + in_day, has_more: places.size > 9 }
 }
 
-// The date comes from std's calendar.
-fn from_moment(moment: Instant, storage: Storage) -> List<u8> fails Trouble {
-  Instant { nanos, has_more } = moment
+// Returns the date by std's calendar, the time of day, and the nanoseconds of its second.
+fn parts_of(nanos: i128) -> (time.Date, time.TimeOfDay, Int) fails Trouble {
   in_day = Int((nanos % nanos_in_day + nanos_in_day) % nanos_in_day)
   days = (nanos - in_day) / nanos_in_day
   date = time.Date.from_day_number(time.DayNumber.of(days) else fail :date_out_of_range)
   if date.year == 0 { fail :date_out_of_range }
+  (date, time.TimeOfDay.from_ms_since_midnight(in_day / 1_000_000), in_day % 1_000_000_000)
+}
+
+fn date_text(nanos: i128, has_time: Bool, room: Int) -> List<u8> fails Trouble {
+  (date, clock, fraction) = parts_of(nanos)
+  var text = "{date}"
+  if has_time {
+    text.add(" {clock.hour.zero_pad(2)}:{clock.minute.zero_pad(2)}:{clock.second.zero_pad(2)}")
+  }
+
+  if fraction > 0 { text.add(".{fraction.zero_pad(9)}".trim_end_chars("0")) }
+  if text.size > room { fail :date_out_of_range }
+  text.into_bytes()
+}
+
+fn from_moment(moment: Instant, storage: Storage) -> List<u8> fails Trouble {
+  Instant { nanos, has_more } = moment
+  (date, clock, fraction) = parts_of(nanos)
   unit = match storage {
     :timestamp => 1
     :unix_time(places) => 10.pow(9 - places)
@@ -210,9 +229,8 @@ fn from_moment(moment: Instant, storage: Storage) -> List<u8> fails Trouble {
 
   if nanos % unit != 0 or has_more { fail :inexact_time }
   if storage is not :date | :timestamp { return little_endian(nanos / unit, width_of(storage)) }
-  clock = time.TimeOfDay.from_ms_since_midnight(in_day / 1_000_000)
   parts: List<Int> = [date.year, date.month, date.day, clock.hour, clock.minute, clock.second]
-  bytes = parts.flat_map(part => little_endian(part, 2)) + little_endian(in_day % 1_000_000_000, 4)
+  bytes = parts.flat_map(part => little_endian(part, 2)) + little_endian(fraction, 4)
   bytes[..width_of(storage)]
 }
 
