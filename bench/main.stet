@@ -6,13 +6,24 @@ import rowbind { Batch, Binding, Cursor, Indicator, Kind, Plan, Storage, Value }
 const prose: Text = "Margaret Jónsdóttir joined the payroll team in May. ".repeat(4)
 const amounts: List<Text> = List.filled_by(1000, n => "{n * n}.{(n % 100).zero_pad(2)}")
 
-table Source | kind: Kind {
-  id         | :int
-  salary     | :decimal(2)
-  rating     | :float
-  surname    | :text
-  remarks    | :text
-  amount     | :text
+const days: List<Text> = List.filled_by(1000, n => {
+  "{1950 + n % 77}-{(1 + n % 12).zero_pad(2)}-{(1 + n % 28).zero_pad(2)}"
+})
+
+const moments: List<Text> =
+  List.filled_by(1000, n => { "{days[n]} 1{n % 10}:{10 + n % 49}:{10 + n % 47}.{n * n}" })
+
+table Source   | kind: Kind {
+  id           | :int
+  salary       | :decimal(2)
+  rating       | :float
+  surname      | :text
+  remarks      | :text
+  amount       | :text
+  hired        | :date
+  changed      | :timestamp
+  hired_text   | :text
+  changed_text | :text
 }
 
 data Field { source: Source, storage: Storage, is_nullable: Bool = false }
@@ -40,6 +51,16 @@ const conversions: List<Field> = [
   Field { source: :amount, storage: :float64 },
   Field { source: :salary, storage: :text(16) },
   Field { source: :rating, storage: :text(32) },
+  Field { source: :hired, storage: :date },
+  Field { source: :hired, storage: :unix_days },
+  Field { source: :hired, storage: :c_text(11) },
+  Field { source: :changed, storage: :timestamp },
+  Field { source: :changed, storage: :unix_time(6) },
+  Field { source: :changed, storage: :c_text(27) },
+  Field { source: :hired_text, storage: :date },
+  Field { source: :hired_text, storage: :unix_days },
+  Field { source: :changed_text, storage: :timestamp },
+  Field { source: :changed_text, storage: :unix_time(6) },
 ]
 
 fn Field.sample(self, edit rng: Rng) -> Value {
@@ -51,6 +72,10 @@ fn Field.sample(self, edit rng: Rng) -> Value {
     :surname => :text(prose.first_bytes(5 + rng.below(24)))
     :remarks => :text(prose.first_bytes(rng.below(103)))
     :amount => :text(amounts[rng.below(amounts.size)])
+    :hired => :date(rng.below(30_000) - 9000)
+    :changed => :timestamp(rng.below(1_800_000_000_000_000))
+    :hired_text => :text(days[rng.below(days.size)])
+    :changed_text => :text(moments[rng.below(moments.size)])
   }
 }
 

@@ -7,7 +7,7 @@ import ./date_parsing { nanos_size, read_stamp }
 import ./numbers { powers_of_ten }
 import ./packed { Packed, pack }
 import ./report { Trouble }
-import ./stamp { Stamp }
+import ./stamp { Stamp, pack_count }
 
 // How a column gives a moment.
 pub type Source = days | micros | text
@@ -44,18 +44,12 @@ fn convert_text(text: [u8], form: Form) -> Packed fails Trouble {
 // `is_finer` says that the moment is part of a nanosecond after the stamp.
 fn pack_stamp(stamp: Stamp, is_finer: Bool, form: Form) -> Packed fails Trouble {
   match form {
-    :unix_time(places) => Packed {
-      size: 8,
-      words: [u64.wrap(unix_time(stamp, is_finer, places)), 0, 0, 0],
-    }
+    :unix_time(places) => pack_count(unix_time(stamp, is_finer, places))
     _ if is_finer => fail :inexact_time
     :date | :unix_days if not stamp.is_midnight() => fail :inexact_time
-    :date => Packed { size: 6, words: [stamp.date_word(), 0, 0, 0] }
-    :unix_days => Packed { size: 4, words: [u32.wrap(stamp.days), 0, 0, 0] }
-    :timestamp => {
-      (head, tail) = stamp.timestamp_words()
-      Packed { size: 16, words: [head, tail, 0, 0] }
-    }
+    :date => stamp.pack_date()
+    :unix_days => stamp.pack_days()
+    :timestamp => stamp.pack_timestamp()
     :date_text(room) => whole(spell_date(stamp.date), room)
     :timestamp_text(room) => whole(spell_timestamp(stamp), room)
   }

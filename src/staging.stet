@@ -10,6 +10,8 @@ part proofs/staging, staging_dates, staging_exact, staging_quick
 import ./arena { Arena, long_size, short_size_of }
 import ./batch { Chunk, Lane, page_size }
 import ./binding { error_marker, null_marker }
+import ./date_formatting { spell_date, spell_timestamp }
+import ./date_parsing { date_size }
 import ./dates { Form, Source, convert_date }
 import ./floats
 import ./lanes { Lanes, Words, has_lane, map_lanes, pop_lane }
@@ -23,6 +25,7 @@ import ./quick_parsing { Reading, Readings }
 import ./report { Problem, Trouble }
 import ./span { Span }
 import ./staged { Staged, is_converted, null_trouble }
+import ./stamp { Stamp, Unit, pack_count }
 import ./strings { fitting_size }
 import ./zero_bytes { has_zero_byte }
 

@@ -2,6 +2,64 @@
 
 part of staging
 
+// It isn't inline, so that its many loops stay out of the way of the other conversions'.
+simd fn Stage.quick_dates(edit self, job: Job, source: Source, form: Form) -> u64 {
+  cells = job.chunk.cells
+  match (source, form) {
+    (:days, :date_text(room)) => @quick_packed(job, lane => {
+      (stamp, is_real) = Stamp.of_days(Int.wrap(cells[lane]))
+      (spell_date(stamp.date), is_real & (date_size <= room))
+    })
+    (:micros, :timestamp_text(room)) => @quick_packed(job, lane => {
+      (stamp, is_real) = Stamp.of_micros(Int.wrap(cells[lane]))
+      text = spell_timestamp(stamp)
+      (text, is_real & (text.size <= room))
+    })
+    (:days, _) => @quick_stamps(job, form, lane => Stamp.of_days(Int.wrap(cells[lane])))
+    (:micros, _) => @quick_stamps(job, form, lane => Stamp.of_micros(Int.wrap(cells[lane])))
+    (:text, _) => @doubt_all(job)
+  }
+}
+
+// Puts each lane's stamp in one of the storages for dates.
+inline fn Stage.quick_stamps(
+  edit self,
+  job: Job,
+  form: Form,
+  stamp_at: fn(Lane) -> (Stamp, Bool),
+) -> u64 {
+  match form {
+    :date => @quick_packed(job, lane => {
+      (stamp, is_real) = stamp_at(lane)
+      (stamp.pack_date(), is_real & stamp.is_midnight())
+    })
+    :unix_days => @quick_packed(job, lane => {
+      (stamp, is_real) = stamp_at(lane)
+      (stamp.pack_days(), is_real & stamp.is_midnight())
+    })
+    :timestamp => @quick_packed(job, lane => {
+      (stamp, is_real) = stamp_at(lane)
+      (stamp.pack_timestamp(), is_real)
+    })
+    :unix_time(places) => {
+      unit = Unit.new(places)
+      @quick_packed(job, lane => {
+        (stamp, is_real) = stamp_at(lane)
+        (count, is_sure) = unit.count(stamp)
+        (pack_count(count), is_real & is_sure)
+      })
+    }
+    :date_text(_) | :timestamp_text(_) => @doubt_all(job)
+  }
+}
+
+inline fn Stage.quick_packed(edit self, job: Job, convert: fn(Lane) -> (Packed, Bool)) -> u64 {
+  @quick<5>(job, lane => {
+    (Packed { size, words }, is_sure) = convert(lane)
+    ([u64(size), words[0], words[1], words[2], words[3]], is_sure)
+  })
+}
+
 fn Stage.exact_dates(
   edit self,
   job: Job,

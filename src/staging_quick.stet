@@ -54,7 +54,8 @@ inline fn Stage.convert_quickly(edit self, job: Job) -> u64 {
       (spelling, is_sure) = spell_decimal(Int.wrap(cells[lane]), scale)
       ([u64(spelling.size), spelling.head, spelling.tail, 0, 0], is_sure & (spelling.size <= room))
     })
-    :format_decimal(_, _) | :format_float(_) | :date(_, _) => @doubt_all(job)
+    :format_decimal(_, _) | :format_float(_) => @doubt_all(job)
+    :date(source, form) => @quick_dates(job, source, form)
     :string(room, _, ends_at_zero) => {
       longest = min(min(room, job.step.max_length), long_size - 1)
 
