@@ -131,29 +131,48 @@ inline fn store_word<n>(edit field: [u8], word: u64) {
 inline fn Run.store_numerals(self, stage: Stage, edit buffer: [u8]) {
   proved require @is_sound()
 
-  if 8 < @span.width <= 16 {
-    return @each_field(
-      stage,
-      edit buffer,
-      (lane, edit field) => store_two_words(edit field, stage, lane),
-      (lane, field) => shows_numeral(field, stage, lane),
-    )
+  match @span.width {
+    4..=7 => @store_each(stage, edit buffer, store_halves)
+    8 => @store_each(stage, edit buffer, store_in_words<1>)
+    9..=16 => @store_each(stage, edit buffer, store_in_words<2>)
+    17..=24 => @store_each(stage, edit buffer, store_in_words<3>)
+    25..=32 => @store_each(stage, edit buffer, store_in_words<4>)
+    else => @store_each(stage, edit buffer, store_numeral)
   }
+}
+
+inline fn Run.store_each(
+  self,
+  stage: Stage,
+  edit buffer: [u8],
+  storer: fn(edit [u8], Stage, Lane),
+) {
+  proved require @is_sound()
 
   @each_field(
     stage,
     edit buffer,
-    (lane, edit field) => store_numeral(edit field, stage, lane),
+    (lane, edit field) => storer(edit field, stage, lane),
     (lane, field) => shows_numeral(field, stage, lane),
   )
 }
 
-inline fn store_two_words(edit field: [u8], stage: Stage, lane: Lane) {
-  require 8 < field.size <= 16
+inline fn store_halves(edit field: [u8], stage: Stage, lane: Lane) {
+  require 4 <= field.size < 8
   claim is_numeral(field, stage, lane)
 
-  field.store_le64(field.size - 8, stage.words(1)[lane] <<% (8 * (16 - field.size)))
-  field.store_le64(0, stage.words(0)[lane])
+  word = stage.words(0)[lane]
+  field.store_le32(field.size - 4, u32.wrap(word >> (8 * (field.size - 4))))
+  field.store_le32(0, u32.wrap(word))
+}
+
+// The last word goes first, since the one before it may have to cover its start.
+inline fn store_in_words<n>(edit field: [u8], stage: Stage, lane: Lane) {
+  require max(8, 8 * n - 7) <= field.size <= 8 * n
+  claim is_numeral(field, stage, lane)
+
+  field.store_le64(field.size - 8, stage.words(n - 1)[lane] <<% (8 * (8 * n - field.size)))
+  for index in 0..n - 1 { field.store_le64(8 * index, stage.words(index)[lane]) }
 }
 
 inline fn store_numeral(edit field: [u8], stage: Stage, lane: Lane) {
