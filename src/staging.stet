@@ -7,14 +7,14 @@
 
 part proofs/staging, staging_dates, staging_exact, staging_quick
 
-import ./arena { Arena, long_size, short_size_of }
+import ./arena { Arena, long_size, short_size_of, start_of }
 import ./batch { Chunk, Lane, page_size }
 import ./binding { error_marker, null_marker }
 import ./date_formatting { spell_date, spell_timestamp }
-import ./date_parsing { date_size }
+import ./date_parsing { date_size, read_stamp }
 import ./dates { Form, Source, convert_date }
 import ./floats
-import ./lanes { Lanes, Words, has_lane, map_lanes, pop_lane }
+import ./lanes { Lanes, Words, has_lane, map_lanes, max_of_lanes, pop_lane }
 import ./numbers { divide, multiply, powers_of_ten }
 import ./numerals { parse_float, parse_units, write_decimal, write_float }
 import ./packed { Packed, numeral_words, pack }

@@ -17,8 +17,32 @@ simd fn Stage.quick_dates(edit self, job: Job, source: Source, form: Form) -> u6
     })
     (:days, _) => @quick_stamps(job, form, lane => Stamp.of_days(Int.wrap(cells[lane])))
     (:micros, _) => @quick_stamps(job, form, lane => Stamp.of_micros(Int.wrap(cells[lane])))
-    (:text, _) => @doubt_all(job)
+    // A column of plain dates has no times to read.
+    (:text, _) => {
+      longest = max_of_lanes(job.block.lanes, lane => u64(short_size_of(cells[lane])))
+      if longest <= date_size { @quick_read<2>(job, form) } else { @quick_read<4>(job, form) }
+    }
   }
+}
+
+// Reads the first n words of each text, which may run on into the arena's margin.
+inline fn Stage.quick_read<n>(edit self, job: Job, form: Form) -> u64 {
+  handles = job.chunk.cells
+  var words = [[u64(0); page_size]; n]
+  for lane in job.block.lanes.first..job.block.lanes.end {
+    start = job.arena.bytes[start_of(handles[lane])..][..8 * n]
+    for index in 0..n { words[index][lane] = start.load_le64(8 * index) }
+  }
+
+  @quick_stamps(job, form, lane => {
+    size = short_size_of(handles[lane])
+    if n == 2 {
+      (stamp, is_real) = read_stamp([words[0][lane], words[1][lane], 0, 0], date_size)
+      return (stamp, is_real & (size == date_size))
+    }
+
+    read_stamp([words[0][lane], words[1][lane], words[n - 2][lane], words[n - 1][lane]], size)
+  })
 }
 
 // Puts each lane's stamp in one of the storages for dates.
