@@ -21,8 +21,7 @@ pub inline fn spell_timestamp(stamp: Stamp) -> Packed {
   d = spell_pair(micros % 100)
 
   // The digits are still plain numbers, so trailing zeros are zero bytes.
-  places = ((c >> 32 | d <<% 32).bit_width() + 7) / 8
-  size = if places == 0 { seconds_size } else { seconds_size + 1 + places }
+  size = size_with(c >> 32 | d <<% 32)
 
   // These are "00 00:00", ":00.0000" and "00".
   words = [
@@ -33,6 +32,16 @@ pub inline fn spell_timestamp(stamp: Stamp) -> Packed {
   ]
 
   Packed { size, words }
+}
+
+// The size of a timestamp whose fraction has these digits. AVX2 can't count leading zeros.
+inline fn size_with(fraction: u64) -> Size {
+  var size = seconds_size
+  for place in 0..6 {
+    size = if fraction >> (8 * place) != 0 { seconds_size + 2 + place } else { size }
+  }
+
+  size
 }
 
 inline fn spell_pair(number: u32) -> u64 { split_pairs(u64(number), 0xf) }

@@ -18,8 +18,9 @@ inline fn Stage.convert_quickly(edit self, job: Job) -> u64 {
 
   cells = job.chunk.cells
   match job.step.conversion {
-    // One numeral is read sooner than a vector of them.
-    :parse_units(_, _) | :parse_float(_) if job.block.size() == 1 => @doubt_all(job)
+    // One numeral or date is read sooner than a vector of them.
+    :parse_units(_, _) | :parse_float(_) | :date(:text, _) if job.block.size() == 1 =>
+      @doubt_all(job)
     :integer(limits) =>
       @quick_numbers(job, lane => (cells[lane], limits.has(Int.wrap(cells[lane]))))
     :scale_up(factor) => @quick_numbers(job, lane => scale_up(Int.wrap(cells[lane]), factor))
