@@ -7,12 +7,14 @@
 //     int64_t  salary_cents; //  8
 //     int32_t  name_length;  // 16
 //     char     name[12];     // 20
+//     int32_t  hired_state;  // 32
+//     uint16_t hired[3];     // 36  The year, month and day.
 //   };
 
 import rowbind { Batch, Binding, Cursor, Indicator, Kind, Pieces, Plan, Problem }
 
-const columns: List<Kind> = [:int, :text, :decimal(2)]
-const stride = 32
+const columns: List<Kind> = [:int, :text, :decimal(2), :date]
+const stride = 44
 const capacity = 3
 
 const bindings: List<Binding> = [
@@ -31,15 +33,17 @@ const bindings: List<Binding> = [
     stride,
     indicator: Indicator { offset: 4 },
   },
+  Binding { column: 3, storage: :date, offset: 36, stride, indicator: Indicator { offset: 32 } },
 ]
 
 // This stands in for a database driver.
 fn query() -> Batch {
   var batch = Batch.new(columns)
-  batch.add_row([:int(101), :text("Ann Lee"), :decimal(6_150_000)])
-  batch.add_row([:int(102), :text("Bo Diaz"), :null])
-  batch.add_row([:int(70_000), :text("Cy Young"), :decimal(4_800_050)])
-  batch.add_row([:int(104), :text("Dagny Sigríður Jónsdóttir"), :decimal(7_200_000)])
+  batch.add_row([:int(101), :text("Ann Lee"), :decimal(6_150_000), :date(19_782)])
+  batch.add_row([:int(102), :text("Bo Diaz"), :null, :date(-1)])
+  batch.add_row([:int(70_000), :text("Cy Young"), :decimal(4_800_050), :date(11_016)])
+  batch.add_row([:int(104), :text("Dagny Sigríður Jónsdóttir"), :decimal(7_200_000), :null])
+  batch.add_row([:int(105), :text("Eve Moss"), :decimal(5_500_000), :date(Int.max_value())])
   batch
 }
 
@@ -48,7 +52,12 @@ fn describe(record: [u8]) -> Text {
   cents = Int.wrap(record.load_le64(8))
   has_salary = i32.wrap(record.load_le32(4)) != rowbind.null_marker
   salary = if has_salary { "{cents} cents" } else { "no salary" }
-  "#{record.load_le16(0)} {name}, {salary}"
+  "#{record.load_le16(0)} {name}, {salary}, {describe_hiring(record)}"
+}
+
+fn describe_hiring(record: [u8]) -> Text {
+  if i32.wrap(record.load_le32(32)) == rowbind.null_marker { return "no hire date" }
+  "hired {record.load_le16(40)}/{record.load_le16(38)}/{record.load_le16(36)}"
 }
 
 // Fetches the rest of a shortened value, through a small buffer.
