@@ -3,6 +3,8 @@
 //
 // The arithmetic counts years from March, which puts a leap day at its year's end.
 
+import ./moments { day_number, is_real_day }
+
 // Days are counted from 1970-01-01.
 pub const first_day = -719_162
 pub const last_day = 2_932_896
@@ -17,6 +19,8 @@ pub data Date { year: u32, month: u32, day: u32 }
 
 // Whether the calendar has this day.
 pub inline fn Date.is_real(self) -> Bool {
+  claim result == is_real_day(@year, @month, @day)
+
   is_leap = @year & (if @year % 100 == 0 { 15 } else { 3 }) == 0
 
   // Odd months are the long ones until July, and even ones from August.
@@ -26,6 +30,10 @@ pub inline fn Date.is_real(self) -> Bool {
 
 // The answer is only right for a real date.
 pub inline fn Date.days(self) -> i32 {
+  claim if is_real_day(@year, @month, @day) {
+    result == day_number(@year, @month, @day) and first_day <= result <= last_day
+  }
+
   year = if @month > 2 { @year } else { @year -% 1 }
   months = if @month > 2 { @month -% 3 } else { @month + 9 }
   before_year = 365 *% year +% year / 4 -% year / 100 +% year / 400
@@ -36,6 +44,11 @@ pub inline fn is_in_calendar(days: Int) -> Bool { (days >= first_day) & (days <=
 
 // The answer is only right for a day in the calendar.
 pub inline fn date_of(days: Int) -> Date {
+  claim if first_day <= days <= last_day {
+    is_real_day(result.year, result.month, result.day)
+      and day_number(result.year, result.month, result.day) == days
+  }
+
   // Counting quarter days makes every fourth century a day longer, and then every fourth year.
   quarters = 4 * (u32.wrap(days +% epoch) & 0x3f_ffff) + 3
   century = quarters / days_in_400_years

@@ -1,41 +1,84 @@
 // Writes a date or a timestamp as text, eight bytes at a time and with no branches, so that it can
 // run in vectors.
 
+part proofs/date_formatting
+
 import ./calendar { Date }
-import ./date_parsing { date_size, seconds_size }
-import ./packed { Packed, first_bytes }
+import ./date_parsing { date_size, seconds_size, template }
+import ./moments { Parts, belongs_at, digit_at, has_date_form, parts_in_text, text_size }
+import ./packed { Bytes32, Packed, byte_of, first_bytes }
 import ./stamp { Stamp }
 
 // Writes YYYY-MM-DD.
 pub inline fn spell_date(date: Date) -> Packed {
-  a = spell_pairs(date.year / 100, 0, date.year % 100, 2, date.month, 5) | 0x2d30_302d_3030_3030
-  Packed { size: date_size, words: [a, spell_pair(date.day) | 0x3030, 0, 0] }
+  claim if date.year <= 9999 and date.month <= 99 and date.day <= 99 {
+    result.size == 10
+      and result.is_padded()
+      and has_date_form(result.bytes())
+      and parts_in_text(result.bytes())
+        == Parts { year: date.year, month: date.month, day: date.day }
+  }
+
+  digits = [year_and_month(date), spell_pair(date.day), 0, 0]
+  text = with_template(digits, date_size)
+  proof spells_digits(digits, text)
+  text
 }
 
 // Adds HH:MM:SS, and as many of six places as it takes.
 pub inline fn spell_timestamp(stamp: Stamp) -> Packed {
+  claim if stamp.is_sound() and stamp.nanos % 1000 == 0 {
+    result.size == text_size(stamp.nanos / 1000)
+      and result.is_padded()
+      and has_date_form(result.bytes())
+      and result.bytes()[10] == ' '
+      and parts_in_text(result.bytes()) == stamp.parts()
+  }
+
   micros = stamp.nanos / 1000
-  a = spell_date(stamp.date).words[0]
-  b = spell_pairs(stamp.date.day, 0, stamp.time.hour, 3, stamp.time.minute, 6)
-  c = spell_pairs(stamp.time.second, 1, micros / 10_000, 4, micros / 100 % 100, 6)
-  d = spell_pair(micros % 100)
+  digits = [
+    year_and_month(stamp.date),
+    spell_pairs(stamp.date.day, 0, stamp.time.hour, 3, stamp.time.minute, 6),
+    spell_pairs(stamp.time.second, 1, micros / 10_000, 4, micros / 100 % 100, 6),
+    spell_pair(micros % 100),
+  ]
 
   // The digits are still plain numbers, so trailing zeros are zero bytes.
-  size = size_with(c >> 32 | d <<% 32)
+  fraction = digits[2] >> 32 | digits[3] <<% 32
+  prove every at in 0..8 {
+    byte_of(fraction, at) == byte_of(digits[(20 + at) / 8], 20 + at)
+  }
 
-  // These are "00 00:00", ":00.0000" and "00".
-  words = [
-    a,
-    b | 0x3030_3a30_3020_3030,
-    first_bytes(c | 0x3030_3030_2e30_303a, size - 16),
-    first_bytes(d | 0x3030, size - 24),
-  ]
+  text = with_template(digits, size_with(fraction))
+  prove if stamp.is_sound() { text.size == text_size(micros) }
+  proof spells_digits(digits, text)
+  text
+}
+
+// Turns digits into characters, and puts the marks between them.
+inline fn with_template(digits: Bytes32, size: Size) -> Packed {
+  require size <= 32
+  claim result.size == size and is_spelled(digits, result)
+
+  var words = digits
+  for index in 0..4 {
+    words[index] = first_bytes(digits[index] | template[index], size - 8 * index)
+  }
 
   Packed { size, words }
 }
 
+inline fn year_and_month(date: Date) -> u64 {
+  spell_pairs(date.year / 100, 0, date.year % 100, 2, date.month, 5)
+}
+
 // The size of a timestamp whose fraction has these digits. AVX2 can't count leading zeros.
 inline fn size_with(fraction: u64) -> Size {
+  claim if fraction < 1 << 48 {
+    (result == seconds_size or (21 <= result <= 26 and byte_of(fraction, result - 21) != 0))
+      and every place in 0..6 { 20 + place < result or byte_of(fraction, place) == 0 }
+  }
+
   var size = seconds_size
   for place in 0..6 {
     size = if fraction >> (8 * place) != 0 { seconds_size + 2 + place } else { size }
@@ -44,11 +87,23 @@ inline fn size_with(fraction: u64) -> Size {
   size
 }
 
-inline fn spell_pair(number: u32) -> u64 { split_pairs(u64(number), 0xf) }
+inline fn spell_pair(number: u32) -> u64 {
+  claim if number <= 99 {
+    every at in 0..8 { byte_of(result, at) == digit_of(number, at) }
+  }
+
+  split_pairs(u64(number), 0xf)
+}
 
 // Puts the two digits of each number in a word, from that byte on.
 inline fn spell_pairs(x: u32, x_at: Int, y: u32, y_at: Int, z: u32, z_at: Int) -> u64 {
-  require 0 <= x_at < y_at < z_at <= 6
+  require 0 <= x_at <= y_at - 2, y_at + 2 <= z_at <= 6
+  claim if x <= 99 and y <= 99 and z <= 99 {
+    every at in 0..8 {
+      byte_of(result, at)
+        == digit_of(x, at - x_at) + digit_of(y, at - y_at) + digit_of(z, at - z_at)
+    }
+  }
 
   pairs = u64(x) <<% (8 * x_at) | u64(y) <<% (8 * y_at) | u64(z) <<% (8 * z_at)
   split_pairs(pairs, u64(0xf) << (8 * x_at) | u64(0xf) << (8 * y_at) | u64(0xf) << (8 * z_at))

@@ -3,6 +3,7 @@
 
 import ./binding { Places }
 import ./calendar { Date, date_of, first_day, is_in_calendar, last_day }
+import ./moments { Parts, day_number, nanos_in_day, nanos_in_second }
 import ./numbers { powers_of_ten }
 import ./packed { Packed }
 
@@ -23,13 +24,47 @@ pub data Stamp {
   nanos: u32,
 }
 
+pub spec fn Stamp.parts(self) -> Parts {
+  Parts {
+    year: @date.year,
+    month: @date.month,
+    day: @date.day,
+    hour: @time.hour,
+    minute: @time.minute,
+    second: @time.second,
+    nanos: @nanos,
+  }
+}
+
+// Whether it's a real moment, and says the same both ways.
+pub spec fn Stamp.is_sound(self) -> Bool {
+  @parts().is_real()
+    and first_day <= @days <= last_day
+    and @days == day_number(@date.year, @date.month, @date.day)
+    and @seconds == 3600 * @time.hour + 60 * @time.minute + @time.second
+}
+
+pub spec fn Stamp.since_1970(self) -> Int {
+  @days * nanos_in_day + @seconds * nanos_in_second + @nanos
+}
+
 // The stamp is only right if it also returns true, which it does for any day in the calendar.
 pub inline fn Stamp.of_days(days: Int) -> (Stamp, Bool) {
+  claim result.1 == (first_day <= days <= last_day)
+  claim if result.1 {
+    result.0.is_sound() and result.0.since_1970() == days * nanos_in_day
+  }
+
   (Stamp.at(days, 0, 0), is_in_calendar(days))
 }
 
 // The same, for a count of microseconds.
 pub inline fn Stamp.of_micros(micros: Int) -> (Stamp, Bool) {
+  claim result.1 == (first_day * micros_in_day <= micros < (last_day + 1) * micros_in_day)
+  claim if result.1 {
+    result.0.is_sound() and result.0.since_1970() == micros * 1000
+  }
+
   elapsed = u64.wrap(micros -% first_day * micros_in_day)
   (days, rest) = split_days(elapsed)
 
@@ -44,6 +79,9 @@ pub inline fn Stamp.of_micros(micros: Int) -> (Stamp, Bool) {
 
 // The stamp is only right if the date and the time are real.
 pub inline fn Stamp.of_parts(date: Date, time: Time, nanos: u32) -> Stamp {
+  claim result.date == date and result.time == time and result.nanos == nanos
+  claim if result.parts().is_real() { result.is_sound() }
+
   seconds = time.hour *% 3600 +% time.minute *% 60 +% time.second
   Stamp { date, days: date.days(), time, seconds, nanos }
 }
@@ -51,6 +89,10 @@ pub inline fn Stamp.of_parts(date: Date, time: Time, nanos: u32) -> Stamp {
 // Divides microseconds into days and a remainder, for up to 2^59 of them. Vectors can't divide 64
 // bits, so it multiplies the top 32 by a reciprocal, which comes out at most one day short.
 inline fn split_days(micros: u64) -> (u64, u64) {
+  claim if micros < 1 << 59 {
+    result.0 * micros_in_day + result.1 == micros and result.1 < micros_in_day
+  }
+
   days = (((micros >> 27) & 0xffff_ffff) * 1_708_031_858) >> 40
   rest = micros -% days * micros_in_day
   if rest < micros_in_day { (days, rest) } else { (days + 1, rest -% micros_in_day) }

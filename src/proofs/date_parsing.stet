@@ -1,0 +1,46 @@
+// Shows that a text's bytes are within their limits just when it has the form of a date.
+
+part of date_parsing
+
+// What's left of a text's byte once the template has been taken out.
+spec fn value_of(at: Int, byte: u8) -> u8 {
+  if at == 10 and byte == 'T' { 0 } else { byte ^ byte_of(template[(at / 8).clamp(0, 3)], at) }
+}
+
+spec fn are_within_limits(values: Bytes32) -> Bool {
+  every at in 0..32 { byte_of(values[at / 8], at) <= byte_of(limits[at / 8], at) }
+}
+
+proof fn reads_byte(at: Int, byte: u8) {
+  require 0 <= at < nanos_size
+  claim belongs_at(at, byte) == (value_of(at, byte) <= byte_of(limits[at / 8], at)) by { cases at }
+  claim if belongs_at(at, byte) and at is not 4 | 7 | 10 | 13 | 16 | 19 {
+    value_of(at, byte) == byte - '0'
+  } by {
+    cases at
+  }
+}
+
+proof fn reads_form(text: [u8], values: Bytes32) {
+  require text.size <= nanos_size
+  require every at in 0..32 {
+    byte_of(values[at / 8], at) == if at < text.size { value_of(at, text[at]) } else { 0 }
+  }
+
+  claim are_within_limits(values) == every at, byte in text { belongs_at(at, byte) }
+  claim if are_within_limits(values) {
+    every at in 0..32 {
+      byte_of(values[at / 8], at) <= 9
+        and (at is 4 | 7 | 10 | 13 | 16 | 19 or byte_of(values[at / 8], at) == digit_at(text, at))
+    }
+  }
+
+  prove every at, byte in text {
+    belongs_at(at, byte) == (byte_of(values[at / 8], at) <= byte_of(limits[at / 8], at))
+      and (not belongs_at(at, byte)
+        or at is 4 | 7 | 10 | 13 | 16 | 19
+        or byte_of(values[at / 8], at) == byte - '0')
+  } by {
+    reads_byte(at, byte)
+  }
+}
