@@ -2,11 +2,13 @@
 
 import ./batch { Kind, Scale }
 import ./binding { Storage }
+import ./dated { form_for, source_for }
 import ./dates { Form, Source }
 import ./floats { Precision }
 import ./numbers { Limits }
 import ./rules {
-  can_bind, copies, highest, holds_text, holds_units, lowest, places_in, places_of, room_in,
+  can_bind, copies, highest, holds_text, holds_units, is_dated, lowest, places_in, places_of,
+  room_in,
 }
 
 // A power of ten.
@@ -55,26 +57,8 @@ pub spec fn Conversion.suits(self, kind: Kind, storage: Storage) -> Bool {
       and room == room_in(storage)
       and is_text == (kind is :text)
       and ends_at_zero == (storage is :c_text(_))
-    :date(source, form) => is_source_of(source, kind) and is_form_of(form, kind, storage)
-  }
-}
-
-spec fn is_source_of(source: Source, kind: Kind) -> Bool {
-  match source {
-    :days => kind is :date
-    :micros => kind is :timestamp
-    :text => kind is :text
-  }
-}
-
-spec fn is_form_of(form: Form, kind: Kind, storage: Storage) -> Bool {
-  match form {
-    :date => storage is :date
-    :timestamp => storage is :timestamp
-    :unix_days => storage is :unix_days
-    :unix_time(places) => storage == :unix_time(places)
-    :date_text(room) => kind is :date and holds_text(storage) and room == room_in(storage)
-    :timestamp_text(room) => kind is :timestamp and holds_text(storage) and room == room_in(storage)
+    :date(source, form) =>
+      is_dated(kind, storage) and source == source_for(kind) and form == form_for(kind, storage)
   }
 }
 

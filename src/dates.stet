@@ -1,9 +1,11 @@
 // Converts dates and timestamps, and fails where one doesn't fit.
 
 import ./arena { Arena }
+import ./batch { Datum }
 import ./binding { Places }
 import ./date_formatting { spell_date, spell_timestamp }
 import ./date_parsing { nanos_size, read_stamp }
+import ./dated { Instant, instant_in, instant_of, is_delivered, is_refused, trouble_with, unit_of }
 import ./numbers { powers_of_ten }
 import ./packed { Packed, pack }
 import ./report { Trouble }
@@ -21,8 +23,28 @@ pub type Form =
   | date_text(room: Size)
   | timestamp_text(room: Size)
 
+// Whether these are the bytes that a value has to be given.
+pub spec fn Form.is_met(self, found: Instant?, value: Packed) -> Bool {
+  opaque
+
+  value.is_padded() and is_delivered(found, self, value.bytes())
+}
+
+// Only a date column is written as a date's text, and only a timestamp column as a timestamp's.
+pub spec fn Form.takes(self, source: Source) -> Bool {
+  (self is not :date_text(_) or source is :days)
+    and (self is not :timestamp_text(_) or source is :micros)
+}
+
 // Converts a column's cell.
 pub fn convert_date(cell: u64, arena: Arena, source: Source, form: Form) -> Packed fails Trouble {
+  spec found =
+    instant_of(source, if source is :text { :string(arena.value(cell)) } else { :number(cell) })
+
+  proved require form.takes(source) and (source is not :text or arena.has(cell))
+  claim if succeeds { form.is_met(found, result) }
+  claim if fails Trouble(trouble) { is_refused(found, form, trouble) }
+
   (stamp, is_in_calendar) = match source {
     :days => Stamp.of_days(Int.wrap(cell))
     :micros => Stamp.of_micros(Int.wrap(cell))
@@ -34,6 +56,10 @@ pub fn convert_date(cell: u64, arena: Arena, source: Source, form: Form) -> Pack
 }
 
 fn convert_text(text: [u8], form: Form) -> Packed fails Trouble {
+  proved require form.takes(:text)
+  claim if succeeds { form.is_met(instant_in(text), result) }
+  claim if fails Trouble(trouble) { is_refused(instant_in(text), form, trouble) }
+
   head = pack(text.first_items(nanos_size))
   extra_places = text[head.size..]
   (stamp, is_date) = read_stamp(head.words, head.size)
@@ -43,6 +69,14 @@ fn convert_text(text: [u8], form: Form) -> Packed fails Trouble {
 
 // `is_finer` says that the moment is part of a nanosecond after the stamp.
 fn pack_stamp(stamp: Stamp, is_finer: Bool, form: Form) -> Packed fails Trouble {
+  spec instant = Instant { nanos: stamp.since_1970(), has_more: is_finer }
+
+  proved require stamp.is_sound()
+  proved require if form is :date_text(_) { stamp.is_midnight() and not is_finer }
+  proved require if form is :timestamp_text(_) { stamp.nanos % 1000 == 0 and not is_finer }
+  claim if succeeds { form.is_met(instant, result) }
+  claim if fails Trouble(trouble) { is_refused(instant, form, trouble) }
+
   match form {
     :unix_time(places) => pack_count(unix_time(stamp, is_finer, places))
     _ if is_finer => fail :inexact_time
@@ -62,6 +96,20 @@ fn whole(text: Packed, room: Size) -> Packed fails Trouble {
 }
 
 fn unix_time(stamp: Stamp, is_finer: Bool, places: Places) -> Int fails Trouble {
+  spec instant = Instant { nanos: stamp.since_1970(), has_more: is_finer }
+
+  proved require stamp.is_sound()
+  claim if succeeds {
+    trouble_with(instant, :unix_time(places)) is none
+      and result * unit_of(:unix_time(places)) == instant.nanos
+  } by {
+    cases places
+  }
+
+  claim if fails Trouble(trouble) { is_refused(instant, :unix_time(places), trouble) } by {
+    cases places
+  }
+
   unit = Int(powers_of_ten[9 - places])
   count = i128(stamp.unix_seconds()) * Int(powers_of_ten[places]) + Int(stamp.nanos) / unit
   is_exact = Int(stamp.nanos) % unit == 0 and not is_finer

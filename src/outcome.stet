@@ -3,10 +3,12 @@
 
 import ./batch { Datum, Kind }
 import ./binding { Binding }
+import ./dated { Instant, form_for, instant_of, is_delivered, is_refused, size_in, source_for }
+import ./dates { Form }
 import ./report { Trouble }
 import ./rules {
-  copies, fits_float32, unsigned, highest, holds_text, holds_units, is_best_cut, keeps_zero_byte,
-  lowest, max_length_of, number_in, places_in, places_of, room_in, signed,
+  copies, fits_float32, unsigned, highest, holds_text, holds_units, is_best_cut, is_dated,
+  keeps_zero_byte, lowest, max_length_of, number_in, places_in, places_of, room_in, signed,
 }
 
 pub spec data Outcome { binding: Binding, field: [u8], indicator: [u8], trouble: Trouble? }
@@ -15,6 +17,8 @@ pub spec fn Outcome.is_for(self, kind: Kind, datum: Datum) -> Bool {
   storage = @binding.storage
   @field.size == storage.width() and match datum {
     :null => @is_null()
+    _ if is_dated(kind, storage) =>
+      @is_date(instant_of(source_for(kind), datum), form_for(kind, storage))
     :string(value) if copies(kind, storage) =>
       @is_copy_of(value, is_text: kind is :text) and @is_honest_in_c(value)
     :number(bits) if kind is :int | :decimal(_) and holds_units(storage) =>
@@ -80,6 +84,16 @@ spec fn Outcome.is_exactly(self, units: Int, places: Int) -> Bool {
 spec fn Outcome.is_narrowed(self, number: F64) -> Bool {
   if not fits_float32(number) { return @trouble == :out_of_range and @is_blank(-2) }
   @trouble is none and unsigned(@field) == F32(number).bits() and @indicates(4)
+}
+
+// The field has the very moment that the column has, or else the error that says why it can't.
+spec fn Outcome.is_date(self, found: Instant?, form: Form) -> Bool {
+  if @trouble is some(trouble) { return is_refused(found, form, trouble) and @is_blank(-2) }
+  size = size_in(form, found?.nanos else 0)
+  size <= @field.size
+    and is_delivered(found, form, @field[..size])
+    and @has_bytes(@field[..size])
+    and @indicates(size)
 }
 
 // This doesn't say which number a float or a numeral gives, but an error is always marked as one.

@@ -6,7 +6,7 @@ import ./binding { Binding, Storage }
 
 pub spec fn holds_text(storage: Storage) -> Bool { storage is :text(_) | :c_text(_) }
 
-pub spec fn holds_dates(storage: Storage) -> Bool {
+spec fn holds_dates(storage: Storage) -> Bool {
   storage is :date | :timestamp | :unix_days | :unix_time(_)
 }
 
@@ -21,12 +21,21 @@ pub spec fn copies(kind: Kind, storage: Storage) -> Bool {
   if storage is :bytes(_) { kind is :text | :bytes } else { kind is :text and holds_text(storage) }
 }
 
+// Whether a column's values go into the field as dates or timestamps.
+pub spec fn is_dated(kind: Kind, storage: Storage) -> Bool {
+  if holds_text(storage) {
+    kind is :date | :timestamp
+  } else {
+    holds_dates(storage) and kind is :date | :timestamp | :text
+  }
+}
+
 pub spec fn can_bind(kind: Kind, storage: Storage) -> Bool {
   match kind {
     :int | :decimal(_) | :float => storage is not :bytes(_) and not holds_dates(storage)
     :text => true
     :bytes => storage is :bytes(_)
-    :date | :timestamp => holds_dates(storage) or holds_text(storage)
+    :date | :timestamp => is_dated(kind, storage)
   }
 }
 

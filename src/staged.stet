@@ -2,18 +2,29 @@
 // this runs.
 
 import ./batch { Datum }
+import ./dated { instant_of, is_refused }
+import ./dates { Form }
 import ./numbers { Limits }
+import ./packed { Bytes32, Packed }
 import ./plan { Step }
 import ./report { Trouble }
 import ./rules { fits_float32, is_best_cut, keeps_zero_byte }
 
 // What's waiting to be stored for one value. `word` has a number's bits, or the size that's kept of
-// a text. A blank field will be all zeros.
-pub spec data Staged { length: Int, word: u64, is_blank: Bool }
+// a text, and `words` has a date's bytes. A blank field will be all zeros.
+pub spec data Staged { length: Int, word: u64, is_blank: Bool, words: Bytes32 = [0; 4] }
 
 pub spec fn is_converted(step: Step, datum: Datum, staged: Staged, trouble: Trouble?) -> Bool {
   match (datum, step.conversion) {
     (:null, _) => staged.is_blank and staged.length == -1 and trouble == null_trouble(step)
+    (_, :date(source, form)) => if trouble is some(found) {
+      is_refused(instant_of(source, datum), form, found) and staged.is_error()
+    } else {
+      0 <= staged.length <= 32 and form.is_met(instant_of(source, datum), Packed {
+        size: staged.length,
+        words: staged.words,
+      })
+    }
     (:string(value), :string(room, is_text, ends_at_zero)) =>
       is_cut(value, room, is_text, ends_at_zero, step.max_length, staged, trouble)
     (:number(cell), :integer(limits)) => is_scaled(step, Int.wrap(cell), 1, limits, staged, trouble)

@@ -7,11 +7,11 @@
 
 part proofs/staging, staging_dates, staging_exact, staging_quick
 
-import ./arena { Arena, long_size, short_size_of, start_of }
+import ./arena { Arena, long_size, short_size_of }
 import ./batch { Chunk, Lane, page_size }
 import ./binding { error_marker, null_marker }
-import ./date_formatting { spell_date, spell_timestamp }
-import ./date_parsing { date_size, read_stamp }
+import ./date_parsing { date_size }
+import ./dated { Instant, instant_of }
 import ./dates { Form, Source, convert_date }
 import ./floats
 import ./lanes { Lanes, Words, has_lane, map_lanes, max_of_lanes, pop_lane }
@@ -20,12 +20,16 @@ import ./numerals { parse_float, parse_units, write_decimal, write_float }
 import ./packed { Packed, numeral_words, pack }
 import ./plan { Step }
 import ./quick { float_to_units, narrow, narrow_estimate, scale_down, scale_up, widen }
+import ./quick_dates {
+  Unit, gather, read_gathered, to_date, to_date_text, to_timestamp, to_timestamp_text, to_unix_days,
+  to_unix_time,
+}
 import ./quick_formatting { spell_decimal }
 import ./quick_parsing { Reading, Readings }
 import ./report { Problem, Trouble }
 import ./span { Span }
 import ./staged { Staged, is_converted, null_trouble }
-import ./stamp { Stamp, Unit, pack_count }
+import ./stamp { Stamp }
 import ./strings { fitting_size }
 import ./zero_bytes { has_zero_byte }
 
@@ -70,6 +74,7 @@ pub spec fn Stage.at(self, job: Job, lane: Lane) -> Staged {
   Staged {
     length: Int.wrap(@rows[0][lane]),
     word: @rows[1][lane],
+    words: [@rows[1][lane], @rows[2][lane], @rows[3][lane], @rows[4][lane]],
     is_blank: @rows[1][lane] == 0
       and (has_one_word or (@rows[2][lane] == 0 and @rows[3][lane] == 0 and @rows[4][lane] == 0)),
   }

@@ -4,17 +4,21 @@ part of staging
 
 // It isn't inline, so that its many loops stay out of the way of the other conversions'.
 simd fn Stage.quick_dates(edit self, job: Job, source: Source, form: Form) -> u64 {
+  proved require job.step.conversion == :date(source, form) and job.is_sound()
+  claim @is_right_but_for(job, result)
+
   cells = job.chunk.cells
   match (source, form) {
-    (:days, :date_text(room)) => @quick_packed(job, lane => {
-      (stamp, is_real) = Stamp.of_days(Int.wrap(cells[lane]))
-      (spell_date(stamp.date), is_real & (date_size <= room))
-    })
-    (:micros, :timestamp_text(room)) => @quick_packed(job, lane => {
-      (stamp, is_real) = Stamp.of_micros(Int.wrap(cells[lane]))
-      text = spell_timestamp(stamp)
-      (text, is_real & (text.size <= room))
-    })
+    (:days, :date_text(room)) => @quick_packed(
+      job,
+      lane => Stamp.of_days(Int.wrap(cells[lane])),
+      stamp => to_date_text(stamp, room),
+    )
+    (:micros, :timestamp_text(room)) => @quick_packed(
+      job,
+      lane => Stamp.of_micros(Int.wrap(cells[lane])),
+      stamp => to_timestamp_text(stamp, room),
+    )
     (:days, _) => @quick_stamps(job, form, lane => Stamp.of_days(Int.wrap(cells[lane])))
     (:micros, _) => @quick_stamps(job, form, lane => Stamp.of_micros(Int.wrap(cells[lane])))
     // A column of plain dates has no times to read.
@@ -25,24 +29,12 @@ simd fn Stage.quick_dates(edit self, job: Job, source: Source, form: Form) -> u6
   }
 }
 
-// Reads the first n words of each text, which may run on into the arena's margin.
 inline fn Stage.quick_read<n>(edit self, job: Job, form: Form) -> u64 {
-  handles = job.chunk.cells
-  var words = [[u64(0); page_size]; n]
-  for lane in job.block.lanes.first..job.block.lanes.end {
-    start = job.arena.bytes[start_of(handles[lane])..][..8 * n]
-    for index in 0..n { words[index][lane] = start.load_le64(8 * index) }
-  }
+  proved require job.step.conversion == :date(:text, form) and job.is_sound()
+  claim @is_right_but_for(job, result)
 
-  @quick_stamps(job, form, lane => {
-    size = short_size_of(handles[lane])
-    if n == 2 {
-      (stamp, is_real) = read_stamp([words[0][lane], words[1][lane], 0, 0], date_size)
-      return (stamp, is_real & (size == date_size))
-    }
-
-    read_stamp([words[0][lane], words[1][lane], words[n - 2][lane], words[n - 1][lane]], size)
-  })
+  words = gather<n>(job.block.lanes, job.chunk.cells, job.arena)
+  @quick_stamps(job, form, lane => read_gathered<n>(words, lane, job.chunk.cells[lane]))
 }
 
 // Puts each lane's stamp in one of the storages for dates.
@@ -52,35 +44,43 @@ inline fn Stage.quick_stamps(
   form: Form,
   stamp_at: fn(Lane) -> (Stamp, Bool),
 ) -> u64 {
+  proved require job.step.conversion is :date(_, own) and own == form
+  proved require every lane in job.block.lanes.first..job.block.lanes.end {
+    if stamp_at(lane).1 { job.has_stamp(lane, stamp_at(lane).0) }
+  }
+
+  claim @is_right_but_for(job, result)
+
   match form {
-    :date => @quick_packed(job, lane => {
-      (stamp, is_real) = stamp_at(lane)
-      (stamp.pack_date(), is_real & stamp.is_midnight())
-    })
-    :unix_days => @quick_packed(job, lane => {
-      (stamp, is_real) = stamp_at(lane)
-      (stamp.pack_days(), is_real & stamp.is_midnight())
-    })
-    :timestamp => @quick_packed(job, lane => {
-      (stamp, is_real) = stamp_at(lane)
-      (stamp.pack_timestamp(), is_real)
-    })
+    :date => @quick_packed(job, stamp_at, to_date)
+    :unix_days => @quick_packed(job, stamp_at, to_unix_days)
+    :timestamp => @quick_packed(job, stamp_at, to_timestamp)
     :unix_time(places) => {
       unit = Unit.new(places)
-      @quick_packed(job, lane => {
-        (stamp, is_real) = stamp_at(lane)
-        (count, is_sure) = unit.count(stamp)
-        (pack_count(count), is_real & is_sure)
-      })
+      @quick_packed(job, stamp_at, stamp => to_unix_time(stamp, unit))
     }
     :date_text(_) | :timestamp_text(_) => @doubt_all(job)
   }
 }
 
-inline fn Stage.quick_packed(edit self, job: Job, convert: fn(Lane) -> (Packed, Bool)) -> u64 {
+inline fn Stage.quick_packed(
+  edit self,
+  job: Job,
+  stamp_at: fn(Lane) -> (Stamp, Bool),
+  convert: fn(Stamp) -> (Packed, Bool),
+) -> u64 {
+  proved require job.step.conversion is :date(_, _)
+  proved require every lane in job.block.lanes.first..job.block.lanes.end {
+    (stamp, is_real) = stamp_at(lane)
+    if is_real and convert(stamp).1 { job.allows_date(lane, convert(stamp).0) }
+  }
+
+  claim @is_right_but_for(job, result)
+
   @quick<5>(job, lane => {
-    (Packed { size, words }, is_sure) = convert(lane)
-    ([u64(size), words[0], words[1], words[2], words[3]], is_sure)
+    (stamp, is_real) = stamp_at(lane)
+    (Packed { size, words }, is_sure) = convert(stamp)
+    ([u64(size), words[0], words[1], words[2], words[3]], is_real & is_sure)
   })
 }
 
@@ -97,12 +97,18 @@ fn Stage.exact_dates(
   claim @has_done(job, doubts, old problems, problems) and @keeps_others(old self, doubts)
 
   var rest = doubts
+  spec start = @progress(problems, rest)
   while rest != 0 {
+    invariant @progress(problems, rest).follows(start, job)
+
+    spec before = @progress(problems, rest)
     lane = pop_lane(edit rest)
     {
       @accept(lane, convert_date(job.chunk.cells[lane], job.arena, source, form))
     } catch trouble {
       @reject(job, lane, trouble, edit problems)
     }
+
+    proof one_more_lane(job, start, before, @progress(problems, rest), lane)
   }
 }

@@ -1,11 +1,11 @@
 // A moment on its way from a column to a field. Nothing here has a branch, so it can run in
 // vectors.
 
-import ./binding { Places }
 import ./calendar { Date, date_of, first_day, is_in_calendar, last_day }
+import ./dated { parts_in_field }
 import ./moments { Parts, day_number, nanos_in_day, nanos_in_second }
-import ./numbers { powers_of_ten }
 import ./packed { Packed }
+import ./rules { signed }
 
 const seconds_in_day = 86_400
 const micros_in_day = 86_400_000_000
@@ -109,42 +109,34 @@ pub inline fn Stamp.is_midnight(self) -> Bool { (@seconds | @nanos) == 0 }
 pub inline fn Stamp.unix_seconds(self) -> Int { Int(@days) * seconds_in_day + @seconds }
 
 pub inline fn Stamp.pack_date(self) -> Packed {
+  claim if @is_sound() {
+    result.is_padded()
+      and parts_in_field(result.bytes())
+        == Parts { year: @date.year, month: @date.month, day: @date.day }
+  }
+
   word = u64(@date.year) | u64(@date.month) << 16 | u64(@date.day) << 32
   Packed { size: 6, words: [word, 0, 0, 0] }
 }
 
 pub inline fn Stamp.pack_timestamp(self) -> Packed {
+  claim if @is_sound() {
+    result.is_padded() and parts_in_field(result.bytes()) == @parts()
+  }
+
   head = @pack_date().words[0] | u64(@time.hour) <<% 48
   tail = u64(@time.minute) | u64(@time.second) << 16 | u64(@nanos) << 32
   Packed { size: 16, words: [head, tail, 0, 0] }
 }
 
 pub inline fn Stamp.pack_days(self) -> Packed {
+  claim result.is_padded() and signed(result.bytes()) == @days
+
   Packed { size: 4, words: [u32.wrap(@days), 0, 0, 0] }
 }
 
 pub inline fn pack_count(count: Int) -> Packed {
+  claim result.is_padded() and signed(result.bytes()) == count
+
   Packed { size: 8, words: [u64.wrap(count), 0, 0, 0] }
-}
-
-// What a `:unix_time` field counts. Up to `most_seconds` from 1970, a count is sure to fit.
-pub type Unit { nanos: u32, per_second: Int, reciprocal: u32, most_seconds: Int }
-
-pub inline fn Unit.new(places: Places) -> Unit {
-  (nanos, per_second) = (u32(powers_of_ten[9 - places]), Int(powers_of_ten[places]))
-  Unit {
-    nanos,
-    per_second,
-    reciprocal: (1 << 30) / nanos + 1,
-    most_seconds: Int.max_value() / per_second - 1,
-  }
-}
-
-// Returns a stamp's count of units, and whether it's sure that the count is exact and fits. The
-// quotient is only a guess, until it has been multiplied back.
-pub inline fn Unit.count(self, stamp: Stamp) -> (Int, Bool) {
-  seconds = stamp.unix_seconds()
-  units = u32.wrap((u64(stamp.nanos) * u64(@reciprocal)) >> 30)
-  is_exact = u64(units) * u64(@nanos) == stamp.nanos
-  (seconds *% @per_second +% Int(units), is_exact & (seconds.abs() <= @most_seconds))
 }

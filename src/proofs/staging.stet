@@ -17,6 +17,18 @@ spec fn Job.has_values(self, mask: u64) -> Bool {
   }
 }
 
+// Whether only values are left in doubt, and every other lane is right.
+spec fn Stage.is_right_but_for(self, job: Job, doubts: u64) -> Bool {
+  job.has_values(doubts) and every lane in job.block.lanes.first..job.block.lanes.end {
+    has_bit(doubts, lane)
+      or @is_right(
+        job,
+        lane,
+        if has_bit(job.chunk.nulls, lane) { null_trouble(job.step) } else { none },
+      )
+  }
+}
+
 // Whether a lane may be given this number.
 spec fn Job.allows_bits(self, lane: Int, bits: u64) -> Bool {
   width = @step.placement.field.span.width
@@ -28,6 +40,20 @@ spec fn Job.allows_bits(self, lane: Int, bits: u64) -> Bool {
 spec fn Job.allows_error(self, lane: Int, trouble: Trouble) -> Bool {
   staged = Staged { length: error_marker, word: 0, is_blank: true }
   is_converted(@step, @chunk.datum(lane, @arena), staged, trouble)
+}
+
+// Whether a lane has just this moment, unless it's null.
+spec fn Job.has_stamp(self, lane: Int, stamp: Stamp) -> Bool {
+  :date(source, _) = @step.conversion else return false
+  has_bit(@chunk.nulls, lane)
+    or (stamp.is_sound()
+      and instant_of(source, @chunk.datum(lane, @arena)) == Instant { nanos: stamp.since_1970() })
+}
+
+// Whether a lane may be given these bytes, unless it's null.
+spec fn Job.allows_date(self, lane: Int, value: Packed) -> Bool {
+  :date(source, form) = @step.conversion else return false
+  has_bit(@chunk.nulls, lane) or form.is_met(instant_of(source, @chunk.datum(lane, @arena)), value)
 }
 
 // How things stand between two lanes. `rest` has those that are still in doubt.
