@@ -44,6 +44,7 @@ pub inline fn read_stamp(words: Bytes32, size: Size) -> (Stamp, Bool) {
     | strays_in(d, limits[3])
   proof if date_size <= size <= nanos_size { reads_form(text, [a, b, c, d]) }
   prove (strays == 0) == are_within_limits([a, b, c, d])
+
   date = Date {
     year: 100 * pair_at(a, 0) + pair_at(a, 2),
     month: pair_at(a, 5),

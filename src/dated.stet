@@ -141,14 +141,8 @@ pub spec fn form_for(kind: Kind, storage: Storage) -> Form {
 pub proof fn reads_back(instant: Instant, form: Form, text: [u8]) {
   require form is :date_text(_) | :timestamp_text(_), is_delivered(instant, form, text)
   claim instant_of(:text, :string(text)) == instant
-
-  has_no_whitespace(text)
 }
 
 pub proof fn has_no_whitespace(text: [u8]) {
   claim if is_date_text(text) { text.trim() == text }
-
-  prove if is_date_text(text) {
-    not text[0].is_space() and not text[text.size - 1].is_space()
-  }
 }

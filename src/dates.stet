@@ -1,7 +1,6 @@
 // Converts dates and timestamps, and fails where one doesn't fit.
 
 import ./arena { Arena }
-import ./batch { Datum }
 import ./binding { Places }
 import ./date_formatting { spell_date, spell_timestamp }
 import ./date_parsing { nanos_size, read_stamp }
@@ -102,13 +101,9 @@ fn unix_time(stamp: Stamp, is_finer: Bool, places: Places) -> Int fails Trouble 
   claim if succeeds {
     trouble_with(instant, :unix_time(places)) is none
       and result * unit_of(:unix_time(places)) == instant.nanos
-  } by {
-    cases places
   }
 
-  claim if fails Trouble(trouble) { is_refused(instant, :unix_time(places), trouble) } by {
-    cases places
-  }
+  claim if fails Trouble(trouble) { is_refused(instant, :unix_time(places), trouble) }
 
   unit = Int(powers_of_ten[9 - places])
   count = i128(stamp.unix_seconds()) * Int(powers_of_ten[places]) + Int(stamp.nanos) / unit

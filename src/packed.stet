@@ -29,8 +29,6 @@ pub proof fn has_bytes(words: Bytes32, bytes: [u8], start: Int, size: Int) {
   }
 
   claim start + size <= bytes.size and bytes[start..start + size] == bytes_in(words, size)
-
-  prove every at in 0..size { bytes.get(start + at) == byte_of(words[at / 8], at) } by { cases at }
 }
 
 pub spec fn Packed.bytes(self) -> [u8] { bytes_in(@words, @size) }

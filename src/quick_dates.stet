@@ -94,8 +94,6 @@ pub inline fn gather<n>(lanes: Lanes, handles: Words, arena: Arena) -> [Words; n
 
   var words = [[u64(0); page_size]; n]
   for lane in lanes.first..lanes.end {
-    invariant every done in lanes.first..lane { starts_with<n>(words, done, handles[done], arena) }
-
     start = arena.bytes[start_of(handles[lane])..][..8 * n]
     for index in 0..n { words[index][lane] = start.load_le64(8 * index) }
   }
@@ -124,7 +122,6 @@ pub inline fn read_gathered<n>(words: [Words; n], lane: Lane, handle: Handle) ->
   (stamp, is_date) = read_stamp(own, size)
   spec text = bytes_in(own, size)
   proof has_no_whitespace(text)
-  prove if is_date { instant_in(text) == Instant { nanos: stamp.since_1970() } }
   prove every arena: Arena {
     if is_date
         and size == short_size_of(handle)

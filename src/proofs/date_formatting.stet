@@ -50,7 +50,5 @@ proof fn spells_byte(at: Int, digit: u8) {
   spec byte = digit | byte_of(template[at / 8], at)
   claim if digit <= if is_mark(at) { 0 } else { 9 } {
     belongs_at(at, byte) and byte != 'T' and (is_mark(at) or byte == '0' + digit)
-  } by {
-    cases at
   }
 }

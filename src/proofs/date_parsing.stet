@@ -11,16 +11,6 @@ spec fn are_within_limits(values: Bytes32) -> Bool {
   every at in 0..32 { byte_of(values[at / 8], at) <= byte_of(limits[at / 8], at) }
 }
 
-proof fn reads_byte(at: Int, byte: u8) {
-  require 0 <= at < nanos_size
-  claim belongs_at(at, byte) == (value_of(at, byte) <= byte_of(limits[at / 8], at)) by { cases at }
-  claim if belongs_at(at, byte) and at is not 4 | 7 | 10 | 13 | 16 | 19 {
-    value_of(at, byte) == byte - '0'
-  } by {
-    cases at
-  }
-}
-
 proof fn reads_form(text: [u8], values: Bytes32) {
   require text.size <= nanos_size
   require every at in 0..32 {
@@ -40,7 +30,5 @@ proof fn reads_form(text: [u8], values: Bytes32) {
       and (not belongs_at(at, byte)
         or at is 4 | 7 | 10 | 13 | 16 | 19
         or byte_of(values[at / 8], at) == byte - '0')
-  } by {
-    reads_byte(at, byte)
   }
 }
