@@ -5,13 +5,16 @@ import rowbind { Binding, Indicator, IndicatorStorage, Kind, Plan, Storage, Valu
 import ./helpers { expect_same_as_plain }
 import ./plain { Address, addresses, width_of }
 
-const kinds: List<Kind> = [:int, :decimal(2), :text, :bytes]
+const undated: List<Kind> = [:int, :decimal(2), :text, :bytes]
+const dated: List<Kind> = [:date, :text, :timestamp, :int]
 const integers: List<Storage> = [:int8, :int16, :int32, :int64, :uint8, :uint16, :uint32, :uint64]
 const prose: Text = "Zoë Ng 王小明 😀 O'Neil, é\0ü ".repeat(6)
 
 fn random_storage(edit rng: Rng, kind: Kind) -> Storage {
   width = 1 + rng.below(if rng.below(3) == 0 { 140 } else { 20 })
   match (kind, rng.below(5)) {
+    (:date | :timestamp, 0 | 3) => :unix_time(rng.below(10))
+    (:date | :timestamp, 4) => [Storage.date, :timestamp, :unix_days][rng.below(3)]
     (:bytes, _) | (:text, 0) => :bytes(width)
     (_, 1) => :c_text(width)
     (:text, _) | (_, 2) => :text(width)
@@ -20,7 +23,7 @@ fn random_storage(edit rng: Rng, kind: Kind) -> Storage {
   }
 }
 
-fn random_row(edit rng: Rng) -> List<Value> {
+fn random_row(edit rng: Rng, kinds: [Kind]) -> List<Value> {
   kinds.map(kind => {
     number = (rng.below(Int.max_value()) >> rng.below(63)) * (rng.below(3) - 1)
     size = rng.below(if rng.below(3) == 0 { 150 } else { 20 })
@@ -28,6 +31,8 @@ fn random_row(edit rng: Rng) -> List<Value> {
       _ if rng.below(8) == 0 => Value.null
       :int => :int(number)
       :decimal(_) => :decimal(if rng.below(2) == 0 { number } else { number / 100 * 100 })
+      :date => :date(number % 3_000_000)
+      :timestamp => :timestamp(number)
       :text => :text(prose.last_bytes(size))
       else => :bytes(prose.bytes[..size])
     }
@@ -35,7 +40,7 @@ fn random_row(edit rng: Rng) -> List<Value> {
 }
 
 // Buffer 0 is an array of records, and buffer 1 has an array for each field. Both have gaps.
-fn random_layout(edit rng: Rng, capacity: Size) -> List<Binding> {
+fn random_layout(edit rng: Rng, kinds: [Kind], capacity: Size) -> List<Binding> {
   var bindings = List<Binding>(), ends = [0, 0]
   for _ in 0..1 + rng.below(4) {
     column = rng.below(kinds.size)
@@ -72,10 +77,10 @@ fn allot(edit rng: Rng, edit ends: [Int], width: Int, capacity: Size) -> (Size, 
   (buffer, offset, stride)
 }
 
-fn compare(seed: u32, capacity: Size, row_count: Size) {
+fn compare(seed: u32, capacity: Size, row_count: Size, kinds: [Kind] = undated) {
   var rng = random.new(seed)
-  rows = List.filled_by(row_count, _ => random_row(edit rng))
-  bindings = random_layout(edit rng, capacity)
+  rows = List.filled_by(row_count, _ => random_row(edit rng, kinds))
+  bindings = random_layout(edit rng, kinds, capacity)
   expect_same_as_plain(kinds, rows, bindings, capacity, [40 * rng.below(2), 40 * rng.below(2)])
 }
 
@@ -87,6 +92,11 @@ test "every byte, status and problem matches the plain version" {
 test "so do arrays that take several blocks" {
   capacity = each(127, 128, 129, 300)
   compare(u32(capacity + 1000 * each(0..4)), capacity, 310)
+}
+
+test "so do rows with dates and timestamps among their columns" {
+  seed = each(0..150)
+  compare(u32(seed), 1 + seed % 70, seed, dated)
 }
 
 fn shares_a_byte(bindings: [Binding], capacity: Size) -> Bool {
