@@ -60,10 +60,13 @@ inline fn with_template(digits: Bytes32, size: Size) -> Packed {
   require size <= 32
   claim result.size == size and is_spelled(digits, result)
 
-  var words = digits
-  for index in 0..4 {
-    words[index] = first_bytes(digits[index] | template[index], size - 8 * index)
-  }
+  // A loop here would keep the caller's out of the vectors.
+  words = [
+    first_bytes(digits[0] | template[0], size),
+    first_bytes(digits[1] | template[1], size - 8),
+    first_bytes(digits[2] | template[2], size - 16),
+    first_bytes(digits[3] | template[3], size - 24),
+  ]
 
   Packed { size, words }
 }

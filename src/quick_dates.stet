@@ -116,8 +116,9 @@ pub inline fn read_gathered<n>(words: [Words; n], lane: Lane, handle: Handle) ->
     }
   }
 
-  var own = [u64(0); 4]
-  for index in 0..n { own[index] = words[index][lane] }
+  // A loop here would keep the caller's out of the vectors.
+  (third, fourth) = if n == 2 { (u64(0), u64(0)) } else { (words[n - 2][lane], words[n - 1][lane]) }
+  own = [words[0][lane], words[1][lane], third, fourth]
   size = if n == 2 { date_size } else { short_size_of(handle) }
   (stamp, is_date) = read_stamp(own, size)
   spec text = bytes_in(own, size)
