@@ -55,9 +55,13 @@ One plan serves any number of batches, and `batch.clear()` readies a batch for m
 | `:int8` to `:int64`, `:uint8` to `:uint64` | A little-endian integer | int, decimal, float, text |
 | `:decimal(scale)` | An int64 that counts units of 10^-scale | int, decimal, float, text |
 | `:float32`, `:float64` | A little-endian IEEE float | int, decimal, float, text |
-| `:text(n)` | UTF-8 in n bytes, cut between characters and padded with zeros | int, decimal, float, text |
-| `:c_text(n)` | The same, but the text can have no zero byte, and the last of the n bytes is always zero | int, decimal, float, text |
+| `:text(n)` | UTF-8 in n bytes, cut between characters and padded with zeros | int, decimal, float, text, date, timestamp |
+| `:c_text(n)` | The same, but the text can have no zero byte, and the last of the n bytes is always zero | int, decimal, float, text, date, timestamp |
 | `:bytes(n)` | n bytes, padded with zeros. Text is still cut between characters | text, bytes |
+| `:date` | 6 bytes: year, month and day, in 16 bits each | date, timestamp, text |
+| `:timestamp` | 16 bytes: year, month, day, hour, minute and second in 16 bits each, and nanoseconds in 32 | date, timestamp, text |
+| `:unix_days` | An int32 that counts days since 1970-01-01 | date, timestamp, text |
+| `:unix_time(places)` | An int64 that counts 10^-places seconds since that day's midnight, with 0 to 9 places | date, timestamp, text |
 
 | The value | Its field | Its indicator | Its row's status |
 |-|-|-|-|
@@ -65,11 +69,24 @@ One plan serves any number of batches, and `batch.clear()` readies a batch for m
 | is null | zeros | `null_marker`, -1 | `:ok`, or `:failed` if there's no indicator |
 | is text or bytes, and too long | as much as fits | its full length | `:shortened` |
 | is text for `:c_text`, with a zero byte in the part that would be kept | zeros | `error_marker`, -2 | `:failed` |
-| is a number that doesn't fit, isn't a number, or is longer than its indicator can say | zeros | `error_marker`, -2 | `:failed` |
+| is a number or a date that doesn't fit, isn't one, or is longer than its indicator can say | zeros | `error_marker`, -2 | `:failed` |
 
 A row has the worst status of its fields, and `report.problems` names each field that had trouble, with the full length of any text that didn't fit. A zero byte would end a C text early, so even one at the text's end is a `:zero_byte` problem, unless the length is too large for its indicator, which is reported instead. `:text` and `:bytes` fields, and pieces, carry zero bytes.
 
 Only float storage rounds, and never for a column of integers. A numeral in a text column rounds there even if it's whole, since it may be a float that was sent as text: "16777217" is 16777216 in `:float32`, and is `:ok`. So an id that comes as text belongs in an integer field. NOTES.md has the finer rules.
+
+## Dates and timestamps
+A driver gives a `:date` column days since 1970-01-01, and a `:timestamp` column microseconds since that day's midnight. A batch accepts any count, and neither kind can be read in pieces. The calendar is the Gregorian one, from 0001-01-01 to the end of 9999-12-31, with no time zones or leap seconds. A date stands for its midnight, and the fields are little-endian.
+
+A text is read as YYYY-MM-DD, which may go on with a space or a T and HH:MM:SS, and then with a point and one or more digits. Whitespace around it is ignored. A date is written as YYYY-MM-DD, and a timestamp as YYYY-MM-DD HH:MM:SS, with any fraction after a point and no trailing zeros. That's 10 bytes for a date and 19 to 26 for a timestamp, and it's written whole or not at all.
+
+Nothing is rounded. Each of these problems is an error, and the first that applies is reported:
+
+| Problem | When |
+|-|-|
+| `:not_a_date` | The text has any other form, or names a day or a time that the calendar doesn't have |
+| `:date_out_of_range` | The value is outside the calendar, beyond a `:unix_time` field's 64 bits, or too long for its text field |
+| `:inexact_time` | The value is finer than its field, such as any time but midnight for `:date` or `:unix_days` |
 
 ## How sure it is
 **Proved,** for every call that returns:
@@ -82,21 +99,33 @@ Only float storage rounds, and never for a column of integers. A numeral in a te
   - Text or bytes that's bound to text or bytes. A shortened value has its full length in both the indicator and the problem. It keeps as much as fits without splitting a text's character, so its pieces can always go on from there. Read up to its first zero byte, a `:c_text` field has the whole text if there's no problem, and exactly the bytes reported as kept if it was shortened.
   - An int or a decimal that's bound to an integer or a decimal of any scale. The field has exactly that number if its storage can hold it, and otherwise it's an error.
   - A float that's bound to `:float32`. It's an error exactly when it would round to infinity or to zero.
+  - A date, a timestamp or a text that's bound to a storage for dates, and a date or a timestamp that's bound to text. It has the first of the three problems that applies. If none does, its field has a real date or time, which is exactly the column's. One that's written as text has the form above, and is the same moment if it's read back from a text column.
 - For any other number, either it has no problem and its indicator has no marker, or it has a problem, a field of zeros and `error_marker`. When a float or a numeral goes to an integer field, the range check is exact. Getting its digits and sign is only tested, so the proofs alone don't rule out a wrapped number there. Two steps of that are proved by themselves: the exact code never gives a numeral the wrong sign in an integer or a decimal, and the vectors' reader is never sure of a numeral that's longer than what it read.
 - Pieces begin at the byte that you ask for, which can be anywhere in the value but inside a text's character. Each is as many of the next bytes as fit, without splitting a character, and nothing else in its buffer changes. A buffer of 4 bytes is always enough.
 
-What's said of a fetch holds for both `fetch` and `fetch_many`, whether a value goes through the vectors or the exact code. src/area.stet, src/delivery.stet, src/outcome.stet and src/rules.stet say what the claims mean. They take each storage's width from the code.
+What's said of a fetch holds for both `fetch` and `fetch_many`, whether a value goes through the vectors or the exact code. src/area.stet, src/dated.stet, src/delivery.stet, src/moments.stet, src/outcome.stet and src/rules.stet say what the claims mean. They take each storage's width from the code, and share std's idea of whitespace with it.
 
 **Only tested:**
 - Which number the other conversions give, and when they refuse one. Those are reading a numeral, writing one, a float to an integer, a decimal or `:float64`, and an int or a decimal to a float. The proofs alone would let them refuse every value.
 - Each storage's width, the order of `report.problems`, that a field has at most one problem, and what a refusal says.
 
-The tests compare whole buffers and reports with a plain version (tests/plain.tests), on random layouts and rows and for every conversion of numbers. Each comparison runs by `fetch` and by `fetch_many`, on a new batch and on a cleared one. Some aim at the edges of the quick conversions, such as the middle of two floats. Others fetch numerals among other rows, with every kind of sign, point and exponent, and at lengths up to 128 KB. The plain version reads and prints floats with the standard library, as the exact code does.
+The tests compare whole buffers and reports with a plain version (tests/plain.tests), on random layouts and rows and for every conversion of numbers and dates. Each comparison runs by `fetch` and by `fetch_many`, on a new batch and on a cleared one. Some aim at the edges of the quick conversions, such as the middle of two floats. Others fetch numerals among other rows, with every kind of sign, point and exponent, and at lengths up to 128 KB. The plain version reads and prints floats with the standard library, as the exact code does. Its calendar is the standard library's, which the package doesn't use.
 
 **Checked at run time:** the indexes and sums that the compiler can't prove safe, and that no character has more than 4 bytes, so a bug there would panic.
 
 ## Speed
 A batch keeps its rows in pages of 64, by column. For each binding, a fetch converts a page's values in vectors, gives any that are unusual or don't fit to exact code, and then stores the fields and indicators. An int32 indicator in its field's record is the quickest kind. Looking for zero bytes in a `:c_text` field adds about 1 ns for a name, and 10 ns for a text of several hundred bytes. Reuse a batch with `clear()`, which keeps its memory: 9 bytes for each value, plus the text and bytes themselves.
+
+Dates go through the vectors too, also when they come as text. These are bench/main.stet's nanoseconds for a value, on one x86-64 core with AVX-512. For comparison, an int takes 0.7 and a numeral 3.8.
+
+| Column | To `:date` or `:timestamp` | To `:unix_days` or `:unix_time(6)` | To text |
+|-|-:|-:|-:|
+| date | 2 | 1 | 3 |
+| timestamp | 3 | 1.5 | 7 |
+| text with a date | 3.5 | 4 | |
+| text with a timestamp | 5 | 6 | |
+
+With only AVX2 they take up to twice as long. A text with whitespace around it, or more than nine places, goes to the exact code and takes about 25 ns.
 
 `Plan.new` compares every pair of bindings. That takes about 40 ms for 1,000 with indicators and 9 s for 16,000, so keep a plan and reuse it.
 

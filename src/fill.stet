@@ -128,6 +128,7 @@ inline fn store_word<n>(edit field: [u8], word: u64) {
   }
 }
 
+// A date is staged as a numeral is, and so is stored as one.
 inline fn Run.store_numerals(self, stage: Stage, edit buffer: [u8]) {
   proved require @is_sound()
 
