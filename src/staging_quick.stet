@@ -5,7 +5,16 @@ part of staging
 // Returns a mask of the lanes that are left in doubt, which never has a null.
 inline fn Stage.convert_quickly(edit self, job: Job) -> u64 {
   proved require job.is_sound()
-  claim @is_right_but_for(job, result)
+  claim job.has_values(result)
+
+  claim every lane in job.block.lanes.first..job.block.lanes.end {
+    has_bit(result, lane)
+      or @is_right(
+        job,
+        lane,
+        if has_bit(job.chunk.nulls, lane) { null_trouble(job.step) } else { none },
+      )
+  }
 
   cells = job.chunk.cells
   match job.step.conversion {
