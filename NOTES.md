@@ -1,7 +1,8 @@
 # Notes
 
 ## Open questions
-1. A text can lie less than one unit past a `:unix_time` field's largest count, as "2262-04-11 23:47:16.8547758071" does in `:unix_time(9)`. Is that out of range, or finer than the field? For now it's out of range, since the value itself is beyond the largest count and that problem comes first. The same goes for one just below the smallest.
+1. Should a null still fail its row if its binding has a stand-in and no indicator? For now it does, as `:null_without_indicator`, though its field gets the stand-in. Nothing else would tell it from a real value, and rule 5 forbids that.
+2. What about a stand-in that's of the right kind and doesn't fit, such as 70000 in `:int16`, or "unknown" in `:c_text(4)`? For now it's refused when the bindings are checked, with the problem that the value would have had. That includes a text that would only be shortened, since a null has no full length to report and no pieces (rule 4).
 
 ## Rules that must always hold
 1. Bindings that would overlap in any row are refused before anything is written, and bindings that only interleave are accepted.
@@ -14,6 +15,8 @@
 8. A numeral is never stored in an integer or decimal field as some other number.
 9. A date or time that's delivered is a real one, and is exactly the column's. It's never rolled over into another day, wrapped or cut.
 10. A date or timestamp that's written as text reads back as the same moment.
+11. Only a null gets its binding's stand-in. Every other value is delivered as it would be without one, even an empty one or one that fails.
+12. A stand-in changes nothing for any other binding: neither its answers nor its speed.
 
 ## Other rules
 - Every buffer must have room for the plan's whole capacity, even if fewer rows are left. Records after the last row keep what they had.
@@ -29,3 +32,5 @@
 - Each piece of a text is UTF-8 by itself, with no terminator. An empty value has no pieces.
 - A text whose year is 0000 or has five digits isn't a date. Only a count can be outside the calendar.
 - A timestamp that's written as text has its time even at midnight, so it needs at least 19 bytes.
+- A time that's any amount past a `:unix_time` field's last count, or before its first, is out of range, even if that's by less than one unit.
+- A stand-in's length is never written, so it may be more than its indicator could say.
