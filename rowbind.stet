@@ -9,6 +9,7 @@ import ./src/layout
 import ./src/pieces
 import ./src/plan
 import ./src/report
+import ./src/stand_in
 
 // The results, as a driver hands them over.
 pub type Batch = batch.Batch
@@ -25,6 +26,7 @@ pub type Width = binding.Width
 pub type Places = binding.Places
 pub type Indicator = binding.Indicator
 pub type IndicatorStorage = binding.IndicatorStorage
+pub type StandIn = stand_in.StandIn
 pub type Capacity = layout.Capacity
 pub type BadBinding = binding.BadBinding
 pub type Overlap = binding.Overlap

@@ -1,6 +1,7 @@
 // How a programmer describes their records.
 
 import ./batch { Scale }
+import ./stand_in { StandIn }
 
 // A field's size in bytes.
 pub type Width = Size where it >= 1
@@ -68,6 +69,8 @@ pub data Binding {
   stride: Size,
   indicator: Indicator? = none,
   buffer: Size = 0,
+  // What the field gets for a null, in place of zeros.
+  stand_in: StandIn? = none,
 }
 
 // One of the two things that a binding writes, with that binding's position in the list.
@@ -95,6 +98,7 @@ pub type BadBinding =
   | too_far(Target)
   | no_such_column(binding: Size)
   | no_conversion(binding: Size)
+  | wrong_stand_in(binding: Size)
 
 BadBinding is Shown {
   fn text(self) -> Text {
@@ -104,6 +108,7 @@ BadBinding is Shown {
       :too_far(target) => "{target} ends beyond the largest possible buffer"
       :no_such_column(binding) => "binding {binding} names a column that the results don't have"
       :no_conversion(binding) => "the storage of binding {binding} can't hold its kind of column"
+      :wrong_stand_in(binding) => "the stand-in of binding {binding} isn't of its column's kind"
     }
   }
 }

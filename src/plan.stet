@@ -1,7 +1,7 @@
 // Checks a list of bindings once, and turns it into the steps that each fetch runs.
 
 import ./area { field_of, indicator_of, is_layout }
-import ./batch { Kind }
+import ./batch { Kind, can_hold }
 import ./binding { BadBinding, Binding, Storage }
 import ./conversion { Conversion, choose }
 import ./layout { Capacity, Placement, lay_out }
@@ -93,6 +93,10 @@ fn step_for(placement: Placement, kinds: [Kind], source: Binding) -> Step fails 
   Binding { column, storage, indicator, .. } = source
   kind = kinds.get(column) else fail :no_such_column(binding)
   conversion = choose(kind, storage) else fail :no_conversion(binding)
+  if source.stand_in is some(own) and not can_hold(kind, own.value()) {
+    fail :wrong_stand_in(binding)
+  }
+
   max_length = indicator?.storage.max_length else Int.max_value()
   Step { placement, conversion, binding, column, max_length }
 }

@@ -1,0 +1,40 @@
+// The value that a binding's field gets when its column is null.
+
+import ./batch { Value }
+
+// A Value borrows its text and can hold a float, so a Binding that had one couldn't be kept in a
+// cache or be a Map's key. This owns its text, and has a float's bits.
+pub type StandIn =
+  | int(Int)
+  | decimal(Int)
+  | float_bits(u64)
+  | text(Text)
+  | bytes(List<u8>)
+  | date(Int)
+  | timestamp(Int)
+
+// A stand-in of null is the same as none.
+pub fn StandIn.of(value: Value) -> StandIn? {
+  match value {
+    :null => none
+    :int(number) => :int(number)
+    :decimal(units) => :decimal(units)
+    :float(number) => :float_bits(number.bits())
+    :text(text) => :text(text)
+    :bytes(bytes) => :bytes(bytes)
+    :date(days) => :date(days)
+    :timestamp(micros) => :timestamp(micros)
+  }
+}
+
+pub fn StandIn.value(self) -> Value {
+  match self {
+    :int(number) => :int(number)
+    :decimal(units) => :decimal(units)
+    :float_bits(bits) => :float(F64.from_bits(bits))
+    :text(text) => :text(text)
+    :bytes(bytes) => :bytes(bytes)
+    :date(days) => :date(days)
+    :timestamp(micros) => :timestamp(micros)
+  }
+}
