@@ -300,7 +300,7 @@ fn put_slowly(values: [Value], lane: Lane, edit page: [Chunk], edit arena: Arena
   }
 }
 
-pub table can_hold(kind: Kind, value: Value) -> Bool {
+table can_hold(kind: Kind, value: Value) -> Bool {
   _           | :null         => true
   :int        | :int(_)       => true
   :decimal(_) | :decimal(_)   => true

@@ -1,6 +1,7 @@
 // How a programmer describes their records.
 
 import ./batch { Scale }
+import ./report { Trouble }
 import ./stand_in { StandIn }
 
 // A field's size in bytes.
@@ -99,6 +100,7 @@ pub type BadBinding =
   | no_such_column(binding: Size)
   | no_conversion(binding: Size)
   | wrong_stand_in(binding: Size)
+  | unfit_stand_in(binding: Size, trouble: Trouble)
 
 BadBinding is Shown {
   fn text(self) -> Text {
@@ -109,6 +111,8 @@ BadBinding is Shown {
       :no_such_column(binding) => "binding {binding} names a column that the results don't have"
       :no_conversion(binding) => "the storage of binding {binding} can't hold its kind of column"
       :wrong_stand_in(binding) => "the stand-in of binding {binding} isn't of its column's kind"
+      :unfit_stand_in(binding, trouble) =>
+        "the stand-in of binding {binding} can't be stored: {trouble}"
     }
   }
 }

@@ -1,9 +1,10 @@
 // Checks a list of bindings once, and turns it into the steps that each fetch runs.
 
 import ./area { field_of, indicator_of, is_layout }
-import ./batch { Kind, can_hold }
+import ./batch { Kind }
 import ./binding { BadBinding, Binding, Storage }
 import ./conversion { Conversion, choose }
+import ./filler { try_stand_in }
 import ./layout { Capacity, Placement, lay_out }
 import ./rules { can_bind, max_length_of }
 
@@ -93,10 +94,8 @@ fn step_for(placement: Placement, kinds: [Kind], source: Binding) -> Step fails 
   Binding { column, storage, indicator, .. } = source
   kind = kinds.get(column) else fail :no_such_column(binding)
   conversion = choose(kind, storage) else fail :no_conversion(binding)
-  if source.stand_in is some(own) and not can_hold(kind, own.value()) {
-    fail :wrong_stand_in(binding)
-  }
-
   max_length = indicator?.storage.max_length else Int.max_value()
-  Step { placement, conversion, binding, column, max_length }
+  step = Step { placement, conversion, binding, column, max_length }
+  if source.stand_in is some(own) { try_stand_in(step, kind, own.value()) }
+  step
 }
