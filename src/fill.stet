@@ -5,7 +5,7 @@ part proofs/fill
 
 import ./arena { start_of }
 import ./batch { Lane }
-import ./lanes { Words }
+import ./lanes { Words, has_lane }
 import ./layout { Placement }
 import ./packed { numeral_words }
 import ./span { Span, are_apart, collide }
@@ -74,7 +74,12 @@ simd fn store_fields(job: Job, stage: Stage, edit buffer: [u8]) {
 
   fields = run_of(job)
   match job.step.conversion {
-    :string(_, _, _) => fields.store_strings(job.chunk.cells, job.arena.bytes, stage, edit buffer)
+    :string(_, _, _) if not job.step.filler.bytes.is_empty() and job.chunk.nulls != 0 =>
+      store_with_filler(job, stage, edit buffer)
+    :string(_, _, _) => {
+      (handles, bytes) = (job.chunk.cells, job.arena.bytes)
+      fields.store_strings(stage, edit buffer, lane => bytes[start_of(handles[lane])..])
+    }
     :format_decimal(_, _) | :format_float(_) | :date(_, _) =>
       fields.store_numerals(stage, edit buffer)
     else => fields.store_numbers(stage.words(0), stage, edit buffer)
@@ -189,29 +194,46 @@ inline fn store_numeral(edit field: [u8], stage: Stage, lane: Lane) {
   }
 }
 
-inline fn Run.store_strings(self, handles: Words, bytes: [u8], stage: Stage, edit buffer: [u8]) {
+simd fn store_with_filler(job: Job, stage: Stage, edit buffer: [u8]) {
+  nulls = job.chunk.nulls
+  filler = job.step.filler.bytes[..]
+  bytes = job.arena.bytes[..]
+  run_of(job).store_strings(stage, edit buffer, lane => {
+    own = bytes[start_of(job.chunk.cells[lane])..]
+    if has_lane(nulls, lane) { filler } else { own }
+  })
+}
+
+inline fn Run.store_strings(
+  self,
+  stage: Stage,
+  edit buffer: [u8],
+  source_of: readonly fn(Lane) -> [u8],
+) {
   proved require @is_sound()
 
   match @span.width {
-    4..=8 => @store_masked<4>(handles, bytes, stage, edit buffer)
-    9..=16 => @store_masked<8>(handles, bytes, stage, edit buffer)
-    17..=32 => @store_masked<16>(handles, bytes, stage, edit buffer)
-    33..=64 => @store_masked<32>(handles, bytes, stage, edit buffer)
-    65..=128 => @store_masked<64>(handles, bytes, stage, edit buffer)
-    129..=192 => @store_masked<96>(handles, bytes, stage, edit buffer)
+    4..=8 => @store_masked<4>(stage, edit buffer, source_of)
+    9..=16 => @store_masked<8>(stage, edit buffer, source_of)
+    17..=32 => @store_masked<16>(stage, edit buffer, source_of)
+    33..=64 => @store_masked<32>(stage, edit buffer, source_of)
+    65..=128 => @store_masked<64>(stage, edit buffer, source_of)
+    129..=192 => @store_masked<96>(stage, edit buffer, source_of)
     else => @each_field(
       stage,
       edit buffer,
-      (lane, edit field) => store_padded(
-        edit field,
-        bytes[start_of(handles[lane])..][..Int(stage.words(0)[lane])],
-      ),
-      (lane, field) => shows_string(field, bytes, handles[lane], stage.words(0)[lane]),
+      (lane, edit field) => store_padded(edit field, source_of(lane)[..Int(stage.words(0)[lane])]),
+      (lane, field) => shows_string(field, source_of(lane), 0, stage.words(0)[lane]),
     )
   }
 }
 
-inline fn Run.store_masked<n>(self, handles: Words, bytes: [u8], stage: Stage, edit buffer: [u8]) {
+inline fn Run.store_masked<n>(
+  self,
+  stage: Stage,
+  edit buffer: [u8],
+  source_of: readonly fn(Lane) -> [u8],
+) {
   proved require @is_sound()
 
   require n <= @span.width <= 2 * n
@@ -219,11 +241,12 @@ inline fn Run.store_masked<n>(self, handles: Words, bytes: [u8], stage: Stage, e
   @each_field(
     stage,
     edit buffer,
-    (lane, edit field) => {
-      start = start_of(handles[lane])
-      store_masked<n>(edit field, bytes[start..start + field.size], stage.words(0)[lane])
-    },
-    (lane, field) => shows_string(field, bytes, handles[lane], stage.words(0)[lane]),
+    (lane, edit field) => store_masked<n>(
+      edit field,
+      source_of(lane)[..field.size],
+      stage.words(0)[lane],
+    ),
+    (lane, field) => shows_string(field, source_of(lane), 0, stage.words(0)[lane]),
   )
 }
 

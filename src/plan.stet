@@ -4,7 +4,7 @@ import ./area { field_of, indicator_of, is_layout }
 import ./batch { Kind }
 import ./binding { BadBinding, Binding, Storage }
 import ./conversion { Conversion, choose }
-import ./filler { try_stand_in }
+import ./filler { Filler, filler_for }
 import ./layout { Capacity, Placement, lay_out }
 import ./rules { can_bind, max_length_of }
 
@@ -16,6 +16,7 @@ pub data Step {
   column: Size,
   // The longest length that its indicator can hold.
   max_length: Int,
+  filler: Filler = Filler {},
 }
 
 // Whether the step delivers the binding's column where and how the binding says.
@@ -96,6 +97,6 @@ fn step_for(placement: Placement, kinds: [Kind], source: Binding) -> Step fails 
   conversion = choose(kind, storage) else fail :no_conversion(binding)
   max_length = indicator?.storage.max_length else Int.max_value()
   step = Step { placement, conversion, binding, column, max_length }
-  if source.stand_in is some(own) { try_stand_in(step, kind, own.value()) }
-  step
+  stand_in = source.stand_in else return step
+  Step { ..step, filler: filler_for(step, kind, stand_in.value()) }
 }
