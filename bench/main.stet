@@ -1,7 +1,7 @@
 // Times a portal's fetch, each conversion by itself, and the check of a very wide record.
 
 import random { Rng }
-import rowbind { Batch, Binding, Cursor, Indicator, Kind, Plan, Storage, Value }
+import rowbind { Batch, Binding, Cursor, Indicator, Kind, Plan, StandIn, Storage, Value }
 
 const prose: Text = "Margaret Jónsdóttir joined the payroll team in May. ".repeat(4)
 const amounts: List<Text> = List.filled_by(1000, n => "{n * n}.{(n % 100).zero_pad(2)}")
@@ -26,7 +26,13 @@ table Source   | kind: Kind {
   changed_text | :text
 }
 
-data Field { source: Source, storage: Storage, is_nullable: Bool = false }
+data Field {
+  source: Source,
+  storage: Storage,
+  is_nullable: Bool = false,
+  nulls_in_ten: Int = 1,
+  stand_in: StandIn? = none,
+}
 
 const employee: List<Field> = [
   Field { source: :id, storage: :int32 },
@@ -63,8 +69,16 @@ const conversions: List<Field> = [
   Field { source: :changed_text, storage: :unix_time(6) },
 ]
 
+const stand_ins: List<(Source, Storage, StandIn)> = [
+  (:id, :int32, :int(-1)),
+  (:hired, :date, :date(2_932_896)),
+  (:surname, :c_text(32), :text("n/a")),
+  (:remarks, :text(120), :text("n/a")),
+  (:remarks, :text(1000), :text("n/a")),
+]
+
 fn Field.sample(self, edit rng: Rng) -> Value {
-  if @is_nullable and rng.below(10) == 0 { return :null }
+  if @is_nullable and rng.below(10) < @nulls_in_ten { return :null }
   match @source {
     :id => :int(rng.below(1_000_000))
     :salary => :decimal(rng.below(20_000_000))
@@ -83,10 +97,10 @@ fn Field.sample(self, edit rng: Rng) -> Value {
 fn pack(fields: [Field]) -> List<Binding> {
   stride = fields.sum(field => field.storage.width() + 4 * Int(field.is_nullable))
   var bindings = List<Binding>(), offset = 0
-  for column, Field { storage, is_nullable, .. } in fields {
+  for column, Field { storage, is_nullable, stand_in, .. } in fields {
     end = offset + storage.width()
     indicator = if is_nullable { some(Indicator { offset: end }) } else { none }
-    bindings.push(Binding { column, storage, offset, stride, indicator })
+    bindings.push(Binding { column, storage, offset, stride, indicator, stand_in })
     offset = end + 4 * Int(is_nullable)
   }
 
@@ -137,6 +151,15 @@ fn main() {
   for field in conversions {
     name = "{if field.is_nullable { "nullable " } else { "" }}{field.source} to {field.storage}"
     Console.print("{name}: {time_fetch([field], 100_000, 1000)}")
+  }
+
+  for (source, storage, stand_in) in stand_ins {
+    for nulls_in_ten in [1, 5, 9] {
+      field = Field { source, storage, is_nullable: true, nulls_in_ten }
+      name = "{source} to {storage}, {nulls_in_ten}0% null"
+      Console.print("{name}: {time_fetch([field], 100_000, 1000)}")
+      Console.print("  with a stand-in: {time_fetch([Field { ..field, stand_in }], 100_000, 1000)}")
+    }
   }
 
   Console.print("1600 bindings in one record: {time_check(pack(List.filled(1600, employee[1])))}")
