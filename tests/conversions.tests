@@ -3,7 +3,7 @@
 
 import random { Rng }
 import rowbind { Binding, Indicator, IndicatorStorage, Kind, Scale, Storage, Value }
-import ./helpers { expect_same_as_plain }
+import ./helpers { expect_same_as_plain, with_stand_ins }
 
 const row_count = 70
 
@@ -92,7 +92,13 @@ fn compare(edit rng: Rng, kind: Kind, values: [Value], storages: [Storage]) {
   })
 
   rows = values.map(value => List.filled(1, value))
-  expect_same_as_plain([kind], rows, bindings, 20 + rng.below(row_count), [0])
+  capacity = 20 + rng.below(row_count)
+  expect_same_as_plain([kind], rows, bindings, capacity, [0])
+  if values.has(:null) {
+    expect_same_as_plain([kind], rows, with_stand_ins(edit rng, [kind], rows, bindings), capacity, [
+      0,
+    ])
+  }
 }
 
 test "integers and decimals" {

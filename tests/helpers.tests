@@ -1,5 +1,8 @@
-import rowbind { Batch, Binding, Cursor, Indicator, Kind, Plan, Report, Storage, Trouble, Value }
-import ./plain { Fetched, fetch_all }
+import random { Rng }
+import rowbind {
+  Batch, Binding, Cursor, Indicator, Kind, Plan, Report, StandIn, Storage, Trouble, Value,
+}
+import ./plain { Fetched, fetch_all, stand_in_bytes }
 
 // Buffers start out full of this, which shows any byte that a fetch has written.
 pub const untouched: u8 = 0xaa
@@ -83,6 +86,30 @@ pub fn expect_same_as_plain(
     expect cursor.fetch_many(edit buffers) is none
     expect joined_cursor.fetch(edit joined) is none
   }
+}
+
+// Tries a few of the rows' own values as each binding's stand-in, and keeps the first that fits.
+// The package has to refuse the others, as the plain version does.
+pub fn with_stand_ins(
+  edit rng: Rng,
+  kinds: [Kind],
+  rows: [List<Value>],
+  bindings: [Binding],
+) -> List<Binding> {
+  bindings.map(binding => {
+    for _ in 0..4 {
+      row = rows[rng.below(rows.size)]
+      tried = Binding { ..binding, stand_in: StandIn.of(row[binding.column]) }
+      _ = stand_in_bytes(kinds[binding.column], tried) catch trouble {
+        expect Plan.new(kinds, [tried], 1) fails :unfit_stand_in(0, trouble)
+        continue
+      }
+
+      return tried
+    }
+
+    binding
+  })
 }
 
 fn expect_report(found: Report?, expected: Fetched) {

@@ -2,7 +2,7 @@
 
 import random { Rng }
 import rowbind { Binding, Indicator, IndicatorStorage, Kind, Plan, Storage, Value }
-import ./helpers { expect_same_as_plain }
+import ./helpers { expect_same_as_plain, with_stand_ins }
 import ./plain { Address, addresses, width_of }
 
 const undated: List<Kind> = [:int, :decimal(2), :text, :bytes]
@@ -97,6 +97,22 @@ test "so do arrays that take several blocks" {
 test "so do rows with dates and timestamps among their columns" {
   seed = each(0..150)
   compare(u32(seed), 1 + seed % 70, seed, dated)
+}
+
+test "so do bindings with stand-ins, however many of the values are null" {
+  seed = each(0..200)
+  kinds = if seed % 2 == 0 { undated } else { dated }
+  var rng = random.new(seed), rows = List.filled_by(1 + seed, _ => random_row(edit rng, kinds))
+  capacity = 1 + rng.below(140)
+  layout = random_layout(edit rng, kinds, capacity)
+  bindings = with_stand_ins(edit rng, kinds, rows, layout)
+  for edit row in rows {
+    for edit value in row {
+      if rng.below(4) < seed % 5 { value = :null }
+    }
+  }
+
+  expect_same_as_plain(kinds, rows, bindings, capacity, [0, 0])
 }
 
 fn shares_a_byte(bindings: [Binding], capacity: Size) -> Bool {

@@ -1,7 +1,9 @@
 // A slow and obvious version of a fetch, which goes a value at a time and shares no code with the
 // package.
 
-import rowbind { Binding, IndicatorStorage, Kind, Problem, Status, Storage, Trouble, Value }
+import rowbind {
+  Binding, IndicatorStorage, Kind, Problem, StandIn, Status, Storage, Trouble, Value,
+}
 import time
 
 // A buffer and an offset in it.
@@ -101,8 +103,7 @@ fn convert(kind: Kind, value: Value, binding: Binding) -> Cell fails Trouble {
   is_text = storage is :text(_) | :c_text(_)
   places = if kind is :decimal(scale) { scale } else { 0 }
   bytes = match value {
-    :null if binding.indicator is none => fail :null_without_indicator
-    :null => return Cell { bytes: [], indicator: -1 }
+    :null => return null_cell(kind, binding)
     :bytes(raw) => return prefix(raw, room, false, binding)
     :text(text) if is_text or storage is :bytes(_) => return prefix(text, room, true, binding)
     :text(text) if storage is :date | :timestamp | :unix_days | :unix_time(_) =>
@@ -118,6 +119,32 @@ fn convert(kind: Kind, value: Value, binding: Binding) -> Cell fails Trouble {
 
   if bytes.size > room { fail :out_of_range }
   Cell { bytes, indicator: bytes.size }
+}
+
+fn null_cell(kind: Kind, binding: Binding) -> Cell {
+  bytes = stand_in_bytes(kind, binding) catch _ { panic("the binding would have been refused") }
+  trouble: Trouble? = if binding.indicator is none { :null_without_indicator } else { none }
+  Cell { bytes, indicator: -1, trouble }
+}
+
+// Fails if the binding has to be refused for its stand-in.
+pub fn stand_in_bytes(kind: Kind, binding: Binding) -> List<u8> fails Trouble {
+  stand_in = binding.stand_in else return []
+  cell = convert(kind, value_of(stand_in), Binding { ..binding, indicator: none })
+  if cell.trouble is some(trouble) { fail trouble }
+  cell.bytes
+}
+
+fn value_of(stand_in: StandIn) -> Value {
+  match stand_in {
+    :int(number) => :int(number)
+    :decimal(units) => :decimal(units)
+    :float_bits(bits) => :float(F64.from_bits(bits))
+    :text(text) => :text(text)
+    :bytes(bytes) => :bytes(bytes)
+    :date(days) => :date(days)
+    :timestamp(micros) => :timestamp(micros)
+  }
 }
 
 fn from_units(units: Int, places: Int, storage: Storage) -> List<u8> fails Trouble {

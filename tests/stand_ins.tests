@@ -2,7 +2,9 @@ import rowbind {
   BadBinding, Binding, Cursor, Indicator, Kind, Pieces, Plan, Problem, Report, StandIn, Storage,
   Trouble, Value, Batch,
 }
-import ./helpers { Delivered, batch_of, rejected, stored, stored_int, untouched }
+import ./helpers {
+  Delivered, batch_of, expect_same_as_plain, rejected, stored, stored_int, untouched,
+}
 
 // The indicator comes first, and then the field.
 fn bind(storage: Storage, stand_in: Value, offset: Size = 0, stride: Size = 0) -> Binding {
@@ -127,6 +129,28 @@ test "stand-ins reach across pages and buffers, and no further than the rows" {
         }
     }
   }
+}
+
+test "a text's stand-in may be empty or fill its field, at every width" {
+  width = each(1..=200)
+  text = "a\0é😀".repeat(30).first_bytes(each(0, width / 2, width))
+  rows: List<List<Value>> = [[:null], [:text(text)], [:text("Ann")], [:null], [:text("")]]
+  expect_same_as_plain([:text], rows, [bind(:text(width), :text(text))], 3, [0])
+}
+
+test "a stand-in may be a date or a timestamp in any storage that holds one" {
+  (kind, value) = each<(Kind, Value)>(
+    (:date, :date(-1)),
+    (:timestamp, :timestamp(-86_400_000_000)),
+    (:text, :text(" 9999-12-31T00:00:00 ")),
+  )
+  storage = each<Storage>(:date, :timestamp, :unix_days, :unix_time(3), :c_text(27), :text(40))
+  expect_same_as_plain([kind], [[:null], [value], [:null]], [bind(storage, value)], 2, [0])
+}
+
+test "a timestamp's stand-in keeps all of its text" {
+  expect deliver_with(:timestamp(-1), :timestamp, [:null], :c_text(27))
+    == [null_with(padded("1969-12-31 23:59:59.999999", 27))]
 }
 
 test "a stand-in of null is the same as none" {
