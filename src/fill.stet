@@ -74,8 +74,8 @@ simd fn store_fields(job: Job, stage: Stage, edit buffer: [u8]) {
 
   fields = run_of(job)
   match job.step.conversion {
-    :string(_, _, _) if not job.step.filler.bytes.is_empty() and job.chunk.nulls != 0 =>
-      store_with_filler(job, stage, edit buffer)
+    :string(_, _, _) if job.filler() is some(filler) =>
+      store_with_filler(job, filler.bytes, stage, edit buffer)
     :string(_, _, _) => {
       (handles, bytes) = (job.chunk.cells, job.arena.bytes)
       fields.store_strings(stage, edit buffer, lane => bytes[start_of(handles[lane])..])
@@ -194,9 +194,8 @@ inline fn store_numeral(edit field: [u8], stage: Stage, lane: Lane) {
   }
 }
 
-simd fn store_with_filler(job: Job, stage: Stage, edit buffer: [u8]) {
+simd fn store_with_filler(job: Job, filler: [u8], stage: Stage, edit buffer: [u8]) {
   nulls = job.chunk.nulls
-  filler = job.step.filler.bytes[..]
   bytes = job.arena.bytes[..]
   run_of(job).store_strings(stage, edit buffer, lane => {
     own = bytes[start_of(job.chunk.cells[lane])..]

@@ -9,10 +9,10 @@ import ./plan { Step }
 import ./report { Problem }
 import ./staging { Block, Job, Stage }
 
-// What a null leaves in a field. By default that's zeros.
+// A stand-in that's been converted.
 pub data Filler {
   // These are staged in place of a value's words.
-  words: Bytes32 = [0; 4],
+  words: Bytes32,
   // The text or bytes, if there are any, with a margin after them as in an arena.
   bytes: List<u8> = [],
 }

@@ -16,7 +16,7 @@ pub data Step {
   column: Size,
   // The longest length that its indicator can hold.
   max_length: Int,
-  filler: Filler = Filler {},
+  filler: Filler? = none,
 }
 
 // Whether the step delivers the binding's column where and how the binding says.

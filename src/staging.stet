@@ -13,11 +13,12 @@ import ./binding { error_marker, null_marker }
 import ./date_parsing { date_size }
 import ./dated { Instant, instant_of }
 import ./dates { Form, Source, convert_date }
+import ./filler { Filler }
 import ./floats
 import ./lanes { Lanes, Words, has_lane, map_lanes, max_of_lanes, pop_lane }
 import ./numbers { divide, multiply, powers_of_ten }
 import ./numerals { parse_float, parse_units, write_decimal, write_float }
-import ./packed { Packed, numeral_words, pack }
+import ./packed { Bytes32, Packed, numeral_words, pack }
 import ./plan { Step }
 import ./quick { float_to_units, narrow, narrow_estimate, scale_down, scale_up, widen }
 import ./quick_dates {
@@ -50,6 +51,11 @@ pub spec fn Block.has(self, span: Span, at: Int) -> Bool {
 }
 
 pub data Job { step: read Step, chunk: read Chunk, arena: read Arena, block: Block }
+
+// The step's filler, if the block has a null that needs it.
+pub inline fn Job.filler(self) -> read Filler? {
+  if @step.filler is some(own) and @chunk.nulls & @block.lanes.mask() != 0 { own } else { none }
+}
 
 // What the latest conversion made of each lane.
 pub type Stage { rows: [Words; 1 + numeral_words] }
@@ -128,6 +134,19 @@ pub simd fn Stage.convert(edit self, job: Job, edit problems: List<Problem>) {
       invariant @has_done(job, ~rest, old problems, problems)
 
       problems.push(job.problem(pop_lane(edit rest), :null_without_indicator))
+    }
+  }
+
+  if job.filler() is some(filler) { @fill_nulls(job.chunk.nulls, filler.words) }
+}
+
+// This is a pass of its own, since doing it in the quick forms slows bindings with no stand-in.
+simd fn Stage.fill_nulls(edit self, nulls: u64, words: Bytes32) {
+  for index in 0..numeral_words {
+    edit row = @rows[1 + index]
+    word = words[index]
+    for lane in 0..page_size {
+      row[lane] = if has_lane(nulls, lane) { word } else { row[lane] }
     }
   }
 }

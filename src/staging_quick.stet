@@ -102,17 +102,16 @@ inline fn Stage.quick_numbers(edit self, job: Job, convert: fn(Lane) -> (u64, Bo
 }
 
 // `convert` returns a length and then the words, which for a null are replaced by its marker and
-// the step's filler.
+// zeros.
 inline fn Stage.quick<n>(edit self, job: Job, convert: fn(Lane) -> ([u64; n], Bool)) -> u64 {
   nulls = job.chunk.nulls
-  filler = job.step.filler.words
   doubts = map_lanes<n>(job.block.lanes, edit @rows, lane => {
     (words, is_sure) = convert(lane)
     is_null = has_lane(nulls, lane)
     var kept = [u64(0); n]
     kept[0] = if is_null { u64.wrap(null_marker) } else { words[0] }
     for index in 1..n {
-      kept[index] = if is_null { filler[index - 1] } else { words[index] }
+      kept[index] = if is_null { 0 } else { words[index] }
     }
 
     (kept, is_sure)
