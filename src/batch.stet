@@ -54,12 +54,16 @@ pub inline fn Chunk.is_null(self, lane: Lane) -> Bool { (@nulls >> lane) & 1 == 
 // A value as a batch keeps it: the bits of a number, or the bytes of a text.
 pub spec type Datum = null | number(u64) | string([u8])
 
+pub spec fn Datum.bytes(self) -> [u8] {
+  if self is :string(bytes) { bytes } else { [] }
+}
+
 pub spec fn Chunk.datum(self, lane: Int, arena: Arena) -> Datum {
   if not (0 <= lane < page_size) or has_bit(@nulls, lane) { return :null }
   if @kind is :text | :bytes { :string(arena.value(@cells[lane])) } else { :number(@cells[lane]) }
 }
 
-spec fn datum_for(value: Value) -> Datum {
+pub spec fn datum_for(value: Value) -> Datum {
   match value {
     :null => :null
     :int(number) | :decimal(number) | :date(number) | :timestamp(number) =>
@@ -300,7 +304,7 @@ fn put_slowly(values: [Value], lane: Lane, edit page: [Chunk], edit arena: Arena
   }
 }
 
-table can_hold(kind: Kind, value: Value) -> Bool {
+pub table can_hold(kind: Kind, value: Value) -> Bool {
   _           | :null         => true
   :int        | :int(_)       => true
   :decimal(_) | :decimal(_)   => true

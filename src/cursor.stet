@@ -3,16 +3,23 @@
 part proofs/cursor, proofs/outcome
 
 import ./area { Area, field_of, indicator_of, never_meet }
-import ./batch { Batch, Lane, arena_of, datum_at, kinds_of, page_of, page_size }
+import ./batch {
+  Batch, Datum, Kind, Lane, arena_of, can_hold, datum_at, datum_for, kinds_of, page_of, page_size,
+}
+import ./binding { Binding }
+import ./conversion { Conversion }
 import ./delivery { Fetch }
 import ./fill { store, store_many }
+import ./filler { for_stand_in }
 import ./lanes { Lanes }
 import ./layout { Region, same_avoidance }
 import ./lookahead { Lookahead }
-import ./outcome { Outcome }
-import ./plan { Plan, bindings_of, steps_of }
+import ./outcome { Outcome, field_alone, is_unfit, remains_of }
+import ./packed { byte_of }
+import ./plan { Plan, Step, bindings_of, steps_of }
 import ./report { Problem, Report, Trouble, summarize }
 import ./rules { highest, holds_units, lowest, max_length_of, number_in, signed }
+import ./staged { Staged, is_converted }
 import ./staging { Block, Job, Stage }
 import ./stored { can_store, is_field, is_stored, is_word }
 

@@ -78,7 +78,10 @@ simd fn store_fields(job: Job, stage: Stage, edit buffer: [u8]) {
       store_with_filler(job, filler.bytes, stage, edit buffer)
     :string(_, _, _) => {
       (handles, bytes) = (job.chunk.cells, job.arena.bytes)
-      fields.store_strings(stage, edit buffer, lane => bytes[start_of(handles[lane])..])
+      fields.store_strings(stage, edit buffer, lane => Source {
+        bytes,
+        start: start_of(handles[lane]),
+      })
     }
     :format_decimal(_, _) | :format_float(_) | :date(_, _) =>
       fields.store_numerals(stage, edit buffer)
@@ -194,22 +197,39 @@ inline fn store_numeral(edit field: [u8], stage: Stage, lane: Lane) {
   }
 }
 
+// A null's text comes from the filler. This isn't inline, so that its loops stay out of the way of
+// those for bindings with no stand-in.
 simd fn store_with_filler(job: Job, filler: [u8], stage: Stage, edit buffer: [u8]) {
-  nulls = job.chunk.nulls
-  bytes = job.arena.bytes[..]
+  spec run = run_of(job)
+
+  proved require run.is_sound() and job.step.conversion is :string(_, _, _)
+  proved require job.step.filler is some(own) and own.bytes == filler
+  claim run.may_change(old buffer, buffer) and run.has_lengths(stage, buffer)
+  claim every lane in job.block.lanes.first..job.block.lanes.end {
+    is_field(run.field(buffer, lane), job, stage, lane)
+  }
+
+  (handles, bytes, nulls) = (job.chunk.cells, job.arena.bytes[..], job.chunk.nulls)
   run_of(job).store_strings(stage, edit buffer, lane => {
-    own = bytes[start_of(job.chunk.cells[lane])..]
-    if has_lane(nulls, lane) { filler } else { own }
+    own = Source { bytes, start: start_of(handles[lane]) }
+    if has_lane(nulls, lane) { Source { bytes: filler, start: 0 } } else { own }
   })
 }
+
+// Where a lane's text or bytes begin.
+data Source { bytes: [u8], start: Size }
 
 inline fn Run.store_strings(
   self,
   stage: Stage,
   edit buffer: [u8],
-  source_of: readonly fn(Lane) -> [u8],
+  source_of: readonly fn(Lane) -> Source,
 ) {
   proved require @is_sound()
+  claim @may_change(old buffer, buffer) and @has_lengths(stage, buffer)
+  claim every lane in @block.lanes.first..@block.lanes.end {
+    shows_string(@field(buffer, lane), source_of(lane), stage.words(0)[lane])
+  }
 
   match @span.width {
     4..=8 => @store_masked<4>(stage, edit buffer, source_of)
@@ -221,8 +241,11 @@ inline fn Run.store_strings(
     else => @each_field(
       stage,
       edit buffer,
-      (lane, edit field) => store_padded(edit field, source_of(lane)[..Int(stage.words(0)[lane])]),
-      (lane, field) => shows_string(field, source_of(lane), 0, stage.words(0)[lane]),
+      (lane, edit field) => {
+        Source { bytes, start } = source_of(lane)
+        store_padded(edit field, bytes[start..][..Int(stage.words(0)[lane])])
+      },
+      (lane, field) => shows_string(field, source_of(lane), stage.words(0)[lane]),
     )
   }
 }
@@ -231,7 +254,7 @@ inline fn Run.store_masked<n>(
   self,
   stage: Stage,
   edit buffer: [u8],
-  source_of: readonly fn(Lane) -> [u8],
+  source_of: readonly fn(Lane) -> Source,
 ) {
   proved require @is_sound()
 
@@ -240,12 +263,11 @@ inline fn Run.store_masked<n>(
   @each_field(
     stage,
     edit buffer,
-    (lane, edit field) => store_masked<n>(
-      edit field,
-      source_of(lane)[..field.size],
-      stage.words(0)[lane],
-    ),
-    (lane, field) => shows_string(field, source_of(lane), 0, stage.words(0)[lane]),
+    (lane, edit field) => {
+      Source { bytes, start } = source_of(lane)
+      store_masked<n>(edit field, bytes[start..start + field.size], stage.words(0)[lane])
+    },
+    (lane, field) => shows_string(field, source_of(lane), stage.words(0)[lane]),
   )
 }
 

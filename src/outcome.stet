@@ -1,7 +1,7 @@
 // Says what one value has to leave in its field, its indicator and the report. This is README.md's
 // table of what gets written. None of this runs.
 
-import ./batch { Datum, Kind }
+import ./batch { Datum, Kind, datum_for }
 import ./binding { Binding }
 import ./dated { Instant, form_for, instant_of, is_delivered, is_refused, size_in, source_for }
 import ./dates { Form }
@@ -14,9 +14,16 @@ import ./rules {
 pub spec data Outcome { binding: Binding, field: [u8], indicator: [u8], trouble: Trouble? }
 
 pub spec fn Outcome.is_for(self, kind: Kind, datum: Datum) -> Bool {
+  @field.size == @binding.storage.width()
+    and if datum is :null { @is_null(kind) } else { @is_value(kind, datum) }
+}
+
+// The outcome for a value that isn't null, which doesn't depend on any stand-in.
+pub spec fn Outcome.is_value(self, kind: Kind, datum: Datum) -> Bool {
+  opaque
+
   storage = @binding.storage
-  @field.size == storage.width() and match datum {
-    :null => @is_null()
+  match datum {
     _ if is_dated(kind, storage) =>
       @is_date(instant_of(source_for(kind), datum), form_for(kind, storage))
     :string(value) if copies(kind, storage) =>
@@ -28,9 +35,36 @@ pub spec fn Outcome.is_for(self, kind: Kind, datum: Datum) -> Bool {
   }
 }
 
-spec fn Outcome.is_null(self) -> Bool {
-  @is_blank(-1)
-    and @trouble == if @binding.indicator is none { :null_without_indicator } else { none }
+// A stand-in only changes the field. The null is still marked, or else fails its row.
+spec fn Outcome.is_null(self, kind: Kind) -> Bool {
+  @indicates(-1)
+    and @trouble == (if @binding.indicator is none { :null_without_indicator } else { none })
+    and if @binding.stand_in is some(own) {
+      field_alone(@binding, @field, none).is_value(kind, datum_for(own.value()))
+    } else {
+      @has_bytes([])
+    }
+}
+
+// An outcome that leaves the binding's indicator out.
+pub spec fn field_alone(binding: Binding, field: [u8], trouble: Trouble?) -> Outcome {
+  Outcome { binding: Binding { ..binding, indicator: none }, field, indicator: [], trouble }
+}
+
+// Whether the binding's stand-in would have this trouble as a value of the column.
+pub spec fn is_unfit(binding: Binding, kind: Kind, trouble: Trouble) -> Bool {
+  opaque
+
+  own = binding.stand_in else return false
+  datum = datum_for(own.value())
+  field = remains_of(datum, trouble, binding.storage.width())
+  field_alone(binding, field, trouble).is_value(kind, datum)
+}
+
+// What a value with trouble leaves in a field.
+pub spec fn remains_of(datum: Datum, trouble: Trouble, width: Int) -> [u8] {
+  kept = if trouble is :shortened(size, _) { size } else { 0 }
+  range_list(0, width).map(at => if at < kept { datum.bytes().get(at) else 0 } else { 0 })
 }
 
 // Text and bytes are whole, or else as much as fits, and always come with their full length.

@@ -1,12 +1,13 @@
 // Checks a list of bindings once, and turns it into the steps that each fetch runs.
 
 import ./area { field_of, indicator_of, is_layout }
-import ./batch { Kind }
+import ./batch { Kind, can_hold, datum_for }
 import ./binding { BadBinding, Binding, Storage }
 import ./conversion { Conversion, choose }
 import ./filler { Filler, filler_for }
 import ./layout { Capacity, Placement, lay_out }
-import ./rules { can_bind, max_length_of }
+import ./outcome { is_unfit }
+import ./rules { can_bind, has_right_kind, max_length_of }
 
 // Delivers one binding.
 pub data Step {
@@ -26,6 +27,14 @@ pub spec fn Step.follows(self, source: Binding, kinds: [Kind], capacity: Int) ->
     and @column < kinds.size
     and @conversion.suits(kinds[@column], source.storage)
     and @max_length == max_length_of(source)
+    and @has_filler_for(source, kinds[@column])
+}
+
+pub spec fn Step.has_filler_for(self, source: Binding, kind: Kind) -> Bool {
+  own = source.stand_in else return @filler is none
+  can_hold(kind, own.value())
+    and @filler is some(filler)
+    and filler.is_for(self, datum_for(own.value()))
 }
 
 // Whether the step's conversion is one for this kind of column.
@@ -52,10 +61,24 @@ pub type Plan {
 // Checks bindings for results that have these kinds of column, and arrays of `capacity` records.
 // A column may be bound more than once, or not at all.
 pub fn Plan.new(kinds: [Kind], bindings: [Binding], capacity: Capacity) -> Plan fails BadBinding {
-  claim succeeds
-    == (is_layout(bindings, capacity) and every binding in bindings {
-      binding.column < kinds.size and can_bind(kinds[binding.column], binding.storage)
-    })
+  spec is_valid = is_layout(bindings, capacity) and every binding in bindings {
+    binding.column < kinds.size
+      and can_bind(kinds[binding.column], binding.storage)
+      and has_right_kind(binding, kinds[binding.column])
+  }
+
+  claim if succeeds { is_valid }
+
+  // Valid bindings are only refused for a stand-in that doesn't fit.
+  claim if fails BadBinding(why) {
+    if why is :unfit_stand_in(index, trouble) {
+      index < bindings.size
+        and bindings[index].column < kinds.size
+        and is_unfit(bindings[index], kinds[bindings[index].column], trouble)
+    } else {
+      not is_valid
+    }
+  }
 
   claim if succeeds {
     result.bindings == bindings and result.kinds == kinds and result.capacity == capacity
@@ -91,12 +114,13 @@ pub fn steps_of(plan: Plan) -> [Step] { plan.steps }
 pub spec fn bindings_of(plan: Plan) -> [Binding] { plan.bindings }
 
 fn step_for(placement: Placement, kinds: [Kind], source: Binding) -> Step fails BadBinding {
+  proved require placement.field.span.width == source.storage.width()
+
   binding = placement.field.target.binding()
   Binding { column, storage, indicator, .. } = source
   kind = kinds.get(column) else fail :no_such_column(binding)
   conversion = choose(kind, storage) else fail :no_conversion(binding)
   max_length = indicator?.storage.max_length else Int.max_value()
   step = Step { placement, conversion, binding, column, max_length }
-  stand_in = source.stand_in else return step
-  Step { ..step, filler: filler_for(step, kind, stand_in.value()) }
+  Step { ..step, filler: filler_for(step, kind, source) }
 }

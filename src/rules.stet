@@ -1,7 +1,7 @@
 // Says what each storage can hold. These are README.md's rules, which the claims use. None of this
 // runs, and it shares nothing with the code that it judges, apart from each storage's width.
 
-import ./batch { Kind }
+import ./batch { Kind, can_hold }
 import ./binding { Binding, Storage }
 
 pub spec fn holds_text(storage: Storage) -> Bool { storage is :text(_) | :c_text(_) }
@@ -37,6 +37,11 @@ pub spec fn can_bind(kind: Kind, storage: Storage) -> Bool {
     :bytes => storage is :bytes(_)
     :date | :timestamp => is_dated(kind, storage)
   }
+}
+
+// Whether the binding's stand-in, if it has one, is a value that the column could have.
+pub spec fn has_right_kind(binding: Binding, kind: Kind) -> Bool {
+  if binding.stand_in is some(own) { can_hold(kind, own.value()) } else { true }
 }
 
 // How many bytes of a text a field has room for.

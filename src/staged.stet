@@ -16,7 +16,9 @@ pub spec data Staged { length: Int, word: u64, is_blank: Bool, words: Bytes32 = 
 
 pub spec fn is_converted(step: Step, datum: Datum, staged: Staged, trouble: Trouble?) -> Bool {
   match (datum, step.conversion) {
-    (:null, _) => staged.is_blank and staged.length == -1 and trouble == null_trouble(step)
+    (:null, _) => (staged.is_blank or step.filler is not none)
+      and staged.length == -1
+      and trouble == null_trouble(step)
     (_, :date(source, form)) => if trouble is some(found) {
       is_refused(instant_of(source, datum), form, found) and staged.is_error()
     } else {

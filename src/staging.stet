@@ -118,9 +118,17 @@ pub spec fn Stage.has_done(self, job: Job, mask: u64, before: [Problem], after: 
     }
 }
 
+// Whether each null has the words of the step's filler, if it has one.
+pub spec fn Stage.has_filler(self, job: Job) -> Bool {
+  filler = job.step.filler else return true
+  every lane in job.block.lanes.first..job.block.lanes.end {
+    if has_bit(job.chunk.nulls, lane) { @at(job, lane).words == filler.words }
+  }
+}
+
 pub simd fn Stage.convert(edit self, job: Job, edit problems: List<Problem>) {
   proved require job.is_sound()
-  claim @has_done(job, u64.max_value(), old problems, problems)
+  claim @has_done(job, u64.max_value(), old problems, problems) and @has_filler(job)
 
   doubts = @convert_quickly(job)
   if doubts != 0 { @convert_exactly(job, doubts, edit problems) }
@@ -142,6 +150,14 @@ pub simd fn Stage.convert(edit self, job: Job, edit problems: List<Problem>) {
 
 // This is a pass of its own, since doing it in the quick forms slows bindings with no stand-in.
 simd fn Stage.fill_nulls(edit self, nulls: u64, words: Bytes32) {
+  claim @rows[0] == (old @rows)[0]
+  claim every index in 0..numeral_words {
+    every lane in 0..page_size {
+      @rows[1 + index][lane]
+        == if has_bit(nulls, lane) { words[index] } else { (old @rows)[1 + index][lane] }
+    }
+  }
+
   for index in 0..numeral_words {
     edit row = @rows[1 + index]
     word = words[index]

@@ -1,6 +1,6 @@
 // The value that a binding's field gets when its column is null.
 
-import ./batch { Value }
+import ./batch { Kind, Value, can_hold, datum_for }
 
 // A Value borrows its text and can hold a float, so a Binding that had one couldn't be kept in a
 // cache or be a Map's key. This owns its text, and has a float's bits.
@@ -15,6 +15,12 @@ pub type StandIn =
 
 // A stand-in of null is the same as none.
 pub fn StandIn.of(value: Value) -> StandIn? {
+  claim (result is none) == (value is :null)
+  claim if result is some(own) {
+    datum_for(own.value()) == datum_for(value)
+      and every kind: Kind { can_hold(kind, own.value()) == can_hold(kind, value) }
+  }
+
   match value {
     :null => none
     :int(number) => :int(number)

@@ -44,8 +44,10 @@ pub spec fn is_stored(job: Job, stage: Stage, before: [List<u8>], after: [List<u
 // Whether a field has what's staged for its lane.
 pub spec fn is_field(field: [u8], job: Job, stage: Stage, lane: Lane) -> Bool {
   match job.step.conversion {
+    :string(_, _, _) if job.step.filler is some(filler) and has_bit(job.chunk.nulls, lane) =>
+      is_string(field, filler.bytes, 0, stage.words(0)[lane])
     :string(_, _, _) =>
-      is_string(field, job.arena.bytes, job.chunk.cells[lane], stage.words(0)[lane])
+      is_string(field, job.arena.bytes, start_of(job.chunk.cells[lane]), stage.words(0)[lane])
     :format_decimal(_, _) | :format_float(_) | :date(_, _) => is_numeral(field, stage, lane)
     else => is_word(field, stage.words(0)[lane])
   }
@@ -67,8 +69,8 @@ pub spec fn is_numeral(field: [u8], stage: Stage, lane: Lane) -> Bool {
   }
 }
 
-pub spec fn is_string(field: [u8], bytes: [u8], handle: u64, kept: u64) -> Bool {
+pub spec fn is_string(field: [u8], bytes: [u8], start: Int, kept: u64) -> Bool {
   not field.is_empty() and every at, byte in field {
-    if at < kept { bytes.get(start_of(handle) + at) == byte } else { byte == 0 }
+    if at < kept { bytes.get(start + at) == byte } else { byte == 0 }
   }
 }

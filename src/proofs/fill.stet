@@ -85,6 +85,6 @@ inline fn shows_numeral(field: [u8], stage: Stage, lane: Lane) -> ProofOnly<Bool
   proof_only(is_numeral(field, stage, lane))
 }
 
-inline fn shows_string(field: [u8], bytes: [u8], handle: u64, kept: u64) -> ProofOnly<Bool> {
-  proof_only(is_string(field, bytes, handle, kept))
+inline fn shows_string(field: [u8], source: Source, kept: u64) -> ProofOnly<Bool> {
+  proof_only(is_string(field, source.bytes, source.start, kept))
 }
