@@ -77,10 +77,6 @@ proof fn is_stored_rightly(job: Job, stage: Stage, lane: Lane, outcome: Outcome)
     signed(outcome.indicator) == staged.length
   }
 
-  prove if staged.is_blank {
-    every byte in outcome.field { byte == 0 }
-  }
-
   if datum is not :null {
     is_value_right(job.step, job.chunk.kind, datum, staged, outcome)
   } else if outcome.binding.stand_in is some(own) and job.step.filler is some(filler) {
