@@ -209,10 +209,12 @@ simd fn store_with_filler(job: Job, filler: [u8], stage: Stage, edit buffer: [u8
     is_field(run.field(buffer, lane), job, stage, lane)
   }
 
-  (handles, bytes, nulls) = (job.chunk.cells, job.arena.bytes[..], job.chunk.nulls)
+  // Nulls are hard to predict, so this indexes where an `if` would branch.
+  (handles, nulls) = (job.chunk.cells, job.chunk.nulls)
+  lists = [job.arena.bytes[..], filler]
   run_of(job).store_strings(stage, edit buffer, lane => {
-    own = Source { bytes, start: start_of(handles[lane]) }
-    if has_lane(nulls, lane) { Source { bytes: filler, start: 0 } } else { own }
+    is_null = has_lane(nulls, lane)
+    Source { bytes: lists[Int(is_null)], start: start_of(handles[lane]) * Int(not is_null) }
   })
 }
 
