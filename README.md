@@ -66,7 +66,7 @@ One plan serves any number of batches, and `batch.clear()` readies a batch for m
 | The value | Its field | Its indicator | Its row's status |
 |-|-|-|-|
 | fits | the value | its length in bytes | `:ok` |
-| is null | zeros | `null_marker`, -1 | `:ok`, or `:failed` if there's no indicator |
+| is null | zeros, or its binding's stand-in | `null_marker`, -1 | `:ok`, or `:failed` if there's no indicator |
 | is text or bytes, and too long | as much as fits | its full length | `:shortened` |
 | is text for `:c_text`, with a zero byte in the part that would be kept | zeros | `error_marker`, -2 | `:failed` |
 | is a number or a date that doesn't fit, isn't one, or is longer than its indicator can say | zeros | `error_marker`, -2 | `:failed` |
@@ -74,6 +74,42 @@ One plan serves any number of batches, and `batch.clear()` readies a batch for m
 A row has the worst status of its fields, and `report.problems` names each field that had trouble, with the full length of any text that didn't fit. A zero byte would end a C text early, so even one at the text's end is a `:zero_byte` problem, unless the length is too large for its indicator, which is reported instead. `:text` and `:bytes` fields, and pieces, carry zero bytes.
 
 Only float storage rounds, and never for a column of integers. A numeral in a text column rounds there even if it's whole, since it may be a float that was sent as text: "16777217" is 16777216 in `:float32`, and is `:ok`. So an id that comes as text belongs in an integer field. NOTES.md has the finer rules.
+
+## Stand-ins for nulls
+A binding can have a stand-in, which its field gets in place of zeros when the column is null. Give `StandIn.of` a value of the column's kind, as a driver would put in a row. It's converted and padded as that value would be, and `:null` is the same as none.
+
+```stet
+import local/rowbind { Batch, Binding, Cursor, Indicator, Plan, StandIn }
+
+fn main() {
+  // A contract with no end date reads 9999-12-31.
+  ends = Binding {
+    column: 0,
+    storage: :text(10),
+    offset: 4,
+    stride: 14,
+    indicator: Indicator { offset: 0 },
+    stand_in: StandIn.of(:date(2_932_896)),
+  }
+
+  plan = Plan.new([:date], [ends], capacity: 2)
+  var batch = Batch.new([:date])
+  batch.add_row([:date(19_782)])
+  batch.add_row([:null])
+
+  var cursor = Cursor.new(plan, batch), records = [u8(0); 2 * 14]
+  _ = cursor.fetch(edit records)
+  for record in records.chunks(14) {
+    Console.print("{record[4..].utf8_lossy()}, indicator {i32.wrap(record.load_le32(0))}")
+  }
+}
+```
+```text
+2024-02-29, indicator 10
+9999-12-31, indicator -1
+```
+
+Only the field changes. The indicator still says null, so do the pieces, and a null with no indicator still fails its row. A value that's empty or that fails never gets the stand-in. `Plan.new` refuses a stand-in of another kind as `:wrong_stand_in`, and one that would fail or be shortened as `:unfit_stand_in`. Both name the binding.
 
 ## Dates and timestamps
 A driver gives a `:date` column days since 1970-01-01, and a `:timestamp` column microseconds since that day's midnight. A batch accepts any count, and neither kind can be read in pieces. The calendar is the Gregorian one, from 0001-01-01 to the end of 9999-12-31, with no time zones or leap seconds. A date stands for its midnight, and the fields are little-endian.
@@ -90,12 +126,12 @@ Nothing is rounded. Each of these problems is an error, and the first that appli
 
 ## How sure it is
 **Proved,** for every call that returns:
-- `Plan.new` accepts a list of bindings exactly when it's valid. That is, no two fields or indicators share a byte, in the same record or in different ones, none ends beyond 2^56 bytes, and each names a column that the first table allows for its storage.
+- `Plan.new` accepts a list of bindings exactly when it's valid, unless a stand-in doesn't fit. Valid means that no two fields or indicators share a byte, in the same record or in different ones, none ends beyond 2^56 bytes, each names a column that the first table allows for its storage, and any stand-in is of that column's kind. For the conversions that are listed below, a stand-in is refused exactly when its value would have a problem in that field, and the refusal has that problem.
 - A row is accepted exactly when it matches the columns. It then has just its own values, whatever was refused or cleared before it. A refused row adds nothing, and no earlier row ever changes.
 - A fetch is refused exactly when a buffer is too short, and then changes no buffer and skips no row. Otherwise it changes no byte outside the fields and indicators that you bound, and no record that it has no row for.
 - Each fetch delivers the next rows, as many as there are records for, and they stop only at the batch's end. A row's status is the worst of its problems.
 - For these values, the field, the indicator and the problem are what the second table says, and no problem is reported that there wasn't:
-  - Any null.
+  - Any null. If its binding has a stand-in, what's proved of the field is what's proved for that value in a row. The other values in this list get the same answer with or without a stand-in.
   - Text or bytes that's bound to text or bytes. A shortened value has its full length in both the indicator and the problem. It keeps as much as fits without splitting a text's character, so its pieces can always go on from there. Read up to its first zero byte, a `:c_text` field has the whole text if there's no problem, and exactly the bytes reported as kept if it was shortened.
   - An int or a decimal that's bound to an integer or a decimal of any scale. The field has exactly that number if its storage can hold it, and otherwise it's an error.
   - A float that's bound to `:float32`. It's an error exactly when it would round to infinity or to zero.
@@ -103,13 +139,13 @@ Nothing is rounded. Each of these problems is an error, and the first that appli
 - For any other number, either it has no problem and its indicator has no marker, or it has a problem, a field of zeros and `error_marker`. When a float or a numeral goes to an integer field, the range check is exact. Getting its digits and sign is only tested, so the proofs alone don't rule out a wrapped number there. Two steps of that are proved by themselves: the exact code never gives a numeral the wrong sign in an integer or a decimal, and the vectors' reader is never sure of a numeral that's longer than what it read.
 - Pieces begin at the byte that you ask for, which can be anywhere in the value but inside a text's character. Each is as many of the next bytes as fit, without splitting a character, and nothing else in its buffer changes. A buffer of 4 bytes is always enough.
 
-What's said of a fetch holds for both `fetch` and `fetch_many`, whether a value goes through the vectors or the exact code. src/area.stet, src/dated.stet, src/delivery.stet, src/moments.stet, src/outcome.stet and src/rules.stet say what the claims mean. They take each storage's width from the code, and share std's idea of whitespace with it.
+What's said of a fetch holds for both `fetch` and `fetch_many`, whether a value goes through the vectors or the exact code. src/area.stet, src/dated.stet, src/delivery.stet, src/moments.stet, src/outcome.stet and src/rules.stet say what the claims mean. They take each storage's width from the code, and share std's idea of whitespace with it. They also share its table of which values are of which kind.
 
 **Only tested:**
-- Which number the other conversions give, and when they refuse one. Those are reading a numeral, writing one, a float to an integer, a decimal or `:float64`, and an int or a decimal to a float. The proofs alone would let them refuse every value.
-- Each storage's width, the order of `report.problems`, that a field has at most one problem, and what a refusal says.
+- Which number the other conversions give, and when they refuse one. Those are reading a numeral, writing one, a float to an integer, a decimal or `:float64`, and an int or a decimal to a float. The proofs alone would let them refuse every value. For these conversions, so is which number a stand-in gives, and that a value with no problem never gets it.
+- Each storage's width, the order of `report.problems`, that a field has at most one problem, and what else a refusal says.
 
-The tests compare whole buffers and reports with a plain version (tests/plain.tests), on random layouts and rows and for every conversion of numbers and dates. Each comparison runs by `fetch` and by `fetch_many`, on a new batch and on a cleared one. Some aim at the edges of the quick conversions, such as the middle of two floats. Others fetch numerals among other rows, with every kind of sign, point and exponent, and at lengths up to 128 KB. The plain version reads and prints floats with the standard library, as the exact code does. Its calendar is the standard library's, which the package doesn't use.
+The tests compare whole buffers and reports with a plain version (tests/plain.tests), on random layouts and rows and for every conversion of numbers and dates, with stand-ins and without. Each comparison runs by `fetch` and by `fetch_many`, on a new batch and on a cleared one. Some aim at the edges of the quick conversions, such as the middle of two floats. Others fetch numerals among other rows, with every kind of sign, point and exponent, and at lengths up to 128 KB. The plain version reads and prints floats with the standard library, as the exact code does. Its calendar is the standard library's, which the package doesn't use.
 
 **Checked at run time:** the indexes and sums that the compiler can't prove safe, and that no character has more than 4 bytes, so a bug there would panic.
 
@@ -126,6 +162,8 @@ Dates go through the vectors too, also when they come as text. These are bench/m
 | text with a timestamp | 5 | 6 | |
 
 With only AVX2 they take up to twice as long. A text with whitespace around it, or more than nine places, goes to the exact code and takes about 25 ns.
+
+A stand-in is converted once, by `Plan.new`, and each field is still written just once. It adds about 0.2 ns a row to a number or a date and 0.8 ns to a text, whether a tenth of the rows are null or nine tenths.
 
 `Plan.new` compares every pair of bindings. That takes about 40 ms for 1,000 with indicators and 9 s for 16,000, so keep a plan and reuse it.
 
