@@ -139,7 +139,7 @@ Nothing is rounded. Each of these problems is an error, and the first that appli
 - For any other number, either it has no problem and its indicator has no marker, or it has a problem, a field of zeros and `error_marker`. When a float or a numeral goes to an integer field, the range check is exact. Getting its digits and sign is only tested, so the proofs alone don't rule out a wrapped number there. Two steps of that are proved by themselves: the exact code never gives a numeral the wrong sign in an integer or a decimal, and the vectors' reader is never sure of a numeral that's longer than what it read.
 - Pieces begin at the byte that you ask for, which can be anywhere in the value but inside a text's character. Each is as many of the next bytes as fit, without splitting a character, and nothing else in its buffer changes. A buffer of 4 bytes is always enough.
 
-What's said of a fetch holds for both `fetch` and `fetch_many`, whether a value goes through the vectors or the exact code. src/area.stet, src/dated.stet, src/delivery.stet, src/moments.stet, src/outcome.stet and src/rules.stet say what the claims mean. They take each storage's width from the code, and share std's idea of whitespace with it. They also share its table of which values are of which kind.
+What's said of a fetch holds for both `fetch` and `fetch_many`, whether a value goes through the vectors or the exact code. src/area.stet, src/dated.stet, src/delivery.stet, src/moments.stet, src/outcome.stet and src/rules.stet say what the claims mean. They take each storage's width and each value's kind from the code, and share std's idea of whitespace with it.
 
 **Only tested:**
 - Which number the other conversions give, and when they refuse one. Those are reading a numeral, writing one, a float to an integer, a decimal or `:float64`, and an int or a decimal to a float. The proofs alone would let them refuse every value. For these conversions, so is which number a stand-in gives, and that a value with no problem never gets it.

@@ -1,5 +1,6 @@
 // Says what each storage can hold. These are README.md's rules, which the claims use. None of this
-// runs, and it shares nothing with the code that it judges, apart from each storage's width.
+// runs, and it shares nothing with the code that it judges, apart from each storage's width and
+// each value's kind.
 
 import ./batch { Kind, can_hold }
 import ./binding { Binding, Storage }
