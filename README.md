@@ -69,7 +69,8 @@ One plan serves any number of batches, and `batch.clear()` readies a batch for m
 | is null | zeros, or its binding's stand-in | `null_marker`, -1 | `:ok`, or `:failed` if there's no indicator |
 | is text or bytes, and too long | as much as fits | its full length | `:shortened` |
 | is text for `:c_text`, with a zero byte in the part that would be kept | zeros | `error_marker`, -2 | `:failed` |
-| is a number or a date that doesn't fit, isn't one, or is longer than its indicator can say | zeros | `error_marker`, -2 | `:failed` |
+| is text or bytes, and longer than its indicator can say, even if it fits its field | zeros | `error_marker`, -2 | `:failed` |
+| is a number or a date that doesn't fit, or is text that should be one and isn't | zeros | `error_marker`, -2 | `:failed` |
 
 A row has the worst status of its fields, and `report.problems` names each field that had trouble, with the full length of any text that didn't fit. A zero byte would end a C text early, so even one at the text's end is a `:zero_byte` problem, unless the length is too large for its indicator, which is reported instead. `:text` and `:bytes` fields, and pieces, carry zero bytes.
 
@@ -125,25 +126,28 @@ Nothing is rounded. Each of these problems is an error, and the first that appli
 | `:inexact_time` | The value is finer than its field, such as any time but midnight for `:date` or `:unix_days` |
 
 ## How sure it is
-**Proved,** for every call that returns:
-- `Plan.new` accepts a list of bindings exactly when it's valid, unless a stand-in doesn't fit. Valid means that no two fields or indicators share a byte, in the same record or in different ones, none ends beyond 2^56 bytes, each names a column that the first table allows for its storage, and any stand-in is of that column's kind. For the conversions that are listed below, a stand-in is refused exactly when its value would have a problem in that field, and the refusal has that problem.
+**Proved,** for every call that returns, and for both `fetch` and `fetch_many`:
+- `Plan.new` accepts a list of bindings exactly when it's valid, unless a stand-in doesn't fit. Valid means that no two fields or indicators share a byte, in the same record or in different ones, none ends beyond 2^56 bytes, each names a column that the first table allows for its storage, and any stand-in is of that column's kind.
 - A row is accepted exactly when it matches the columns. It then has just its own values, whatever was refused or cleared before it. A refused row adds nothing, and no earlier row ever changes.
-- A fetch is refused exactly when a buffer is too short, and then changes no buffer and skips no row. Otherwise it changes no byte outside the fields and indicators that you bound, and no record that it has no row for.
+- A fetch is refused exactly when a buffer is too short for the plan's whole capacity, and then changes no buffer and skips no row. Otherwise it changes no byte outside the fields and indicators that you bound, and no record that it has no row for.
 - Each fetch delivers the next rows, as many as there are records for, and they stop only at the batch's end. A row's status is the worst of its problems.
-- For these values, the field, the indicator and the problem are what the second table says, and no problem is reported that there wasn't:
-  - Any null. If its binding has a stand-in, what's proved of the field is what's proved for that value in a row. The other values in this list get the same answer with or without a stand-in.
-  - Text or bytes that's bound to text or bytes. A shortened value has its full length in both the indicator and the problem. It keeps as much as fits without splitting a text's character, so its pieces can always go on from there. Read up to its first zero byte, a `:c_text` field has the whole text if there's no problem, and exactly the bytes reported as kept if it was shortened.
-  - An int or a decimal that's bound to an integer or a decimal of any scale. The field has exactly that number if its storage can hold it, and otherwise it's an error.
-  - A float that's bound to `:float32`. It's an error exactly when it would round to infinity or to zero.
-  - A date, a timestamp or a text that's bound to a storage for dates, and a date or a timestamp that's bound to text. It has the first of the three problems that applies. If none does, its field has a real date or time, which is exactly the column's. One that's written as text has the form above, and is the same moment if it's read back from a text column.
-- For any other number, either it has no problem and its indicator has no marker, or it has a problem, a field of zeros and `error_marker`. When a float or a numeral goes to an integer field, the range check is exact. Getting its digits and sign is only tested, so the proofs alone don't rule out a wrapped number there. Two steps of that are proved by themselves: the exact code never gives a numeral the wrong sign in an integer or a decimal, and the vectors' reader is never sure of a numeral that's longer than what it read.
+- A null is always marked in its indicator, or else fails its row. With no stand-in, its field is zeros. Any other value that fails leaves zeros and `error_marker`, and one that doesn't fail never has a marker.
+- These conversions do just what the second table says, and report no problem that there wasn't:
+  - Text or bytes to text or bytes. A shortened value has its full length in both the indicator and the problem. It keeps as much as fits without splitting a text's character, so its pieces can always go on from there. Read up to its first zero byte, a `:c_text` field has the whole text if there's no problem, and exactly the bytes reported as kept if it was shortened.
+  - An int or a decimal to an integer or a decimal of any scale. The field has exactly that number if its storage can hold it, and otherwise it's an error.
+  - A float to `:float32`. It's an error exactly when a finite number would round to infinity, or a nonzero one to zero.
+  - A date, a timestamp or a text to a storage for dates, and a date or a timestamp to text. It has the first of the three problems that applies. If none does, its field has a real date or time, which is exactly the column's. One that's written as text has the form above, and is the same moment if it's read back from a text column.
+- In those conversions, a null gets its stand-in, converted as that value would be, and no other value is affected by it. A stand-in doesn't fit exactly when that value would have a problem in a field with no indicator, and the refusal has that problem.
 - Pieces begin at the byte that you ask for, which can be anywhere in the value but inside a text's character. Each is as many of the next bytes as fit, without splitting a character, and nothing else in its buffer changes. A buffer of 4 bytes is always enough.
 
-What's said of a fetch holds for both `fetch` and `fetch_many`, whether a value goes through the vectors or the exact code. src/area.stet, src/dated.stet, src/delivery.stet, src/moments.stet, src/outcome.stet and src/rules.stet say what the claims mean. They take each storage's width and each value's kind from the code, and share std's idea of whitespace with it.
+src/area.stet, src/dated.stet, src/delivery.stet, src/moments.stet, src/outcome.stet and src/rules.stet say what the claims mean. They take the widths of fields and indicators and each value's kind from the code, and share std's idea of whitespace with it.
 
 **Only tested:**
-- Which number the other conversions give, and when they refuse one. Those are reading a numeral, writing one, a float to an integer, a decimal or `:float64`, and an int or a decimal to a float. The proofs alone would let them refuse every value. For these conversions, so is which number a stand-in gives, and that a value with no problem never gets it.
-- Each storage's width, the order of `report.problems`, that a field has at most one problem, and what else a refusal says.
+- The other conversions: text to a number, a number to text, a float to an integer, a decimal or `:float64`, and an int or a decimal to a float. For these, only the tests check:
+  - That the field has the right number, and that just the numbers that don't fit are errors. The proofs alone would allow a wrapped number, or an error for every value.
+  - That a number in a text field has its true length in the indicator and zeros after it, including the zero that ends a `:c_text`.
+  - That a null gets the right stand-in, that a good value never gets it, and that just the stand-ins that don't fit are refused.
+- The widths of fields and indicators, the order of `report.problems`, that a field has at most one problem, and what else a refusal says.
 
 The tests compare whole buffers and reports with a plain version (tests/plain.tests), on random layouts and rows and for every conversion of numbers and dates, with stand-ins and without. Each comparison runs by `fetch` and by `fetch_many`, on a new batch and on a cleared one. Some aim at the edges of the quick conversions, such as the middle of two floats. Others fetch numerals among other rows, with every kind of sign, point and exponent, and at lengths up to 128 KB. The plain version reads and prints floats with the standard library, as the exact code does. Its calendar is the standard library's, which the package doesn't use.
 
