@@ -1,0 +1,24 @@
+# Makes projects that add the package as a user's would. Stet treats an added package differently
+# from the same code in its own folder, so the tests in tests/ can't see what such a project does.
+
+set -eu
+
+package=$PWD
+scratch=$(mktemp -d)
+trap 'rm -rf "$scratch"' EXIT
+
+# Makes the project $1, with standard input as its main program, and goes into it.
+new_project() {
+  echo "== $1"
+  mkdir "$scratch/$1"
+  cd "$scratch/$1"
+  sed 's|^import rowbind|import local/rowbind|' > "$scratch/main.stet"
+  stet new . tool empty > /dev/null
+  mv "$scratch/main.stet" src/main.stet
+  stet add "$package" local/rowbind > /dev/null
+}
+
+# Releases the project as a machine would that has never seen the package.
+release() {
+  STET_CACHE=$(mktemp -d "$scratch/cache.XXXXXX") stet release
+}
