@@ -1,5 +1,6 @@
 #!/bin/sh
-# A program that adds the package as README.md says can be released.
+# A program that adds the package as README.md says can be released. If it has no claims of its
+# own, its release doesn't even try the package's, so no search for a proof can stop it.
 
 . test/support/projects.sh
 
@@ -11,13 +12,29 @@ readme_block() {
   ' "$package/README.md"
 }
 
-readme_block stet 1 > "$scratch/example.stet"
-new_project first_example < "$scratch/example.stet"
-release
+release_without_proofs() {
+  release
+  grep '^claims: [0-9]*, not proved here' out/main.report || {
+    echo "The release proved the package's claims again. Is a \`proved require\` on a \`pub\` function?"
+    exit 1
+  }
+}
+
+for number in $(seq "$(grep -c '^```stet' README.md)"); do
+  readme_block stet "$number" > "$scratch/example.stet"
+  new_project "example_$number" "$scratch/example.stet"
+  release_without_proofs
+  out/main > printed
+  readme_block text "$number" | diff - printed
+done
+
+new_project demo "$package/demo/main.stet"
+cp "$package/demo/main.tests" src/
+release_without_proofs
 out/main > printed
-diff - printed <<'END'
-id 1
-row 0, column 1: only 8 of 11 bytes fit
-mew
-row 1, column 0: the number is out of the field's range
-END
+stet run "$package/demo/main.stet" | diff - printed
+
+sed '/^  claim /d' "$package/test/programs/every_call.stet" > "$scratch/every_call.stet"
+new_project every_call "$scratch/every_call.stet"
+release_without_proofs
+test "$(out/main)" = "Bartholomew n/a"

@@ -7,14 +7,13 @@ package=$PWD
 scratch=$(mktemp -d)
 trap 'rm -rf "$scratch"' EXIT
 
-# Makes the project $1, with standard input as its main program, and goes into it.
+# Makes the project $1, with the file $2 as its main program, and goes into it.
 new_project() {
   echo "== $1"
   mkdir "$scratch/$1"
   cd "$scratch/$1"
-  sed 's|^import rowbind|import local/rowbind|' > "$scratch/main.stet"
   stet new . tool empty > /dev/null
-  mv "$scratch/main.stet" src/main.stet
+  sed 's|^import rowbind|import local/rowbind|' "$2" > src/main.stet
   stet add "$package" local/rowbind > /dev/null
 }
 
