@@ -59,7 +59,7 @@ pub proof fn keeps_values(after: Arena, before: Arena) {
 
 pub fn Arena.new() -> Arena { Arena { bytes: List.filled(2 * margin, u8(0)), used: 0 } }
 
-pub fn Arena.add(edit self, value: [u8]) -> Handle {
+internal fn Arena.add(edit self, value: [u8]) -> Handle {
   proved require @has_margins()
   claim @extends(old self) and @has(result) and @value(result) == value
 

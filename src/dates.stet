@@ -36,7 +36,8 @@ pub spec fn Form.takes(self, source: Source) -> Bool {
 }
 
 // Converts a column's cell.
-pub fn convert_date(cell: u64, arena: Arena, source: Source, form: Form) -> Packed fails Trouble {
+internal fn convert_date(cell: u64, arena: Arena, source: Source, form: Form) -> Packed
+    fails Trouble {
   spec found =
     instant_of(source, if source is :text { :string(arena.value(cell)) } else { :number(cell) })
 

@@ -14,7 +14,7 @@ import ./stored { can_store, is_field, is_numeral, is_stored, is_string, is_word
 import ./strings { store_masked, store_padded }
 
 // Stores a step's fields and indicators, which must all be in this buffer.
-pub inline fn store(job: Job, stage: Stage, edit buffer: [u8]) {
+internal inline fn store(job: Job, stage: Stage, edit buffer: [u8]) {
   proved require can_store(job, 1)
   claim is_stored(job, stage, [old buffer], [buffer])
 
@@ -26,7 +26,7 @@ pub inline fn store(job: Job, stage: Stage, edit buffer: [u8]) {
   }
 }
 
-pub inline fn store_many(job: Job, stage: Stage, edit buffers: [List<u8>]) {
+internal inline fn store_many(job: Job, stage: Stage, edit buffers: [List<u8>]) {
   proved require can_store(job, buffers.size)
   claim is_stored(job, stage, old buffers, buffers)
 

@@ -42,7 +42,7 @@ pub fn for_stand_in(step: Step) -> Step {
 
 // Returns none if the binding has no stand-in. It puts the stand-in in a batch of its own, so that
 // it's converted by the same code as any row's value.
-pub fn filler_for(step: Step, kind: Kind, source: Binding) -> Filler? fails BadBinding {
+internal fn filler_for(step: Step, kind: Kind, source: Binding) -> Filler? fails BadBinding {
   proved require step.conversion.suits(kind, source.storage)
   proved require step.placement.field.span.width == source.storage.width()
   claim if succeeds { Step { ..step, filler: result }.has_filler_for(source, kind) }

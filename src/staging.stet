@@ -126,7 +126,7 @@ pub spec fn Stage.has_filler(self, job: Job) -> Bool {
   }
 }
 
-pub simd fn Stage.convert(edit self, job: Job, edit problems: List<Problem>) {
+internal simd fn Stage.convert(edit self, job: Job, edit problems: List<Problem>) {
   proved require job.is_sound()
   claim @has_done(job, u64.max_value(), old problems, problems) and @has_filler(job)
 
