@@ -35,13 +35,7 @@ pub inline fn spell_timestamp(stamp: Stamp) -> Packed {
       and parts_in_text(result.bytes()) == stamp.parts()
   }
 
-  micros = stamp.nanos / 1000
-  digits = [
-    year_and_month(stamp.date),
-    spell_pairs(stamp.date.day, 0, stamp.time.hour, 3, stamp.time.minute, 6),
-    spell_pairs(stamp.time.second, 1, micros / 10_000, 4, micros / 100 % 100, 6),
-    spell_pair(micros % 100),
-  ]
+  digits = timestamp_digits(stamp)
 
   // The digits are still plain numbers, so trailing zeros are zero bytes.
   fraction = digits[2] >> 32 | digits[3] <<% 32
@@ -50,9 +44,24 @@ pub inline fn spell_timestamp(stamp: Stamp) -> Packed {
   }
 
   text = with_template(digits, size_with(fraction))
-  prove if stamp.is_sound() { text.size == text_size(micros) }
-  proof spells_digits(digits, text)
+  proof if stamp.is_sound() and stamp.nanos % 1000 == 0 {
+    spells_parts(stamp.parts(), digits, text)
+  }
+
   text
+}
+
+// Puts each of a timestamp's digits in the byte that its text has it in.
+inline fn timestamp_digits(stamp: Stamp) -> Bytes32 {
+  claim if stamp.is_sound() { are_digits_of(stamp.parts(), result) }
+
+  micros = stamp.nanos / 1000
+  [
+    year_and_month(stamp.date),
+    spell_pairs(stamp.date.day, 0, stamp.time.hour, 3, stamp.time.minute, 6),
+    spell_pairs(stamp.time.second, 1, micros / 10_000, 4, micros / 100 % 100, 6),
+    spell_pair(micros % 100),
+  ]
 }
 
 // Turns digits into characters, and puts the marks between them.

@@ -4,9 +4,9 @@
 part proofs/date_parsing
 
 import ./calendar { Date }
-import ./moments { belongs_at, digit_at, is_date_text, parts_in_text }
+import ./moments { belongs_at, digit_at, is_date_text, nanos_in_second, parts_in_text }
 import ./packed { Bytes32, byte_of, bytes_in, first_bytes, pack }
-import ./stamp { Stamp, Time }
+import ./stamp { Stamp, Time, parts_of }
 
 // The sizes of "2024-02-29", of that and " 08:05:09", and of those with nine places.
 pub const date_size = 10
@@ -45,6 +45,19 @@ pub inline fn read_stamp(words: Bytes32, size: Size) -> (Stamp, Bool) {
   proof if date_size <= size <= nanos_size { reads_form(text, [a, b, c, d]) }
   prove (strays == 0) == are_within_limits([a, b, c, d])
 
+  (date, time, nanos) = read_parts([a, b, c, d], proof_only(text))
+  is_whole = (size == date_size)
+    | ((size >= seconds_size) & (size != seconds_size + 1) & (size <= nanos_size))
+  (Stamp.of_parts(date, time, nanos), is_whole & (strays == 0) & date.is_real() & time.is_real())
+}
+
+// Reads the digits that are left once the template has been taken out of the text.
+inline fn read_parts(values: Bytes32, text: ProofOnly<List<u8>>) -> (Date, Time, u32) {
+  claim if has_digits_of(values, text) {
+    parts_of(result.0, result.1, result.2) == parts_in_text(text) and result.2 < nanos_in_second
+  }
+
+  [a, b, c, d] = values
   date = Date {
     year: 100 * pair_at(a, 0) + pair_at(a, 2),
     month: pair_at(a, 5),
@@ -53,9 +66,7 @@ pub inline fn read_stamp(words: Bytes32, size: Size) -> (Stamp, Bool) {
 
   time = Time { hour: pair_at(b, 3), minute: pair_at(b, 6), second: pair_at(c, 1) }
   nanos = four_at(c, 4) *% 100_000 +% four_at(d, 0) * 10 +% u32(u8.wrap(d >> 32))
-  is_whole = (size == date_size)
-    | ((size >= seconds_size) & (size != seconds_size + 1) & (size <= nanos_size))
-  (Stamp.of_parts(date, time, nanos), is_whole & (strays == 0) & date.is_real() & time.is_real())
+  (date, time, nanos)
 }
 
 // Takes the template out of one of a text's words. A part that the text doesn't have is all zeros.

@@ -24,15 +24,17 @@ pub data Stamp {
   nanos: u32,
 }
 
-pub spec fn Stamp.parts(self) -> Parts {
+pub spec fn Stamp.parts(self) -> Parts { parts_of(@date, @time, @nanos) }
+
+pub spec fn parts_of(date: Date, time: Time, nanos: u32) -> Parts {
   Parts {
-    year: @date.year,
-    month: @date.month,
-    day: @date.day,
-    hour: @time.hour,
-    minute: @time.minute,
-    second: @time.second,
-    nanos: @nanos,
+    year: date.year,
+    month: date.month,
+    day: date.day,
+    hour: time.hour,
+    minute: time.minute,
+    second: time.second,
+    nanos,
   }
 }
 

@@ -6,5 +6,8 @@
 
 new_project every_call "$package/test/programs/every_call.stet"
 release
-grep '^verdict: .* claims=all' out/main.report
+
+# It would show nothing if the release had only proved the program's own claims.
+proved=$(sed -n 's/^Proved  *\([0-9]*\) claims.*/\1/p' out/main.report)
+test "$proved" -gt "$(grep -c '^  claim ' src/main.stet)"
 test "$(out/main)" = "Bartholomew n/a"
