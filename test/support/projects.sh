@@ -7,13 +7,16 @@ package=$PWD
 scratch=$(mktemp -d)
 trap 'rm -rf "$scratch"' EXIT
 
+# Prints the file $1, with the name that a user imports the package by.
+as_user() { sed 's|^import rowbind|import local/rowbind|' "$1"; }
+
 # Makes the project $1, with the file $2 as its main program, and goes into it.
 new_project() {
   echo "== $1"
   mkdir "$scratch/$1"
   cd "$scratch/$1"
   stet new . tool empty > /dev/null
-  sed 's|^import rowbind|import local/rowbind|' "$2" > src/main.stet
+  as_user "$2" > src/main.stet
   stet add "$package" local/rowbind > /dev/null
 }
 
