@@ -34,3 +34,5 @@
 - A timestamp that's written as text has its time even at midnight, so it needs at least 19 bytes.
 - A time that's any amount past a `:unix_time` field's last count, or before its first, is out of range, even if that's by less than one unit.
 - A stand-in's length is never written, so it may be more than its indicator could say.
+- A binding prints and logs as a record of all its fields. Its stand-in shows as the `Value` that it was made from, such as `float(2.5)` or `date(0)`. A text is quoted and escaped, and a stand-in that would take over 1,000 bytes to print is cut there, and ends in "...".
+- A binding can be a constant or a key, and is saved by its fields. What any earlier version saved still reads back.

@@ -110,7 +110,7 @@ fn main() {
 9999-12-31, indicator -1
 ```
 
-Only the field changes. The indicator still says null, so do the pieces, and a null with no indicator still fails its row. A value that's empty or that fails never gets the stand-in. `Plan.new` refuses a stand-in of another kind as `:wrong_stand_in`, and one that would fail or be shortened as `:unfit_stand_in`. Both name the binding.
+Only the field changes. The indicator still says null, so do the pieces, and a null with no indicator still fails its row. A value that's empty or that fails never gets the stand-in. `Plan.new` refuses a stand-in of another kind as `:wrong_stand_in`, and one that would fail or be shortened as `:unfit_stand_in`. Both name the binding by its position in the list, and you can print or log that binding to see its fields and its stand-in.
 
 ## Dates and timestamps
 A driver gives a `:date` column days since 1970-01-01, and a `:timestamp` column microseconds since that day's midnight. A batch accepts any count, and neither kind can be read in pieces. The calendar is the Gregorian one, from 0001-01-01 to the end of 9999-12-31, with no time zones or leap seconds. A date stands for its midnight, and the fields are little-endian.

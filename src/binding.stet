@@ -1,5 +1,6 @@
 // How a programmer describes their records.
 
+import format
 import ./batch { Scale }
 import ./report { Trouble }
 import ./stand_in { StandIn }
@@ -73,6 +74,19 @@ pub data Binding {
   // What the field gets for a null, in place of zeros.
   stand_in: StandIn? = none,
 }
+
+// Stet won't print an added package's record by its parts if it can hold a text, as a stand-in can.
+// This gives the same words, and is a LogLine so that a log doesn't put them in quotes.
+Binding is Shown {
+  fn text(self) -> LogLine {
+    Binding { column, storage, offset, stride, indicator, buffer, stand_in } = self
+    place: LogLine = "column: {column}, storage: {storage}, offset: {offset}, stride: {stride}"
+    "Binding \{ {place}, indicator: {indicator}, buffer: {buffer}, stand_in: {stand_in} }"
+  }
+}
+
+// Every format still saves it by its parts, and not as that text.
+pub Binding is format.Coded
 
 // One of the two things that a binding writes, with that binding's position in the list.
 pub type Target = field(Size) | indicator(Size)

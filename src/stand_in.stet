@@ -1,5 +1,6 @@
 // The value that a binding's field gets when its column is null.
 
+import format
 import ./batch { Kind, Value, can_hold, datum_for }
 
 // A Value borrows its text and can hold a float, so a Binding that had one couldn't be kept in a
@@ -12,6 +13,19 @@ pub type StandIn =
   | bytes(List<u8>)
   | date(Int)
   | timestamp(Int)
+
+// It prints as the Value that it was made from, but with the sign that a float's -0 would lose.
+StandIn is Shown {
+  fn text(self) -> LogLine {
+    match @value() {
+      :float(number) if number.bits() == F64(-0.0).bits() => "float(-0)"
+      value => "{value}"
+    }
+  }
+}
+
+// A type that chooses how it prints has to say that it's still saved by its parts.
+pub StandIn is format.Coded
 
 // A stand-in of null is the same as none.
 pub fn StandIn.of(value: Value) -> StandIn? {

@@ -27,7 +27,7 @@ Binding { $fields, stand_in: some(decimal(1999)) }
 Binding { $fields, stand_in: some(float(2.5)) }
 Binding { $fields, stand_in: some(float(0)) }
 Binding { $fields, stand_in: some(float(-0)) }
-Binding { $fields, stand_in: some(text(n/a)) }
+Binding { $fields, stand_in: some(text("n/a")) }
 Binding { $fields, stand_in: some(text("two\x0alines")) }
 Binding { $fields, stand_in: some(bytes([0, 255])) }
 END
