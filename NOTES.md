@@ -17,13 +17,14 @@
 10. A date or timestamp that's written as text reads back as the same moment.
 11. Only a null gets its binding's stand-in. Every other value is delivered as it would be without one, even an empty one or one that fails.
 12. A stand-in changes nothing for any other binding: neither its answers nor its speed.
+13. A number that's bound to text is written whole if it fits, and is otherwise an error.
 
 ## Other rules
 - Every buffer must have room for the plan's whole capacity, even if fewer rows are left. Records after the last row keep what they had.
 - A failed row's other fields are still delivered.
 - A column may be bound several times, or not at all. A plan for one record accepts any stride.
 - An indicator is a little-endian int32 with its field's stride and buffer, unless it says otherwise.
-- A number that's bound to text is written whole, or is out of range. A decimal is written with all of its places, and a float with the fewest digits that read back the same. A float has an exponent only if its size is below 1e-6 or at least 1e21, so 1e20 needs 21 bytes.
+- A number whose text doesn't fit its field is out of range. A decimal is written with all of its places, and a float with the fewest digits that read back the same. A float has an exponent only if its size is below 1e-6 or at least 1e21, so 1e20 needs 21 bytes.
 - A number with a fraction, such as 2.5, doesn't fit an integer field, and is an error.
 - A number in text may have a sign, a point, an exponent and whitespace around it. Only a float field accepts "Infinity" and "NaN".
 - A number that a float field would round to infinity or to zero is out of range. A NaN loses its sign and payload.

@@ -145,7 +145,7 @@ src/area.stet, src/dated.stet, src/delivery.stet, src/moments.stet, src/outcome.
 **Only tested:**
 - The other conversions: text to a number, a number to text, a float to an integer, a decimal or `:float64`, and an int or a decimal to a float. For these, only the tests check:
   - That the field has the right number, and that just the numbers that don't fit are errors. The proofs alone would allow a wrapped number, or an error for every value.
-  - That a number in a text field has its true length in the indicator and zeros after it, including the zero that ends a `:c_text`.
+  - That a number in a text field is whole if it fits, with its true length in the indicator and zeros after it, including the zero that ends a `:c_text`. They try every length that an int, a float or a decimal of any scale can have, in every width up to 41 bytes, and some kinds in much wider fields and as stand-ins.
   - That a null gets the right stand-in, that a good value never gets it, and that just the stand-ins that don't fit are refused.
 - The widths of fields and indicators, the order of `report.problems`, that a field has at most one problem, and what else a refusal says.
 

@@ -160,8 +160,7 @@ fn from_float(number: F64, storage: Storage) -> List<u8> fails Trouble {
   narrow = F32(number)
   is_lost = narrow.is_finite() != number.is_finite() or (narrow == 0.0) != (number == 0.0)
   match storage {
-    :text(_) | :c_text(_) =>
-      concat([if number.bits() == u64(1) << 63 { "-" } else { "" }, "{number}"])
+    :text(_) | :c_text(_) => float_numeral(number)
     :float64 => little_endian(number.bits(), 8)
     :float32 if is_lost => fail :out_of_range
     :float32 => little_endian(narrow.bits(), 4)
@@ -284,7 +283,11 @@ fn prefix(value: [u8], room: Int, is_text: Bool, binding: Binding) -> Cell fails
   Cell { bytes: value[..kept], indicator: value.size, trouble: :shortened(kept, value.size) }
 }
 
-fn numeral(units: Int, places: Int) -> List<u8> {
+pub fn float_numeral(number: F64) -> List<u8> {
+  concat([if number.bits() == u64(1) << 63 { "-" } else { "" }, "{number}"])
+}
+
+pub fn numeral(units: Int, places: Int) -> List<u8> {
   digits = "{units}".trim_prefix("-").pad_start(places + 1, '0')
   point = digits.size - places
   concat([
