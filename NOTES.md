@@ -1,8 +1,7 @@
 # Notes
 
 ## Open questions
-1. Should a null still fail its row if its binding has a stand-in and no indicator? For now it does, as `:null_without_indicator`, though its field gets the stand-in. Nothing else would tell it from a real value, and rule 5 forbids that.
-2. What about a stand-in that's of the right kind and doesn't fit, such as 70000 in `:int16`, or "unknown" in `:c_text(4)`? For now it's refused when the bindings are checked, with the problem that the value would have had. That includes a text that would only be shortened, since a null has no full length to report and no pieces (rule 4).
+None.
 
 ## Rules that must always hold
 1. Bindings that would overlap in any row are refused before anything is written, and bindings that only interleave are accepted.
@@ -18,6 +17,7 @@
 11. Only a null gets its binding's stand-in. Every other value is delivered as it would be without one, even an empty one or one that fails.
 12. A stand-in changes nothing for any other binding: neither its answers nor its speed.
 13. A number that's bound to text is written whole if it fits, and is otherwise an error.
+14. A program that adds the package as README.md says can be released.
 
 ## Other rules
 - Every buffer must have room for the plan's whole capacity, even if fewer rows are left. Records after the last row keep what they had.
@@ -27,6 +27,7 @@
 - A number whose text doesn't fit its field is out of range. A decimal is written with all of its places, and a float with the fewest digits that read back the same. A float has an exponent only if its size is below 1e-6 or at least 1e21, so 1e20 needs 21 bytes.
 - A number with a fraction, such as 2.5, doesn't fit an integer field, and is an error.
 - A number in text may have a sign, a point, an exponent and whitespace around it. Only a float field accepts "Infinity" and "NaN".
+- A decimal with places may round in a float field even if it's whole, as a numeral may.
 - A number that a float field would round to infinity or to zero is out of range. A NaN loses its sign and payload.
 - A float with a fraction counts as the digits that it prints as, so 19.99 fits `:decimal(2)`.
 - A decimal has at most 18 places, and its units fit an int64. A driver passes a wider one as text, and booleans as integers or text.
@@ -34,6 +35,8 @@
 - A text whose year is 0000 or has five digits isn't a date. Only a count can be outside the calendar.
 - A timestamp that's written as text has its time even at midnight, so it needs at least 19 bytes.
 - A time that's any amount past a `:unix_time` field's last count, or before its first, is out of range, even if that's by less than one unit.
+- A null with no indicator fails its row, though its field gets the stand-in. Nothing else would tell it from a real value (rule 5).
+- A stand-in that would fail or be shortened is refused when the bindings are checked, with the problem that the value would have had. A null has no full length to report and no pieces (rule 4).
 - A stand-in's length is never written, so it may be more than its indicator could say.
 - A binding prints and logs as a record of all its fields. Its stand-in shows as the `Value` that it was made from, such as `float(2.5)` or `date(0)`. A text is quoted and escaped, and a stand-in that would take over 1,000 bytes to print is cut there, and ends in "...".
 - A binding can be a constant or a key, and is saved by its fields. What any earlier version saved still reads back.

@@ -54,6 +54,12 @@ test "a decimal becomes the nearest float, rounded only once" {
     == stored(F32(16_777_218).bits().le_bytes())
 }
 
+test "a numeral or a decimal with places may round in a float field, even if it's whole" {
+  rounded = stored(F32(16_777_216).bits().le_bytes())
+  expect deliver(:text, :text("16777217"), :float32) == rounded
+  expect deliver(:decimal(2), :decimal(1_677_721_700), :float32) == rounded
+}
+
 test "a float32 is rounded, but never to infinity or to zero" {
   for number in [0.1, -0.0, 3.4e38, 1e-45, F64.infinity(), F64.nan()] {
     expect deliver(:float, :float(number), :float32) == stored(F32(number).bits().le_bytes())

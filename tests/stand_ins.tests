@@ -175,6 +175,13 @@ test "with no indicator, a null gets the stand-in and still fails its row" {
     == [Problem { row: 1, column: 0, record: 1, binding: 0, trouble: :null_without_indicator }]
 }
 
+test "so does one whose stand-in looks like a marker" {
+  binding = Binding { column: 0, storage: :int16, offset: 0, stride: 2, stand_in: :int(-1) }
+  (buffer, report) = fetch(:int, [:null], [binding])
+  expect buffer == [0xff, 0xff] and report.statuses == [:failed]
+  expect report.problems.map(problem => problem.trouble) == [:null_without_indicator]
+}
+
 test "a stand-in may be longer than its indicator could say" {
   long = "?".repeat(each(0x8000, 0xfffe, 0xffff, 0x10001))
   indicator = Indicator { offset: 2, storage: :int16 }
@@ -207,6 +214,7 @@ test "a stand-in that doesn't fit is refused, with the problem that the value wo
     (:float, :float32, :float(1e39), :out_of_range),
     (:text, :uint8, :text("n/a"), :not_a_number),
     (:text, :c_text(3), :text("n/a"), :shortened(2, 3)),
+    (:text, :c_text(4), :text("unknown"), :shortened(3, 7)),
     (:text, :c_text(8), :text("n\0a"), :zero_byte(3)),
     (:bytes, :bytes(2), :bytes("n/a"), :shortened(2, 3)),
     (:text, :date, :text("0000-00-00"), :not_a_date),
