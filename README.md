@@ -1,7 +1,7 @@
 # rowbind
 Delivers batches of query results straight into an application's own records, with length indicators, null markers and a status for every row. A driver puts its rows in a `Batch`, so the package has no wire format and does no I/O. You bind each column to an offset, a stride and a storage type, `Plan.new` checks those bindings once, and a `Cursor` fills your bytes an array at a time.
 
-Add it to a project with `stet add PATH local/rowbind`.
+Add it to a project with `stet add PATH local/rowbind`. Your release only proves the package's claims again if claims of your own rest on them, which adds about half a minute the first time.
 
 ```stet
 import local/rowbind { Batch, Binding, Cursor, Indicator, Kind, Pieces, Plan, Problem }
@@ -150,6 +150,8 @@ src/area.stet, src/dated.stet, src/delivery.stet, src/moments.stet, src/outcome.
 - The widths of fields and indicators, the order of `report.problems`, that a field has at most one problem, and what else a refusal says.
 
 The tests compare whole buffers and reports with a plain version (tests/plain.tests), on random layouts and rows and for every conversion of numbers and dates, with stand-ins and without. Each comparison runs by `fetch` and by `fetch_many`, on a new batch and on a cleared one. Some aim at the edges of the quick conversions, such as the middle of two floats. Others fetch numerals among other rows, with every kind of sign, point and exponent, and at lengths up to 128 KB. The plain version reads and prints floats with the standard library, as the exact code does. Its calendar is the standard library's, which the package doesn't use.
+
+The scripts in test/ add the package to new projects. With nothing cached, they release this page's two examples, the demo, and a program that calls every function, both with claims of its own and without. They also check that a binding prints and logs there, and that saved ones read back.
 
 **Checked at run time:** the indexes and sums that the compiler can't prove safe, and that no character has more than 4 bytes, so a bug there would panic.
 
