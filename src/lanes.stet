@@ -78,6 +78,7 @@ inline fn compute_group<n>(
 
   var rows = [[u64(0); group_size]; n], flags = [u64(0); group_size]
   for k in 0..group_size {
+    // The lanes so far have their words, and a flag if they're in doubt.
     invariant every lane in first..first + k {
       (flags[lane - first] == 0) == compute(lane).1
         and every index in 0..n { rows[index][lane - first] == compute(lane).0[index] }

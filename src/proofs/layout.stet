@@ -8,6 +8,7 @@ pub proof fn same_avoidance(a: Region, b: Region, a_area: Area, b_area: Area, re
   claim a.avoids(b) == a_area.avoids(b_area, records)
 }
 
+// The same, for a field and its indicator together.
 proof fn same_avoidance_of_both(
   a: Placement,
   b: Region,
@@ -19,6 +20,8 @@ proof fn same_avoidance_of_both(
   claim a.avoids(b) == avoids_both(area, binding, records)
 
   same_avoidance(a.field, b, field_of(binding), area, records)
+
+  // An indicator may meet the region even where its field doesn't.
   if a.indicator is some(own) { same_avoidance(own, b, indicator_of(binding), area, records) }
 }
 
@@ -39,6 +42,7 @@ proof fn disjoint_is_layout(placements: [Placement], bindings: [Binding], record
         == avoids_both(field_of(bindings[j]), bindings[i], records)
     }
   } by {
+    // The plan's regions meet just where the caller's areas do.
     same_avoidance_of_both(
       placements[i],
       placements[j].field,
@@ -56,6 +60,7 @@ proof fn disjoint_is_layout(placements: [Placement], bindings: [Binding], record
     }
   } by {
     if placements[j].indicator is some(own) {
+      // As for a field.
       same_avoidance_of_both(placements[i], own, bindings[i], indicator_of(bindings[j]), records)
     }
   }
