@@ -9,7 +9,7 @@ indicator='Indicator { offset: 4, storage: int16, stride: some(2), buffer: none 
 name="Binding { column: 1, storage: c_text(8), offset: 8, stride: 16,\
  indicator: some($indicator), buffer: 3, stand_in: none }"
 
-new_project printing "$package/test/programs/printing.stet"
+new_project printing "$package/callers/printing.stet"
 stet build --dev -o program
 status=0
 ./program > printed 2> logged || status=$?

@@ -4,7 +4,7 @@
 
 . test/support/projects.sh
 
-new_project every_call "$package/test/programs/every_call.stet"
+new_project every_call "$package/callers/every_call.stet"
 release
 
 # It would show nothing if the release had only proved the program's own claims.

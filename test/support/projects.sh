@@ -24,3 +24,13 @@ new_project() {
 release() {
   STET_CACHE=$(mktemp -d "$scratch/cache.XXXXXX") stet release
 }
+
+# A program with no claims of its own shouldn't even try the package's, so that no search for a
+# proof can stop its release.
+release_without_proofs() {
+  release
+  grep '^claims: [0-9]*, not proved here' out/main.report || {
+    echo "The package's claims were proved again. Does a pub function have a proved require?"
+    exit 1
+  }
+}
