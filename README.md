@@ -1,7 +1,7 @@
 # rowbind
 Delivers batches of query results straight into an application's own records, with length indicators, null markers and a status for every row. A driver puts its rows in a `Batch`, so the package has no wire format and does no I/O. You bind each column to an offset, a stride and a storage type, `Plan.new` checks those bindings once, and a `Cursor` fills your bytes an array at a time.
 
-Add it to a project with `stet add PATH local/rowbind`. Your release only proves the package's claims again if claims of your own rest on them, which adds about half a minute the first time.
+Add it to a project with `stet add PATH local/rowbind`. Your release only proves the package's claims again if a claim or a `must` line of your own needs them, which adds about half a minute the first time.
 
 ```stet
 import local/rowbind { Batch, Binding, Cursor, Indicator, Kind, Pieces, Plan, Problem }
