@@ -67,3 +67,29 @@ test "an empty batch has nothing to fetch" {
   var cursor = Cursor.new(plan, batch), buffer = [x; 4]
   expect cursor.fetch(edit buffer) is none and buffer == [x; 4]
 }
+
+test "rows with no columns are still reported, an array at a time" {
+  plan = Plan.new([], [], 2)
+  expect plan.buffer_size() == 0
+
+  var batch = Batch.new([])
+  for _ in 0..3 { batch.add_row([]) }
+  var cursor = Cursor.new(plan, batch), buffer = List<u8>()
+  first = try cursor.fetch(edit buffer)
+  expect first.first_row == 0 and first.statuses == [:ok, :ok] and cursor.next_row == 2
+  second = try cursor.fetch(edit buffer)
+  expect second.first_row == 2 and second.statuses == [:ok] and cursor.next_row == 3
+  expect cursor.fetch(edit buffer) is none
+}
+
+test "two cursors that share a plan and a batch each keep their own place" {
+  plan = Plan.new([:int], [Binding { ..age, offset: 0, stride: 1 }], 2)
+  batch = batch_of(:int, [:int(1), :int(2), :int(3)])
+  var first = Cursor.new(plan, batch), first_buffer = [x; 2]
+  var second = Cursor.new(plan, batch), second_buffer = [x; 2]
+  _ = first.fetch(edit first_buffer)
+  _ = second.fetch(edit second_buffer)
+  _ = first.fetch(edit first_buffer)
+  expect first_buffer == [3, 2] and first.next_row == 3
+  expect second_buffer == [1, 2] and second.next_row == 2
+}

@@ -20,6 +20,22 @@ test "a float's longest text" {
   }
 }
 
+test "a float's text has an exponent only below 1e-6 or from 1e21, and may be a word" {
+  (number, text) = each(
+    (1e20, "100000000000000000000"),
+    (1e21, "1e+21"),
+    (0.000001, "0.000001"),
+    (1e-7, "1e-7"),
+    (-F64.infinity(), "-Infinity"),
+    (F64.nan(), "NaN"),
+  )
+  expect deliver_all(:float, [:float(number)], :text(21)) == [whole(text, 21)]
+}
+
+test "a float's text doesn't take an exponent to fit its field" {
+  expect deliver_all(:float, [:float(1e20)], :text(20)) == [rejected(:out_of_range, :text(20))]
+}
+
 test "a decimal's longest text" {
   longest = Value.decimal(Int.min_value())
   expect deliver(:decimal(18), longest, :c_text(22)) == whole("-9.223372036854775808", 22)

@@ -1,4 +1,4 @@
-import rowbind { Storage }
+import rowbind { Storage, Value }
 import ./helpers { deliver, rejected, stored, stored_int }
 
 const ranges: List<(Storage, i128, i128)> = [
@@ -69,6 +69,12 @@ test "a float32 is rounded, but never to infinity or to zero" {
     expect deliver(:float, :float(number), :float32) == rejected(:out_of_range, :float32)
     expect deliver(:float, :float(number), :float64) == stored(number.bits().le_bytes())
   }
+}
+
+test "a NaN loses its sign and payload in a float field" {
+  nan = Value.float(F64.from_bits(0xfff8_0000_0000_0001))
+  expect deliver(:float, nan, :float64) == stored([0, 0, 0, 0, 0, 0, 0xf8, 0x7f])
+  expect deliver(:float, nan, :float32) == stored([0, 0, 0xc0, 0x7f])
 }
 
 test "a float becomes an integer or a decimal only if it fits" {
