@@ -140,7 +140,7 @@ Nothing is rounded. Each of these problems is an error, and the first that appli
 - In those conversions, a null gets its stand-in, converted as that value would be, and no other value is affected by it. A stand-in doesn't fit exactly when that value would have a problem in a field with no indicator, and the refusal has that problem.
 - Pieces begin at the byte that you ask for, which can be anywhere in the value but inside a text's character. Each is as many of the next bytes as fit, without splitting a character, and nothing else in its buffer changes. A buffer of 4 bytes is always enough.
 
-src/area.stet, src/dated.stet, src/delivery.stet, src/moments.stet, src/outcome.stet and src/rules.stet say what the claims mean. They take the widths of fields and indicators and each value's kind from the code, and share std's idea of whitespace with it.
+The files in src/specs/ say what the claims mean. They take the widths of fields and indicators and each value's kind from the code, and share std's idea of whitespace with it.
 
 **Only tested:**
 - The other conversions: text to a number, a number to text, a float to an integer, a decimal or `:float64`, and an int or a decimal to a float. For these, only the tests check:

@@ -1,5 +1,7 @@
 // Keeps all of a batch's text and bytes end to end in one list.
 
+part proofs/arena
+
 // There are this many spare bytes before the first value and after the last, so that a conversion
 // can read whole words and vectors around a value, and mask off what isn't part of it.
 pub const margin = 192
@@ -46,15 +48,6 @@ pub spec fn Arena.extends(self, before: Arena) -> Bool {
     and before.has_margins()
     and @used >= before.used
     and every at in 0..margin + before.used { @bytes[at] == before.bytes[at] }
-}
-
-pub proof fn keeps_values(after: Arena, before: Arena) {
-  require after.extends(before)
-  claim every handle: Handle {
-    if before.has(handle) {
-      after.has(handle) and after.value(handle) == before.value(handle)
-    }
-  }
 }
 
 pub fn Arena.new() -> Arena { Arena { bytes: List.filled(2 * margin, u8(0)), used: 0 } }

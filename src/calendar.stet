@@ -3,7 +3,7 @@
 //
 // The arithmetic counts years from March, which puts a leap day at its year's end.
 
-import ./moments { day_number, is_real_day }
+import ./specs/moments { day_number, is_real_day }
 
 // Days are counted from 1970-01-01.
 pub const first_day = -719_162

@@ -2,11 +2,11 @@
 
 import ./batch { Kind, Scale }
 import ./binding { Storage }
-import ./dated { form_for, source_for }
 import ./dates { Form, Source }
 import ./floats { Precision }
 import ./numbers { Limits }
-import ./rules {
+import ./specs/dated { form_for, source_for }
+import ./specs/rules {
   can_bind, copies, highest, holds_text, holds_units, is_dated, lowest, places_in, places_of,
   room_in,
 }

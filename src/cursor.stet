@@ -2,26 +2,27 @@
 
 part proofs/cursor, proofs/outcome
 
-import ./area { Area, field_of, indicator_of, never_meet }
 import ./batch {
   Batch, Datum, Kind, Lane, arena_of, can_hold, datum_at, datum_for, kinds_of, page_of, page_size,
 }
 import ./binding { Binding }
 import ./conversion { Conversion }
-import ./delivery { Fetch }
 import ./fill { store, store_many }
 import ./filler { for_stand_in }
 import ./lanes { Lanes }
 import ./layout { Region, same_avoidance }
 import ./lookahead { Lookahead }
-import ./outcome { Outcome, field_alone, is_unfit, remains_of }
 import ./packed { byte_of }
 import ./plan { Plan, Step, bindings_of, steps_of }
+import ./proofs/no_overlap { never_meet }
 import ./report { Problem, Report, Trouble, summarize }
-import ./rules { highest, holds_units, lowest, max_length_of, number_in, signed }
-import ./staged { Staged, is_converted }
+import ./specs/area { Area, field_of, indicator_of }
+import ./specs/delivery { Fetch }
+import ./specs/outcome { Outcome, field_alone, is_unfit, remains_of }
+import ./specs/rules { highest, holds_units, lowest, max_length_of, number_in, signed }
+import ./specs/staged { Staged, is_converted }
+import ./specs/stored { can_store, is_field, is_stored, is_word }
 import ./staging { Block, Job, Stage }
-import ./stored { can_store, is_field, is_stored, is_word }
 
 pub data WrongColumns {}
 

@@ -5,8 +5,8 @@ part proofs/date_formatting
 
 import ./calendar { Date }
 import ./date_parsing { date_size, seconds_size, template }
-import ./moments { Parts, belongs_at, digit_at, has_date_form, parts_in_text, text_size }
 import ./packed { Bytes32, Packed, byte_of, first_bytes }
+import ./specs/moments { Parts, belongs_at, digit_at, has_date_form, parts_in_text, text_size }
 import ./stamp { Stamp }
 
 // Writes YYYY-MM-DD.

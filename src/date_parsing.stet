@@ -4,8 +4,8 @@
 part proofs/date_parsing
 
 import ./calendar { Date }
-import ./moments { belongs_at, digit_at, is_date_text, nanos_in_second, parts_in_text }
 import ./packed { Bytes32, byte_of, bytes_in, first_bytes, pack }
+import ./specs/moments { belongs_at, digit_at, is_date_text, nanos_in_second, parts_in_text }
 import ./stamp { Stamp, Time, parts_of }
 
 // The sizes of "2024-02-29", of that and " 08:05:09", and of those with nine places.

@@ -4,10 +4,12 @@ import ./arena { Arena }
 import ./binding { Places }
 import ./date_formatting { spell_date, spell_timestamp }
 import ./date_parsing { nanos_size, read_stamp }
-import ./dated { Instant, instant_in, instant_of, is_delivered, is_refused, trouble_with, unit_of }
 import ./numbers { powers_of_ten }
 import ./packed { Packed, pack }
 import ./report { Trouble }
+import ./specs/dated {
+  Instant, instant_in, instant_of, is_delivered, is_refused, trouble_with, unit_of,
+}
 import ./stamp { Stamp, pack_count }
 
 // How a column gives a moment.

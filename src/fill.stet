@@ -9,8 +9,8 @@ import ./lanes { Words, has_lane }
 import ./layout { Placement }
 import ./packed { numeral_words }
 import ./span { Span, are_apart, collide }
+import ./specs/stored { can_store, is_field, is_numeral, is_stored, is_string, is_word }
 import ./staging { Block, Job, Stage }
-import ./stored { can_store, is_field, is_numeral, is_stored, is_string, is_word }
 import ./strings { store_masked, store_padded }
 
 // Stores a step's fields and indicators, which must all be in this buffer.

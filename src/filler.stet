@@ -5,12 +5,12 @@ import ./batch { Batch, Datum, Kind, arena_of, page_of }
 import ./binding { BadBinding, Binding }
 import ./cursor { is_rightly_refused }
 import ./lanes { Lanes }
-import ./outcome { is_unfit }
 import ./packed { Bytes32 }
 import ./plan { Step }
 import ./report { Problem }
-import ./rules { has_right_kind }
-import ./staged { Staged, is_converted }
+import ./specs/outcome { is_unfit }
+import ./specs/rules { has_right_kind }
+import ./specs/staged { Staged, is_converted }
 import ./staging { Block, Job, Stage }
 
 // A stand-in that's been converted.

@@ -2,9 +2,9 @@
 
 part proofs/layout
 
-import ./area { Area, avoids_both, field_of, indicator_of, is_layout }
 import ./binding { BadBinding, Binding, Overlap, Target, Width }
 import ./span { Span, are_apart, collide, find_collision }
+import ./specs/area { Area, avoids_both, field_of, indicator_of, is_layout }
 
 // The number of records in an application's array.
 pub type Capacity = Size where it >= 1

@@ -1,5 +1,7 @@
 // Holds a numeral or a date in words, until it's stored.
 
+part proofs/packed
+
 // The longest is a timestamp's text, at 26 bytes.
 pub const numeral_words = 4
 
@@ -19,16 +21,6 @@ pub spec fn bytes_in(words: Bytes32, size: Int) -> [u8] {
   claim every at in 0..result.size { result[at] == byte_of(words[at / 8], at) }
 
   range_list(0, size.clamp(0, 32)).map(at => byte_of(words[at / 8], at))
-}
-
-// Words that were loaded from some bytes have those bytes.
-pub proof fn has_bytes(words: Bytes32, bytes: [u8], start: Int, size: Int) {
-  require start >= 0, 1 <= size <= 32
-  require every index in 0..4 {
-    8 * index >= size or bytes.le64(start + 8 * index) == words[index]
-  }
-
-  claim start + size <= bytes.size and bytes[start..start + size] == bytes_in(words, size)
 }
 
 pub spec fn Packed.bytes(self) -> [u8] { bytes_in(@words, @size) }

@@ -2,7 +2,7 @@
 
 import ./batch { Batch, arena_of, datum_at, kinds_of, page_of, page_size }
 import ./copying { copy_piece }
-import ./rules { can_cut, is_best_cut }
+import ./specs/rules { can_cut, is_best_cut }
 import ./strings { fitting_size }
 
 pub type PieceError = no_such_value | not_text_or_bytes | bad_start | no_room

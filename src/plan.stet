@@ -1,13 +1,13 @@
 // Checks a list of bindings once, and turns it into the steps that each fetch runs.
 
-import ./area { field_of, indicator_of, is_layout }
 import ./batch { Kind, can_hold, datum_for }
 import ./binding { BadBinding, Binding, Storage }
 import ./conversion { Conversion, choose }
 import ./filler { Filler, filler_for }
 import ./layout { Capacity, Placement, lay_out }
-import ./outcome { is_unfit }
-import ./rules { can_bind, has_right_kind, max_length_of }
+import ./specs/area { field_of, indicator_of, is_layout }
+import ./specs/outcome { is_unfit }
+import ./specs/rules { can_bind, has_right_kind, max_length_of }
 
 // Delivers one binding.
 pub data Step {

@@ -3,7 +3,7 @@
 // would too.
 
 import ./numbers { Limits }
-import ./rules { fits_float32 }
+import ./specs/rules { fits_float32 }
 
 // No two numbers with this many digits round to the same F64.
 pub const max_units = 999_999_999_999_999

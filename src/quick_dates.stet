@@ -6,12 +6,13 @@ import ./batch { Lane, page_size }
 import ./binding { Places }
 import ./date_formatting { spell_date, spell_timestamp }
 import ./date_parsing { date_size, read_stamp }
-import ./dated { Instant, has_no_whitespace, instant_in }
 import ./dates { Form }
 import ./lanes { Lanes, Words }
-import ./moments { nanos_in_second }
 import ./numbers { powers_of_ten }
 import ./packed { Packed, bytes_in, has_bytes }
+import ./proofs/date_text { has_no_whitespace }
+import ./specs/dated { Instant, instant_in }
+import ./specs/moments { nanos_in_second }
 import ./stamp { Stamp, pack_count }
 
 spec fn is_right(stamp: Stamp, form: Form, value: Packed) -> Bool {

@@ -1,6 +1,8 @@
 // Works out which bytes a field takes up over all of an array's records, and whether two fields
 // share any.
 
+part proofs/span
+
 // A range of `width` bytes that repeats every `stride` bytes, `count` times.
 pub data Span { offset: Size, stride: Size, width: Size, count: Size }
   where 1 <= width <= stride and count >= 1
@@ -92,18 +94,5 @@ fn Span.record_touching(self, start: Int, end: Int) -> Size? {
 spec fn start_apart(a: Span, b: Span, limit: Int) -> Bool {
   every i in 0..limit {
     every j in 0..b.count { not collide(a, i, b, j) }
-  }
-}
-
-// A collision after both first periods would also have happened one period earlier.
-proof fn first_periods_decide(a: Span, b: Span, a_period: Int, b_period: Int, i: Int, j: Int) {
-  require a_period >= 1, b_period >= 1, a_period * a.stride == b_period * b.stride
-  require start_apart(a, b, a_period), start_apart(b, a, b_period)
-  claim not collide(a, i, b, j)
-
-  if i >= a_period and j >= b_period {
-    first_periods_decide(a, b, a_period, b_period, i - a_period, j - b_period)
-  } else {
-    prove collide(a, i, b, j) == collide(b, j, a, i)
   }
 }

@@ -11,7 +11,6 @@ import ./arena { Arena, long_size, short_size_of }
 import ./batch { Chunk, Lane, page_size }
 import ./binding { error_marker, null_marker }
 import ./date_parsing { date_size }
-import ./dated { Instant, instant_of }
 import ./dates { Form, Source, convert_date }
 import ./filler { Filler }
 import ./floats
@@ -29,7 +28,8 @@ import ./quick_formatting { spell_decimal }
 import ./quick_parsing { Reading, Readings }
 import ./report { Problem, Trouble }
 import ./span { Span }
-import ./staged { Staged, is_converted, null_trouble }
+import ./specs/dated { Instant, instant_of }
+import ./specs/staged { Staged, is_converted, null_trouble }
 import ./stamp { Stamp }
 import ./strings { fitting_size }
 import ./zero_bytes { has_zero_byte }

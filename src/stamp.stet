@@ -2,10 +2,10 @@
 // vectors.
 
 import ./calendar { Date, date_of, first_day, is_in_calendar, last_day }
-import ./dated { parts_in_field }
-import ./moments { Parts, day_number, nanos_in_day, nanos_in_second }
 import ./packed { Packed }
-import ./rules { signed }
+import ./specs/dated { parts_in_field }
+import ./specs/moments { Parts, day_number, nanos_in_day, nanos_in_second }
+import ./specs/rules { signed }
 
 const seconds_in_day = 86_400
 const micros_in_day = 86_400_000_000

@@ -1,6 +1,6 @@
 // Puts text and bytes into fields of a fixed size.
 
-import ./rules { is_best_cut }
+import ./specs/rules { is_best_cut }
 
 // Returns how many bytes of a value to keep, if there's only room for so many. Text is cut between
 // characters, so that what's kept is still UTF-8.

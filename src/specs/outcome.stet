@@ -1,11 +1,11 @@
 // Says what one value has to leave in its field, its indicator and the report. This is README.md's
 // table of what gets written. None of this runs.
 
-import ./batch { Datum, Kind, datum_for }
-import ./binding { Binding }
+import ../batch { Datum, Kind, datum_for }
+import ../binding { Binding }
+import ../dates { Form }
+import ../report { Trouble }
 import ./dated { Instant, form_for, instant_of, is_delivered, is_refused, size_in, source_for }
-import ./dates { Form }
-import ./report { Trouble }
 import ./rules {
   copies, fits_float32, unsigned, highest, holds_text, holds_units, is_best_cut, is_dated,
   keeps_zero_byte, lowest, max_length_of, number_in, places_in, places_of, room_in, signed,

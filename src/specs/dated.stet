@@ -1,13 +1,13 @@
 // Says what a date has to leave in each kind of field, or else which problem it has. None of this
 // runs.
 
-import ./batch { Datum, Kind }
-import ./binding { Storage }
-import ./dates { Form, Source }
+import ../batch { Datum, Kind }
+import ../binding { Storage }
+import ../dates { Form, Source }
+import ../report { Trouble }
 import ./moments {
   Parts, day_number, is_date_text, nanos_in_day, nanos_in_second, parts_in_text, text_size,
 }
-import ./report { Trouble }
 import ./rules { room_in, signed }
 
 // So many nanoseconds after the midnight of 1970-01-01, and perhaps part of another.
@@ -135,14 +135,4 @@ pub spec fn form_for(kind: Kind, storage: Storage) -> Form {
     _ if kind is :date => :date_text(room_in(storage))
     else => :timestamp_text(room_in(storage))
   }
-}
-
-// A date or a timestamp that's been written as text is the same moment in a text column.
-pub proof fn reads_back(instant: Instant, form: Form, text: [u8]) {
-  require form is :date_text(_) | :timestamp_text(_), is_delivered(instant, form, text)
-  claim instant_of(:text, :string(text)) == instant
-}
-
-pub proof fn has_no_whitespace(text: [u8]) {
-  claim if is_date_text(text) { text.trim() == text }
 }

@@ -1,10 +1,10 @@
 // Says what a fetch has to do, in the terms of the caller's bindings and rows. None of this runs.
 
+import ../batch { Batch, datum_at }
+import ../plan { Plan, bindings_of }
+import ../report { Problem, Report, Trouble }
 import ./area { field_of, indicator_of }
-import ./batch { Batch, datum_at }
 import ./outcome { Outcome }
-import ./plan { Plan, bindings_of }
-import ./report { Problem, Report, Trouble }
 
 // A fetch that's about to begin at this row.
 pub spec data Fetch { plan: Plan, batch: Batch, first_row: Int }

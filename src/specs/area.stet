@@ -1,7 +1,7 @@
 // Says which bytes a list of bindings names, and when that list is a valid layout. These are the
 // caller's own terms, which the claims use. None of this runs.
 
-import ./binding { Binding }
+import ../binding { Binding }
 
 // Record n has `width` bytes of the buffer, from `offset + n * stride`.
 pub spec data Area { buffer: Int, offset: Int, stride: Int, width: Int }
@@ -86,20 +86,4 @@ pub spec fn is_layout(bindings: [Binding], records: Int) -> Bool {
 
 pub spec fn avoids_both(area: Area, binding: Binding, records: Int) -> Bool {
   field_of(binding).avoids(area, records) and indicator_of(binding).avoids(area, records)
-}
-
-// In a layout, nothing of one binding's record meets anything of another binding or record.
-pub proof fn never_meet(bindings: [Binding], records: Int, a: Int, i: Int, b: Int, j: Int) {
-  require is_layout(bindings, records), 0 <= a < bindings.size, 0 <= b < bindings.size
-  require 0 <= i < records, 0 <= j < records, a != b or i != j
-  claim not field_of(bindings[a]).meets(i, field_of(bindings[b]), j)
-  claim not field_of(bindings[a]).meets(i, indicator_of(bindings[b]), j)
-  claim not indicator_of(bindings[a]).meets(i, field_of(bindings[b]), j)
-  claim not indicator_of(bindings[a]).meets(i, indicator_of(bindings[b]), j)
-
-  prove every first in [field_of(bindings[a]), indicator_of(bindings[a])] {
-    every second in [field_of(bindings[b]), indicator_of(bindings[b])] {
-      first.meets(i, second, j) == second.meets(j, first, i)
-    }
-  }
 }

@@ -2,8 +2,8 @@
 // runs, and it shares nothing with the code that it judges, apart from each storage's width and
 // each value's kind.
 
-import ./batch { Kind, can_hold }
-import ./binding { Binding, Storage }
+import ../batch { Kind, can_hold }
+import ../binding { Binding, Storage }
 
 pub spec fn holds_text(storage: Storage) -> Bool { storage is :text(_) | :c_text(_) }
 

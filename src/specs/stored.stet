@@ -1,11 +1,11 @@
 // Says what storing a stage has to leave in an application's buffers. None of this runs.
 
-import ./arena { start_of }
-import ./batch { Lane }
-import ./layout { Placement }
-import ./packed { numeral_words }
+import ../arena { start_of }
+import ../batch { Lane }
+import ../layout { Placement }
+import ../packed { numeral_words }
+import ../staging { Job, Stage }
 import ./rules { patterns, unsigned }
-import ./staging { Job, Stage }
 
 // Whether the job's records exist, in one of so many buffers, with no indicator in a field.
 pub spec fn can_store(job: Job, buffers: Int) -> Bool {

@@ -1,13 +1,13 @@
 // Says what a conversion has to stage for each value, whichever of its forms does the work. None of
 // this runs.
 
-import ./batch { Datum }
+import ../batch { Datum }
+import ../dates { Form }
+import ../numbers { Limits }
+import ../packed { Bytes32, Packed }
+import ../plan { Step }
+import ../report { Trouble }
 import ./dated { instant_of, is_refused }
-import ./dates { Form }
-import ./numbers { Limits }
-import ./packed { Bytes32, Packed }
-import ./plan { Step }
-import ./report { Trouble }
 import ./rules { fits_float32, is_best_cut, keeps_zero_byte }
 
 // What's waiting to be stored for one value. `word` has a number's bits, or the size that's kept of
