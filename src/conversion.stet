@@ -29,6 +29,20 @@ pub type Conversion =
   | string(room: Size, is_text: Bool, ends_at_zero: Bool)  // C reads no further than a zero byte.
   | date(Source, Form)
 
+// What a conversion stages for a value, besides its length.
+pub type Shape =
+  | number  // Its bits, in one word.
+  | packed  // The bytes of a numeral or a date, in all of the words.
+  | string  // How many of its bytes are kept, in one word. The bytes themselves aren't staged.
+
+pub inline fn Conversion.shape(self) -> Shape {
+  match self {
+    :format_decimal(_, _) | :format_float(_) | :date(_, _) => :packed
+    :string(_, _, _) => :string
+    else => :number
+  }
+}
+
 // Whether this is the conversion from that kind to that storage, with the storage's own limits.
 pub spec fn Conversion.suits(self, kind: Kind, storage: Storage) -> Bool {
   is_exact = kind is :int | :decimal(_)

@@ -20,7 +20,7 @@ import ./specs/area { Area, field_of, indicator_of }
 import ./specs/delivery { Fetch }
 import ./specs/outcome { Outcome, field_alone, is_unfit, remains_of }
 import ./specs/rules { highest, holds_units, lowest, max_length_of, number_in, signed }
-import ./specs/staged { Staged, is_converted }
+import ./specs/staged { Staged, is_converted, packs_bytes }
 import ./specs/stored { can_store, is_field, is_stored, is_word }
 import ./staging { Block, Job, Stage }
 

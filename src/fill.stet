@@ -7,9 +7,9 @@ import ./arena { start_of }
 import ./batch { Lane }
 import ./lanes { Words, has_lane }
 import ./layout { Placement }
-import ./packed { numeral_words }
+import ./packed { packed_words }
 import ./span { Span, are_apart, collide }
-import ./specs/stored { can_store, is_field, is_numeral, is_stored, is_string, is_word }
+import ./specs/stored { can_store, is_field, is_packed, is_stored, is_string, is_word }
 import ./staging { Block, Job, Stage }
 import ./strings { store_masked, store_padded }
 
@@ -73,19 +73,18 @@ simd fn store_fields(job: Job, stage: Stage, edit buffer: [u8]) {
   }
 
   fields = run_of(job)
-  match job.step.conversion {
-    :string(_, _, _) if job.filler() is some(filler) =>
+  match job.step.conversion.shape() {
+    :string if job.filler() is some(filler) =>
       store_with_filler(job, filler.bytes, stage, edit buffer)
-    :string(_, _, _) => {
+    :string => {
       (handles, bytes) = (job.chunk.cells, job.arena.bytes)
       fields.store_strings(stage, edit buffer, lane => Source {
         bytes,
         start: start_of(handles[lane]),
       })
     }
-    :format_decimal(_, _) | :format_float(_) | :date(_, _) =>
-      fields.store_numerals(stage, edit buffer)
-    else => fields.store_numbers(stage.words(0), stage, edit buffer)
+    :packed => fields.store_packed(stage, edit buffer)
+    :number => fields.store_numbers(stage.words(0), stage, edit buffer)
   }
 }
 
@@ -136,8 +135,7 @@ inline fn store_word<n>(edit field: [u8], word: u64) {
   }
 }
 
-// A date is staged as a numeral is, and so is stored as one.
-inline fn Run.store_numerals(self, stage: Stage, edit buffer: [u8]) {
+inline fn Run.store_packed(self, stage: Stage, edit buffer: [u8]) {
   proved require @is_sound()
 
   match @span.width {
@@ -146,7 +144,7 @@ inline fn Run.store_numerals(self, stage: Stage, edit buffer: [u8]) {
     9..=16 => @store_each(stage, edit buffer, store_in_words<2>)
     17..=24 => @store_each(stage, edit buffer, store_in_words<3>)
     25..=32 => @store_each(stage, edit buffer, store_in_words<4>)
-    else => @store_each(stage, edit buffer, store_numeral)
+    else => @store_each(stage, edit buffer, store_any_width)
   }
 }
 
@@ -162,13 +160,13 @@ inline fn Run.store_each(
     stage,
     edit buffer,
     (lane, edit field) => storer(edit field, stage, lane),
-    (lane, field) => shows_numeral(field, stage, lane),
+    (lane, field) => shows_packed(field, stage, lane),
   )
 }
 
 inline fn store_halves(edit field: [u8], stage: Stage, lane: Lane) {
   require 4 <= field.size < 8
-  claim is_numeral(field, stage, lane)
+  claim is_packed(field, stage, lane)
 
   word = stage.words(0)[lane]
   field.store_le32(field.size - 4, u32.wrap(word >> (8 * (field.size - 4))))
@@ -178,20 +176,20 @@ inline fn store_halves(edit field: [u8], stage: Stage, lane: Lane) {
 // The last word goes first, since the one before it may have to cover its start.
 inline fn store_in_words<n>(edit field: [u8], stage: Stage, lane: Lane) {
   require max(8, 8 * n - 7) <= field.size <= 8 * n
-  claim is_numeral(field, stage, lane)
+  claim is_packed(field, stage, lane)
 
   field.store_le64(field.size - 8, stage.words(n - 1)[lane] <<% (8 * (8 * n - field.size)))
   for index in 0..n - 1 { field.store_le64(8 * index, stage.words(index)[lane]) }
 }
 
-inline fn store_numeral(edit field: [u8], stage: Stage, lane: Lane) {
+inline fn store_any_width(edit field: [u8], stage: Stage, lane: Lane) {
   require not field.is_empty()
-  claim is_numeral(field, stage, lane)
+  claim is_packed(field, stage, lane)
 
-  whole_words = min(field.size / 8, numeral_words)
+  whole_words = min(field.size / 8, packed_words)
   for index in 0..whole_words { field.store_le64(8 * index, stage.words(index)[lane]) }
   edit rest = field[8 * whole_words..]
-  if whole_words == numeral_words { return rest.fill(0) }
+  if whole_words == packed_words { return rest.fill(0) }
   for index, edit byte in rest {
     byte = u8.wrap(stage.words(whole_words)[lane] >> (8 * index))
   }

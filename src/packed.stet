@@ -3,13 +3,13 @@
 part proofs/packed
 
 // The longest is a timestamp's text, at 26 bytes.
-pub const numeral_words = 4
+pub const packed_words = 4
 
 // Bytes in little-endian words.
-pub type Bytes32 = [u64; numeral_words]
+pub type Bytes32 = [u64; packed_words]
 
 // A value's bytes, padded with zeros.
-pub data Packed { size: Size, words: Bytes32 } where size <= 8 * numeral_words
+pub data Packed { size: Size, words: Bytes32 } where size <= 8 * packed_words
 
 pub spec fn byte_of(word: u64, at: Int) -> u8 { u8.wrap(word >> (8 * (at % 8))) }
 
@@ -32,8 +32,8 @@ pub spec fn Packed.is_padded(self) -> Bool {
 pub inline fn pack(bytes: [u8]) -> Packed {
   claim result.bytes() == bytes
 
-  var words = [u64(0); numeral_words]
-  for index in 0..numeral_words {
+  var words = [u64(0); packed_words]
+  for index in 0..packed_words {
     words[index] = bytes[min(8 * index, bytes.size)..].load_le64_padded()
   }
 

@@ -17,7 +17,7 @@ import ./floats
 import ./lanes { Lanes, Words, has_lane, map_lanes, max_of_lanes, pop_lane }
 import ./numbers { divide, multiply, powers_of_ten }
 import ./numerals { parse_float, parse_units, write_decimal, write_float }
-import ./packed { Bytes32, Packed, numeral_words, pack }
+import ./packed { Bytes32, Packed, packed_words, pack }
 import ./plan { Step }
 import ./quick { float_to_units, narrow, narrow_estimate, scale_down, scale_up, widen }
 import ./quick_dates {
@@ -29,7 +29,7 @@ import ./quick_parsing { Reading, Readings }
 import ./report { Problem, Trouble }
 import ./span { Span }
 import ./specs/dated { Instant, instant_of }
-import ./specs/staged { Staged, is_converted, null_trouble }
+import ./specs/staged { Staged, is_converted, null_trouble, packs_bytes }
 import ./stamp { Stamp }
 import ./strings { fitting_size }
 import ./zero_bytes { has_zero_byte }
@@ -58,15 +58,14 @@ pub inline fn Job.filler(self) -> read Filler? {
 }
 
 // What the latest conversion made of each lane.
-pub type Stage { rows: [Words; 1 + numeral_words] }
+pub type Stage { rows: [Words; 1 + packed_words] }
 
-pub fn Stage.new() -> Stage { Stage { rows: [[0; page_size]; 1 + numeral_words] } }
+pub fn Stage.new() -> Stage { Stage { rows: [[0; page_size]; 1 + packed_words] } }
 
 // The bits of each indicator.
 pub inline fn Stage.lengths(self) -> read Words { @rows[0] }
 
-// A number's bits are in word 0, and the bytes of a numeral or a date are in as many words as its
-// field has. For text and bytes, word 0 has the size that's kept.
+// One word of each value. The conversion's Shape says what the words hold.
 pub inline fn Stage.words(self, index: Size) -> read Words { @rows[1 + index] }
 
 // Whether the chunk is of a kind that the step converts, and has its text in the arena.
@@ -76,7 +75,7 @@ pub spec fn Job.is_sound(self) -> Bool {
 }
 
 pub spec fn Stage.at(self, job: Job, lane: Lane) -> Staged {
-  has_one_word = job.step.conversion is not :format_decimal(_, _) | :format_float(_) | :date(_, _)
+  has_one_word = not packs_bytes(job.step.conversion)
   Staged {
     length: Int.wrap(@rows[0][lane]),
     word: @rows[1][lane],
@@ -151,14 +150,14 @@ internal simd fn Stage.convert(edit self, job: Job, edit problems: List<Problem>
 // This is a pass of its own, since doing it in the quick forms slows bindings with no stand-in.
 simd fn Stage.fill_nulls(edit self, nulls: u64, words: Bytes32) {
   claim @rows[0] == (old @rows)[0]
-  claim every index in 0..numeral_words {
+  claim every index in 0..packed_words {
     every lane in 0..page_size {
       @rows[1 + index][lane]
         == if has_bit(nulls, lane) { words[index] } else { (old @rows)[1 + index][lane] }
     }
   }
 
-  for index in 0..numeral_words {
+  for index in 0..packed_words {
     edit row = @rows[1 + index]
     word = words[index]
     for lane in 0..page_size {

@@ -45,8 +45,7 @@ inline fn Job.exact_bits(self, lane: Lane) -> u64 fails Trouble {
     :float_to_units(scale, limits) => floats.to_units(F64.from_bits(cell), scale, limits)
     :parse_units(scale, limits) => parse_units(@arena.get(cell), scale, limits)
     :parse_float(precision) => parse_float(@arena.get(cell), precision)
-    :format_decimal(_, _) | :format_float(_) | :string(_, _, _) | :date(_, _) =>
-      panic("the field doesn't hold a number")
+    else => panic("the field doesn't hold a number")
   }
 }
 
@@ -145,7 +144,7 @@ fn Stage.cut_strings(
 
 inline fn Stage.accept(edit self, lane: Lane, value: Packed) {
   @rows[0][lane] = u64(value.size)
-  for index in 0..numeral_words { @rows[1 + index][lane] = value.words[index] }
+  for index in 0..packed_words { @rows[1 + index][lane] = value.words[index] }
 }
 
 // The field is cleared, or it would still show the row that the last fetch put there.

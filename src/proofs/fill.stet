@@ -81,8 +81,8 @@ proof fn keeps_fields(fields: Span, indicators: Span, block: Block, before: [u8]
 // A closure can only state a fact by calling a function such as these.
 inline fn shows_word(field: [u8], word: u64) -> ProofOnly<Bool> { proof_only(is_word(field, word)) }
 
-inline fn shows_numeral(field: [u8], stage: Stage, lane: Lane) -> ProofOnly<Bool> {
-  proof_only(is_numeral(field, stage, lane))
+inline fn shows_packed(field: [u8], stage: Stage, lane: Lane) -> ProofOnly<Bool> {
+  proof_only(is_packed(field, stage, lane))
 }
 
 inline fn shows_string(field: [u8], source: Source, kept: u64) -> ProofOnly<Bool> {

@@ -19,7 +19,7 @@ spec fn has_staged(field: [u8], conversion: Conversion, datum: Datum, staged: St
         at >= datum.bytes().size or byte == datum.bytes()[at]
       }
     }
-    :format_decimal(_, _) | :format_float(_) | :date(_, _) => every at, byte in field {
+    _ if packs_bytes(conversion) => every at, byte in field {
       byte == if at < 32 { byte_of(staged.words[at / 8], at) } else { 0 }
     }
     else => is_word(field, staged.word)

@@ -6,7 +6,7 @@ part of staging
 spec fn Stage.keeps_others(self, before: Stage, mask: u64) -> Bool {
   every lane in 0..page_size {
     has_bit(mask, lane)
-      or every index in 0..=numeral_words { @rows[index][lane] == before.rows[index][lane] }
+      or every index in 0..=packed_words { @rows[index][lane] == before.rows[index][lane] }
   }
 }
 
@@ -33,7 +33,7 @@ spec fn Stage.is_right_but_for(self, job: Job, doubts: u64) -> Bool {
 spec fn Job.allows_bits(self, lane: Int, bits: u64) -> Bool {
   width = @step.placement.field.span.width
   staged = Staged { length: width, word: bits, is_blank: bits == 0 }
-  @step.conversion is not :format_decimal(_, _) | :format_float(_) | :date(_, _)
+  not packs_bytes(@step.conversion)
     and is_converted(@step, @chunk.datum(lane, @arena), staged, none)
 }
 

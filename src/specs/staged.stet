@@ -2,6 +2,7 @@
 // this runs.
 
 import ../batch { Datum }
+import ../conversion { Conversion }
 import ../dates { Form }
 import ../numbers { Limits }
 import ../packed { Bytes32, Packed }
@@ -11,8 +12,14 @@ import ./dated { instant_of, is_refused }
 import ./rules { fits_float32, is_best_cut, keeps_zero_byte }
 
 // What's waiting to be stored for one value. `word` has a number's bits, or the size that's kept of
-// a text, and `words` has a date's bytes. A blank field will be all zeros.
+// a text, and `words` has a packed value's bytes. A blank field will be all zeros.
 pub spec data Staged { length: Int, word: u64, is_blank: Bool, words: Bytes32 = [0; 4] }
+
+// Whether its values are staged as bytes in words. It doesn't ask Conversion.shape, so that a slip
+// there can't change the claims too.
+pub spec fn packs_bytes(conversion: Conversion) -> Bool {
+  conversion is :format_decimal(_, _) | :format_float(_) | :date(_, _)
+}
 
 pub spec fn is_converted(step: Step, datum: Datum, staged: Staged, trouble: Trouble?) -> Bool {
   match (datum, step.conversion) {

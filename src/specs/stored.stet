@@ -3,9 +3,10 @@
 import ../arena { start_of }
 import ../batch { Lane }
 import ../layout { Placement }
-import ../packed { numeral_words }
+import ../packed { packed_words }
 import ../staging { Job, Stage }
 import ./rules { patterns, unsigned }
+import ./staged { packs_bytes }
 
 // Whether the job's records exist, in one of so many buffers, with no indicator in a field.
 pub spec fn can_store(job: Job, buffers: Int) -> Bool {
@@ -48,7 +49,7 @@ pub spec fn is_field(field: [u8], job: Job, stage: Stage, lane: Lane) -> Bool {
       is_string(field, filler.bytes, 0, stage.words(0)[lane])
     :string(_, _, _) =>
       is_string(field, job.arena.bytes, start_of(job.chunk.cells[lane]), stage.words(0)[lane])
-    :format_decimal(_, _) | :format_float(_) | :date(_, _) => is_numeral(field, stage, lane)
+    _ if packs_bytes(job.step.conversion) => is_packed(field, stage, lane)
     else => is_word(field, stage.words(0)[lane])
   }
 }
@@ -58,10 +59,11 @@ pub spec fn is_word(field: [u8], word: u64) -> Bool {
   field.size is 1 | 2 | 4 | 8 and unsigned(field) == word % patterns(field.size)
 }
 
-pub spec fn is_numeral(field: [u8], stage: Stage, lane: Lane) -> Bool {
+// Whether a field has the bytes of a lane's words, and then only zeros.
+pub spec fn is_packed(field: [u8], stage: Stage, lane: Lane) -> Bool {
   not field.is_empty() and every at, byte in field {
     byte
-      == if at < 8 * numeral_words {
+      == if at < 8 * packed_words {
         u8.wrap(stage.words(at / 8)[lane] >> (8 * (at % 8)))
       } else {
         0
