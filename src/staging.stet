@@ -57,16 +57,24 @@ pub inline fn Job.filler(self) -> read Filler? {
   if @step.filler is some(own) and @chunk.nulls & @block.lanes.mask() != 0 { own } else { none }
 }
 
-// What the latest conversion made of each lane.
+// What the latest conversion made of each lane. The lengths and the words share one array, so that
+// `quick` can fill them together. Other code goes through `lengths` and `words`.
 pub type Stage { rows: [Words; 1 + packed_words] }
 
 pub fn Stage.new() -> Stage { Stage { rows: [[0; page_size]; 1 + packed_words] } }
 
 // The bits of each indicator.
-pub inline fn Stage.lengths(self) -> read Words { @rows[0] }
+pub inline fn Stage.lengths(self) -> edit Words { @rows[0] }
 
 // One word of each value. The conversion's Shape says what the words hold.
-pub inline fn Stage.words(self, index: Size) -> read Words { @rows[1 + index] }
+pub inline fn Stage.words(self, index: Size) -> edit Words { @rows[1 + index] }
+
+// What's to be staged for one value: its length, and its first n words.
+data Converted<n> { length: u64, words: [u64; n] }
+
+inline fn from_packed(value: Packed) -> Converted<packed_words> {
+  Converted { length: u64(value.size), words: value.words }
+}
 
 // Whether the chunk is of a kind that the step converts, and has its text in the arena.
 pub spec fn Job.is_sound(self) -> Bool {
@@ -75,13 +83,14 @@ pub spec fn Job.is_sound(self) -> Bool {
 }
 
 pub spec fn Stage.at(self, job: Job, lane: Lane) -> Staged {
+  words = [@words(0)[lane], @words(1)[lane], @words(2)[lane], @words(3)[lane]]
   has_one_word = not packs_bytes(job.step.conversion)
   Staged {
-    length: Int.wrap(@rows[0][lane]),
-    word: @rows[1][lane],
-    words: [@rows[1][lane], @rows[2][lane], @rows[3][lane], @rows[4][lane]],
-    is_blank: @rows[1][lane] == 0
-      and (has_one_word or (@rows[2][lane] == 0 and @rows[3][lane] == 0 and @rows[4][lane] == 0)),
+    length: Int.wrap(@lengths()[lane]),
+    word: words[0],
+    words,
+    is_blank: words[0] == 0
+      and (has_one_word or (words[1] == 0 and words[2] == 0 and words[3] == 0)),
   }
 }
 
@@ -149,16 +158,16 @@ internal simd fn Stage.convert(edit self, job: Job, edit problems: List<Problem>
 
 // This is a pass of its own, since doing it in the quick forms slows bindings with no stand-in.
 simd fn Stage.fill_nulls(edit self, nulls: u64, words: Bytes32) {
-  claim @rows[0] == (old @rows)[0]
+  claim @lengths() == (old self).lengths()
   claim every index in 0..packed_words {
     every lane in 0..page_size {
-      @rows[1 + index][lane]
-        == if has_bit(nulls, lane) { words[index] } else { (old @rows)[1 + index][lane] }
+      @words(index)[lane]
+        == if has_bit(nulls, lane) { words[index] } else { (old self).words(index)[lane] }
     }
   }
 
   for index in 0..packed_words {
-    edit row = @rows[1 + index]
+    edit row = @words(index)
     word = words[index]
     for lane in 0..page_size {
       row[lane] = if has_lane(nulls, lane) { word } else { row[lane] }

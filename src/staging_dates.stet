@@ -77,10 +77,10 @@ inline fn Stage.quick_packed(
 
   claim @is_right_but_for(job, result)
 
-  @quick<5>(job, lane => {
+  @quick<packed_words>(job, lane => {
     (stamp, is_real) = stamp_at(lane)
-    (Packed { size, words }, is_sure) = convert(stamp)
-    ([u64(size), words[0], words[1], words[2], words[3]], is_real & is_sure)
+    (value, is_sure) = convert(stamp)
+    (from_packed(value), is_real & is_sure)
   })
 }
 

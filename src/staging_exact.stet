@@ -61,8 +61,8 @@ inline fn Stage.exact_numbers(edit self, job: Job, doubts: u64, edit problems: L
     spec before = @progress(problems, rest)
     lane = pop_lane(edit rest)
     {
-      @rows[1][lane] = job.exact_bits(lane)
-      @rows[0][lane] = u64(job.step.placement.field.span.width)
+      @words(0)[lane] = job.exact_bits(lane)
+      @lengths()[lane] = u64(job.step.placement.field.span.width)
     } catch trouble {
       @reject(job, lane, trouble, edit problems)
     }
@@ -131,8 +131,8 @@ fn Stage.cut_strings(
     } else if ends_at_zero and value[..kept].has(0) {
       @reject(job, lane, :zero_byte(value.size), edit problems)
     } else {
-      @rows[0][lane] = u64(value.size)
-      @rows[1][lane] = u64(kept)
+      @lengths()[lane] = u64(value.size)
+      @words(0)[lane] = u64(kept)
       if kept < value.size {
         problems.push(job.problem(lane, :shortened(kept, value.size)))
       }
@@ -143,8 +143,8 @@ fn Stage.cut_strings(
 }
 
 inline fn Stage.accept(edit self, lane: Lane, value: Packed) {
-  @rows[0][lane] = u64(value.size)
-  for index in 0..packed_words { @rows[1 + index][lane] = value.words[index] }
+  @lengths()[lane] = u64(value.size)
+  for index in 0..packed_words { @words(index)[lane] = value.words[index] }
 }
 
 // The field is cleared, or it would still show the row that the last fetch put there.
@@ -152,7 +152,7 @@ fn Stage.reject(edit self, job: Job, lane: Lane, trouble: Trouble, edit problems
   claim @at(job, lane).is_error() and @keeps_others(old self, u64(1) << lane)
   claim problems == old problems + [job.problem(lane, trouble)]
 
-  @rows[0][lane] = u64.wrap(error_marker)
-  for edit words in @rows[1..] { words[lane] = 0 }
+  @lengths()[lane] = u64.wrap(error_marker)
+  for index in 0..packed_words { @words(index)[lane] = 0 }
   problems.push(job.problem(lane, trouble))
 }

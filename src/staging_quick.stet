@@ -51,9 +51,10 @@ inline fn Stage.convert_quickly(edit self, job: Job) -> u64 {
       (estimate, is_nearest) = reading.estimate()
       (estimate.bits(), is_nearest)
     })
-    :format_decimal(scale, room) if scale < 8 => @quick<5>(job, lane => {
+    :format_decimal(scale, room) if scale < 8 => @quick<packed_words>(job, lane => {
       (spelling, is_sure) = spell_decimal(Int.wrap(cells[lane]), scale)
-      ([u64(spelling.size), spelling.head, spelling.tail, 0, 0], is_sure & (spelling.size <= room))
+      words = [spelling.head, spelling.tail, 0, 0]
+      (Converted { length: u64(spelling.size), words }, is_sure & (spelling.size <= room))
     })
     :format_decimal(_, _) | :format_float(_) => @doubt_all(job)
     :date(source, form) => @quick_dates(job, source, form)
@@ -62,15 +63,17 @@ inline fn Stage.convert_quickly(edit self, job: Job) -> u64 {
 
       // Zero bytes are rare, so one of them leaves the whole block to the exact form.
       has_zero = ends_at_zero and has_zero_byte(job.block.lanes, cells, job.arena.bytes, longest)
-      @quick<2>(job, lane => {
+      @quick<1>(job, lane => {
         size = short_size_of(cells[lane])
-        ([u64(size), u64(size)], (size <= longest) & (not has_zero))
+        (Converted { length: u64(size), words: [u64(size)] }, (size <= longest) & (not has_zero))
       })
     }
   }
 }
 
-inline fn Stage.doubt_all(edit self, job: Job) -> u64 { @quick<5>(job, _ => ([0; 5], false)) }
+inline fn Stage.doubt_all(edit self, job: Job) -> u64 {
+  @quick<packed_words>(job, _ => (Converted { length: 0, words: [0; packed_words] }, false))
+}
 
 // Gives `convert` each of a column's integers as a float.
 inline fn Stage.quick_widened(edit self, job: Job, convert: fn(F64) -> (u64, Bool)) -> u64 {
@@ -95,23 +98,23 @@ inline fn Stage.quick_parsed(
 
 inline fn Stage.quick_numbers(edit self, job: Job, convert: fn(Lane) -> (u64, Bool)) -> u64 {
   width = u64(job.step.placement.field.span.width)
-  @quick<2>(job, lane => {
+  @quick<1>(job, lane => {
     (bits, is_sure) = convert(lane)
-    ([width, bits], is_sure)
+    (Converted { length: width, words: [bits] }, is_sure)
   })
 }
 
-// `convert` returns a length and then the words, which for a null are replaced by its marker and
-// zeros.
-inline fn Stage.quick<n>(edit self, job: Job, convert: fn(Lane) -> ([u64; n], Bool)) -> u64 {
+// Stages what `convert` makes of each lane, and returns a mask of those that it isn't sure of. A
+// null gets its marker and zeros instead.
+inline fn Stage.quick<n>(edit self, job: Job, convert: fn(Lane) -> (Converted<n>, Bool)) -> u64 {
   nulls = job.chunk.nulls
-  doubts = map_lanes<n>(job.block.lanes, edit @rows, lane => {
-    (words, is_sure) = convert(lane)
+  doubts = map_lanes<1 + n>(job.block.lanes, edit @rows, lane => {
+    (Converted { length, words }, is_sure) = convert(lane)
     is_null = has_lane(nulls, lane)
-    var kept = [u64(0); n]
-    kept[0] = if is_null { u64.wrap(null_marker) } else { words[0] }
-    for index in 1..n {
-      kept[index] = if is_null { 0 } else { words[index] }
+    var kept = [u64(0); 1 + n]
+    kept[0] = if is_null { u64.wrap(null_marker) } else { length }
+    for index in 0..n {
+      kept[1 + index] = if is_null { 0 } else { words[index] }
     }
 
     (kept, is_sure)

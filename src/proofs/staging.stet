@@ -6,7 +6,8 @@ part of staging
 spec fn Stage.keeps_others(self, before: Stage, mask: u64) -> Bool {
   every lane in 0..page_size {
     has_bit(mask, lane)
-      or every index in 0..=packed_words { @rows[index][lane] == before.rows[index][lane] }
+      or (@lengths()[lane] == before.lengths()[lane]
+        and every index in 0..packed_words { @words(index)[lane] == before.words(index)[lane] })
   }
 }
 
