@@ -72,6 +72,11 @@ pub inline fn Stage.words(self, index: Size) -> edit Words { @rows[1 + index] }
 // What's to be staged for one value: its length, and its first n words.
 data Converted<n> { length: u64, words: [u64; n] }
 
+// A number's length is its field's width.
+inline fn from_bits(bits: u64, width: Size) -> Converted<1> {
+  Converted { length: u64(width), words: [bits] }
+}
+
 inline fn from_packed(value: Packed) -> Converted<packed_words> {
   Converted { length: u64(value.size), words: value.words }
 }

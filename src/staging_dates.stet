@@ -1,4 +1,4 @@
-// Runs the conversions of dates and timestamps.
+// Runs the quick form of each conversion of dates and timestamps.
 
 part of staging
 
@@ -82,33 +82,4 @@ inline fn Stage.quick_packed(
     (value, is_sure) = convert(stamp)
     (from_packed(value), is_real & is_sure)
   })
-}
-
-fn Stage.exact_dates(
-  edit self,
-  job: Job,
-  source: Source,
-  form: Form,
-  doubts: u64,
-  edit problems: List<Problem>,
-) {
-  proved require job.step.conversion == :date(source, form)
-  proved require job.is_sound() and job.has_values(doubts)
-  claim @has_done(job, doubts, old problems, problems) and @keeps_others(old self, doubts)
-
-  var rest = doubts
-  spec start = @progress(problems, rest)
-  while rest != 0 {
-    invariant @progress(problems, rest).follows(start, job)
-
-    spec before = @progress(problems, rest)
-    lane = pop_lane(edit rest)
-    {
-      @accept(lane, convert_date(job.chunk.cells[lane], job.arena, source, form))
-    } catch trouble {
-      @reject(job, lane, trouble, edit problems)
-    }
-
-    proof one_more_lane(job, start, before, @progress(problems, rest), lane)
-  }
 }

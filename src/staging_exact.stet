@@ -7,25 +7,54 @@ fn Stage.convert_exactly(edit self, job: Job, doubts: u64, edit problems: List<P
   claim @has_done(job, doubts, old problems, problems) and @keeps_others(old self, doubts)
 
   match job.step.conversion {
-    :format_decimal(scale, room) => {
+    :format_decimal(scale, _) => {
       var numeral = List<u8>()
-      @exact_numerals(job, room, doubts, edit problems, cell => {
-        write_decimal(Int.wrap(cell), scale, edit numeral)
-        pack(numeral)
+      @each_doubt(job, doubts, edit problems, (edit stage, own, lane, edit found) => {
+        write_decimal(Int.wrap(own.chunk.cells[lane]), scale, edit numeral)
+        stage.settle_numeral(own, lane, pack(numeral), edit found)
       })
     }
-    :format_float(room) => {
+    :format_float(_) => {
       var numeral = ""
-      @exact_numerals(job, room, doubts, edit problems, cell => {
-        write_float(F64.from_bits(cell), edit numeral)
-        pack(numeral)
+      @each_doubt(job, doubts, edit problems, (edit stage, own, lane, edit found) => {
+        write_float(F64.from_bits(own.chunk.cells[lane]), edit numeral)
+        stage.settle_numeral(own, lane, pack(numeral), edit found)
       })
     }
-    :string(room, is_text, ends_at_zero) =>
-      @cut_strings(job, room, is_text, ends_at_zero, doubts, edit problems)
-    :date(source, form) => @exact_dates(job, source, form, doubts, edit problems)
-    else => @exact_numbers(job, doubts, edit problems)
+    :string(_, _, _) => @each_doubt(job, doubts, edit problems, Stage.settle_string)
+    :date(_, _) => @each_doubt(job, doubts, edit problems, Stage.settle_date)
+    else => @each_doubt(job, doubts, edit problems, Stage.settle_number)
   }
+}
+
+// Gives each lane that's in doubt to `settle`, which stages its value and reports any trouble. It
+// has to take its limits from the job that it's given, since the proof knows nothing of what a
+// closure has captured. This isn't inline, as that slows the loop for C texts.
+fn Stage.each_doubt(
+  edit self,
+  job: Job,
+  doubts: u64,
+  edit problems: List<Problem>,
+  settle: fn(edit Stage, Job, Lane, edit List<Problem>),
+) {
+  proved require job.is_sound() and job.has_values(doubts)
+  claim @has_done(job, doubts, old problems, problems) and @keeps_others(old self, doubts)
+
+  var rest = doubts
+  spec start = @progress(problems, rest)
+  while rest != 0 {
+    invariant @progress(problems, rest).follows(start, job)
+
+    spec before = @progress(problems, rest)
+    lane = pop_lane(edit rest)
+    settle(edit self, job, lane, edit problems)
+    proof one_more_lane(job, start, before, @progress(problems, rest), lane)
+  }
+}
+
+inline fn Stage.settle_number(edit self, job: Job, lane: Lane, edit problems: List<Problem>) {
+  bits = job.exact_bits(lane) catch trouble { return @reject(job, lane, trouble, edit problems) }
+  @accept(lane, from_bits(bits, job.step.placement.field.span.width))
 }
 
 // Returns the bits of a field that holds a number.
@@ -49,102 +78,50 @@ inline fn Job.exact_bits(self, lane: Lane) -> u64 fails Trouble {
   }
 }
 
-inline fn Stage.exact_numbers(edit self, job: Job, doubts: u64, edit problems: List<Problem>) {
-  proved require job.is_sound() and job.has_values(doubts)
-  claim @has_done(job, doubts, old problems, problems) and @keeps_others(old self, doubts)
-
-  var rest = doubts
-  spec start = @progress(problems, rest)
-  while rest != 0 {
-    invariant @progress(problems, rest).follows(start, job)
-
-    spec before = @progress(problems, rest)
-    lane = pop_lane(edit rest)
-    {
-      @words(0)[lane] = job.exact_bits(lane)
-      @lengths()[lane] = u64(job.step.placement.field.span.width)
-    } catch trouble {
-      @reject(job, lane, trouble, edit problems)
-    }
-
-    proof one_more_lane(job, start, before, @progress(problems, rest), lane)
-  }
-}
-
-inline fn Stage.exact_numerals(
+inline fn Stage.settle_numeral(
   edit self,
   job: Job,
-  room: Size,
-  doubts: u64,
+  lane: Lane,
+  numeral: Packed,
   edit problems: List<Problem>,
-  numeral_of: fn(u64) -> Packed,
 ) {
-  proved require job.step.conversion is :format_decimal(_, own) | :format_float(own) and own == room
-  proved require job.has_values(doubts)
-  claim @has_done(job, doubts, old problems, problems) and @keeps_others(old self, doubts)
+  :format_decimal(_, room) | :format_float(room) =
+    job.step.conversion else panic("the field doesn't hold a numeral")
 
-  var rest = doubts
-  spec start = @progress(problems, rest)
-  while rest != 0 {
-    invariant @progress(problems, rest).follows(start, job)
+  // A number is never shortened, since the digits that were left would be another number.
+  if numeral.size > room { return @reject(job, lane, :out_of_range, edit problems) }
+  @accept(lane, from_packed(numeral))
+}
 
-    spec before = @progress(problems, rest)
-    lane = pop_lane(edit rest)
-    numeral = numeral_of(job.chunk.cells[lane])
-
-    // A number is never shortened, since the digits that were left would be another number.
-    if numeral.size > room {
-      @reject(job, lane, :out_of_range, edit problems)
-    } else {
-      @accept(lane, numeral)
+inline fn Stage.settle_string(edit self, job: Job, lane: Lane, edit problems: List<Problem>) {
+  :string(room, is_text, ends_at_zero) =
+    job.step.conversion else panic("the field doesn't hold a string")
+  value = job.arena.get(job.chunk.cells[lane])
+  kept = fitting_size(value, room, is_text)
+  if value.size > job.step.max_length {
+    @reject(job, lane, :length_too_large(value.size), edit problems)
+  } else if ends_at_zero and value[..kept].has(0) {
+    @reject(job, lane, :zero_byte(value.size), edit problems)
+  } else {
+    @accept(lane, Converted { length: u64(value.size), words: [u64(kept)] })
+    if kept < value.size {
+      problems.push(job.problem(lane, :shortened(kept, value.size)))
     }
-
-    proof one_more_lane(job, start, before, @progress(problems, rest), lane)
   }
 }
 
-fn Stage.cut_strings(
-  edit self,
-  job: Job,
-  room: Size,
-  is_text: Bool,
-  ends_at_zero: Bool,
-  doubts: u64,
-  edit problems: List<Problem>,
-) {
-  proved require job.step.conversion == :string(room, is_text, ends_at_zero)
-  proved require job.is_sound() and job.has_values(doubts)
-  claim @has_done(job, doubts, old problems, problems) and @keeps_others(old self, doubts)
-
-  max_length = job.step.max_length
-  var rest = doubts
-  spec start = @progress(problems, rest)
-  while rest != 0 {
-    invariant @progress(problems, rest).follows(start, job)
-
-    spec before = @progress(problems, rest)
-    lane = pop_lane(edit rest)
-    value = job.arena.get(job.chunk.cells[lane])
-    kept = fitting_size(value, room, is_text)
-    if value.size > max_length {
-      @reject(job, lane, :length_too_large(value.size), edit problems)
-    } else if ends_at_zero and value[..kept].has(0) {
-      @reject(job, lane, :zero_byte(value.size), edit problems)
-    } else {
-      @lengths()[lane] = u64(value.size)
-      @words(0)[lane] = u64(kept)
-      if kept < value.size {
-        problems.push(job.problem(lane, :shortened(kept, value.size)))
-      }
-    }
-
-    proof one_more_lane(job, start, before, @progress(problems, rest), lane)
+inline fn Stage.settle_date(edit self, job: Job, lane: Lane, edit problems: List<Problem>) {
+  :date(source, form) = job.step.conversion else panic("the field doesn't hold a date")
+  date = convert_date(job.chunk.cells[lane], job.arena, source, form) catch trouble {
+    return @reject(job, lane, trouble, edit problems)
   }
+
+  @accept(lane, from_packed(date))
 }
 
-inline fn Stage.accept(edit self, lane: Lane, value: Packed) {
-  @lengths()[lane] = u64(value.size)
-  for index in 0..packed_words { @words(index)[lane] = value.words[index] }
+inline fn Stage.accept<n>(edit self, lane: Lane, value: Converted<n>) {
+  @lengths()[lane] = value.length
+  for index in 0..n { @words(index)[lane] = value.words[index] }
 }
 
 // The field is cleared, or it would still show the row that the last fetch put there.

@@ -5,16 +5,9 @@ part of staging
 // Returns a mask of the lanes that are left in doubt, which never has a null.
 inline fn Stage.convert_quickly(edit self, job: Job) -> u64 {
   proved require job.is_sound()
-  claim job.has_values(result)
 
-  claim every lane in job.block.lanes.first..job.block.lanes.end {
-    has_bit(result, lane)
-      or @is_right(
-        job,
-        lane,
-        if has_bit(job.chunk.nulls, lane) { null_trouble(job.step) } else { none },
-      )
-  }
+  // Without the hint this takes a long search, which a user's release may have to repeat.
+  claim @is_right_but_for(job, result) by { unfold @is_right_but_for(job, result) }
 
   cells = job.chunk.cells
   match job.step.conversion {
@@ -97,10 +90,10 @@ inline fn Stage.quick_parsed(
 }
 
 inline fn Stage.quick_numbers(edit self, job: Job, convert: fn(Lane) -> (u64, Bool)) -> u64 {
-  width = u64(job.step.placement.field.span.width)
+  width = job.step.placement.field.span.width
   @quick<1>(job, lane => {
     (bits, is_sure) = convert(lane)
-    (Converted { length: width, words: [bits] }, is_sure)
+    (from_bits(bits, width), is_sure)
   })
 }
 
