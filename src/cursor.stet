@@ -7,8 +7,6 @@ import ./batch {
 }
 import ./binding { Binding }
 import ./conversion { Conversion }
-import ./fill { store, store_many }
-import ./filler { for_stand_in }
 import ./lanes { Lanes }
 import ./layout { Region, same_avoidance }
 import ./lookahead { Lookahead }
@@ -22,7 +20,8 @@ import ./specs/outcome { Outcome, field_alone, is_unfit, remains_of }
 import ./specs/rules { highest, holds_units, lowest, max_length_of, number_in, signed }
 import ./specs/staged { Staged, is_converted, packs_bytes }
 import ./specs/stored { can_store, is_field, is_stored, is_word }
-import ./staging { Block, Job, Stage }
+import ./staging { Block, Job, Stage, for_stand_in }
+import ./storing { store, store_many }
 
 pub data WrongColumns {}
 

@@ -3,11 +3,11 @@
 import ./batch { Kind, can_hold, datum_for }
 import ./binding { BadBinding, Binding, Storage }
 import ./conversion { Conversion, choose }
-import ./filler { Filler, filler_for }
 import ./layout { Capacity, Placement, lay_out }
 import ./specs/area { field_of, indicator_of, is_layout }
 import ./specs/outcome { is_unfit }
 import ./specs/rules { can_bind, has_right_kind, max_length_of }
+import ./staging { ConvertedStandIn, convert_stand_in }
 
 // Delivers one binding.
 pub data Step {
@@ -17,7 +17,7 @@ pub data Step {
   column: Size,
   // The longest length that its indicator can hold.
   max_length: Int,
-  filler: Filler? = none,
+  stand_in: ConvertedStandIn? = none,
 }
 
 // Whether the step delivers the binding's column where and how the binding says.
@@ -27,14 +27,14 @@ pub spec fn Step.follows(self, source: Binding, kinds: [Kind], capacity: Int) ->
     and @column < kinds.size
     and @conversion.suits(kinds[@column], source.storage)
     and @max_length == max_length_of(source)
-    and @has_filler_for(source, kinds[@column])
+    and @has_stand_in_of(source, kinds[@column])
 }
 
-pub spec fn Step.has_filler_for(self, source: Binding, kind: Kind) -> Bool {
-  own = source.stand_in else return @filler is none
+pub spec fn Step.has_stand_in_of(self, source: Binding, kind: Kind) -> Bool {
+  own = source.stand_in else return @stand_in is none
   can_hold(kind, own.value())
-    and @filler is some(filler)
-    and filler.is_for(self, datum_for(own.value()))
+    and @stand_in is some(converted)
+    and converted.is_for(self, datum_for(own.value()))
 }
 
 // Whether the step's conversion is one for this kind of column.
@@ -122,5 +122,5 @@ fn step_for(placement: Placement, kinds: [Kind], source: Binding) -> Step fails 
   conversion = choose(kind, storage) else fail :no_conversion(binding)
   max_length = indicator?.storage.max_length else Int.max_value()
   step = Step { placement, conversion, binding, column, max_length }
-  Step { ..step, filler: filler_for(step, kind, source) }
+  Step { ..step, stand_in: convert_stand_in(step, kind, source) }
 }

@@ -5,14 +5,14 @@
 // whether it's sure of its answer. The exact one then takes the few values that are left in doubt,
 // and is the only one that reports trouble.
 
-part proofs/staging, staging_dates, staging_exact, staging_quick
+part proofs/staging, staging_dates, staging_exact, staging_quick, staging_stand_ins
 
-import ./arena { Arena, long_size, short_size_of }
-import ./batch { Chunk, Lane, page_size }
-import ./binding { error_marker, null_marker }
+import ./arena { Arena, long_size, margin, short_size_of }
+import ./batch { Batch, Chunk, Datum, Kind, Lane, arena_of, page_of, page_size }
+import ./binding { BadBinding, Binding, error_marker, null_marker }
+import ./cursor { is_rightly_refused }
 import ./date_parsing { date_size }
 import ./dates { Form, Source, convert_date }
-import ./filler { Filler }
 import ./floats
 import ./lanes { Lanes, Words, has_lane, map_lanes, max_of_lanes, pop_lane }
 import ./numbers { divide, multiply, powers_of_ten }
@@ -29,6 +29,8 @@ import ./quick_parsing { Reading, Readings }
 import ./report { Problem, Trouble }
 import ./span { Span }
 import ./specs/dated { Instant, instant_of }
+import ./specs/outcome { is_unfit }
+import ./specs/rules { has_right_kind }
 import ./specs/staged { Staged, is_converted, null_trouble, packs_bytes }
 import ./stamp { Stamp }
 import ./strings { fitting_size }
@@ -51,11 +53,6 @@ pub spec fn Block.has(self, span: Span, at: Int) -> Bool {
 }
 
 pub data Job { step: read Step, chunk: read Chunk, arena: read Arena, block: Block }
-
-// The step's filler, if the block has a null that needs it.
-pub inline fn Job.filler(self) -> read Filler? {
-  if @step.filler is some(own) and @chunk.nulls & @block.lanes.mask() != 0 { own } else { none }
-}
 
 // What the latest conversion made of each lane. The lengths and the words share one array, so that
 // `quick` can fill them together. Other code goes through `lengths` and `words`.
@@ -131,17 +128,9 @@ pub spec fn Stage.has_done(self, job: Job, mask: u64, before: [Problem], after: 
     }
 }
 
-// Whether each null has the words of the step's filler, if it has one.
-pub spec fn Stage.has_filler(self, job: Job) -> Bool {
-  filler = job.step.filler else return true
-  every lane in job.block.lanes.first..job.block.lanes.end {
-    if has_bit(job.chunk.nulls, lane) { @at(job, lane).words == filler.words }
-  }
-}
-
 internal simd fn Stage.convert(edit self, job: Job, edit problems: List<Problem>) {
   proved require job.is_sound()
-  claim @has_done(job, u64.max_value(), old problems, problems) and @has_filler(job)
+  claim @has_done(job, u64.max_value(), old problems, problems) and @has_stand_in(job)
 
   doubts = @convert_quickly(job)
   if doubts != 0 { @convert_exactly(job, doubts, edit problems) }
@@ -158,26 +147,7 @@ internal simd fn Stage.convert(edit self, job: Job, edit problems: List<Problem>
     }
   }
 
-  if job.filler() is some(filler) { @fill_nulls(job.chunk.nulls, filler.words) }
-}
-
-// This is a pass of its own, since doing it in the quick forms slows bindings with no stand-in.
-simd fn Stage.fill_nulls(edit self, nulls: u64, words: Bytes32) {
-  claim @lengths() == (old self).lengths()
-  claim every index in 0..packed_words {
-    every lane in 0..page_size {
-      @words(index)[lane]
-        == if has_bit(nulls, lane) { words[index] } else { (old self).words(index)[lane] }
-    }
-  }
-
-  for index in 0..packed_words {
-    edit row = @words(index)
-    word = words[index]
-    for lane in 0..page_size {
-      row[lane] = if has_lane(nulls, lane) { word } else { row[lane] }
-    }
-  }
+  if job.stand_in() is some(stand_in) { @put_stand_in(job.chunk.nulls, stand_in.words) }
 }
 
 inline fn Job.problem(self, lane: Lane, trouble: Trouble) -> Problem {

@@ -109,7 +109,7 @@ proof fn delivers(
   require is_job_of(fetch, job, index),
     is_stored(job, stage, before, after),
     stage.is_right(job, lane, trouble),
-    stage.has_filler(job)
+    stage.has_stand_in(job)
   claim fetch.has_delivered(after, job.block.record_of(lane), index, trouble)
 
   binding = bindings_of(fetch.plan)[index]
@@ -189,7 +189,7 @@ proof fn one_more_job(
   require is_job_of(fetch, job, index),
     front_at(job.block, index).is_reached(fetch, before, earlier)
   require stage.has_done(job, u64.max_value(), earlier, problems),
-    stage.has_filler(job),
+    stage.has_stand_in(job),
     is_stored(job, stage, before, after)
   claim front_at(job.block, index + 1).is_reached(fetch, after, problems)
 

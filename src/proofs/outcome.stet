@@ -58,7 +58,7 @@ proof fn is_value_right(step: Step, kind: Kind, datum: Datum, staged: Staged, ou
 // The outcome of one of a job's lanes.
 proof fn is_stored_rightly(job: Job, stage: Stage, lane: Lane, outcome: Outcome) {
   require is_step_for(job.step, job.chunk.kind, outcome.binding)
-  require job.step.has_filler_for(outcome.binding, job.chunk.kind), stage.has_filler(job)
+  require job.step.has_stand_in_of(outcome.binding, job.chunk.kind), stage.has_stand_in(job)
   require outcome.field.size == outcome.binding.storage.width()
   require (job.step.placement.indicator is none) == (outcome.binding.indicator is none)
   require job.chunk.is_backed(lane, job.arena)
@@ -79,12 +79,12 @@ proof fn is_stored_rightly(job: Job, stage: Stage, lane: Lane, outcome: Outcome)
 
   if datum is not :null {
     is_value_right(job.step, job.chunk.kind, datum, staged, outcome)
-  } else if outcome.binding.stand_in is some(own) and job.step.filler is some(filler) {
+  } else if outcome.binding.stand_in is some(own) and job.step.stand_in is some(converted) {
     is_value_right(
       for_stand_in(job.step),
       job.chunk.kind,
       datum_for(own.value()),
-      filler.staged(),
+      converted.staged(),
       field_alone(outcome.binding, outcome.field, none),
     )
   }

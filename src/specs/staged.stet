@@ -23,7 +23,7 @@ pub spec fn packs_bytes(conversion: Conversion) -> Bool {
 
 pub spec fn is_converted(step: Step, datum: Datum, staged: Staged, trouble: Trouble?) -> Bool {
   match (datum, step.conversion) {
-    (:null, _) => (staged.is_blank or step.filler is not none)
+    (:null, _) => (staged.is_blank or step.stand_in is not none)
       and staged.length == -1
       and trouble == null_trouble(step)
     (_, :date(source, form)) => if trouble is some(found) {

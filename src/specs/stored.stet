@@ -45,8 +45,8 @@ pub spec fn is_stored(job: Job, stage: Stage, before: [List<u8>], after: [List<u
 // Whether a field has what's staged for its lane.
 pub spec fn is_field(field: [u8], job: Job, stage: Stage, lane: Lane) -> Bool {
   match job.step.conversion {
-    :string(_, _, _) if job.step.filler is some(filler) and has_bit(job.chunk.nulls, lane) =>
-      is_string(field, filler.bytes, 0, stage.words(0)[lane])
+    :string(_, _, _) if job.step.stand_in is some(stand_in) and has_bit(job.chunk.nulls, lane) =>
+      is_string(field, stand_in.bytes, 0, stage.words(0)[lane])
     :string(_, _, _) =>
       is_string(field, job.arena.bytes, start_of(job.chunk.cells[lane]), stage.words(0)[lane])
     _ if packs_bytes(job.step.conversion) => is_packed(field, stage, lane)

@@ -1,6 +1,6 @@
 // Shows that no store undoes an earlier one.
 
-part of fill
+part of storing
 
 spec fn Run.is_sound(self) -> Bool {
   @block.end_record() <= @span.count

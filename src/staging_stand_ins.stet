@@ -1,20 +1,8 @@
-// Converts a binding's stand-in once, when the bindings are checked.
+// Converts a binding's stand-in once, when the bindings are checked, and stages it for each null.
 
-import ./arena { margin }
-import ./batch { Batch, Datum, Kind, arena_of, page_of }
-import ./binding { BadBinding, Binding }
-import ./cursor { is_rightly_refused }
-import ./lanes { Lanes }
-import ./packed { Bytes32 }
-import ./plan { Step }
-import ./report { Problem }
-import ./specs/outcome { is_unfit }
-import ./specs/rules { has_right_kind }
-import ./specs/staged { Staged, is_converted }
-import ./staging { Block, Job, Stage }
+part of staging
 
-// A stand-in that's been converted.
-pub data Filler {
+pub data ConvertedStandIn {
   // These are staged in place of a value's words.
   words: Bytes32,
   // The text or bytes, if there are any, with a margin after them as in an arena.
@@ -23,12 +11,12 @@ pub data Filler {
   length: ProofOnly<Int>,
 }
 
-pub spec fn Filler.staged(self) -> Staged {
+pub spec fn ConvertedStandIn.staged(self) -> Staged {
   Staged { length: @length, word: @words[0], is_blank: false, words: @words }
 }
 
 // Whether it's what the step's conversion makes of this value.
-pub spec fn Filler.is_for(self, step: Step, datum: Datum) -> Bool {
+pub spec fn ConvertedStandIn.is_for(self, step: Step, datum: Datum) -> Bool {
   opaque
 
   is_converted(for_stand_in(step), datum, @staged(), none)
@@ -37,15 +25,19 @@ pub spec fn Filler.is_for(self, step: Step, datum: Datum) -> Bool {
 
 // A null's indicator has no length, so it sets no limit.
 pub fn for_stand_in(step: Step) -> Step {
-  Step { ..step, max_length: Int.max_value(), filler: none }
+  Step { ..step, max_length: Int.max_value(), stand_in: none }
 }
 
 // Returns none if the binding has no stand-in. It puts the stand-in in a batch of its own, so that
 // it's converted by the same code as any row's value.
-internal fn filler_for(step: Step, kind: Kind, source: Binding) -> Filler? fails BadBinding {
+internal fn convert_stand_in(step: Step, kind: Kind, source: Binding) -> ConvertedStandIn?
+    fails BadBinding {
   proved require step.conversion.suits(kind, source.storage)
   proved require step.placement.field.span.width == source.storage.width()
-  claim if succeeds { Step { ..step, filler: result }.has_filler_for(source, kind) }
+  claim if succeeds {
+    Step { ..step, stand_in: result }.has_stand_in_of(source, kind)
+  }
+
   claim if fails BadBinding(why) {
     match why {
       :wrong_stand_in(binding) => binding == step.binding and not has_right_kind(source, kind)
@@ -69,10 +61,42 @@ internal fn filler_for(step: Step, kind: Kind, source: Binding) -> Filler? fails
   }
 
   words = [stage.words(0)[0], stage.words(1)[0], stage.words(2)[0], stage.words(3)[0]]
-  var filler = Filler { words, length: proof_only(stage.at(job, 0).length) }
+  var converted = ConvertedStandIn { words, length: proof_only(stage.at(job, 0).length) }
   if step.conversion is :string(_, _, _) {
-    filler.bytes = job.arena.get(job.chunk.cells[0]) + List.filled(margin, u8(0))
+    converted.bytes = job.arena.get(job.chunk.cells[0]) + List.filled(margin, u8(0))
   }
 
-  filler
+  converted
+}
+
+// The step's stand-in, if the block has a null that needs it.
+pub inline fn Job.stand_in(self) -> read ConvertedStandIn? {
+  if @step.stand_in is some(own) and @chunk.nulls & @block.lanes.mask() != 0 { own } else { none }
+}
+
+// Whether each null has the words of the step's stand-in, if it has one.
+pub spec fn Stage.has_stand_in(self, job: Job) -> Bool {
+  stand_in = job.step.stand_in else return true
+  every lane in job.block.lanes.first..job.block.lanes.end {
+    if has_bit(job.chunk.nulls, lane) { @at(job, lane).words == stand_in.words }
+  }
+}
+
+// This is a pass of its own, since doing it in the quick forms slows bindings with no stand-in.
+simd fn Stage.put_stand_in(edit self, nulls: u64, words: Bytes32) {
+  claim @lengths() == (old self).lengths()
+  claim every index in 0..packed_words {
+    every lane in 0..page_size {
+      @words(index)[lane]
+        == if has_bit(nulls, lane) { words[index] } else { (old self).words(index)[lane] }
+    }
+  }
+
+  for index in 0..packed_words {
+    edit row = @words(index)
+    word = words[index]
+    for lane in 0..page_size {
+      row[lane] = if has_lane(nulls, lane) { word } else { row[lane] }
+    }
+  }
 }

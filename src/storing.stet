@@ -1,7 +1,7 @@
 // Stores what a conversion has staged in an application's buffers. Each loop runs a single step
 // over a block of rows. Its body is lent only its own field's bytes, and can't reach any others.
 
-part proofs/fill
+part proofs/storing
 
 import ./arena { start_of }
 import ./batch { Lane }
@@ -74,8 +74,8 @@ simd fn store_fields(job: Job, stage: Stage, edit buffer: [u8]) {
 
   fields = run_of(job)
   match job.step.conversion.shape() {
-    :string if job.filler() is some(filler) =>
-      store_with_filler(job, filler.bytes, stage, edit buffer)
+    :string if job.stand_in() is some(stand_in) =>
+      store_with_stand_in(job, stand_in.bytes, stage, edit buffer)
     :string => {
       (handles, bytes) = (job.chunk.cells, job.arena.bytes)
       fields.store_strings(stage, edit buffer, lane => Source {
@@ -195,13 +195,13 @@ inline fn store_any_width(edit field: [u8], stage: Stage, lane: Lane) {
   }
 }
 
-// A null's text comes from the filler. This isn't inline, so that its loops stay out of the way of
-// those for bindings with no stand-in.
-simd fn store_with_filler(job: Job, filler: [u8], stage: Stage, edit buffer: [u8]) {
+// A null's text comes from the stand-in. This isn't inline, so that its loops stay out of the way
+// of those for bindings with no stand-in.
+simd fn store_with_stand_in(job: Job, stand_in: [u8], stage: Stage, edit buffer: [u8]) {
   spec run = run_of(job)
 
   proved require run.is_sound() and job.step.conversion is :string(_, _, _)
-  proved require job.step.filler is some(own) and own.bytes == filler
+  proved require job.step.stand_in is some(own) and own.bytes == stand_in
   claim run.may_change(old buffer, buffer) and run.has_lengths(stage, buffer)
   claim every lane in job.block.lanes.first..job.block.lanes.end {
     is_field(run.field(buffer, lane), job, stage, lane)
@@ -209,7 +209,7 @@ simd fn store_with_filler(job: Job, filler: [u8], stage: Stage, edit buffer: [u8
 
   // Nulls are hard to predict, so this indexes where an `if` would branch.
   (handles, nulls) = (job.chunk.cells, job.chunk.nulls)
-  lists = [job.arena.bytes[..], filler]
+  lists = [job.arena.bytes[..], stand_in]
   run_of(job).store_strings(stage, edit buffer, lane => {
     is_null = has_lane(nulls, lane)
     Source { bytes: lists[Int(is_null)], start: start_of(handles[lane]) * Int(not is_null) }
