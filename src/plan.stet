@@ -13,7 +13,8 @@ import ./staging { ConvertedStandIn, convert_stand_in }
 pub data Step {
   placement: Placement,
   conversion: Conversion,
-  binding: Size,
+  // The binding's position in the caller's list.
+  index: Size,
   column: Size,
   // The longest length that its indicator can hold.
   max_length: Int,
@@ -21,17 +22,17 @@ pub data Step {
 }
 
 // Whether the step delivers the binding's column where and how the binding says.
-pub spec fn Step.follows(self, source: Binding, kinds: [Kind], capacity: Int) -> Bool {
-  @placement.follows(source, capacity)
-    and @column == source.column
+pub spec fn Step.follows(self, binding: Binding, kinds: [Kind], capacity: Int) -> Bool {
+  @placement.follows(binding, capacity)
+    and @column == binding.column
     and @column < kinds.size
-    and @conversion.suits(kinds[@column], source.storage)
-    and @max_length == max_length_of(source)
-    and @has_stand_in_of(source, kinds[@column])
+    and @conversion.suits(kinds[@column], binding.storage)
+    and @max_length == max_length_of(binding)
+    and @has_stand_in_of(binding, kinds[@column])
 }
 
-pub spec fn Step.has_stand_in_of(self, source: Binding, kind: Kind) -> Bool {
-  own = source.stand_in else return @stand_in is none
+pub spec fn Step.has_stand_in_of(self, binding: Binding, kind: Kind) -> Bool {
+  own = binding.stand_in else return @stand_in is none
   can_hold(kind, own.value())
     and @stand_in is some(converted)
     and converted.is_for(self, datum_for(own.value()))
@@ -55,7 +56,7 @@ pub type Plan {
   claim is_layout(@bindings, @capacity)
   // There's a step for each binding, in order.
   claim @steps.size == @bindings.size and every index, step in @steps {
-    step.binding == index and step.follows(@bindings[index], @kinds, @capacity)
+    step.index == index and step.follows(@bindings[index], @kinds, @capacity)
   }
 
 // Checks bindings for results that have these kinds of column, and arrays of `capacity` records.
@@ -113,14 +114,14 @@ pub fn Plan.buffer_size(self, buffer: Size = 0) -> Size {
 pub fn steps_of(plan: Plan) -> [Step] { plan.steps }
 pub spec fn bindings_of(plan: Plan) -> [Binding] { plan.bindings }
 
-fn step_for(placement: Placement, kinds: [Kind], source: Binding) -> Step fails BadBinding {
-  proved require placement.field.span.width == source.storage.width()
+fn step_for(placement: Placement, kinds: [Kind], binding: Binding) -> Step fails BadBinding {
+  proved require placement.field.span.width == binding.storage.width()
 
-  binding = placement.field.target.binding()
-  Binding { column, storage, indicator, .. } = source
-  kind = kinds.get(column) else fail :no_such_column(binding)
-  conversion = choose(kind, storage) else fail :no_conversion(binding)
+  index = placement.field.target.binding()
+  Binding { column, storage, indicator, .. } = binding
+  kind = kinds.get(column) else fail :no_such_column(index)
+  conversion = choose(kind, storage) else fail :no_conversion(index)
   max_length = indicator?.storage.max_length else Int.max_value()
-  step = Step { placement, conversion, binding, column, max_length }
-  Step { ..step, stand_in: convert_stand_in(step, kind, source) }
+  step = Step { placement, conversion, index, column, max_length }
+  Step { ..step, stand_in: convert_stand_in(step, kind, binding) }
 }

@@ -108,7 +108,7 @@ pub spec fn Job.lane_of(self, problem: Problem) -> Int {
 }
 
 pub spec fn Job.owns(self, problem: Problem) -> Bool {
-  problem.binding == @step.binding
+  problem.binding == @step.index
     and problem.column == @step.column
     and problem.row - @block.first_row == problem.record - @block.first_record
 }
@@ -156,7 +156,7 @@ inline fn Job.problem(self, lane: Lane, trouble: Trouble) -> Problem {
     row: @block.first_row + index,
     column: @step.column,
     record: @block.first_record + index,
-    binding: @step.binding,
+    binding: @step.index,
     trouble,
   }
 }

@@ -30,34 +30,33 @@ pub fn for_stand_in(step: Step) -> Step {
 
 // Returns none if the binding has no stand-in. It puts the stand-in in a batch of its own, so that
 // it's converted by the same code as any row's value.
-internal fn convert_stand_in(step: Step, kind: Kind, source: Binding) -> ConvertedStandIn?
+internal fn convert_stand_in(step: Step, kind: Kind, binding: Binding) -> ConvertedStandIn?
     fails BadBinding {
-  proved require step.conversion.suits(kind, source.storage)
-  proved require step.placement.field.span.width == source.storage.width()
+  proved require step.conversion.suits(kind, binding.storage)
+  proved require step.placement.field.span.width == binding.storage.width()
   claim if succeeds {
-    Step { ..step, stand_in: result }.has_stand_in_of(source, kind)
+    Step { ..step, stand_in: result }.has_stand_in_of(binding, kind)
   }
 
   claim if fails BadBinding(why) {
     match why {
-      :wrong_stand_in(binding) => binding == step.binding and not has_right_kind(source, kind)
-      :unfit_stand_in(binding, trouble) =>
-        binding == step.binding and is_unfit(source, kind, trouble)
+      :wrong_stand_in(index) => index == step.index and not has_right_kind(binding, kind)
+      :unfit_stand_in(index, trouble) => index == step.index and is_unfit(binding, kind, trouble)
       else => false
     }
   }
 
-  stand_in = try source.stand_in
+  stand_in = try binding.stand_in
   var batch = Batch.new([kind]), stage = Stage.new(), problems = List<Problem>()
-  batch.add_row([stand_in.value()]) catch _ { fail :wrong_stand_in(step.binding) }
+  batch.add_row([stand_in.value()]) catch _ { fail :wrong_stand_in(step.index) }
 
   unlimited = for_stand_in(step)
   block = Block { first_row: 0, first_record: 0, lanes: Lanes { first: 0, end: 1 } }
   job = Job { step: unlimited, chunk: page_of(batch, 0)[0], arena: arena_of(batch), block }
   stage.convert(job, edit problems)
   if problems.first() is some(problem) {
-    proof is_rightly_refused(unlimited, kind, source, stage.at(job, 0), problem.trouble)
-    fail :unfit_stand_in(step.binding, problem.trouble)
+    proof is_rightly_refused(unlimited, kind, binding, stage.at(job, 0), problem.trouble)
+    fail :unfit_stand_in(step.index, problem.trouble)
   }
 
   words = [stage.words(0)[0], stage.words(1)[0], stage.words(2)[0], stage.words(3)[0]]

@@ -11,7 +11,7 @@ import ./packed { packed_words }
 import ./span { Span, are_apart, collide }
 import ./specs/stored { can_store, is_field, is_packed, is_stored, is_string, is_word }
 import ./staging { Block, Job, Stage }
-import ./strings { store_masked, store_padded }
+import ./strings { max_masked, store_masked, store_padded }
 
 // Stores a step's fields and indicators, which must all be in this buffer.
 internal inline fn store(job: Job, stage: Stage, edit buffer: [u8]) {
@@ -78,7 +78,7 @@ simd fn store_fields(job: Job, stage: Stage, edit buffer: [u8]) {
       store_with_stand_in(job, stand_in.bytes, stage, edit buffer)
     :string => {
       (handles, bytes) = (job.chunk.cells, job.arena.bytes)
-      fields.store_strings(stage, edit buffer, lane => Source {
+      fields.store_strings(stage, edit buffer, lane => StringPlace {
         bytes,
         start: start_of(handles[lane]),
       })
@@ -212,40 +212,41 @@ simd fn store_with_stand_in(job: Job, stand_in: [u8], stage: Stage, edit buffer:
   lists = [job.arena.bytes[..], stand_in]
   run_of(job).store_strings(stage, edit buffer, lane => {
     is_null = has_lane(nulls, lane)
-    Source { bytes: lists[Int(is_null)], start: start_of(handles[lane]) * Int(not is_null) }
+    StringPlace { bytes: lists[Int(is_null)], start: start_of(handles[lane]) * Int(not is_null) }
   })
 }
 
 // Where a lane's text or bytes begin.
-data Source { bytes: [u8], start: Size }
+data StringPlace { bytes: [u8], start: Size }
 
 inline fn Run.store_strings(
   self,
   stage: Stage,
   edit buffer: [u8],
-  source_of: readonly fn(Lane) -> Source,
+  place_of: readonly fn(Lane) -> StringPlace,
 ) {
   proved require @is_sound()
   claim @may_change(old buffer, buffer) and @has_lengths(stage, buffer)
   claim every lane in @block.lanes.first..@block.lanes.end {
-    shows_string(@field(buffer, lane), source_of(lane), stage.words(0)[lane])
+    shows_string(@field(buffer, lane), place_of(lane), stage.words(0)[lane])
   }
 
   match @span.width {
-    4..=8 => @store_masked<4>(stage, edit buffer, source_of)
-    9..=16 => @store_masked<8>(stage, edit buffer, source_of)
-    17..=32 => @store_masked<16>(stage, edit buffer, source_of)
-    33..=64 => @store_masked<32>(stage, edit buffer, source_of)
-    65..=128 => @store_masked<64>(stage, edit buffer, source_of)
-    129..=192 => @store_masked<96>(stage, edit buffer, source_of)
+    4..=8 => @store_masked<4>(stage, edit buffer, place_of)
+    9..=16 => @store_masked<8>(stage, edit buffer, place_of)
+    17..=32 => @store_masked<16>(stage, edit buffer, place_of)
+    33..=64 => @store_masked<32>(stage, edit buffer, place_of)
+    65..=128 => @store_masked<64>(stage, edit buffer, place_of)
+    width if 128 < width <= max_masked =>
+      @store_masked<max_masked / 2>(stage, edit buffer, place_of)
     else => @each_field(
       stage,
       edit buffer,
       (lane, edit field) => {
-        Source { bytes, start } = source_of(lane)
+        StringPlace { bytes, start } = place_of(lane)
         store_padded(edit field, bytes[start..][..Int(stage.words(0)[lane])])
       },
-      (lane, field) => shows_string(field, source_of(lane), stage.words(0)[lane]),
+      (lane, field) => shows_string(field, place_of(lane), stage.words(0)[lane]),
     )
   }
 }
@@ -254,7 +255,7 @@ inline fn Run.store_masked<n>(
   self,
   stage: Stage,
   edit buffer: [u8],
-  source_of: readonly fn(Lane) -> Source,
+  place_of: readonly fn(Lane) -> StringPlace,
 ) {
   proved require @is_sound()
 
@@ -264,10 +265,10 @@ inline fn Run.store_masked<n>(
     stage,
     edit buffer,
     (lane, edit field) => {
-      Source { bytes, start } = source_of(lane)
+      StringPlace { bytes, start } = place_of(lane)
       store_masked<n>(edit field, bytes[start..start + field.size], stage.words(0)[lane])
     },
-    (lane, field) => shows_string(field, source_of(lane), stage.words(0)[lane]),
+    (lane, field) => shows_string(field, place_of(lane), stage.words(0)[lane]),
   )
 }
 

@@ -1,5 +1,6 @@
 // Puts text and bytes into fields of a fixed size.
 
+import ./arena { margin }
 import ./specs/rules { is_best_cut }
 
 // Returns how many bytes of a value to keep, if there's only room for so many. Text is cut between
@@ -24,9 +25,9 @@ pub inline fn store_padded(edit field: [u8], value: [u8]) {
   field[value.size..].fill(0)
 }
 
-// Beyond this width, reading a whole field's worth of bytes costs more than store_padded does. The
-// arena's margin must be at least this wide.
-const max_masked = 192
+// Beyond this width, reading a whole field's worth of bytes costs more than store_padded does. That
+// read can run a whole field past the arena's last value, so it can't be wider than the margin.
+pub const max_masked = margin
 
 // Any run of ones and then zeros that a field needs is a slice of this.
 const masks: List<u8> = List.filled(max_masked, u8(0xff)) + List.filled(max_masked, u8(0))

@@ -16,7 +16,7 @@ spec fn has_room(region: Region, sizes: [Size]) -> Bool {
 spec fn is_job_of(fetch: Fetch, job: Job, index: Int) -> Bool {
   bindings = bindings_of(fetch.plan)
   0 <= index < bindings.size
-    and job.step.binding == index
+    and job.step.index == index
     and job.step.follows(bindings[index], fetch.plan.kinds, fetch.plan.capacity)
     and job.chunk.kind == fetch.plan.kinds[job.step.column]
     and job.block.first_row == fetch.first_row + job.block.first_record

@@ -85,6 +85,6 @@ inline fn shows_packed(field: [u8], stage: Stage, lane: Lane) -> ProofOnly<Bool>
   proof_only(is_packed(field, stage, lane))
 }
 
-inline fn shows_string(field: [u8], source: Source, kept: u64) -> ProofOnly<Bool> {
-  proof_only(is_string(field, source.bytes, source.start, kept))
+inline fn shows_string(field: [u8], place: StringPlace, kept: u64) -> ProofOnly<Bool> {
+  proof_only(is_string(field, place.bytes, place.start, kept))
 }
