@@ -2,7 +2,7 @@
 
 import rowbind { Batch, Binding, Cursor, Indicator, Kind, Pieces, Plan, Storage, Trouble, Value }
 import ./helpers {
-  Delivered, batch_of, deliver, deliver_all, rejected, stored, stored_int, untouched,
+  Delivered, batch_of, deliver, deliver_all, rejected, stored, stored_int, stored_text, untouched,
 }
 
 const storages: List<Storage> = [:date, :timestamp, :unix_days, :unix_time(0), :unix_time(9)]
@@ -15,10 +15,6 @@ fn stored_parts(parts: [Int]) -> Delivered {
   }
 
   stored(field)
-}
-
-fn stored_text(text: Str, width: Size) -> Delivered {
-  Delivered { field: text.pad_end(width, '\0').into_bytes(), indicator: text.size, trouble: none }
 }
 
 // Fetches a value by itself and among others, which take different paths.

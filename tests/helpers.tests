@@ -13,36 +13,70 @@ pub fn batch_of(kind: Kind, values: [Value]) -> Batch {
   batch
 }
 
-pub data Delivered { field: List<u8>, indicator: Int, trouble: Trouble? }
-
-// Fetches a single value into a field that has an indicator.
-pub fn deliver(kind: Kind, value: Value, storage: Storage) -> Delivered {
-  indicator = Indicator { offset: 0, storage: :int64 }
-  plan = Plan.new([kind], [Binding { column: 0, storage, offset: 8, stride: 0, indicator }], 1)
-  batch = batch_of(kind, [value])
+// Fetches once, into a buffer that's just large enough.
+pub fn fetch_once(plan: Plan, batch: Batch) -> (List<u8>, Report) {
   var cursor = Cursor.new(plan, batch), buffer = List.filled(plan.buffer_size(), untouched)
   report = cursor.fetch(edit buffer) else panic("the batch has a row")
-  Delivered {
-    field: buffer[8..],
-    indicator: Int.wrap(buffer.load_le64(0)),
-    trouble: report.problems.first()?.trouble,
+  (buffer, report)
+}
+
+// Fetches a column's values all at once.
+pub fn fetch_column(kind: Kind, values: [Value], bindings: [Binding]) -> (List<u8>, Report) {
+  fetch_once(Plan.new([kind], bindings, values.size), batch_of(kind, values))
+}
+
+// Binds column 0, with an int32 indicator at `offset` and the field after it.
+pub fn bind(storage: Storage, stand_in: Value, offset: Size = 0, stride: Size = 0) -> Binding {
+  Binding {
+    column: 0,
+    storage,
+    offset: offset + 4,
+    stride: max(stride, 4 + storage.width()),
+    indicator: Indicator { offset },
+    stand_in: StandIn.of(stand_in),
   }
 }
 
-// Fetches several values at once, into fields that have int32 indicators.
-pub fn deliver_all(kind: Kind, values: [Value], storage: Storage) -> List<Delivered> {
-  stride = 4 + storage.width()
-  binding = Binding { column: 0, storage, offset: 4, stride, indicator: Indicator { offset: 0 } }
-  plan = Plan.new([kind], [binding], values.size)
-  batch = batch_of(kind, values)
-  var cursor = Cursor.new(plan, batch), buffer = List.filled(plan.buffer_size(), untouched)
-  report = cursor.fetch(edit buffer) else panic("the batch has a row")
-  List.filled_by(values.size, record => Delivered {
-    field: buffer.chunk(record, stride)[4..],
-    indicator: i32.wrap(buffer.load_le32(record * stride)),
+pub data Delivered { field: List<u8>, indicator: Int, trouble: Trouble? }
+
+// Reads a field, and its indicator in the same record.
+pub fn read_back(buffer: [u8], report: Report, binding: Binding, record: Size) -> Delivered {
+  bytes = buffer[record * binding.stride..]
+  own = binding.indicator else panic("the binding has an indicator")
+  Delivered {
+    field: bytes[binding.offset..][..binding.storage.width()],
+    indicator: match own.storage {
+      :int16 => i16.wrap(bytes.load_le16(own.offset))
+      :int32 => i32.wrap(bytes.load_le32(own.offset))
+      :int64 => Int.wrap(bytes.load_le64(own.offset))
+    },
     trouble: report.problems.first_where(problem => problem.record == record)?.trouble,
-  })
+  }
 }
+
+fn deliver_by(binding: Binding, kind: Kind, values: [Value]) -> List<Delivered> {
+  (buffer, report) = fetch_column(kind, values, [binding])
+  List.filled_by(values.size, record => read_back(buffer, report, binding, record))
+}
+
+// Fetches a value alone, into a field that has an int64 indicator. A lone numeral or date in text
+// skips the quick form, so this and deliver_all try different code.
+pub fn deliver(kind: Kind, value: Value, storage: Storage) -> Delivered {
+  indicator = Indicator { offset: 0, storage: :int64 }
+  deliver_by(Binding { column: 0, storage, offset: 8, stride: 0, indicator }, kind, [value])[0]
+}
+
+// Fetches several values at once, into fields that have int32 indicators.
+pub fn deliver_all(
+  kind: Kind,
+  values: [Value],
+  storage: Storage,
+  stand_in: Value = :null,
+) -> List<Delivered> {
+  deliver_by(bind(storage, stand_in), kind, values)
+}
+
+pub fn padded(text: Str, width: Size) -> List<u8> { text.pad_end(width, '\0').into_bytes() }
 
 pub fn stored(field: [u8]) -> Delivered {
   Delivered { field, indicator: field.size, trouble: none }
@@ -50,6 +84,10 @@ pub fn stored(field: [u8]) -> Delivered {
 
 pub fn stored_int(number: i128, storage: Storage) -> Delivered {
   stored(List.filled_by(storage.width(), byte => u8.wrap(number >> (8 * byte))))
+}
+
+pub fn stored_text(text: Str, width: Size) -> Delivered {
+  Delivered { field: padded(text, width), indicator: text.size, trouble: none }
 }
 
 pub fn rejected(trouble: Trouble, storage: Storage) -> Delivered {

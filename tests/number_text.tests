@@ -1,18 +1,14 @@
 // A number that's bound to text is written whole if it fits, and is otherwise an error.
 
 import rowbind { Binding, Indicator, IndicatorStorage, Kind, Plan, StandIn, Storage, Value }
-import ./helpers { Delivered, deliver, deliver_all, expect_same_as_plain, rejected }
+import ./helpers { Delivered, deliver, deliver_all, expect_same_as_plain, rejected, stored_text }
 import ./plain { float_numeral, numeral }
-
-fn whole(text: Str, width: Size) -> Delivered {
-  Delivered { field: text.pad_end(width, '\0').into_bytes(), indicator: text.size, trouble: none }
-}
 
 test "a float's longest text" {
   longest = Value.float(-1.2345678901234567e-6)
   for storage in [Storage.text(25), :c_text(26), :text(40)] {
     expect deliver_all(:float, [longest], storage)
-      == [whole("-0.0000012345678901234567", storage.width())]
+      == [stored_text("-0.0000012345678901234567", storage.width())]
   }
 
   for storage in [Storage.text(24), :c_text(25)] {
@@ -29,7 +25,7 @@ test "a float's text has an exponent only below 1e-6 or from 1e21, and may be a 
     (-F64.infinity(), "-Infinity"),
     (F64.nan(), "NaN"),
   )
-  expect deliver_all(:float, [:float(number)], :text(21)) == [whole(text, 21)]
+  expect deliver_all(:float, [:float(number)], :text(21)) == [stored_text(text, 21)]
 }
 
 test "a float's text doesn't take an exponent to fit its field" {
@@ -38,7 +34,7 @@ test "a float's text doesn't take an exponent to fit its field" {
 
 test "a decimal's longest text" {
   longest = Value.decimal(Int.min_value())
-  expect deliver(:decimal(18), longest, :c_text(22)) == whole("-9.223372036854775808", 22)
+  expect deliver(:decimal(18), longest, :c_text(22)) == stored_text("-9.223372036854775808", 22)
   expect deliver(:decimal(18), longest, :c_text(21)) == rejected(:out_of_range, :c_text(21))
 }
 
@@ -101,7 +97,7 @@ fn expect_whole_or_error(kind: Kind, samples: [Sample], storage: Storage) {
     text = samples[index].text
     expect found
       == if text.size <= room {
-        whole(text, storage.width())
+        stored_text(text, storage.width())
       } else {
         rejected(:out_of_range, storage)
       }

@@ -2,8 +2,8 @@
 // almost never land on those.
 
 import random { Rng }
-import rowbind { Binding, Cursor, Kind, Plan, Scale, Storage, Value }
-import ./helpers { batch_of, expect_same_as_plain }
+import rowbind { Binding, Kind, Scale, Storage, Value }
+import ./helpers { expect_same_as_plain, fetch_column }
 
 fn compare(kind: Kind, values: [Value]) {
   single = Binding { column: 0, storage: :float32, offset: 0, stride: 12 }
@@ -69,18 +69,15 @@ test "nor is a power of ten that an F64 can't hold" {
   compare_numerals(List.filled_by(64, digits => numeral(digits, places)))
 }
 
-// A block of one row skips the quick form, so each numeral comes twice.
-fn fetched(text: Str, storage: Storage) -> List<u8> {
-  width = storage.width()
-  plan = Plan.new([:text], [Binding { column: 0, storage, offset: 0, stride: width }], 2)
-  batch = batch_of(:text, [:text(text), :text(text)])
-  var cursor = Cursor.new(plan, batch), buffer = List.filled(2 * width, u8(0))
-  expect cursor.fetch(edit buffer)?.statuses == [:ok, :ok]
-  buffer[..width]
-}
-
 test "numerals that an estimate gets wrong" {
-  expect fetched("998.7878112792969", :float32) == F32(998.78784).bits().le_bytes()
-  expect fetched("9.007199254741005", :float64) == F64(9.007199254741005).bits().le_bytes()
-  expect fetched(".00000000000000000000001", :float64) == F64(1e-23).bits().le_bytes()
+  (text, storage, field) = each<(Str, Storage, List<u8>)>(
+    ("998.7878112792969", :float32, F32(998.78784).bits().le_bytes()),
+    ("9.007199254741005", :float64, F64(9.007199254741005).bits().le_bytes()),
+    (".00000000000000000000001", :float64, F64(1e-23).bits().le_bytes()),
+  )
+  binding = Binding { column: 0, storage, offset: 0, stride: storage.width() }
+
+  // A block of one row skips the quick form, so the numeral comes twice.
+  (buffer, report) = fetch_column(:text, [:text(text), :text(text)], [binding])
+  expect buffer == field + field and report.statuses == [:ok, :ok]
 }

@@ -1,49 +1,12 @@
 import rowbind {
-  BadBinding, Binding, Cursor, Indicator, Kind, Pieces, Plan, Problem, Report, StandIn, Storage,
-  Trouble, Value, Batch,
+  BadBinding, Batch, Binding, Cursor, Indicator, Kind, Pieces, Plan, Problem, StandIn, Storage,
+  Trouble, Value,
 }
 import ./helpers {
-  Delivered, batch_of, expect_same_as_plain, rejected, stored, stored_int, untouched,
+  Delivered, batch_of, bind, deliver_all, expect_same_as_plain, fetch_column, padded, read_back,
+  rejected, stored, stored_int, stored_text, untouched,
 }
 
-// The indicator comes first, and then the field.
-fn bind(storage: Storage, stand_in: Value, offset: Size = 0, stride: Size = 0) -> Binding {
-  Binding {
-    column: 0,
-    storage,
-    offset: offset + 4,
-    stride: max(stride, 4 + storage.width()),
-    indicator: Indicator { offset },
-    stand_in: StandIn.of(stand_in),
-  }
-}
-
-// Fetches a column's values all at once.
-fn fetch(kind: Kind, values: [Value], bindings: [Binding]) -> (List<u8>, Report) {
-  plan = Plan.new([kind], bindings, values.size)
-  batch = batch_of(kind, values)
-  var cursor = Cursor.new(plan, batch), buffer = List.filled(plan.buffer_size(), untouched)
-  report = cursor.fetch(edit buffer) else panic("the batch has a row")
-  (buffer, report)
-}
-
-// Reads a field, and the indicator before it.
-fn read_back(buffer: [u8], report: Report, binding: Binding, record: Size) -> Delivered {
-  start = binding.offset + record * binding.stride
-  Delivered {
-    field: buffer[start..][..binding.storage.width()],
-    indicator: i32.wrap(buffer.load_le32(start - 4)),
-    trouble: report.problems.first_where(problem => problem.record == record)?.trouble,
-  }
-}
-
-fn deliver_with(stand_in: Value, kind: Kind, values: [Value], storage: Storage) -> List<Delivered> {
-  binding = bind(storage, stand_in)
-  (buffer, report) = fetch(kind, values, [binding])
-  List.filled_by(values.size, record => read_back(buffer, report, binding, record))
-}
-
-fn padded(text: Str, width: Size) -> List<u8> { text.pad_end(width, '\0').into_bytes() }
 fn null_with(field: [u8]) -> Delivered { Delivered { field, indicator: -1, trouble: none } }
 
 test "each binding of a column has its own stand-in, or none" {
@@ -52,10 +15,10 @@ test "each binding of a column has its own stand-in, or none" {
     bind(:c_text(11), :date(-719_162), offset: 12, stride: 40),
     bind(:unix_days, :null, offset: 28, stride: 40),
   ]
-  (buffer, report) = fetch(:date, [:date(19_782), :null], bindings)
+  (buffer, report) = fetch_column(:date, [:date(19_782), :null], bindings)
   expect bindings.map(binding => read_back(buffer, report, binding, 0)) == [
     stored([0xe8, 0x07, 2, 0, 29, 0]),
-    Delivered { field: padded("2024-02-29", 11), indicator: 10, trouble: none },
+    stored_text("2024-02-29", 11),
     stored_int(19_782, :unix_days),
   ]
   expect bindings.map(binding => read_back(buffer, report, binding, 1)) == [
@@ -68,7 +31,7 @@ test "each binding of a column has its own stand-in, or none" {
 
 test "a zero and a number that fails don't get the stand-in" {
   binding = bind(:int16, :int(-1))
-  (buffer, report) = fetch(:int, [:int(7), :null, :int(0), :int(70_000)], [binding])
+  (buffer, report) = fetch_column(:int, [:int(7), :null, :int(0), :int(70_000)], [binding])
   expect List.filled_by(4, record => read_back(buffer, report, binding, record))
     == [stored([7, 0]), null_with([0xff, 0xff]), stored([0, 0]), rejected(:out_of_range, :int16)]
   expect report.statuses == [:ok, :ok, :ok, :failed] and report.problems.size == 1
@@ -86,7 +49,7 @@ test "a stand-in leaves nothing of the row before, and an empty text doesn't get
   expect found == [
     Delivered { field: padded("Barthol", 8), indicator: 11, trouble: :shortened(7, 11) },
     null_with(padded("n/a", 8)),
-    Delivered { field: padded("", 8), indicator: 0, trouble: none },
+    stored_text("", 8),
   ]
   expect Pieces.open(batch, 1, 0) is none
 }
@@ -99,7 +62,7 @@ test "a stand-in is converted as a value of its column would be" {
     (:text, :text("1970-01-02"), :unix_days, [1, 0, 0, 0]),
     (:text, :text("250"), :uint8, [250]),
   )
-  expect deliver_with(stand_in, kind, [:null], storage) == [null_with(field)]
+  expect deliver_all(kind, [:null], storage, stand_in) == [null_with(field)]
 }
 
 test "stand-ins reach across pages and buffers, and no further than the rows" {
@@ -122,11 +85,7 @@ test "stand-ins reach across pages and buffers, and no further than the rows" {
       expect read_back(buffers[0], report, number, record)
         == if row % 3 == 0 { null_with(u64(999).le_bytes()) } else { stored_int(row, :int64) }
       expect read_back(buffers[1], report, text, record)
-        == if row % 3 == 0 {
-          null_with(padded(marks, 100))
-        } else {
-          Delivered { field: padded("x", 100), indicator: 1, trouble: none }
-        }
+        == if row % 3 == 0 { null_with(padded(marks, 100)) } else { stored_text("x", 100) }
     }
   }
 }
@@ -149,13 +108,13 @@ test "a stand-in may be a date or a timestamp in any storage that holds one" {
 }
 
 test "a timestamp's stand-in keeps all of its text" {
-  expect deliver_with(:timestamp(-1), :timestamp, [:null], :c_text(27))
+  expect deliver_all(:timestamp, [:null], :c_text(27), stand_in: :timestamp(-1))
     == [null_with(padded("1969-12-31 23:59:59.999999", 27))]
 }
 
 test "a stand-in of null is the same as none" {
   expect StandIn.of(:null) is none
-  expect deliver_with(:null, :int, [:null], :int32) == [null_with([0; 4])]
+  expect deliver_all(:int, [:null], :int32, stand_in: :null) == [null_with([0; 4])]
 }
 
 test "a time that's just out of range doesn't get the stand-in" {
@@ -163,13 +122,14 @@ test "a time that's just out of range doesn't get the stand-in" {
     :text("2262-04-11 23:47:16.8547758071"),
     :text("1677-09-21 00:12:43.1452241919"),
   ]
-  expect deliver_with(each<Value>(:null, :text("1970-01-02")), :text, texts, :unix_time(9))
+  stand_in = each<Value>(:null, :text("1970-01-02"))
+  expect deliver_all(:text, texts, :unix_time(9), stand_in)
     == List.filled(2, rejected(:date_out_of_range, :unix_time(9)))
 }
 
 test "with no indicator, a null gets the stand-in and still fails its row" {
   binding = Binding { column: 0, storage: :uint8, offset: 0, stride: 1, stand_in: :int(9) }
-  (buffer, report) = fetch(:int, [:int(9), :null], [binding])
+  (buffer, report) = fetch_column(:int, [:int(9), :null], [binding])
   expect buffer == [9, 9] and report.statuses == [:ok, :failed]
   expect report.problems
     == [Problem { row: 1, column: 0, record: 1, binding: 0, trouble: :null_without_indicator }]
@@ -177,7 +137,7 @@ test "with no indicator, a null gets the stand-in and still fails its row" {
 
 test "so does one whose stand-in looks like a marker" {
   binding = Binding { column: 0, storage: :int16, offset: 0, stride: 2, stand_in: :int(-1) }
-  (buffer, report) = fetch(:int, [:null], [binding])
+  (buffer, report) = fetch_column(:int, [:null], [binding])
   expect buffer == [0xff, 0xff] and report.statuses == [:failed]
   expect report.problems.map(problem => problem.trouble) == [:null_without_indicator]
 }
@@ -186,7 +146,7 @@ test "a stand-in may be longer than its indicator could say" {
   long = "?".repeat(each(0x8000, 0xfffe, 0xffff, 0x10001))
   indicator = Indicator { offset: 2, storage: :int16 }
   binding = Binding { ..bind(:text(70_000), :text(long)), indicator }
-  (buffer, report) = fetch(:text, [:null], [binding])
+  (buffer, report) = fetch_column(:text, [:null], [binding])
   expect buffer[2..4] == [0xff, 0xff] and buffer[4..] == padded(long, 70_000)
   expect report.statuses == [:ok]
 }

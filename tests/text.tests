@@ -1,30 +1,26 @@
 import rowbind { Binding, Cursor, Indicator, IndicatorStorage, Plan, Storage, Value }
-import ./helpers { Delivered, batch_of, deliver, expect_same_as_plain, untouched }
+import ./helpers { Delivered, batch_of, deliver, expect_same_as_plain, stored_text, untouched }
 
 fn text(value: Str, storage: Storage) -> Delivered { deliver(:text, :text(value), storage) }
-
-fn whole(field: Str, length: Size) -> Delivered {
-  Delivered { field: field.bytes, indicator: length, trouble: none }
-}
 
 fn cut(field: Str, kept: Size, length: Size) -> Delivered {
   Delivered { field: field.bytes, indicator: length, trouble: :shortened(kept, length) }
 }
 
 test "text is padded with zeros, or shortened with its full length" {
-  expect text("Al", :text(4)) == whole("Al\0\0", 2)
-  expect text("Alma", :text(4)) == whole("Alma", 4)
+  expect text("Al", :text(4)) == stored_text("Al", 4)
+  expect text("Alma", :text(4)) == stored_text("Alma", 4)
   expect text("Almas", :text(4)) == cut("Alma", 4, 5)
 }
 
 test "C text always ends in a zero" {
-  expect text("Ann", :c_text(4)) == whole("Ann\0", 3)
+  expect text("Ann", :c_text(4)) == stored_text("Ann", 4)
   expect text("Anna", :c_text(4)) == cut("Ann\0", 3, 4)
   expect text("A", :c_text(1)) == cut("\0", 0, 1)
 }
 
 test "empty text isn't null" {
-  expect text("", :text(2)) == whole("\0\0", 0)
+  expect text("", :text(2)) == stored_text("", 2)
   expect deliver(:text, :null, :text(2))
     == Delivered { field: [0, 0], indicator: -1, trouble: none }
 }
@@ -76,7 +72,7 @@ test "a field never shows the next value's bytes, at any width" {
 
 test "a value of 64 KB or more fits a field that's wide enough" {
   long = "a".repeat(each(65_534, 65_535, 65_536))
-  expect text(long, :c_text(long.size + 1)) == whole("{long}\0", long.size)
+  expect text(long, :c_text(long.size + 1)) == stored_text(long, long.size + 1)
   expect text(long, :c_text(long.size)) == cut("{long[1..]}\0", long.size - 1, long.size)
 }
 

@@ -1,16 +1,9 @@
 // C stops reading a text at its first zero byte, so a :c_text field can't keep one.
 
-import rowbind { Batch, Binding, Cursor, Indicator, Pieces, Plan, Report, Storage, Value }
-import ./helpers { Delivered, batch_of, deliver, expect_same_as_plain, untouched }
+import rowbind { Batch, Binding, Indicator, Pieces, Plan, Report, Storage, Value }
+import ./helpers { Delivered, batch_of, deliver, expect_same_as_plain, fetch_once, untouched }
 
 const ends_early = "a zero byte would end the text early, and its full length is"
-
-// Fetches all of a batch's rows at once, and returns their records.
-fn fetch(plan: Plan, batch: Batch) -> (List<u8>, Report) {
-  var cursor = Cursor.new(plan, batch), records = List.filled(plan.buffer_size(), untouched)
-  report = cursor.fetch(edit records) else panic("the batch has a row")
-  (records, report)
-}
 
 fn with_indicator(storage: Storage, offset: Size, stride: Size) -> Binding {
   indicator = Indicator { offset: offset + storage.width() }
@@ -31,7 +24,7 @@ test "a login with a zero byte isn't passed off as a shorter one" {
   id = Binding { ..with_indicator(:int32, 8, 16), column: 1 }
   var batch = Batch.new([:text, :int])
   batch.add_row([:text("ad\0min"), :int(7)])
-  (records, report) = fetch(Plan.new([:text, :int], [login, id], 1), batch)
+  (records, report) = fetch_once(Plan.new([:text, :int], [login, id], 1), batch)
   expect records == zeros(8) + record([7, 0, 0, 0], 4)
   expect report.statuses == [:failed]
   expect printed(report)
@@ -40,7 +33,7 @@ test "a login with a zero byte isn't passed off as a shorter one" {
 
 test "zero bytes at a text's end are an error too, and only in their own rows" {
   batch = batch_of(:text, [:text("Ann"), :text("Ann\0\0"), :text(""), :text("\0"), :null])
-  (records, report) = fetch(Plan.new([:text], [with_indicator(:c_text(8), 0, 12)], 5), batch)
+  (records, report) = fetch_once(Plan.new([:text], [with_indicator(:c_text(8), 0, 12)], 5), batch)
   expect report.statuses == [:ok, :failed, :ok, :failed, :ok]
   expect records
     == record("Ann\0\0\0\0\0", 3) + [-2, 0, -2, -1].flat_map(length => record(zeros(8), length))
@@ -50,7 +43,7 @@ test "zero bytes at a text's end are an error too, and only in their own rows" {
 test "a zero byte only matters in the part that the field keeps" {
   bindings = [with_indicator(:c_text(3), 0, 15), with_indicator(:c_text(4), 7, 15)]
   batch = batch_of(:text, [:text("ad\0min")])
-  (records, report) = fetch(Plan.new([:text], bindings, 1), batch)
+  (records, report) = fetch_once(Plan.new([:text], bindings, 1), batch)
   expect records == record("ad\0", 6) + record(zeros(4), -2)
   expect report.statuses == [:failed]
   expect printed(report)
@@ -71,7 +64,7 @@ test "a length that's too large for its indicator is reported as that, zero byte
   binding = Binding { column: 0, storage: :c_text(300), offset: 0, stride: 302, indicator }
   (first, second) = ("a".repeat(298) + "\0", "\0" + "a".repeat(39_999))
   batch = batch_of(:text, [:text(first), :text(second)])
-  (records, report) = fetch(Plan.new([:text], [binding], 2), batch)
+  (records, report) = fetch_once(Plan.new([:text], [binding], 2), batch)
   expect records == concat([zeros(300), [0xfe, 0xff], zeros(300), [0xfe, 0xff]])
   expect printed(report) == [
     "row 0, column 0: {ends_early} 299",
