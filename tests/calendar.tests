@@ -2,8 +2,8 @@
 // with those at the edges of the calendar, of a day and of each storage.
 
 import random { Rng }
-import rowbind { Binding, Indicator, IndicatorStorage, Kind, Storage, Value }
-import ./helpers { deliver, expect_same_as_plain }
+import rowbind { IndicatorStorage, Kind, Storage, Value }
+import ./helpers { deliver, expect_same_as_plain, side_by_side }
 
 const row_count = 70
 const micros_in_day = 86_400_000_000
@@ -33,11 +33,9 @@ fn disturb(edit rng: Rng, count: Int) -> Int {
 
 // Binds one column to each of the storages, in records with gaps between their fields.
 fn compare(edit rng: Rng, kind: Kind, values: [Value], storages: [Storage]) {
-  stride = 56 * storages.size
-  bindings = List.filled_by(storages.size, index => {
-    own = Indicator { offset: 56 * index, storage: IndicatorStorage.all[rng.below(3)] }
-    indicator = if rng.below(5) == 0 { none } else { some(own) }
-    Binding { column: 0, storage: storages[index], offset: 56 * index + 9, stride, indicator }
+  bindings = side_by_side(storages, slot: 56, field_at: 9, () => {
+    storage = IndicatorStorage.all[rng.below(3)]
+    if rng.below(5) == 0 { none } else { some(storage) }
   })
 
   rows = values.map(value => List.filled(1, if rng.below(10) == 0 { Value.null } else { value }))

@@ -2,8 +2,8 @@
 // with those at the edges of each storage, and with numerals of every length.
 
 import random { Rng }
-import rowbind { Binding, Indicator, IndicatorStorage, Kind, Scale, Storage, Value }
-import ./helpers { expect_same_as_plain, with_stand_ins }
+import rowbind { IndicatorStorage, Kind, Scale, Storage, Value }
+import ./helpers { expect_same_as_plain, side_by_side, with_stand_ins }
 
 const row_count = 70
 
@@ -85,12 +85,7 @@ fn random_numeral(edit rng: Rng, digits: Int) -> Text {
 
 // Binds one column to each of the storages.
 fn compare(edit rng: Rng, kind: Kind, values: [Value], storages: [Storage]) {
-  stride = 48 * storages.size
-  bindings = List.filled_by(storages.size, index => {
-    indicator = Indicator { offset: 48 * index, storage: IndicatorStorage.all[rng.below(3)] }
-    Binding { column: 0, storage: storages[index], offset: 48 * index + 9, stride, indicator }
-  })
-
+  bindings = side_by_side(storages, slot: 48, field_at: 9, () => IndicatorStorage.all[rng.below(3)])
   rows = values.map(value => List.filled(1, value))
   capacity = 20 + rng.below(row_count)
   expect_same_as_plain([kind], rows, bindings, capacity, [0])

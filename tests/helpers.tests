@@ -1,6 +1,7 @@
 import random { Rng }
 import rowbind {
-  Batch, Binding, Cursor, Indicator, Kind, Plan, Report, StandIn, Storage, Trouble, Value,
+  Batch, Binding, Cursor, Indicator, IndicatorStorage, Kind, Plan, Report, StandIn, Storage,
+  Trouble, Value,
 }
 import ./plain { Fetched, fetch_all, stand_in_bytes }
 
@@ -92,6 +93,23 @@ pub fn stored_text(text: Str, width: Size) -> Delivered {
 
 pub fn rejected(trouble: Trouble, storage: Storage) -> Delivered {
   Delivered { field: List.filled(storage.width(), u8(0)), indicator: -2, trouble }
+}
+
+// Binds column 0 to each of the storages, in one record with `slot` bytes for each. A slot starts
+// with the indicator that `next_indicator` chooses, if any, and has its field at `field_at`.
+pub fn side_by_side(
+  storages: [Storage],
+  slot: Size,
+  field_at: Size,
+  next_indicator: fn() -> IndicatorStorage?,
+) -> List<Binding> {
+  List.filled_by(storages.size, index => Binding {
+    column: 0,
+    storage: storages[index],
+    offset: slot * index + field_at,
+    stride: slot * storages.size,
+    indicator: next_indicator().map(storage => Indicator { offset: slot * index, storage }),
+  })
 }
 
 // Fetches all the rows, and compares every byte, status and problem with the plain version's. It

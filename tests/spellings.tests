@@ -1,16 +1,11 @@
 // A numeral is never stored as some other number, however it's spelled and however long it is.
 // These fetch several rows at once, since a single row skips the quick reader.
 
-import rowbind { Binding, Indicator, Scale, Storage, Value }
-import ./helpers { deliver_all, expect_same_as_plain, rejected, stored_int }
+import rowbind { Scale, Storage, Value }
+import ./helpers { deliver_all, expect_same_as_plain, rejected, side_by_side, stored_int }
 
 fn compare(texts: [Text], storages: [Storage]) {
-  stride = 12 * storages.size
-  bindings = List.filled_by(storages.size, index => {
-    indicator = Indicator { offset: 12 * index }
-    Binding { column: 0, storage: storages[index], offset: 12 * index + 4, stride, indicator }
-  })
-
+  bindings = side_by_side(storages, slot: 12, field_at: 4, () => :int32)
   rows = texts.map(text => List.filled(1, Value.text(text)))
   expect_same_as_plain([:text], rows, bindings, rows.size, [0])
 }
