@@ -7,7 +7,7 @@ test "every byte is copied, whatever the size" {
   }
 }
 
-test "so is every byte of a short value" {
+test "every byte of a short value is copied" {
   source = "abcdefghijkl".bytes[..each(min_short..=max_short)]
   var space = List.filled(source.size, u8(0))
   copy_short(edit space, source)

@@ -50,7 +50,7 @@ fn date_storages(seed: Size) -> List<Storage> {
   [:date, :timestamp, :unix_days, :unix_time(seed % 10)]
 }
 
-test "dates" {
+test "date columns match the plain version" {
   seed = each(0..30)
   var rng = random.new(seed)
   values = List.filled_by(row_count, _ => {
@@ -61,7 +61,7 @@ test "dates" {
   compare(edit rng, :date, values, date_storages(seed) + text_storages(seed))
 }
 
-test "timestamps" {
+test "timestamp columns match the plain version" {
   seed = each(0..30)
   var rng = random.new(seed)
   values = List.filled_by(row_count, _ => {
@@ -102,7 +102,7 @@ fn compare_texts(edit rng: Rng, texts: [Text], storages: [Storage]) {
   compare(edit rng, :text, values, storages)
 }
 
-test "texts" {
+test "dates in text match the plain version" {
   seed = each(0..60)
   var rng = random.new(seed)
   texts = List.filled_by(row_count, _ => random_text(edit rng))
@@ -111,13 +111,13 @@ test "texts" {
 
 const longest: Text = "2012-10-11 12:10:11.123456789000"
 
-test "every beginning of a timestamp" {
+test "every beginning of a timestamp's text matches the plain version" {
   var rng = random.new(each(0..3))
   texts = List.filled_by(longest.size + 1, size => copy longest[..size])
   compare_texts(edit rng, texts, date_storages(3))
 }
 
-test "every character in every place" {
+test "a date's text with any character in any place matches the plain version" {
   size = each(10, 19, 29, 32)
   at = each(0..size)
   var rng = random.new(at)
@@ -135,7 +135,7 @@ test "timestamps at the ends of 64 bits" {
   compare(edit rng, :timestamp, values, [:unix_time(places)])
 }
 
-test "generated counts" (seed: u32, count: Int) {
+test "generated dates and timestamps match the plain version" (seed: u32, count: Int) {
   var rng = random.new(seed)
   compare(edit rng, :date, [:date(count), :date(count % 3_000_000)], date_storages(seed))
   compare(edit rng, :timestamp, [:timestamp(count), :timestamp(count / 37)], date_storages(seed))

@@ -96,7 +96,7 @@ fn compare(edit rng: Rng, kind: Kind, values: [Value], storages: [Storage]) {
   }
 }
 
-test "integers and decimals" {
+test "integers and decimals match the plain version" {
   digits = each(1..=20)
   var rng = random.new(digits)
   values = List.filled_by(row_count, _ => {
@@ -107,7 +107,7 @@ test "integers and decimals" {
   compare(edit rng, :decimal(each(0, digits % 19)), values, numeric + others)
 }
 
-test "floats" {
+test "floats match the plain version" {
   digits = each(1..=20)
   var rng = random.new(digits)
   values = List.filled_by(row_count, _ => {
@@ -118,7 +118,7 @@ test "floats" {
   compare(edit rng, :float, values, numeric + others)
 }
 
-test "numerals" {
+test "numerals match the plain version" {
   digits = each(1..=20)
   var rng = random.new(digits + 100 * each(0..2))
   numerals = List.filled_by(row_count, _ => random_numeral(edit rng, digits))
@@ -148,7 +148,13 @@ test "numbers at the edges of the quick forms" {
 
 type Digits = Int where 1 <= it <= 20
 
-test "generated values" (seed: u32, digits: Digits, scale: Scale, units: Int, number: F64) {
+test "generated numbers and numerals match the plain version" (
+  seed: u32,
+  digits: Digits,
+  scale: Scale,
+  units: Int,
+  number: F64,
+) {
   var rng = random.new(seed)
   storages: List<Storage> = [numeric[rng.below(numeric.size)], :decimal(scale), :text(digits + 4)]
   numerals = List.filled_by(3, _ => random_numeral(edit rng, digits))

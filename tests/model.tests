@@ -89,17 +89,17 @@ test "every byte, status and problem matches the plain version" {
   compare(u32(seed), 1 + seed % 5, seed % 13)
 }
 
-test "so do arrays that take several blocks" {
+test "arrays that take several blocks match the plain version" {
   capacity = each(127, 128, 129, 300)
   compare(u32(capacity + 1000 * each(0..4)), capacity, 310)
 }
 
-test "so do rows with dates and timestamps among their columns" {
+test "rows with dates and timestamps among their columns match the plain version" {
   seed = each(0..150)
   compare(u32(seed), 1 + seed % 70, seed, dated)
 }
 
-test "so do bindings with stand-ins, however many of the values are null" {
+test "bindings with stand-ins match the plain version, however many of the values are null" {
   seed = each(0..200)
   kinds = if seed % 2 == 0 { undated } else { dated }
   var rng = random.new(seed), rows = List.filled_by(1 + seed, _ => random_row(edit rng, kinds))

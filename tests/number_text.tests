@@ -124,7 +124,7 @@ test "every length is written whole in a much wider field" {
   expect_whole_or_error(kind, one_of_each_length(kind), each(Storage.text(width), :c_text(width)))
 }
 
-test "so it is in a row by itself and as a stand-in, with any indicator or none" {
+test "a number's text is whole in a row by itself and as a stand-in, with any indicator or none" {
   kind = each(Kind.int, :decimal(2), :decimal(18), :float)
   indicator = each<IndicatorStorage?>(none, :int16, :int32, :int64)
     .map(storage => Indicator { offset: 0, storage })

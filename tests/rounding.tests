@@ -41,7 +41,7 @@ test "a numeral next to the middle of two F32s is rounded only once" {
   }))
 }
 
-test "so is a decimal" {
+test "a decimal next to the middle of two F32s is rounded only once" {
   digits = each(14..=18)
   scale: Scale = each(1..=18)
   var rng = random.new(100 * digits + scale)
@@ -64,7 +64,7 @@ test "digits that an F64 can't hold aren't rounded before they're scaled" {
   }
 }
 
-test "nor is a power of ten that an F64 can't hold" {
+test "a power of ten that an F64 can't hold isn't rounded before it scales a numeral" {
   places = each(15..=25)
   compare_numerals(List.filled_by(64, digits => numeral(digits, places)))
 }

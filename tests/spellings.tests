@@ -64,6 +64,6 @@ fn compare_sevens(size: Size) {
 
 test "the first byte counts in a numeral of any length" { compare_sevens(each(2..=300)) }
 
-test "and where a length that lost its high bits would be short" {
+test "the first byte counts in a numeral whose length would be short without its high bits" {
   compare_sevens((1 << each(9..=17)) + each(-2, -1, 0, 1, 2, 9, 24))
 }

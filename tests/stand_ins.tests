@@ -135,7 +135,7 @@ test "with no indicator, a null gets the stand-in and still fails its row" {
     == [Problem { row: 1, column: 0, record: 1, binding: 0, trouble: :null_without_indicator }]
 }
 
-test "so does one whose stand-in looks like a marker" {
+test "with no indicator, a null fails its row even if its stand-in looks like a marker" {
   binding = Binding { column: 0, storage: :int16, offset: 0, stride: 2, stand_in: :int(-1) }
   (buffer, report) = fetch_column(:int, [:null], [binding])
   expect buffer == [0xff, 0xff] and report.statuses == [:failed]

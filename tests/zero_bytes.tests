@@ -104,7 +104,7 @@ test "a zero byte is found wherever it is, and spoils no text beside it" {
   expect_same_as_plain([:text], rows, [binding], each(3, 70), [0])
 }
 
-test "so is one in a text of 64 KB or more" {
+test "a zero byte is found in a text of 64 KB or more" {
   size = each(65_534, 65_535, 70_000)
   at = each(0, 65_533, size - 1)
   text = "a".repeat(at) + "\0" + "a".repeat(size - at - 1)
