@@ -15,7 +15,6 @@
 
 ## Other rules
 - A column may be bound several times, or not at all. A plan for one record accepts any stride.
-- An indicator is a little-endian int32 with its field's stride and buffer, unless it says otherwise.
 - A number with a fraction, such as 2.5, doesn't fit an integer field (rule 3). A float with a fraction counts as the digits that it prints as, so 19.99 fits `:decimal(2)`.
 - A number in text may have a sign, a point, an exponent and whitespace around it. Only a float field accepts "Infinity" and "NaN".
 - In a float field, a decimal with places may round even if it's whole, as a number in text may. A number that would round to infinity or to zero is out of range, and a NaN loses its sign and payload.

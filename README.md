@@ -1,7 +1,24 @@
 # rowbind
-Delivers batches of query results straight into an application's own records, with length indicators, null markers and a status for every row. A driver puts its rows in a `Batch`, so the package has no wire format and does no I/O. You bind each column to an offset, a stride and a storage type, `Plan.new` checks those bindings once, and a `Cursor` fills your bytes an array at a time.
+rowbind is a Stet package that copies the results of a database query straight into your program's own array of records. It's for programs that fetch thousands of rows, such as a personnel portal, and want each value at a fixed place in memory. It converts each value to the type that you ask for, and tells you about every row that had trouble.
 
-Add it to a project with `stet add PATH local/rowbind`. Your release only proves the package's claims again if a claim or a `must` line of your own needs them, which adds about half a minute the first time.
+The package doesn't talk to a database, and does no I/O. That's the job of a *driver*, which is the code that runs your query and reads its results. A job has four steps:
+
+1. You write a `Binding` for each column that you want, which says where that column goes in a record. That place is its *field*. The binding's *storage* is the field's type, its *offset* is the byte where the first record's field starts, and its *stride* is the number of bytes from one record to the next.
+2. `Plan.new` checks the bindings once, and refuses any that would overlap. Its *capacity* is the number of records in your array.
+3. The driver adds the query's rows to a `Batch`.
+4. A `Cursor` fetches those rows into your *buffer*, which is the bytes of your array. Each fetch fills as many records as it can, and returns a report with a status for each row and a list of the problems.
+
+A binding can also have an *indicator*. That's an integer which gets the value's full length in bytes, or -1 if the value is missing (a *null*), or -2 if it couldn't be stored. It's a little-endian int32 with its field's stride and buffer, unless you say otherwise.
+
+## A first program
+In an empty folder, make a project and add the package to it. In place of `path/to/rowbind`, give the folder that has this README.
+
+```sh
+stet new . tool empty
+stet add path/to/rowbind local/rowbind
+```
+
+Replace src/main.stet with this program. It has no database, so it adds two rows itself.
 
 ```stet
 import local/rowbind { Batch, Binding, Cursor, Indicator, Kind, Pieces, Plan, Problem }
@@ -40,6 +57,12 @@ fn print_rest(batch: Batch, problem: Problem, kept: Size) {
   }
 }
 ```
+
+Then run it.
+
+```sh
+stet run
+```
 ```text
 id 1
 row 0, column 1: only 8 of 11 bytes fit
@@ -47,9 +70,15 @@ mew
 row 1, column 0: the number is out of the field's range
 ```
 
-One plan serves any number of batches, and `batch.clear()` readies a batch for more rows. If your arrays are separate lists, give each binding a `buffer` number and call `fetch_many`. rowbind.stet lists all the types, and demo/main.stet is a small personnel portal.
+The first row's name was shortened to "Bartholo", and the program read the rest of it in *pieces*. The second row failed, because its id doesn't fit an int32.
+
+A buffer must have room for the plan's whole capacity, even if fewer rows are left, and `plan.buffer_size()` says how many bytes that is. Records after the last row keep what they had. One plan serves any number of batches, and `batch.clear()` readies a batch for more rows. If your arrays are separate lists, give each binding a `buffer` number and call `fetch_many`. rowbind.stet lists all the types, and demo/main.stet is a small personnel portal.
+
+To ship your program, run `stet release`. It only proves the package's claims again if a claim or a `must` line of your own needs them, which adds about half a minute the first time.
 
 ## What gets written
+Each storage takes values from certain kinds of column.
+
 | Storage | Holds | From columns of |
 |-|-|-|
 | `:int8` to `:int64`, `:uint8` to `:uint64` | A little-endian integer | int, decimal, float, text |
@@ -63,6 +92,8 @@ One plan serves any number of batches, and `batch.clear()` readies a batch for m
 | `:unix_days` | An int32 that counts days since 1970-01-01 | date, timestamp, text |
 | `:unix_time(places)` | An int64 that counts 10^-places seconds since that day's midnight, with 0 to 9 places | date, timestamp, text |
 
+What a fetch does with a value depends on whether it fits.
+
 | The value | Its field | Its indicator | Its row's status |
 |-|-|-|-|
 | fits | the value | its length in bytes | `:ok` |
@@ -74,7 +105,7 @@ One plan serves any number of batches, and `batch.clear()` readies a batch for m
 
 A row has the worst status of its fields, and `report.problems` names each field that had trouble, with the full length of any text that didn't fit. A zero byte would end a C text early, so even one at the text's end is a `:zero_byte` problem, unless the length is too large for its indicator, which is reported instead. `:text` and `:bytes` fields, and pieces, carry zero bytes.
 
-Only float storage rounds, and never for a column of integers. A numeral in a text column rounds there even if it's whole, since it may be a float that was sent as text: "16777217" is 16777216 in `:float32`, and is `:ok`. So an id that comes as text belongs in an integer field. NOTES.md has the finer rules.
+Only float storage rounds, and never for a column of integers. A number in a text column (a *numeral*) rounds there even if it's whole, since it may be a float that was sent as text: "16777217" is 16777216 in `:float32`, and is `:ok`. So an id that comes as text belongs in an integer field. NOTES.md has the finer rules.
 
 ## Stand-ins for nulls
 A binding can have a stand-in, which its field gets in place of zeros when the column is null. Give `StandIn.of` a value of the column's kind, as a driver would put in a row. It's converted and padded as that value would be, and `:null` is the same as none.
@@ -110,7 +141,7 @@ fn main() {
 9999-12-31, indicator -1
 ```
 
-Only the field changes. The indicator still says null, so do the pieces, and a null with no indicator still fails its row. A value that's empty or that fails never gets the stand-in. `Plan.new` refuses a stand-in of another kind as `:wrong_stand_in`, and one that would fail or be shortened as `:unfit_stand_in`. Both name the binding by its position in the list, and you can print or log that binding to see its fields and its stand-in.
+Only the field changes. The indicator still says null, so do the pieces, and a null with no indicator still fails its row. A value that's empty or that fails never gets the stand-in. `Plan.new` refuses a stand-in of another kind as `:wrong_stand_in`, and one that would fail or be shortened as `:unfit_stand_in`, with the problem that the value would have had. Both name the binding by its position in the list, and you can print or log that binding to see its fields and its stand-in.
 
 ## Dates and timestamps
 A driver gives a `:date` column days since 1970-01-01, and a `:timestamp` column microseconds since that day's midnight. A batch accepts any count, and neither kind can be read in pieces. The calendar is the Gregorian one, from 0001-01-01 to the end of 9999-12-31, with no time zones or leap seconds. A date stands for its midnight, and the fields are little-endian.
@@ -126,34 +157,45 @@ Nothing is rounded. Each of these problems is an error, and the first that appli
 | `:inexact_time` | The value is finer than its field, such as any time but midnight for `:date` or `:unix_days` |
 
 ## How sure it is
-**Proved,** for every call that returns, and for both `fetch` and `fetch_many`:
-- `Plan.new` accepts a list of bindings exactly when it's valid, unless a stand-in doesn't fit. Valid means that no two fields or indicators share a byte, in the same record or in different ones, none ends beyond 2^56 bytes, each names a column that the first table allows for its storage, and any stand-in is of that column's kind.
-- A row is accepted exactly when it matches the columns. It then has just its own values, whatever was refused or cleared before it. A refused row adds nothing, and no earlier row ever changes.
-- A fetch is refused exactly when a buffer is too short for the plan's whole capacity, and then changes no buffer and skips no row. Otherwise it changes no byte outside the fields and indicators that you bound, and no record that it has no row for.
-- Each fetch delivers the next rows, as many as there are records for, and they stop only at the batch's end. A row's status is the worst of its problems.
-- A null is always marked in its indicator, or else fails its row. With no stand-in, its field is zeros. Any other value that fails leaves zeros and `error_marker`, and one that doesn't fail never has a marker.
-- These conversions do just what the second table says, and report no problem that there wasn't:
-  - Text or bytes to text or bytes. A shortened value has its full length in both the indicator and the problem. It keeps as much as fits without splitting a text's character, so its pieces can always go on from there. Read up to its first zero byte, a `:c_text` field has the whole text if there's no problem, and exactly the bytes reported as kept if it was shortened.
-  - An int or a decimal to an integer or a decimal of any scale. The field has exactly that number if its storage can hold it, and otherwise it's an error.
-  - A float to `:float32`. It's an error exactly when a finite number would round to infinity, or a nonzero one to zero.
-  - A date, a timestamp or a text to a storage for dates, and a date or a timestamp to text. It has the first of the three problems that applies. If none does, its field has a real date or time, which is exactly the column's. One that's written as text has the form above, and is the same moment if it's read back from a text column.
-- In those conversions, a null gets its stand-in, converted as that value would be, and no other value is affected by it. A stand-in doesn't fit exactly when that value would have a problem in a field with no indicator, and the refusal has that problem.
-- Pieces begin at the byte that you ask for, which can be anywhere in the value but inside a text's character. Each is as many of the next bytes as fit, without splitting a character, and nothing else in its buffer changes. A buffer of 4 bytes is always enough.
+Some of this page is proved, which means that the compiler has shown it to be true for every input. The rest is only tested, on many inputs but not on all of them.
 
-The files in src/specs/ say what the claims mean. They take the widths of fields and indicators and each value's kind from the code, and share std's idea of whitespace with it.
+### What's proved
+The proofs cover both `fetch` and `fetch_many`. They're about calls that return, so they don't rule out a panic.
 
-**Only tested:**
-- The other conversions: text to a number, a number to text, a float to an integer, a decimal or `:float64`, and an int or a decimal to a float. For these, only the tests check:
-  - That the field has the right number, and that just the numbers that don't fit are errors. The proofs alone would allow a wrapped number, or an error for every value.
-  - That a number in a text field is whole if it fits, with its true length in the indicator and zeros after it, including the zero that ends a `:c_text`. They try every length that an int, a float or a decimal of any scale can have, in every width up to 41 bytes, and some kinds in much wider fields and as stand-ins.
-  - That a null gets the right stand-in, that a good value never gets it, and that just the stand-ins that don't fit are refused.
-- The widths of fields and indicators, the order of `report.problems`, that a field has at most one problem, and what else a refusal says.
+- **Bad bindings are refused.** Bindings are bad if two fields or indicators share a byte in any records, if one ends beyond 2^56 bytes, if a column doesn't exist or doesn't suit its storage, or if a stand-in isn't of its column's kind. The only other reason for a refusal is a stand-in that doesn't fit.
+- **A batch keeps the rows that it's given.** It takes every row that matches its columns, and refuses every other without adding anything. Nothing from a refused or cleared row gets into a new one, and adding a row never changes an earlier one.
+- **A fetch writes only where you asked.** It changes only the fields and indicators that you bound, and only in the records that it has rows for.
+- **A short buffer does no harm.** A fetch is refused if a buffer has no room for the plan's whole capacity, and for no other reason. It then writes nothing and skips no row.
+- **Every row arrives once, in order.** Each fetch delivers as many rows as there are records for, until the batch ends. A row's status is the worst of its problems.
+- **A null or an error never passes for a value.** A null is marked in its indicator, or else fails its row, and its field is zeros if there's no stand-in. Any other value that fails leaves zeros, and `error_marker` in its indicator. One that doesn't fail never gets a marker.
+- **Pieces add up to the value.** They begin at the byte that you ask for, which can be anywhere in the value but inside a character. Each is as many of the next bytes as fit without splitting a character, and the rest of its buffer is left alone. A buffer of 4 bytes is always enough.
 
-The tests compare whole buffers and reports with a plain version (tests/plain.tests), on random layouts and rows and for every conversion of numbers and dates, with stand-ins and without. Each comparison runs by `fetch` and by `fetch_many`, on a new batch and on a cleared one. Some aim at the edges of the quick conversions, such as the middle of two floats. Others fetch numerals among other rows, with every kind of sign, point and exponent, and at lengths up to 128 KB. The plain version reads and prints floats with the standard library, as the exact code does. Its calendar is the standard library's, which the package doesn't use.
+For four kinds of conversion, it's also proved that the field gets the right value, as "What gets written" says, and that only real problems are reported.
 
-The scripts in test/ add the package to new projects. With nothing cached, they release this page's two examples, the demo, and a program that calls every function, both with claims of its own and without. They also check that a binding prints and logs there, and that saved ones read back.
+- **Text or bytes to text or bytes.** A value that's too long keeps as much as fits without splitting a character, so its pieces can go on from there. Its full length is in both the indicator and the problem. If you read a `:c_text` field up to its first zero byte, you find the whole text when there was no problem, and just the bytes reported as kept when it was shortened.
+- **An int or a decimal to an integer or a decimal.** At any scale, the field has exactly that number if it can hold it, and otherwise it's an error.
+- **A float to `:float32`.** It's an error if a finite number would round to infinity, or a nonzero one to zero, and never otherwise.
+- **A date, a timestamp or a text to a storage for dates, and a date or a timestamp to text.** The first of the three problems above that applies is reported. If none does, the field has a real date or time, which is exactly the column's. One that's written as text has the form above, and reads back from a text column as the same moment.
 
-**Checked at run time:** the indexes and sums that the compiler can't prove safe, and that no character has more than 4 bytes, so a bug there would panic.
+Stand-ins are proved for those four kinds too. A null gets its stand-in, converted as that value would be, and no other value is affected. A stand-in is refused just when that value would have a problem in a field with no indicator, and the refusal has that problem.
+
+The files in src/specs/ say precisely what all this means. They take three things from the code on trust: the widths of fields and indicators, the kind of each value, and the standard library's idea of whitespace.
+
+### What's only tested
+The other conversions are text to a number, a number to text, a float to an integer, a decimal or `:float64`, and an int or a decimal to a float. For those, only the tests check these rules:
+
+- **The field has the right number,** and just the numbers that don't fit are errors. The proofs alone would allow a wrapped number, or an error for every value.
+- **A number in a text field is whole if it fits.** Its true length is in the indicator, and zeros come after it, including the zero that ends a `:c_text`. The tests try every length that an int, a float or a decimal of any scale can have, in every width up to 41 bytes. They try only some kinds in much wider fields and as stand-ins.
+- **A null gets the right stand-in.** A good value never gets it, and just the stand-ins that don't fit are refused.
+
+Four more things are only tested, whatever the conversion: the widths of fields and indicators, the order of `report.problems`, that a field has at most one problem, and what else a refusal says.
+
+The main tests compare whole buffers and reports with those of a slow, plain version in tests/plain.tests. They use random layouts and rows, and every conversion of numbers and dates, with stand-ins and without. Each comparison runs by `fetch` and by `fetch_many`, on a new batch and on a cleared one. Some aim at hard cases, such as a number halfway between two floats. Others fetch numerals among other rows, with every kind of sign, point and exponent, and at lengths up to 128 KB. The plain version and the package both read and print floats with the standard library, so a mistake there could pass. The plain version's calendar is the standard library's, which the package doesn't use.
+
+The scripts in test/ add the package to new projects, and run the commands at the top of this page. With nothing cached, they release this page's two examples, the demo, and a program that calls every function, both with claims of its own and without. They also check that a binding prints and logs there, and that saved ones read back.
+
+### What's checked as it runs
+Where the compiler can't prove that an index or a sum is safe, the package checks it each time. It also checks that no character has more than 4 bytes. A bug in one of those places would panic.
 
 ## Speed
 A batch keeps its rows in pages of 64, by column. For each binding, a fetch converts a page's values in vectors, gives any that are unusual or don't fit to exact code, and then stores the fields and indicators. An int32 indicator in its field's record is the quickest kind. Looking for zero bytes in a `:c_text` field adds about 1 ns for a name, and 10 ns for a text of several hundred bytes. Reuse a batch with `clear()`, which keeps its memory: 9 bytes for each value, plus the text and bytes themselves.

@@ -1,5 +1,6 @@
 #!/bin/sh
-# Each of README.md's examples can be released, and prints what README.md shows.
+# Each of README.md's examples can be released, and prints what README.md shows. The first
+# also runs by the commands that README.md gives.
 
 . test/support/projects.sh
 
@@ -18,3 +19,11 @@ for number in $(seq "$(grep -c '^```stet' README.md)"); do
   out/main > printed
   readme_block text "$number" | diff - printed
 done
+
+echo "== commands"
+mkdir "$scratch/commands"
+cd "$scratch/commands"
+eval "$(readme_block sh 1 | sed 's|path/to/rowbind|"$package"|')" > /dev/null
+readme_block stet 1 > src/main.stet
+eval "$(readme_block sh 2)" > printed
+readme_block text 1 | diff - printed
