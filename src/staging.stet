@@ -10,6 +10,7 @@ part proofs/staging, staging_dates, staging_exact, staging_quick, staging_stand_
 import ./arena { Arena, long_size, margin, short_size_of }
 import ./batch { Batch, Chunk, Datum, Kind, Lane, arena_of, page_of, page_size }
 import ./binding { BadBinding, Binding, error_marker, null_marker }
+import ./conversion { Conversion }
 import ./cursor { is_rightly_refused }
 import ./date_parsing { date_size }
 import ./dates { Form, Source, convert_date }

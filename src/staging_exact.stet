@@ -7,36 +7,69 @@ fn Stage.convert_exactly(edit self, job: Job, doubts: u64, edit problems: List<P
   claim @has_done(job, doubts, old problems, problems) and @keeps_others(old self, doubts)
 
   match job.step.conversion {
-    :format_decimal(scale, _) => {
+    :format_decimal(scale, room) => {
       var numeral = List<u8>()
-      @each_doubt(job, doubts, edit problems, (edit stage, own, lane, edit found) => {
-        write_decimal(Int.wrap(own.chunk.cells[lane]), scale, edit numeral)
-        stage.settle_numeral(own, lane, pack(numeral), edit found)
-      })
+      @each_doubt(
+        job,
+        doubts,
+        edit problems,
+        () => :format_decimal(scale, room),
+        (edit stage, own, lane, edit found) => {
+          write_decimal(Int.wrap(own.chunk.cells[lane]), scale, edit numeral)
+          stage.settle_numeral(own, lane, pack(numeral), room, edit found)
+        },
+      )
     }
-    :format_float(_) => {
+    :format_float(room) => {
       var numeral = ""
-      @each_doubt(job, doubts, edit problems, (edit stage, own, lane, edit found) => {
-        write_float(F64.from_bits(own.chunk.cells[lane]), edit numeral)
-        stage.settle_numeral(own, lane, pack(numeral), edit found)
-      })
+      @each_doubt(
+        job,
+        doubts,
+        edit problems,
+        () => :format_float(room),
+        (edit stage, own, lane, edit found) => {
+          write_float(F64.from_bits(own.chunk.cells[lane]), edit numeral)
+          stage.settle_numeral(own, lane, pack(numeral), room, edit found)
+        },
+      )
     }
-    :string(_, _, _) => @each_doubt(job, doubts, edit problems, Stage.settle_string)
-    :date(_, _) => @each_doubt(job, doubts, edit problems, Stage.settle_date)
-    else => @each_doubt(job, doubts, edit problems, Stage.settle_number)
+    :string(room, is_text, ends_at_zero) => @each_doubt(
+      job,
+      doubts,
+      edit problems,
+      () => :string(room, is_text, ends_at_zero),
+      (edit stage, own, lane, edit found) => stage.settle_string(
+        own,
+        lane,
+        room,
+        is_text,
+        ends_at_zero,
+        edit found,
+      ),
+    )
+    :date(source, form) => @each_doubt(
+      job,
+      doubts,
+      edit problems,
+      () => :date(source, form),
+      (edit stage, own, lane, edit found) => stage.settle_date(own, lane, source, form, edit found),
+    )
+    else => @each_doubt(job, doubts, edit problems, () => job.step.conversion, Stage.settle_number)
   }
 }
 
-// Gives each lane that's in doubt to `settle`, which stages its value and reports any trouble. It
-// has to take its limits from the job that it's given, since the proof knows nothing of what a
-// closure has captured. This isn't inline, as that slows the loop for C texts.
+// Gives each lane that's in doubt to `settle`, which stages its value and reports any trouble.
+// `conversion` never runs, and tells the proof that the limits which `settle` captured are the
+// job's. This isn't inline, as that slows the loop for C texts.
 fn Stage.each_doubt(
   edit self,
   job: Job,
   doubts: u64,
   edit problems: List<Problem>,
+  conversion: fn() -> Conversion,
   settle: fn(edit Stage, Job, Lane, edit List<Problem>),
 ) {
+  proved require job.step.conversion == conversion()
   proved require job.is_sound() and job.has_values(doubts)
   claim @has_done(job, doubts, old problems, problems) and @keeps_others(old self, doubts)
 
@@ -83,19 +116,23 @@ inline fn Stage.settle_numeral(
   job: Job,
   lane: Lane,
   numeral: Packed,
+  room: Size,
   edit problems: List<Problem>,
 ) {
-  :format_decimal(_, room) | :format_float(room) =
-    job.step.conversion else panic("the field doesn't hold a numeral")
-
   // A number is never shortened, since the digits that were left would be another number.
   if numeral.size > room { return @reject(job, lane, :out_of_range, edit problems) }
   @accept(lane, from_packed(numeral))
 }
 
-inline fn Stage.settle_string(edit self, job: Job, lane: Lane, edit problems: List<Problem>) {
-  :string(room, is_text, ends_at_zero) =
-    job.step.conversion else panic("the field doesn't hold a string")
+inline fn Stage.settle_string(
+  edit self,
+  job: Job,
+  lane: Lane,
+  room: Size,
+  is_text: Bool,
+  ends_at_zero: Bool,
+  edit problems: List<Problem>,
+) {
   value = job.arena.get(job.chunk.cells[lane])
   kept = fitting_size(value, room, is_text)
   if value.size > job.step.max_length {
@@ -110,8 +147,14 @@ inline fn Stage.settle_string(edit self, job: Job, lane: Lane, edit problems: Li
   }
 }
 
-inline fn Stage.settle_date(edit self, job: Job, lane: Lane, edit problems: List<Problem>) {
-  :date(source, form) = job.step.conversion else panic("the field doesn't hold a date")
+inline fn Stage.settle_date(
+  edit self,
+  job: Job,
+  lane: Lane,
+  source: Source,
+  form: Form,
+  edit problems: List<Problem>,
+) {
   date = convert_date(job.chunk.cells[lane], job.arena, source, form) catch trouble {
     return @reject(job, lane, trouble, edit problems)
   }
